@@ -1,0 +1,14 @@
+// The world is a grid of cells, each just large enough for one wheel.
+
+// x runs to the right and y runs down. Row 0 is the first one below the meadow.
+pub data Cell { x: Int, y: Int }
+
+pub fn Cell.new(x: Int, y: Int) -> Cell { Cell { x, y } }
+
+// Cells that only touch at a corner aren't beside each other.
+pub fn Cell.is_beside(self, other: Cell) -> Bool {
+  (@x - other.x).abs() + (@y - other.y).abs() == 1
+}
+
+expect Cell(3, 4).is_beside(Cell(3, 5)) and Cell(3, 4).is_beside(Cell(2, 4))
+expect not Cell(3, 4).is_beside(Cell(4, 5)) and not Cell(3, 4).is_beside(Cell(3, 4))

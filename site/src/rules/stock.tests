@@ -1,0 +1,32 @@
+const gouda = Cheese { kind: :gouda, made: 0, due: 5 * calendar.day }
+
+fn stock_with(cells: [Cell], now: Int = 0) -> Stock {
+  var stock = Stock(now)
+  for cell in cells { expect stock.receive(cell, gouda) }
+  stock
+}
+
+test "a wheel can't enter a cell until the tick after another has left it" {
+  var stock = stock_with([Cell(0, 0), Cell(1, 0)])
+  expect not stock.move(Cell(0, 0), Cell(1, 0))
+  expect stock.move(Cell(1, 0), Cell(1, 1))
+  expect not stock.move(Cell(0, 0), Cell(1, 0))
+  stock.tick()
+  expect stock.move(Cell(0, 0), Cell(1, 0))
+}
+
+test "a wheel moves by one cell in a tick" {
+  var stock = stock_with([Cell(0, 0)])
+  expect not stock.move(Cell(0, 0), Cell(2, 0))
+  expect stock.move(Cell(0, 0), Cell(1, 0))
+  expect not stock.move(Cell(1, 0), Cell(2, 0))
+}
+
+test "a Gouda can leave after three days, and not a tick sooner, even if it's ordered" {
+  var stock = stock_with([Cell(0, 0)], now: 3 * calendar.day - 1)
+  stock.order(Cell(0, 0))
+  expect stock.ship(Cell(0, 0)) is none
+  stock.tick()
+  expect stock.ship(Cell(0, 0))?.cheese.due == 3 * calendar.day
+  expect stock.wheels.size == 0
+}
