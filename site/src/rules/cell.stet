@@ -12,3 +12,5 @@ pub fn Cell.is_beside(self, other: Cell) -> Bool {
 
 expect Cell(3, 4).is_beside(Cell(3, 5)) and Cell(3, 4).is_beside(Cell(2, 4))
 expect not Cell(3, 4).is_beside(Cell(4, 5)) and not Cell(3, 4).is_beside(Cell(3, 4))
+
+pub fn Cell.shifted(self, across: Int, down: Int) -> Cell { Cell(@x + across, @y + down) }

@@ -1,0 +1,89 @@
+// The galleries that have been cut in the rock.
+import ./cell { Cell }
+import ./layout
+
+// A longer dead end would keep a shuttle away for too much of the day.
+pub const longest_dead_end = 16
+
+// A lane is a gallery as it's seen from one of its doors, which is a cell of the track. A dead end
+// is one lane. A gallery that's open at both ends is two, and each is the other's `twin`.
+pub data Lane { door: Cell, cells: List<Cell>, twin: Int? = none }
+
+pub fn Lane.is_through(self) -> Bool { @twin is not none }
+
+pub type Tunnels { pub readonly lanes: List<Lane> = [] }
+  // A shuttle can reach all of every gallery from the track.
+  claim every lane in @lanes { layout.is_on_track(lane.door) }
+  claim every lane in @lanes { lane.cells.size > 0 and lane.cells[0].is_beside(lane.door) }
+  claim every lane in @lanes { is_unbroken(lane.cells) }
+
+spec fn is_unbroken(cells: [Cell]) -> Bool {
+  every i in 1..cells.size { cells[i].is_beside(cells[i - 1]) }
+}
+
+pub fn Tunnels.new() -> Tunnels { Tunnels {} }
+
+pub fn Tunnels.is_uncut(self, cell: Cell) -> Bool {
+  layout.is_sound_rock(cell) and not @lanes.any(lane => lane.cells.has(cell))
+}
+
+// The lane that comes to a dead end in this cell.
+pub fn Tunnels.dead_end_at(self, cell: Cell) -> Int? {
+  @lanes.find_where(lane => not lane.is_through() and lane.cells.last() == cell)
+}
+
+// How many wheels the galleries can hold. A through gallery's cells are in two lanes.
+pub fn Tunnels.capacity(self) -> Int {
+  @lanes.sum(lane => if lane.is_through() { lane.cells.size } else { 2 * lane.cells.size }) / 2
+}
+
+// Cuts the wall between two cells, starting from the track or a dead end. That opens a new gallery,
+// lengthens one, joins two, or gives one a second door. Returns false if it can do none of those.
+pub fn Tunnels.cut(edit self, from: Cell, to: Cell) -> Bool {
+  if not to.is_beside(from) { return false }
+  if layout.is_on_track(from) { return @open(from, to) }
+  lane = @dead_end_at(from) else return false
+  if layout.is_on_track(to) { return @break_out(lane, to) }
+  if @dead_end_at(to) is some(other) { return @join(lane, other) }
+  @lengthen(lane, to)
+}
+
+spec fn Tunnels.ends_beside(self, lane: Int, cell: Cell) -> Bool {
+  @lanes.get(lane)?.cells.last() is some(end) and end.is_beside(cell)
+}
+
+fn Tunnels.open(edit self, door: Cell, mouth: Cell) -> Bool {
+  proved require layout.is_on_track(door) and mouth.is_beside(door)
+
+  if not @is_uncut(mouth) { return false }
+  @lanes.push(Lane { door, cells: [mouth] })
+  true
+}
+
+fn Tunnels.lengthen(edit self, lane: Int, to: Cell) -> Bool {
+  proved require @ends_beside(lane, to)
+
+  if not @is_uncut(to) or @lanes[lane].cells.size >= longest_dead_end { return false }
+  @lanes[lane].cells.push(to)
+  true
+}
+
+// A gallery of one cell has no second end to open.
+fn Tunnels.break_out(edit self, lane: Int, door: Cell) -> Bool {
+  proved require layout.is_on_track(door) and @ends_beside(lane, door)
+
+  if @lanes[lane].cells.size < 2 { return false }
+  @lanes[lane].twin = @lanes.size
+  @lanes.push(Lane { door, cells: @lanes[lane].cells.reversed(), twin: lane })
+  true
+}
+
+// Both lanes keep their numbers and their first cells, so a shuttle in either stays where it is.
+fn Tunnels.join(edit self, one: Int, other: Int) -> Bool {
+  proved require @lanes.get(other)?.cells.last() is some(end) and @ends_beside(one, end)
+
+  cells = @lanes[one].cells + @lanes[other].cells.reversed()
+  @lanes[other] = Lane { door: @lanes[other].door, cells: cells.reversed(), twin: one }
+  @lanes[one] = Lane { door: @lanes[one].door, cells, twin: other }
+  true
+}
