@@ -3,6 +3,8 @@
 import ./calendar
 import ./cell { Cell }
 import ./cheese { Cheese }
+import ./shelf { Shelf }
+import ./tunnels { Lane, Tunnels }
 
 // `from` is where the wheel was when this tick began, and `before` is where it was a tick earlier.
 // One that isn't shelved is on a shuttle or a ramp.
@@ -83,12 +85,68 @@ pub fn Stock.ship(edit self, at: Cell) -> Wheel? {
   @wheels.swap_remove(at)
 }
 
-pub fn Stock.set_shelved(edit self, at: Cell, is_shelved: Bool) {
-  claim every cell, wheel in old @wheels {
-    @wheels.get(cell) == (if cell == at { Wheel { ..wheel, is_shelved } } else { wheel })
+pub fn Stock.shelved_at(self, cell: Cell) -> Cheese? {
+  wheel = try @wheels.get(cell)
+  if wheel.is_shelved { wheel.cheese } else { none }
+}
+
+// There's one for each lane, in the same order.
+pub fn Stock.shelves(self, tunnels: Tunnels) -> List<Shelf> {
+  tunnels.lanes.map(lane => @shelf(lane))
+}
+
+fn Stock.shelf(self, lane: Lane) -> Shelf {
+  claim result.dues.size == lane.cells.size and result.is_through == (lane.twin is not none)
+  claim every depth, cell in lane.cells { result.dues[depth] == @shelved_at(cell)?.due }
+
+  Shelf { dues: lane.cells.map(cell => @shelved_at(cell)?.due), is_through: lane.is_through() }
+}
+
+// Sets down the wheel that's been carried to this depth of a lane, if that's still a fair place for
+// it. This is the only way that a wheel gets shelved.
+pub fn Stock.shelve(edit self, tunnels: Tunnels, lane: Int, depth: Int) -> Bool {
+  require 0 <= lane < tunnels.lanes.size and 0 <= depth < tunnels.lanes[lane].cells.size
+  spec cell = tunnels.lanes[lane].cells[depth]
+  claim result
+    == old (@wheels.get(cell) is some(wheel)
+      and shelf.is_fair(@shelves(tunnels), lane, wheel.cheese.due))
+  claim every at, wheel in old @wheels {
+    @wheels.get(at) == Wheel { ..wheel, is_shelved: wheel.is_shelved or (result and at == cell) }
   }
 
-  if edit @wheels.get(at) is some(wheel) { wheel.is_shelved = is_shelved }
+  // Nothing is buried in a dead end while a whole gallery stands empty.
+  claim if result and not tunnels.lanes[lane].is_through() and old @has_empty_lane(tunnels) {
+    every behind in tunnels.lanes[lane].cells {
+      if (old self).shelved_at(behind) is some(other) and @shelved_at(cell) is some(cheese) {
+        cheese.due <= other.due
+      }
+    }
+  }
+
+  spot = tunnels.lanes[lane].cells[depth]
+  carried = @wheels.get(spot) else return false
+  if not shelf.allowed_lanes(@shelves(tunnels), carried.cheese.due).has(lane) { return false }
+
+  prove if @has_empty_lane(tunnels) {
+    not @shelf(tunnels.lanes[lane]).is_in_front_of_sooner(carried.cheese.due)
+  }
+
+  @wheels[spot] = Wheel { ..carried, is_shelved: true }
+  true
+}
+
+spec fn Stock.has_empty_lane(self, tunnels: Tunnels) -> Bool {
+  any lane in tunnels.lanes {
+    every cell in lane.cells { not @wheels.has(cell) }
+  }
+}
+
+pub fn Stock.lift(edit self, at: Cell) {
+  claim every cell, wheel in old @wheels {
+    @wheels.get(cell) == Wheel { ..wheel, is_shelved: wheel.is_shelved and cell != at }
+  }
+
+  if edit @wheels.get(at) is some(wheel) { wheel.is_shelved = false }
 }
 
 pub fn Stock.order(edit self, at: Cell) {

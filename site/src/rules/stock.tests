@@ -30,3 +30,15 @@ test "a Gouda can leave after three days, and not a tick sooner, even if it's or
   expect stock.ship(Cell(0, 0))?.cheese.due == 3 * calendar.day
   expect stock.wheels.size == 0
 }
+
+test "a place that was fair is refused once a new gallery would avoid burying" {
+  var tunnels = Tunnels(), stock = stock_with([Cell(11, 5)])
+  expect tunnels.cut(Cell(13, 5), Cell(12, 5)) and tunnels.cut(Cell(12, 5), Cell(11, 5))
+  expect stock.shelve(tunnels, 0, 1)
+  expect stock.receive(Cell(12, 5), Cheese { ..gouda, due: gouda.due + 1 })
+
+  var roomier = copy tunnels
+  expect roomier.cut(Cell(30, 9), Cell(31, 9))
+  expect not stock.shelve(roomier, 0, 0)
+  expect stock.shelve(tunnels, 0, 0)
+}

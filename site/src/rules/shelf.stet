@@ -1,0 +1,56 @@
+// What it means to bury a wheel, and where a wheel may be put.
+
+// A lane as a shuttle sees it from the door: when the wheel in each cell is due, if there is one.
+pub data Shelf { dues: List<Int?>, is_through: Bool = false }
+
+pub fn Shelf.has_room(self) -> Bool { @dues.size > 0 and @dues[0] is none }
+
+// Whether the wheel at this depth could leave in its turn by the gallery's other door.
+fn Shelf.has_back_way(self, depth: Int, due: Int) -> Bool {
+  @is_through and @dues[depth..].all(other => (other else due) <= due)
+}
+
+// Whether a wheel that's brought in at this door would stand in the way of one that's due sooner.
+pub fn Shelf.would_bury(self, due: Int) -> Bool {
+  claim result == @is_in_front_of_sooner(due)
+
+  for depth, held in @dues {
+    if held is some(sooner) and sooner < due and not @has_back_way(depth, sooner) { return true }
+  }
+
+  false
+}
+
+// The same question, as the claims ask it. A wheel's front is its way out, so in a through gallery
+// this door only counts if a later wheel blocks the other.
+pub spec fn Shelf.is_in_front_of_sooner(self, due: Int) -> Bool {
+  any i in 0..@dues.size {
+    @dues[i] is some(sooner)
+      and sooner < due
+      and (not @is_through or any j in i..@dues.size { @dues[j] is some(later) and later > sooner })
+  }
+}
+
+// Whether each way out for the wheel at this depth is blocked by one that's due later.
+pub fn Shelf.is_buried(self, depth: Int) -> Bool {
+  due = @dues[depth] else return false
+  @dues[..depth].any(other => (other else due) > due) and not @has_back_way(depth, due)
+}
+
+// The lanes that may take a wheel: those where it buries nothing or, failing that, any with room.
+pub fn allowed_lanes(shelves: [Shelf], due: Int) -> List<Int> {
+  claim every lane in 0..shelves.size { result.has(lane) == is_fair(shelves, lane, due) }
+
+  // However crowded the cave is, a wheel isn't left with nowhere to go while there's room.
+  claim result.is_empty() == not shelves.any(shelf => shelf.has_room())
+
+  roomy = List.filled_by(shelves.size, lane => Int(lane)).filter(lane => shelves[lane].has_room())
+  harmless = roomy.filter(lane => not shelves[lane].would_bury(due))
+  if harmless.is_empty() { roomy } else { harmless }
+}
+
+// A wheel is never put in front of one due sooner while any gallery would avoid that.
+pub spec fn is_fair(shelves: [Shelf], lane: Int, due: Int) -> Bool {
+  can_avoid = any other in shelves { other.has_room() and not other.is_in_front_of_sooner(due) }
+  shelves[lane].has_room() and not (shelves[lane].is_in_front_of_sooner(due) and can_avoid)
+}
