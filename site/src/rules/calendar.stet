@@ -2,3 +2,5 @@
 
 pub const hour = 24
 pub const day = 24 * hour
+
+pub fn hour_of(now: Int) -> Int { now.floor_mod(day) / hour }

@@ -54,3 +54,15 @@ pub spec fn is_fair(shelves: [Shelf], lane: Int, due: Int) -> Bool {
   can_avoid = any other in shelves { other.has_room() and not other.is_in_front_of_sooner(due) }
   shelves[lane].has_room() and not (shelves[lane].is_in_front_of_sooner(due) and can_avoid)
 }
+
+pub fn Shelf.buried_count(self) -> Int {
+  var count = 0
+  for depth in 0..@dues.size {
+    if @is_buried(depth) { count += 1 }
+  }
+
+  count
+}
+
+// The dues of the wheels that it holds, from the door inward.
+pub fn Shelf.held(self) -> List<Int> { @dues.filter_map(due => due) }
