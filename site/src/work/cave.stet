@@ -1,0 +1,38 @@
+// The whole working cave, which moves on a tick at a time.
+import ../rules/layout
+import ../rules/stock { Stock }
+import ../rules/tunnels { Tunnels }
+import ./dairy
+import ./opening
+import ./rollers
+
+pub type Cave { pub readonly tunnels: Tunnels, pub readonly stock: Stock }
+
+pub fn Cave.new() -> Cave {
+  galleries = opening.galleries()
+  Cave { stock: opening.wheels(galleries), tunnels: galleries }
+}
+
+pub fn Cave.tick(edit self) {
+  @stock.tick()
+  @sell()
+  @run_rollers()
+  @make_cheese()
+}
+
+fn Cave.sell(edit self) { _ = @stock.ship(layout.hoist[layout.hoist.size - 1]) }
+
+fn Cave.run_rollers(edit self) {
+  rollers.convey(edit @stock, layout.chute)
+  rollers.convey(edit @stock, layout.hoist)
+  for number, lane in @tunnels.lanes {
+    // A through gallery is settled from just one of its doors.
+    if (lane.twin else number) >= number { rollers.settle(edit @stock, lane, []) }
+  }
+}
+
+// A wheel isn't made if the cave is crowded, or the chute has backed up to the dairy.
+fn Cave.make_cheese(edit self) {
+  made = dairy.finished_at(@stock.now, @tunnels.capacity()) else return
+  if @stock.wheels.size < dairy.most_wheels(@tunnels) { _ = @stock.receive(layout.chute[0], made) }
+}

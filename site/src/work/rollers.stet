@@ -1,0 +1,30 @@
+// The wheels that move without a shuttle: along the chute and the hoist, and down a gallery that's
+// been lengthened or joined.
+import ../rules/cell { Cell }
+import ../rules/stock { Stock }
+import ../rules/tunnels { Lane }
+
+pub fn convey(edit stored: Stock, ramp: [Cell]) {
+  for step in reverse 1..ramp.size { _ = stored.move(ramp[step - 1], ramp[step]) }
+}
+
+// A gallery's floor slopes to its back, or to its middle if both ends are open. So the free room is
+// always by a door. Wheels keep clear of the cells in `blocked`, which have shuttles in them.
+pub fn settle(edit stored: Stock, lane: Lane, blocked: [Cell]) {
+  free = lane.cells.count(at => stored.shelved_at(at) is none)
+  var goal = if lane.is_through() { free / 2 } else { free }
+  for depth in shelved_depths(stored, lane) {
+    (from, to) = (lane.cells[depth], lane.cells[depth + (goal - depth).clamp(-1, 1)])
+    if from != to and not blocked.has(from) and not blocked.has(to) { _ = stored.move(from, to) }
+    goal += 1
+  }
+}
+
+fn shelved_depths(stored: Stock, lane: Lane) -> List<Int> {
+  var depths = List<Int>()
+  for depth, at in lane.cells {
+    if stored.shelved_at(at) is not none { depths.push(depth) }
+  }
+
+  depths
+}
