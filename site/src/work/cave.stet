@@ -2,20 +2,30 @@
 import ../rules/layout
 import ../rules/stock { Stock }
 import ../rules/tunnels { Tunnels }
+import ./crew { Crew }
 import ./dairy
 import ./opening
 import ./rollers
 
-pub type Cave { pub readonly tunnels: Tunnels, pub readonly stock: Stock }
+pub type Cave {
+  pub readonly tunnels: Tunnels,
+  pub readonly stock: Stock,
+  pub readonly crew: Crew = Crew(),
+}
 
 pub fn Cave.new() -> Cave {
   galleries = opening.galleries()
   Cave { stock: opening.wheels(galleries), tunnels: galleries }
 }
 
+pub fn Cave.buried_count(self) -> Int {
+  @stock.shelves(@tunnels).sum(shelf => shelf.buried_count())
+}
+
 pub fn Cave.tick(edit self) {
   @stock.tick()
   @sell()
+  @crew.tick(edit @stock, @tunnels)
   @run_rollers()
   @make_cheese()
 }
@@ -25,9 +35,10 @@ fn Cave.sell(edit self) { _ = @stock.ship(layout.hoist[layout.hoist.size - 1]) }
 fn Cave.run_rollers(edit self) {
   rollers.convey(edit @stock, layout.chute)
   rollers.convey(edit @stock, layout.hoist)
+  blocked = @crew.footprint()
   for number, lane in @tunnels.lanes {
     // A through gallery is settled from just one of its doors.
-    if (lane.twin else number) >= number { rollers.settle(edit @stock, lane, []) }
+    if (lane.twin else number) >= number { rollers.settle(edit @stock, lane, blocked) }
   }
 }
 

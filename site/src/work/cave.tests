@@ -2,8 +2,51 @@ import ../rules/calendar { hour }
 import ../rules/cell { Cell }
 import ../rules/cheese
 
+// Every tick of every test here is watched for what the proofs leave out.
 fn run(edit cave: Cave, ticks: Int) {
-  for _ in 0..ticks { cave.tick() }
+  for _ in 0..ticks {
+    before = copy cave.stock
+    cave.tick()
+    expect_nothing_collides(cave)
+    for at, wheel in cave.stock.wheels {
+      if wheel.is_shelved and wheel.from != at { expect_same_gallery(cave, wheel.from, at) }
+      if wheel.is_shelved and before.shelved_at(wheel.from) is none {
+        expect_fair(cave.tunnels, before, at, wheel.cheese.due)
+      }
+    }
+  }
+}
+
+fn expect_nothing_collides(cave: Cave) {
+  for one in cave.crew.shuttles {
+    expect one.at == one.from or one.at.is_beside(one.from)
+    expect cave.crew.shuttles.count(other => other.at == one.at or other.from == one.at) == 1
+  }
+
+  for at, wheel in cave.stock.wheels {
+    is_on_ramp = layout.chute.has(at) or layout.hoist.has(at)
+    expect wheel.is_shelved or is_on_ramp or cave.crew.shuttles.any(one => one.at == at)
+  }
+}
+
+fn expect_same_gallery(cave: Cave, from: Cell, to: Cell) {
+  expect cave.tunnels.lanes.any(
+    lane => ((lane.cells.find(from) else -9) - (lane.cells.find(to) else -99)).abs() == 1
+  )
+}
+
+// This goes by the wheels' cells, and not by the shelves that the rule is given.
+fn expect_fair(galleries: Tunnels, before: Stock, at: Cell, due: Int) {
+  chosen =
+    galleries.lanes.first_where(lane => lane.cells.has(at)) else panic("shelved in no gallery")
+  if chosen.is_through() { return }
+  depth = chosen.cells.find(at) else panic("it was just found")
+  expect chosen.cells[..depth].all(ahead => before.shelved_at(ahead) is none)
+  harmless = galleries.lanes.filter(
+    lane => before.shelved_at(lane.cells[0]) is none
+      and lane.cells.all(other => (before.shelved_at(other)?.due else due) >= due)
+  )
+  expect harmless.is_empty() or harmless.has(chosen)
 }
 
 fn ids_in(cave: Cave, lane: Int) -> List<Int?> {
@@ -44,4 +87,43 @@ test "wheels roll to the middle of a gallery that's open at both ends" {
   expect cave.tunnels.cut(Cell(9, 4), Cell(9, 5))
   run(edit cave, hour)
   expect ids_in(cave, 0) == [none, none, none, 1, 0, none, none, none]
+}
+
+test "the shuttles dig out the cheese at the back, and then go to bed" {
+  var cave = small_cave([[0, 9, 8], []], 19 * hour)
+  run(edit cave, 10 * hour)
+  expect cave.stock.shipped == 1
+  expect cave.stock.wheels.values().map(wheel => wheel.id).sorted() == [1, 2]
+  expect cave.stock.wheels.all((_, wheel) => wheel.is_shelved)
+  expect cave.crew.shuttles.all(one => one.at == one.bay)
+}
+
+test "over a fortnight, cheese keeps coming and going, few are buried and none is a day late" {
+  set_time_limit(120s)
+  var cave = Cave(), buried_hours = 0
+  for _ in 0..14 * 24 {
+    run(edit cave, hour)
+    expect cave.stock.wheels.all((_, wheel) => cave.stock.now - wheel.cheese.due < calendar.day)
+    expect cave.stock.wheels.size > 100
+    buried_hours += cave.buried_count()
+  }
+
+  expect cave.stock.shipped > 14 * 20
+  expect buried_hours / (14 * 24) < 10
+}
+
+test "a buried wheel is left alone by day, and uncovered in the quiet hours" {
+  var cave = small_cave([[5, 8, 9], [9]], 18 * hour)
+  run(edit cave, hour - 1)
+  expect cave.crew.shuttles.all(one => one.at == one.bay)
+  run(edit cave, 10 * hour)
+  expect cave.buried_count() == 0
+  expect cave.stock.wheels.count((_, wheel) => wheel.is_shelved) == 4
+}
+
+test "a nearly empty gallery is cleared overnight" {
+  var cave = small_cave([[5], [9, 8]], 19 * hour)
+  run(edit cave, 9 * hour)
+  expect ids_in(cave, 1) == [none, 0, 2, 1]
+  expect cave.crew.shuttles.all(one => one.at == one.bay)
 }

@@ -14,10 +14,18 @@ pub fn best_lane(shelves: [Shelf], due: Int, delays: [Int]) -> Int? {
 // those that aren't due for a long time, for the wheels that can go nowhere else.
 fn misfit(candidate: Shelf, due: Int) -> Int {
   held = candidate.held()
-  neighbor = (if candidate.is_through { held.first() } else { held.min() }) else return 8 * day
+  neighbor = (if candidate.is_through { held.first() } else { held.min() }) else return 12 * day
+  (neighbor - due).abs() + extra_digging(candidate, due)
+}
 
-  // A gallery that's out of order will have to be dug out, along with whatever is added to it.
-  (neighbor - due).abs() + (if candidate.buried_count() > 0 { 9 * day } else { 0 })
+// A wheel that has to bury others should add few to those that are buried already. One that needn't
+// should keep out of an untidy gallery, where it would be dug out with the rest.
+fn extra_digging(candidate: Shelf, due: Int) -> Int {
+  if candidate.would_bury(due) {
+    return (candidate.held().count(other => other < due) - candidate.buried_count()) * day
+  }
+
+  if candidate.buried_count() > 0 { 14 * day } else { 0 }
 }
 
 test "a wheel goes to the closest fit, and spares empty and untidy galleries" {

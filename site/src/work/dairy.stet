@@ -4,8 +4,12 @@ import ../rules/calendar { day, hour }
 import ../rules/cheese { Cheese, Kind }
 import ../rules/tunnels { Tunnels }
 
+const seed = 3
 const ticks_per_batch = 2 * hour
 const ticks_per_wheel = 6
+
+// Each batch is promised to one of the day's markets.
+const market_hours = [7, 9, 11, 13]
 
 // The wheel that's finished at this tick. A batch's wheels are alike, and a larger cave gets larger
 // batches.
@@ -14,17 +18,17 @@ pub fn finished_at(now: Int, capacity: Int) -> Cheese? {
   if not (6 <= calendar.hour_of(now) < 18) or into_batch % ticks_per_wheel != 0 { return none }
 
   made = now - into_batch
-  var rng = random.new(made)
-  batch_size = capacity / 40 + rng.between(-2, 2)
+  var rng = random.stream(seed, made)
+  batch_size = capacity / 34 + rng.between(-2, 2)
   if into_batch / ticks_per_wheel >= batch_size { return none }
 
   kind = Kind.all[rng.below(Kind.all.size)]
   due_day = made.floor_div(day) + kind.days_to_ripen + rng.between(1, 2)
-  Cheese { kind, made, due: due_day * day + rng.between(6, 15) * hour }
+  Cheese { kind, made, due: due_day * day + market_hours[rng.below(market_hours.size)] * hour }
 }
 
 // The dairy stops at this many wheels. That leaves room to dig out the longest gallery.
 pub fn most_wheels(tunnels: Tunnels) -> Int {
   longest = tunnels.lanes.map(lane => lane.cells.size).max() else 0
-  min(tunnels.capacity() * 7 / 8, tunnels.capacity() - longest)
+  min(tunnels.capacity() * 5 / 6, tunnels.capacity() - longest)
 }

@@ -8,7 +8,7 @@ import ../rules/tunnels { Tunnels }
 import ./choice
 import ./dairy
 
-pub const time = 8 * hour
+pub const time = 7 * hour
 
 // Each gallery is its door, and then a letter for each step left, right, up or down.
 const plans: List<(Cell, Text)> = [

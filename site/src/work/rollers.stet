@@ -9,13 +9,13 @@ pub fn convey(edit stored: Stock, ramp: [Cell]) {
 }
 
 // A gallery's floor slopes to its back, or to its middle if both ends are open. So the free room is
-// always by a door. Wheels keep clear of the cells in `blocked`, which have shuttles in them.
+// always by a door. Wheels don't roll into the cells in `blocked`, which have shuttles in them.
 pub fn settle(edit stored: Stock, lane: Lane, blocked: [Cell]) {
   free = lane.cells.count(at => stored.shelved_at(at) is none)
   var goal = if lane.is_through() { free / 2 } else { free }
   for depth in shelved_depths(stored, lane) {
     (from, to) = (lane.cells[depth], lane.cells[depth + (goal - depth).clamp(-1, 1)])
-    if from != to and not blocked.has(from) and not blocked.has(to) { _ = stored.move(from, to) }
+    if from != to and not blocked.has(to) { _ = stored.move(from, to) }
     goal += 1
   }
 }

@@ -1,0 +1,40 @@
+// The shuttles together: who moves first, and how many are awake.
+import ../rules/cell { Cell }
+import ../rules/layout
+import ../rules/stock { Stock }
+import ../rules/tunnels { Tunnels }
+import ./jobs { Board }
+import ./shuttle { Shuttle, Surroundings }
+
+pub type Crew { pub readonly shuttles: List<Shuttle> }
+
+pub fn Crew.new() -> Crew { Crew { shuttles: layout.bays.map(bay => Shuttle(bay)) } }
+
+// The cells that shuttles are in, or on their way out of.
+pub fn Crew.footprint(self) -> List<Cell> {
+  @shuttles.map(one => one.at) + @shuttles.map(one => one.from)
+}
+
+pub fn Crew.tick(edit self, edit stored: Stock, galleries: Tunnels) {
+  for edit one in @shuttles { (one.before, one.from) = (one.from, one.at) }
+
+  board = Board(stored, galleries)
+  work = board.wheels_to_move() + layout.chute.count(at => stored.wheels.has(at))
+  for number in @turns() {
+    var one = @shuttles[number]
+    is_needed = work > @shuttles.count(other => other != one and is_free(other, stored))
+    one.act(edit stored, Surroundings { galleries, board, crew: @shuttles }, is_needed)
+    @shuttles[number] = one
+  }
+}
+
+// Those on the track go last, so that they give way to one that's coming out of a gallery.
+fn Crew.turns(self) -> List<Int> {
+  List
+    .filled_by(@shuttles.size, number => Int(number))
+    .sorted_by(number => @shuttles[number].state == :circling)
+}
+
+fn is_free(one: Shuttle, stored: Stock) -> Bool {
+  one.state != :parked and one.load(stored) is none
+}
