@@ -1,5 +1,6 @@
 // The cave's time is counted in ticks. In one tick, a thing can move by one cell.
 
+pub const ticks_per_second = 6
 pub const hour = 30
 pub const day = 24 * hour
 

@@ -1,0 +1,58 @@
+import test_tabs { BrowserTab, TestColor, css, open_blank_tab, open_tab, wait }
+
+with test_tabs
+
+// The tab draws only when a test looks, since its GPU is slow.
+fn open_cave(width: Int = 920, height: Int = 600) -> BrowserTab {
+  tab = open_blank_tab()
+  tab.add_gpu()
+  tab.resize(width, height)
+  tab.set_frame_rate(5)
+  tab.visit("/")
+  look(tab)
+  tab
+}
+
+fn look(tab: BrowserTab) {
+  tab.set_gpu_drawing(true)
+  wait(400ms)
+  tab.set_gpu_drawing(false)
+}
+
+// Where a place in the world is on the canvas, which shows 46 by 26.5 cells around (21.5, 6.75).
+fn pixel_of(tab: BrowserTab, x: F64, y: F64) -> (F64, F64) {
+  frame = tab.bounding_box(css("canvas"))
+  scale = min(frame.width / 46.0, frame.height / 26.5)
+  (frame.width / 2.0 + (x - 21.5) * scale, frame.height / 2.0 + (y - 6.75) * scale)
+}
+
+fn color(tab: BrowserTab, x: F64, y: F64) -> TestColor {
+  (left, top) = pixel_of(tab, x, y)
+  tab.color_at(css("canvas"), left, top)
+}
+
+fn brightness(seen: TestColor) -> Int { seen.r + seen.g + seen.b }
+
+test "the first screen has a sky, a meadow, and a track and galleries in the rock" {
+  set_time_limit(120s)
+  tab = open_cave()
+  (sky, meadow, rock) = (color(tab, 17.0, -5.8), color(tab, 15.0, -0.7), color(tab, 35.0, 15.0))
+  expect sky.b > sky.r and sky.b > 120
+  expect meadow.g > meadow.b + 30
+  expect brightness(color(tab, 17.0, 17.0)) < brightness(rock)
+  expect brightness(color(tab, 22.0, 16.21)) > brightness(color(tab, 22.0, 16.0)) + 60
+}
+
+test "night falls" {
+  set_time_limit(120s)
+  tab = open_cave()
+  wait(85s)
+  look(tab)
+  expect brightness(color(tab, 17.0, -5.8)) < 180
+}
+
+test "the page says so if there's no GPU" {
+  tab = open_tab("/")
+  wait(100ms)
+  expect tab.is_visible("This page needs WebGPU.")
+}
