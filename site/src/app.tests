@@ -1,4 +1,5 @@
 import test_tabs { BrowserTab, TestColor, css, open_blank_tab, open_tab, wait }
+import ./work/cave { Cave }
 
 with test_tabs
 
@@ -55,4 +56,22 @@ test "the page says so if there's no GPU" {
   tab = open_tab("/")
   wait(100ms)
   expect tab.is_visible("This page needs WebGPU.")
+}
+
+test "each wheel is drawn in its place, pale when it's young, and colored and sealed when it's ripe" {
+  set_time_limit(120s)
+  (tab, opening) = (open_cave(), Cave())
+  now = opening.stock.now
+  for at in opening.tunnels.lanes.flat_map(lane => lane.cells) {
+    (x, y) = (F64(at.x), F64(at.y))
+    rind = color(tab, x - 0.2, y - 0.1)
+    expect (rind.r > 125) == opening.stock.wheels.has(at)
+    one = opening.stock.shelved_at(at) else continue
+    seal = color(tab, x, y)
+    expect (seal.g > seal.r) == one.is_ripe(now)
+    if (now - one.made) * 4 < one.ripe_at() - one.made { expect rind.b > 130 }
+    if one.is_ripe(now) {
+      expect rind.b < 120 and (rind.g * 2 < rind.r) == (one.kind == :mimolette)
+    }
+  }
 }

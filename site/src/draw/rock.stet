@@ -9,7 +9,7 @@ import ./sky { Conditions }
 pub fn color_at(at: Vec2, near: Distances, glow: Rgb, now: Conditions) -> Rgb {
   wall = near.to_wall() + (noise(at * 3.3) - 0.5) * 0.06
   light =
-    rgb(0.2, 0.18, 0.2) * edge_shadow(at) + now.daylight() * exp((ground - at.y) * 0.6) * 0.6 + glow
+    rgb(0.25, 0.19, 0.15) * edge_shadow(at) + now.daylight() * exp((ground - at.y) * 0.6) * 0.6 + glow
   lip = smoothstep(0.09, 0, wall) * 0.9
 
   var paint = Paint { softness: now.pixel, color: (earth(at) * light * (1 + lip)).opaque() }
@@ -59,7 +59,7 @@ fn ammonite(at: Vec2) -> F32 {
 }
 
 fn back_wall(at: Vec2, near: Distances, wall: F32) -> Rgb {
-  stone = rgb(0.03, 0.018, 0.012).mix(rgb(0.075, 0.045, 0.026), smoothstep(0.7, 0.4, near.track))
+  stone = rgb(0.045, 0.026, 0.015).mix(rgb(0.075, 0.045, 0.026), smoothstep(0.7, 0.4, near.track))
   stone * (0.25 + smoothstep(0, -0.3, wall) * 0.75) * (0.8 + noise(at * 5) * 0.4)
 }
 
