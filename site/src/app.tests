@@ -75,3 +75,18 @@ test "each wheel is drawn in its place, pale when it's young, and colored and se
     }
   }
 }
+
+// A shuttle's enamel shows at its top left corner, even when it's carrying a wheel.
+fn has_shuttle(tab: BrowserTab, x: F64, y: F64) -> Bool {
+  seen = color(tab, x - 0.39, y - 0.21)
+  seen.b > seen.r + 25 and seen.g > seen.r + 25
+}
+
+test "the shuttles leave their bays for the morning's work" {
+  set_time_limit(120s)
+  tab = open_cave()
+  expect has_shuttle(tab, 27.0, 1.0)
+  wait(25s)
+  look(tab)
+  expect not has_shuttle(tab, 27.0, 1.0)
+}

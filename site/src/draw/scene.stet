@@ -8,6 +8,7 @@ import ./glow { Glow }
 import ./passages { Distances }
 import ./rock
 import ./shapes { ground }
+import ./shuttles
 import ./sky { Conditions }
 import ./wheels
 
@@ -16,8 +17,10 @@ pub fn draw(canvas: HTMLCanvasElement, world: Cave, phase: F32, camera: Camera2d
   var frame = Frame.new(canvas)
   now = Conditions(F64(world.stock.now) + phase, camera.size.y / F32(frame.height))
   cheeses = wheels.figures(world.stock, phase, now)
+  carriers = shuttles.figures(world.crew, phase, now)
   hollows = draw_hollows(edit frame, world, camera)
-  light = draw_light(edit frame, cheeses.map(one => one.glow()), camera)
+  light =
+    draw_light(edit frame, cheeses.map(one => one.glow()) + carriers.map(one => one.glow()), camera)
 
   frame.render_to_screen(black, (edit pass) => {
     pass.camera = camera
@@ -26,6 +29,13 @@ pub fn draw(canvas: HTMLCanvasElement, world: Cave, phase: F32, camera: Camera2d
       if at.y < ground { return sky.color_at(at, now) }
       rock.color_at(at, Distances(hollows.sample(pixel.uv)), light.sample(pixel.uv).rgb(), now)
     })
+
+    pass.draw_quads(
+      gpu.Buffer.of(carriers),
+      :premultiplied,
+      one => one.quad(),
+      (pixel, one) => one.color_at(pixel.position_2d(), now),
+    )
 
     pass.draw_quads(
       gpu.Buffer.of(cheeses),
