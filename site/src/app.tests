@@ -32,24 +32,30 @@ fn color(tab: BrowserTab, x: F64, y: F64) -> TestColor {
   tab.color_at(css("canvas"), left, top)
 }
 
+fn is_red(seen: TestColor) -> Bool { seen.r > 120 and seen.r > seen.g * 2 }
+
 fn brightness(seen: TestColor) -> Int { seen.r + seen.g + seen.b }
 
-test "the first screen has a sky, a meadow, and a track and galleries in the rock" {
+test "the first screen has a sky, a village, and a track and galleries in the rock" {
   set_time_limit(120s)
   tab = open_cave()
   (sky, meadow, rock) = (color(tab, 17.0, -5.8), color(tab, 15.0, -0.7), color(tab, 35.0, 15.0))
   expect sky.b > sky.r and sky.b > 120
   expect meadow.g > meadow.b + 30
+  expect is_red(color(tab, 5.0, -3.33))                               // The dairy's roof.
+  expect color(tab, 37.45, -2.5).r > color(tab, 37.45, -2.5).b + 150  // The shop's sign.
+  expect color(tab, 17.2, -1.06).r > color(tab, 17.2, -1.06).g        // A cow.
   expect brightness(color(tab, 17.0, 17.0)) < brightness(rock)
   expect brightness(color(tab, 22.0, 16.21)) > brightness(color(tab, 22.0, 16.0)) + 60
 }
 
-test "night falls" {
+test "night falls, and the dairy's windows light up" {
   set_time_limit(120s)
   tab = open_cave()
   wait(85s)
   look(tab)
   expect brightness(color(tab, 17.0, -5.8)) < 180
+  expect color(tab, 6.1, -1.15).r > 230
 }
 
 test "the page says so if there's no GPU" {

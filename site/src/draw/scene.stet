@@ -10,6 +10,7 @@ import ./rock
 import ./shapes { ground }
 import ./shuttles
 import ./sky { Conditions }
+import ./village
 import ./wheels
 
 // `phase` is how much of the present tick has passed.
@@ -39,6 +40,12 @@ pub fn draw(canvas: HTMLCanvasElement, world: Cave, phase: F32, camera: Camera2d
 
     pass.draw_quads(
       gpu.Buffer.of(cheeses),
+      :premultiplied,
+      one => one.quad(),
+      (pixel, one) => one.color_at(pixel.position_2d(), now),
+    )
+    pass.draw_quads(
+      gpu.Buffer.of(village.props),
       :premultiplied,
       one => one.quad(),
       (pixel, one) => one.color_at(pixel.position_2d(), now),
