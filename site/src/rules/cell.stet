@@ -14,3 +14,10 @@ expect Cell(3, 4).is_beside(Cell(3, 5)) and Cell(3, 4).is_beside(Cell(2, 4))
 expect not Cell(3, 4).is_beside(Cell(4, 5)) and not Cell(3, 4).is_beside(Cell(3, 4))
 
 pub fn Cell.shifted(self, across: Int, down: Int) -> Cell { Cell(@x + across, @y + down) }
+
+// Left and right come first, so that a search prefers to run level.
+pub fn Cell.neighbors(self) -> List<Cell> {
+  [@shifted(-1, 0), @shifted(1, 0), @shifted(0, -1), @shifted(0, 1)]
+}
+
+pub fn Cell.distance_squared(self, other: Cell) -> Int { (@x - other.x).pow(2) + (@y - other.y).pow(2) }

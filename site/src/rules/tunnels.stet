@@ -48,6 +48,15 @@ pub fn Tunnels.cut(edit self, from: Cell, to: Cell) -> Bool {
   @lengthen(lane, to)
 }
 
+// Cuts from each cell to the next for as long as it can, and returns how many cells it reached.
+pub fn Tunnels.cut_along(edit self, route: [Cell]) -> Int {
+  for step in 1..route.size {
+    if not @cut(route[step - 1], route[step]) { return step }
+  }
+
+  route.size
+}
+
 spec fn Tunnels.ends_beside(self, lane: Int, cell: Cell) -> Bool {
   @lanes.get(lane)?.cells.last() is some(end) and end.is_beside(cell)
 }

@@ -1,9 +1,11 @@
 // The whole working cave, which moves on a tick at a time.
+import ../rules/cell { Cell }
 import ../rules/layout
 import ../rules/stock { Stock }
 import ../rules/tunnels { Tunnels }
 import ./crew { Crew }
 import ./dairy
+import ./drill { Drill }
 import ./opening
 import ./rollers
 
@@ -11,6 +13,7 @@ pub type Cave {
   pub readonly tunnels: Tunnels,
   pub readonly stock: Stock,
   pub readonly crew: Crew = Crew(),
+  pub readonly drills: List<Drill> = [],
 }
 
 pub fn Cave.new() -> Cave {
@@ -22,15 +25,33 @@ pub fn Cave.buried_count(self) -> Int {
   @stock.shelves(@tunnels).sum(shelf => shelf.buried_count())
 }
 
+pub fn Cave.carve(edit self, route: [Cell]) {
+  if route.size > 1 { @drills.push(Drill { route }) }
+}
+
+// The galleries as they'll be when all the drilling is done.
+pub fn Cave.planned(self) -> Tunnels {
+  var planned = copy @tunnels
+  for one in @drills { _ = planned.cut_along(one.route) }
+  planned
+}
+
 pub fn Cave.tick(edit self) {
   @stock.tick()
   @sell()
+  @run_drills()
   @crew.tick(edit @stock, @tunnels)
   @run_rollers()
   @make_cheese()
 }
 
 fn Cave.sell(edit self) { _ = @stock.ship(layout.hoist[layout.hoist.size - 1]) }
+
+// Routes are drilled in the order they were drawn, since one may go on from another.
+fn Cave.run_drills(edit self) {
+  if not @drills.is_empty() { @drills[0].tick(edit @tunnels) }
+  @drills.retain(one => not one.is_done())
+}
 
 fn Cave.run_rollers(edit self) {
   rollers.convey(edit @stock, layout.chute)

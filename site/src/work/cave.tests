@@ -127,3 +127,21 @@ test "a nearly empty gallery is cleared overnight" {
   expect ids_in(cave, 1) == [none, 0, 2, 1]
   expect cave.crew.shuttles.all(one => one.at == one.bay)
 }
+
+test "a new gallery is drilled a cell at a time, and is put to use" {
+  var cave = small_cave([[5, 9]], 19 * hour)
+  cave.carve([Cell(30, 9), Cell(31, 9), Cell(32, 9)])
+  expect cave.planned().capacity() == 6
+  run(edit cave, 2)
+  expect cave.tunnels.capacity() == 5
+  run(edit cave, 6 * hour)
+  expect ids_in(cave, 1) == [none, 1]
+}
+
+test "joining two ends lets the cheese at the back out, with no digging" {
+  var cave = small_cave([[0, 9, 9, 9], []], 19 * hour)
+  cave.carve([Cell(9, 4), Cell(9, 5)])
+  run(edit cave, 6 * hour)
+  expect cave.stock.shipped == 1
+  expect ids_in(cave, 0).filter_map(id => id) == [3, 2, 1]
+}

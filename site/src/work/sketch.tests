@@ -1,0 +1,37 @@
+import ./opening
+
+fn route_of(points: [Cell]) -> List<Cell> {
+  var sketch = Sketch.start(opening.galleries(), points[0]) else return []
+  for point in points { sketch.extend(point) }
+  sketch.route()
+}
+
+fn row(y: Int, from: Int, to: Int) -> List<Cell> {
+  List.filled_by(to - from + 1, i => Cell(from + i, y))
+}
+
+test "a stroke is carved from the track, whichever way it's drawn and even if it falls short" {
+  expect route_of([Cell(30, 14), Cell(36, 14)]) == row(14, 30, 36)
+  expect route_of([Cell(36, 14), Cell(30, 14)]) == row(14, 30, 36)
+  expect route_of([Cell(36, 14), Cell(32, 14)]) == row(14, 30, 36)
+  expect route_of([Cell(32, 14)]) == row(14, 30, 32)
+}
+
+test "a touch on the wall between two ends joins them" {
+  expect route_of([Cell(22, 4)]) == row(4, 21, 23)
+  expect route_of([Cell(21, 4), Cell(26, 4)]) == row(4, 21, 23)
+}
+
+test "going back rubs a stroke out" {
+  expect route_of([Cell(30, 14), Cell(36, 14), Cell(33, 14)]) == row(14, 30, 33)
+}
+
+test "a stroke stops at another gallery's side, at the edge and at the longest length" {
+  expect route_of([Cell(30, 13), Cell(32, 13), Cell(32, 5)]).last() == Cell(32, 11)
+  expect route_of([Cell(30, 14), Cell(99, 14)]).last() == Cell(43, 14)
+  expect route_of([Cell(30, 14), Cell(43, 14), Cell(43, 19)]).last() == Cell(43, 17)
+}
+
+test "nothing starts in the sky or halfway along a gallery" {
+  expect route_of([Cell(20, -3)]).is_empty() and route_of([Cell(16, 4)]).is_empty()
+}
