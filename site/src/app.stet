@@ -3,6 +3,7 @@ import browser
 import gpu
 import graphics
 import ./draw/scene
+import ./hand
 import ./world
 
 var screen: HTMLCanvasElement? = none
@@ -33,7 +34,7 @@ task play {
     last_frame = now
     graphics.resize_to_display(canvas)
     world.resize(F64(canvas.client_width), F64(canvas.client_height))
-    scene.draw(canvas, world.cave, F32(world.phase), world.viewport.camera())
+    scene.draw(canvas, world.cave, F32(world.phase), world.viewport.camera(), hand.route)
   }
 }
 
@@ -43,6 +44,12 @@ view Page() {
       role="img"
       aria-label="A cheese cave in section. Shuttles carry wheels from a dairy to galleries in the rock, and ripe ones up to a shop."
       on.mount={@screen = element}
+      on.pointerdown={hand.press(event)}
+      on.pointermove={hand.move(event)}
+      on.pointerup={hand.lift(event)}
+      on.pointercancel={hand.cancel(event)}
+      on.pointerleave={hand.forget()}
+      on.wheel={hand.scroll(event)}
     ></canvas>
     if @has_gpu == false { <p class="alert no-gpu">"This page needs WebGPU."</p> }
   </main>

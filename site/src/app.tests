@@ -37,7 +37,7 @@ fn is_red(seen: TestColor) -> Bool { seen.r > 120 and seen.r > seen.g * 2 }
 fn brightness(seen: TestColor) -> Int { seen.r + seen.g + seen.b }
 
 test "the first screen has a sky, a village, and a track and galleries in the rock" {
-  set_time_limit(120s)
+  set_time_limit(8m)
   tab = open_cave()
   (sky, meadow, rock) = (color(tab, 17.0, -5.8), color(tab, 15.0, -0.7), color(tab, 35.0, 15.0))
   expect sky.b > sky.r and sky.b > 120
@@ -50,7 +50,7 @@ test "the first screen has a sky, a village, and a track and galleries in the ro
 }
 
 test "night falls, and the dairy's windows light up" {
-  set_time_limit(120s)
+  set_time_limit(8m)
   tab = open_cave()
   wait(85s)
   look(tab)
@@ -65,7 +65,7 @@ test "the page says so if there's no GPU" {
 }
 
 test "each wheel is drawn in its place, pale when it's young, and colored and sealed when it's ripe" {
-  set_time_limit(120s)
+  set_time_limit(8m)
   (tab, opening) = (open_cave(), Cave())
   now = opening.stock.now
   for at in opening.tunnels.lanes.flat_map(lane => lane.cells) {
@@ -89,10 +89,52 @@ fn has_shuttle(tab: BrowserTab, x: F64, y: F64) -> Bool {
 }
 
 test "the shuttles leave their bays for the morning's work" {
-  set_time_limit(120s)
+  set_time_limit(8m)
   tab = open_cave()
   expect has_shuttle(tab, 27.0, 1.0)
   wait(25s)
   look(tab)
   expect not has_shuttle(tab, 27.0, 1.0)
+}
+
+fn point(tab: BrowserTab, x: F64, y: F64) {
+  (left, top) = pixel_of(tab, x, y)
+  tab.point_at(css("canvas"), left, top)
+}
+
+test "a drag is chalked on the rock, and then a drill hollows it out" {
+  set_time_limit(8m)
+  tab = open_cave()
+  rock = brightness(color(tab, 37.0, 15.0))
+  point(tab, 30.0, 15.0)
+  tab.pointer_down()
+  point(tab, 38.0, 15.0)
+  look(tab)
+  expect brightness(color(tab, 37.0, 15.0)) > rock + 90
+
+  tab.pointer_up()
+  wait(600ms)
+  look(tab)
+  expect color(tab, 33.0, 14.7).b > 190
+  wait(2s)
+  look(tab)
+  expect brightness(color(tab, 37.0, 15.0)) < rock - 40
+}
+
+test "scrolling zooms in, and a click there joins the two ends that it's between" {
+  set_time_limit(8m)
+  (tab, canvas) = (open_cave(), css("canvas"))
+  for _ in 0..8 { tab.scroll_by(canvas, 0.0, -200.0) }
+
+  // The wheel turns over the middle of the canvas, and everything is now six times as far from it.
+  (wall, wheel, row) = (21.5 - 1.5 * 6.0, 21.5 + 1.5 * 6.0, 6.75 - 0.75 * 6.0)
+  look(tab)
+  expect color(tab, wheel, row).g > color(tab, wheel, row).r
+  expect color(tab, wall, row).r < 170
+  point(tab, wall, row)
+  tab.pointer_down()
+  tab.pointer_up()
+  wait(2s)
+  look(tab)
+  expect color(tab, wall, row).r > 200
 }

@@ -1,16 +1,49 @@
 // Which part of the world the canvas shows.
-import shading { Camera2d, vec2 }
+import shading { Camera2d, Vec2, vec2 }
+import extra/gestures { Motion }
+import extra/zoomable/zoom { Extent, Zoom }
+import ./rules/cell { Cell }
 
 // The cave, with the sky above it and a margin of rock, in cells.
 const whole = Camera2d { top_left: vec2(-1.5, -6.5), size: vec2(46, 26.5) }
+const most_zoom = 6.0
 
-// The canvas's size is in the page's pixels.
-pub data Viewport { width: F64 = 1.0, height: F64 = 1.0 }
+// The canvas's size is in the page's pixels. `chosen` is none until someone pans or zooms.
+pub data Viewport { width: F64 = 1.0, height: F64 = 1.0, chosen: Zoom? = none }
 
 pub fn Viewport.camera(self) -> Camera2d {
-  size = vec2(F32(@width), F32(@height)) / F32(@cell_pixels())
-  Camera2d { top_left: whole.top_left + (whole.size - size) / 2, size }
+  top_left = @place_at(0.0, 0.0)
+  Camera2d { top_left, size: @place_at(@width, @height) - top_left }
 }
+
+pub fn Viewport.cell_at(self, x: F64, y: F64) -> Cell {
+  place = @place_at(x, y)
+  Cell(place.x.round().to_int_clamped(-999, 999), place.y.round().to_int_clamped(-999, 999))
+}
+
+pub fn Viewport.follow(edit self, motion: Motion) {
+  var moved = @current()
+  moved.follow(motion, @across(), @down(), most_zoom)
+  @chosen = moved
+}
+
+// An upright phone starts close in on the loop, where the wheels are large enough to touch.
+fn Viewport.current(self) -> Zoom {
+  @chosen else Zoom.new((1.4 * @height / @width).clamp(1.0, 2.2))
+}
+
+fn Viewport.place_at(self, x: F64, y: F64) -> Vec2 {
+  shown = @current()
+  share = vec2(
+    F32(zoom.point_at(x, shown.x, shown.scale, @across())),
+    F32(zoom.point_at(y, shown.y, shown.scale, @down())),
+  )
+  whole.top_left + share * whole.size
+}
+
+fn Viewport.across(self) -> Extent { Extent.new(@width, @cell_pixels() * whole.size.x) }
+
+fn Viewport.down(self) -> Extent { Extent.new(@height, @cell_pixels() * whole.size.y) }
 
 // The size of a cell when the whole world just fits.
 fn Viewport.cell_pixels(self) -> F64 { min(@width / whole.size.x, @height / whole.size.y) }

@@ -1,6 +1,8 @@
 // The page's state: the cave, its clock and the view of it. None of it is on the GPU, so it
 // outlasts the loss of one.
+import extra/gestures { Motion }
 import ./rules/calendar
+import ./rules/cell { Cell }
 import ./viewport { Viewport }
 import ./work/cave { Cave }
 
@@ -21,3 +23,7 @@ pub fn pass_time(seconds: F64) {
 pub fn resize(width: F64, height: F64) {
   (@viewport.width, @viewport.height) = (max(width, 1.0), max(height, 1.0))
 }
+
+pub fn move_view(motion: Motion) { @viewport.follow(motion) }
+
+pub fn carve(route: [Cell]) { @cave.carve(route) }

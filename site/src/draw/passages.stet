@@ -3,7 +3,8 @@
 import shading { Quad, Rgb, Rgba, Vec2, rgb, saturate }
 import ../rules/cell { Cell }
 import ../rules/layout
-import ../rules/tunnels { Tunnels }
+import ../work/cave { Cave }
+import ./carving
 import ./shapes { center_of, stroke }
 
 const gallery = rgb(1, 0, 0)
@@ -22,13 +23,15 @@ pub fn Distances.new(texel: Rgba) -> Distances {
 // It's negative in the open.
 pub fn Distances.to_wall(self) -> F32 { min(min(@gallery - 0.43, @ramp - 0.42), @track - 0.52) }
 
-pub fn all(galleries: Tunnels) -> List<Passage> {
+pub fn all(world: Cave, phase: F32) -> List<Passage> {
   (south_west, south_east) = (Cell(layout.west, layout.bottom), Cell(layout.east, layout.bottom))
   along([layout.intake, south_west, south_east, layout.outlet, layout.intake], track)
     + along([layout.intake, layout.intake.shifted(0, -3)], ramp)
     + along([layout.outlet, layout.outlet.shifted(0, -3)], ramp)
     + layout.bays.flat_map(bay => along([bay, bay.shifted(0, 1)], gallery))
-    + galleries.lanes.flat_map(lane => along([lane.door] + lane.cells, gallery))
+    + world.tunnels.lanes.flat_map(lane => along([lane.door] + lane.cells, gallery))
+    + carving.bits(world.drills, phase)
+      .map(bit => Passage { from: bit.from, to: bit.at, channel: gallery })
 }
 
 fn along(cells: [Cell], channel: Rgb) -> List<Passage> {

@@ -1,11 +1,14 @@
 // Draws one frame, from the back to the front.
 import browser
 import gpu
-import graphics { Frame, Texture }
+import graphics { Frame, RenderPass, Texture }
 import shading { Camera2d, black, transparent }
+import ../rules/cell { Cell }
 import ../work/cave { Cave }
+import ./carving
+import ./figure
 import ./glow { Glow }
-import ./passages { Distances }
+import ./passages { Distances, Passage }
 import ./rock
 import ./shapes { ground }
 import ./shuttles
@@ -13,54 +16,46 @@ import ./sky { Conditions }
 import ./village
 import ./wheels
 
-// `phase` is how much of the present tick has passed.
-pub fn draw(canvas: HTMLCanvasElement, world: Cave, phase: F32, camera: Camera2d) {
+// `phase` is how much of the present tick has passed, and `route` is what the pointer would carve.
+pub fn draw(canvas: HTMLCanvasElement, world: Cave, phase: F32, camera: Camera2d, route: [Cell]) {
   var frame = Frame.new(canvas)
   now = Conditions(F64(world.stock.now) + phase, camera.size.y / F32(frame.height))
   cheeses = wheels.figures(world.stock, phase, now)
   carriers = shuttles.figures(world.crew, phase, now)
-  hollows = draw_hollows(edit frame, world, camera)
-  light =
-    draw_light(edit frame, cheeses.map(one => one.glow()) + carriers.map(one => one.glow()), camera)
+  bits = carving.bits(world.drills, phase)
+  routes = world.drills.map(one => one.route) + [route]
+  glows =
+    cheeses.map(one => one.glow()) + carriers.map(one => one.glow()) + bits.map(one => one.glow())
 
+  hollows = draw_hollows(edit frame, passages.all(world, phase), camera)
+  light = draw_light(edit frame, glows, camera)
   frame.render_to_screen(black, (edit pass) => {
     pass.camera = camera
-    pass.fill(pixel => {
-      at = pixel.position_2d()
-      if at.y < ground { return sky.color_at(at, now) }
-      rock.color_at(at, Distances(hollows.sample(pixel.uv)), light.sample(pixel.uv).rgb(), now)
-    })
-
-    pass.draw_quads(
-      gpu.Buffer.of(carriers),
-      :premultiplied,
-      one => one.quad(),
-      (pixel, one) => one.color_at(pixel.position_2d(), now),
-    )
-
-    pass.draw_quads(
-      gpu.Buffer.of(cheeses),
-      :premultiplied,
-      one => one.quad(),
-      (pixel, one) => one.color_at(pixel.position_2d(), now),
-    )
-    pass.draw_quads(
-      gpu.Buffer.of(village.props),
-      :premultiplied,
-      one => one.quad(),
-      (pixel, one) => one.color_at(pixel.position_2d(), now),
-    )
+    draw_land(edit pass, hollows, light, now)
+    figure.draw(edit pass, routes.flat_map(one => carving.chalk(one, world.tunnels)), now)
+    figure.draw(edit pass, bits, now)
+    figure.draw(edit pass, carriers, now)
+    figure.draw(edit pass, cheeses, now)
+    figure.draw(edit pass, village.props, now)
   })
 }
 
-fn draw_hollows(edit frame: Frame, world: Cave, camera: Camera2d) -> Texture {
+fn draw_land(edit pass: RenderPass, hollows: Texture, light: Texture, now: Conditions) {
+  pass.fill(pixel => {
+    at = pixel.position_2d()
+    if at.y < ground { return sky.color_at(at, now) }
+    rock.color_at(at, Distances(hollows.sample(pixel.uv)), light.sample(pixel.uv).rgb(), now)
+  })
+}
+
+fn draw_hollows(edit frame: Frame, all: [Passage], camera: Camera2d) -> Texture {
   frame.render_to_texture(frame.width, frame.height, transparent, (edit pass) => {
     pass.camera = camera
     pass.draw_quads(
-      gpu.Buffer.of(passages.all(world.tunnels)),
+      gpu.Buffer.of(all),
       :max,
-      passage => passage.quad(),
-      (pixel, passage) => passage.color_at(pixel.position_2d()),
+      one => one.quad(),
+      (pixel, one) => one.color_at(pixel.position_2d()),
     )
   })
 }

@@ -3,6 +3,7 @@ import shading {
   Quad, Rgb, Rgba, Vec2, abs, direction, fract, noise, rgb, sin, smoothstep, step, vec2,
 }
 import ../rules/layout
+import ./figure { Painted }
 import ./shapes { Paint, box, disc, ground, stroke }
 import ./sky { Conditions }
 
@@ -28,22 +29,24 @@ pub const props: List<Prop> = [
   Prop { model: :cow, x: 25.9, facing: -1 },
 ]
 
-pub fn Prop.quad(self) -> Quad {
-  Quad.rectangle(vec2(@x, ground - 2.5), vec2(if @model == :headframe { 13 } else { 6 }, 5), 0)
-}
-
-pub fn Prop.color_at(self, at: Vec2, now: Conditions) -> Rgba {
-  // Each model is measured from the middle of its foot, with y running up.
-  local = vec2((at.x - @x) * @facing, ground - at.y)
-  var paint = Paint { softness: now.pixel }
-  match @model {
-    :dairy => add_dairy(edit paint, local, now)
-    :shop => add_shop(edit paint, local, now)
-    :headframe => add_headframe(edit paint, local, now.seconds)
-    :cow => add_cow(edit paint, local, now.seconds + @x * 7, now.night)
+pub Prop is Painted {
+  fn quad(self) -> Quad {
+    Quad.rectangle(vec2(@x, ground - 2.5), vec2(if @model == :headframe { 13 } else { 6 }, 5), 0)
   }
 
-  paint.color * now.daylight().opaque()
+  fn color_at(self, at: Vec2, now: Conditions) -> Rgba {
+    // Each model is measured from the middle of its foot, with y running up.
+    local = vec2((at.x - @x) * @facing, ground - at.y)
+    var paint = Paint { softness: now.pixel }
+    match @model {
+      :dairy => add_dairy(edit paint, local, now)
+      :shop => add_shop(edit paint, local, now)
+      :headframe => add_headframe(edit paint, local, now.seconds)
+      :cow => add_cow(edit paint, local, now.seconds + @x * 7, now.night)
+    }
+
+    paint.color * now.daylight().opaque()
+  }
 }
 
 // At night this cancels the daylight, so that a window shines by itself.

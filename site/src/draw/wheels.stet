@@ -5,6 +5,7 @@ import shading {
 import ../rules/calendar
 import ../rules/cheese { Cheese, Kind }
 import ../rules/stock { Stock }
+import ./figure { Painted }
 import ./glow { Glow }
 import ./motion
 import ./shapes { Paint, box }
@@ -61,26 +62,28 @@ pub fn Figure.glow(self) -> Glow {
   Glow { at: @at, reach: 3 + @gleam * 0.8, color: tint * (0.27 + @gleam * 0.4) }
 }
 
-pub fn Figure.quad(self) -> Quad { Quad.square(@at, 0.6) }
+pub Figure is Painted {
+  fn quad(self) -> Quad { Quad.square(@at, 0.6) }
 
-pub fn Figure.color_at(self, at: Vec2, now: Conditions) -> Rgba {
-  offset = (at - @at) / radius
+  fn color_at(self, at: Vec2, now: Conditions) -> Rgba {
+    offset = (at - @at) / radius
 
-  // The face turns as the wheel rolls, while the light stays at the top left.
-  face = offset.rotate(direction(@seed - @at.x))
-  out = offset.length()
-  toward_light = offset.dot(vec2(-0.55, -0.8))
-  shoulder = smoothstep(0.68, 1, out)
-  shade = (0.92 + @gleam * 0.18) * (1 + toward_light * (0.1 + shoulder * 0.4) - shoulder * 0.3)
-  mottle = (noise(face * 3 + @seed) - 0.5) * 0.3 * @ripeness
+    // The face turns as the wheel rolls, while the light stays at the top left.
+    face = offset.rotate(direction(@seed - @at.x))
+    out = offset.length()
+    toward_light = offset.dot(vec2(-0.55, -0.8))
+    shoulder = smoothstep(0.68, 1, out)
+    shade = (0.92 + @gleam * 0.18) * (1 + toward_light * (0.1 + shoulder * 0.4) - shoulder * 0.3)
+    mottle = (noise(face * 3 + @seed) - 0.5) * 0.3 * @ripeness
 
-  var paint = Paint { softness: now.pixel / radius }
-  paint.add(out - 1, @rind * (shade + mottle))
-  groove = @rind * rgb(0.55, 0.42, 0.3)
-  paint.add(abs(out - 0.74) - 0.025, groove, 0.7)
-  paint.add(max(markings(@kind, face), out - 0.7), groove, 0.3 + @ripeness * 0.3)
-  if @ripeness >= 1 { add_seal(edit paint, face) }
-  paint.color
+    var paint = Paint { softness: now.pixel / radius }
+    paint.add(out - 1, @rind * (shade + mottle))
+    groove = @rind * rgb(0.55, 0.42, 0.3)
+    paint.add(abs(out - 0.74) - 0.025, groove, 0.7)
+    paint.add(max(markings(@kind, face), out - 0.7), groove, 0.3 + @ripeness * 0.3)
+    if @ripeness >= 1 { add_seal(edit paint, face) }
+    paint.color
+  }
 }
 
 // The pattern that each kind's mold presses into it.

@@ -20,4 +20,6 @@ pub fn Cell.neighbors(self) -> List<Cell> {
   [@shifted(-1, 0), @shifted(1, 0), @shifted(0, -1), @shifted(0, 1)]
 }
 
-pub fn Cell.distance_squared(self, other: Cell) -> Int { (@x - other.x).pow(2) + (@y - other.y).pow(2) }
+pub fn Cell.distance_squared(self, other: Cell) -> Int {
+  (@x - other.x).pow(2) + (@y - other.y).pow(2)
+}
