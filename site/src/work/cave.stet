@@ -7,6 +7,7 @@ import ./crew { Crew }
 import ./dairy
 import ./drill { Drill }
 import ./opening
+import ./orders { Order, Van }
 import ./rollers
 
 pub type Cave {
@@ -14,6 +15,7 @@ pub type Cave {
   pub readonly stock: Stock,
   pub readonly crew: Crew = Crew(),
   pub readonly drills: List<Drill> = [],
+  pub readonly van: Van = Van {},
 }
 
 pub fn Cave.new() -> Cave {
@@ -23,6 +25,14 @@ pub fn Cave.new() -> Cave {
 
 pub fn Cave.buried_count(self) -> Int {
   @stock.shelves(@tunnels).sum(shelf => shelf.buried_count())
+}
+
+pub fn Cave.order(edit self, at: Cell) { @stock.order(at) }
+
+pub fn Cave.call_surprise_order(edit self) -> Order? {
+  called = try orders.surprise(@stock, @tunnels)
+  for at in called.places { @order(at) }
+  called
 }
 
 pub fn Cave.carve(edit self, route: [Cell]) {
@@ -45,7 +55,11 @@ pub fn Cave.tick(edit self) {
   @make_cheese()
 }
 
-fn Cave.sell(edit self) { _ = @stock.ship(layout.hoist[layout.hoist.size - 1]) }
+fn Cave.sell(edit self) {
+  shop = layout.hoist[layout.hoist.size - 1]
+  if @stock.ship(shop) is some(sold) and sold.cheese.is_ordered { @van.load.push(sold) }
+  @van.tick(@stock)
+}
 
 // Routes are drilled in the order they were drawn, since one may go on from another.
 fn Cave.run_drills(edit self) {

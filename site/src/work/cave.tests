@@ -1,6 +1,8 @@
+import random
 import ../rules/calendar { hour }
 import ../rules/cell { Cell }
 import ../rules/cheese
+import ./sketch { Sketch }
 
 // Every tick of every test here is watched for what the proofs leave out.
 fn run(edit cave: Cave, ticks: Int) {
@@ -144,4 +146,56 @@ test "joining two ends lets the cheese at the back out, with no digging" {
   run(edit cave, 6 * hour)
   expect cave.stock.shipped == 1
   expect ids_in(cave, 0).filter_map(id => id) == [3, 2, 1]
+}
+
+test "a surprise order takes the three deepest ripe wheels, and the van waits for them all" {
+  var cave = small_cave([[9, 9, 9, 9], [9], [], []], 19 * hour)
+  expect cave.call_surprise_order()?.places == [Cell(9, 4), Cell(10, 4), Cell(11, 4)]
+  while cave.stock.shipped < 3 and cave.stock.now < 30 * hour { run(edit cave, 1) }
+  expect cave.van.load.map(wheel => wheel.id) == [2, 1, 0]
+  expect cave.van.nearness >= orders.drive_ticks
+  run(edit cave, hour)
+  expect cave.van.nearness == 0 and cave.van.load.is_empty()
+}
+
+test "there's no surprise order from an empty cave" {
+  var cave = small_cave([[]], 0)
+  expect cave.call_surprise_order() is none
+}
+
+test "if every wheel is ordered at once, the ripe ones leave and the rest wait" {
+  var cave = Cave()
+  first = cave.stock.wheels.values()
+  for at in cave.stock.wheels.keys() { cave.order(at) }
+  run(edit cave, 4 * calendar.day)
+  for wheel in first {
+    is_here = cave.stock.wheels.any((_, other) => other.id == wheel.id)
+    if not wheel.cheese.is_ripe(cave.stock.now) { expect is_here }
+    if wheel.cheese.is_ripe(cave.stock.now - 2 * calendar.day) { expect not is_here }
+  }
+}
+
+fn meddle(edit cave: Cave, edit rng: random.Rng) {
+  at = Cell(rng.below(layout.width), rng.below(layout.depth))
+  cave.order(at)
+  if rng.chance(0.1) { _ = cave.call_surprise_order() }
+  var drawn = Sketch.start(cave.planned(), at) else return
+  for _ in 0..rng.below(4) {
+    drawn.extend(at.shifted(rng.between(-9, 9), rng.between(-4, 4)))
+  }
+
+  cave.carve(drawn.route())
+}
+
+test "whatever is carved, joined and ordered around them, the shuttles keep the rules and never jam" {
+  set_time_limit(8m)
+  var cave = Cave(), rng = random.new(each(0..12))
+  for _ in 0..100 {
+    meddle(edit cave, edit rng)
+    run(edit cave, rng.below(hour))
+  }
+
+  meddled_until = cave.stock.now
+  run(edit cave, 3 * calendar.day)
+  expect cave.stock.wheels.all((_, wheel) => wheel.cheese.due > meddled_until)
 }

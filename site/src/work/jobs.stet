@@ -1,6 +1,7 @@
 // What there is to do in each gallery. It's worked out afresh at each tick, so no plan goes stale
 // when the cave is carved or an order comes in.
 import ../rules/calendar
+import ../rules/cheese { Cheese }
 import ../rules/shelf { Shelf }
 import ../rules/stock { Stock }
 import ../rules/tunnels { Lane, Tunnels }
@@ -50,12 +51,17 @@ fn fetching(stored: Stock, lane: Lane) -> Job? {
 
   // A through gallery is emptied from whichever door has fewer wheels in the way.
   if lane.is_through() and held.size - 1 - farthest < nearest { return none }
-  since = try held.map(one => one.due).min()
+  since = try held.filter(one => one.is_wanted(stored.now)).map(place_in_line).min()
   if nearest == 0 {
     Job { reason: :fetch, wheels: farthest + 1, since }
   } else {
     Job { reason: :dig, wheels: nearest + 1, since }
   }
+}
+
+// An order jumps the line, as though it had been waiting for days.
+fn place_in_line(one: Cheese) -> Int {
+  if one.is_ordered { one.due - 3 * calendar.day } else { one.due }
 }
 
 // The longest overdue are dug first, and of those, the shallowest.
