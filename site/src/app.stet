@@ -34,7 +34,14 @@ task play {
     last_frame = now
     graphics.resize_to_display(canvas)
     world.resize(F64(canvas.client_width), F64(canvas.client_height))
-    scene.draw(canvas, world.cave, F32(world.phase), world.viewport.camera(), hand.route)
+    scene.draw(
+      canvas,
+      world.cave,
+      F32(world.phase),
+      world.viewport.camera(),
+      hand.route,
+      hand.hovered,
+    )
   }
 }
 

@@ -102,6 +102,12 @@ fn point(tab: BrowserTab, x: F64, y: F64) {
   tab.point_at(css("canvas"), left, top)
 }
 
+fn click_at(tab: BrowserTab, x: F64, y: F64) {
+  point(tab, x, y)
+  tab.pointer_down()
+  tab.pointer_up()
+}
+
 test "a drag is chalked on the rock, and then a drill hollows it out" {
   set_time_limit(8m)
   tab = open_cave()
@@ -131,10 +137,21 @@ test "scrolling zooms in, and a click there joins the two ends that it's between
   look(tab)
   expect color(tab, wheel, row).g > color(tab, wheel, row).r
   expect color(tab, wall, row).r < 170
-  point(tab, wall, row)
-  tab.pointer_down()
-  tab.pointer_up()
+  click_at(tab, wall, row)
   wait(2s)
   look(tab)
   expect color(tab, wall, row).r > 200
+}
+
+test "a click on the cheese at the back ties a ribbon on it, rings it in blue and calls the van" {
+  set_time_limit(8m)
+  tab = open_cave()
+  expect not is_red(color(tab, 41.4, -0.95))
+  click_at(tab, 3.0, 3.0)
+  point(tab, 20.0, -4.0)
+  wait(3s)
+  look(tab)
+  expect is_red(color(tab, 3.0, 3.0))
+  expect color(tab, 3.0, 3.38).b > color(tab, 4.0, 3.38).b + 60
+  expect is_red(color(tab, 41.4, -0.95))
 }

@@ -1,4 +1,5 @@
-// What the pointer does. One pointer on the rock carves it, and anything else moves the view.
+// What the pointer does. A tap orders a wheel, one pointer on the rock carves it, and anything else
+// moves the view.
 import extra/gestures
 import ./rules/cell { Cell }
 import ./work/sketch { Sketch }
@@ -29,8 +30,13 @@ pub fn move(event: PointerEvent) {
 }
 
 pub fn lift(event: PointerEvent) {
-  @pointers.lift(event)
-  if @drawing is not none { world.carve(@route) }
+  under = world.cave.wheel_seen_at(world.viewport.cell_at(event.x, event.y))
+  if @pointers.lift(event) and under is some(at) {
+    world.order(at)
+  } else if @drawing is not none {
+    world.carve(@route)
+  }
+
   (@drawing, @route) = (none, [])
 }
 

@@ -27,3 +27,5 @@ pub fn resize(width: F64, height: F64) {
 pub fn move_view(motion: Motion) { @viewport.follow(motion) }
 
 pub fn carve(route: [Cell]) { @cave.carve(route) }
+
+pub fn order(at: Cell) { @cave.order(at) }

@@ -13,14 +13,24 @@ import ./rock
 import ./shapes { ground }
 import ./shuttles
 import ./sky { Conditions }
+import ./van
 import ./village
 import ./wheels
 
 // `phase` is how much of the present tick has passed, and `route` is what the pointer would carve.
-pub fn draw(canvas: HTMLCanvasElement, world: Cave, phase: F32, camera: Camera2d, route: [Cell]) {
+pub fn draw(
+  canvas: HTMLCanvasElement,
+  world: Cave,
+  phase: F32,
+  camera: Camera2d,
+  route: [Cell],
+  hovered: Cell?,
+) {
   var frame = Frame.new(canvas)
   now = Conditions(F64(world.stock.now) + phase, camera.size.y / F32(frame.height))
-  cheeses = wheels.figures(world.stock, phase, now)
+  vans = van.figures(world.van, phase)
+  cheeses = wheels.figures(world, phase, now, hovered)
+    + vans.flat_map(one => one.cargo(world.van, world.stock.now))
   carriers = shuttles.figures(world.crew, phase, now)
   bits = carving.bits(world.drills, phase)
   routes = world.drills.map(one => one.route) + [route]
@@ -37,6 +47,7 @@ pub fn draw(canvas: HTMLCanvasElement, world: Cave, phase: F32, camera: Camera2d
     figure.draw(edit pass, carriers, now)
     figure.draw(edit pass, cheeses, now)
     figure.draw(edit pass, village.props, now)
+    figure.draw(edit pass, vans, now)
   })
 }
 

@@ -1,17 +1,20 @@
 // The wheels, which stand on edge and face the viewer.
 import shading {
-  Quad, Rgb, Rgba, Vec2, abs, direction, fract, noise, rgb, saturate, sin, smoothstep, srgb, vec2,
+  Quad, Rgb, Rgba, Vec2, abs, direction, fract, noise, random, rgb, saturate, sin, smoothstep, srgb,
+  vec2,
 }
 import ../rules/calendar
+import ../rules/cell { Cell }
 import ../rules/cheese { Cheese, Kind }
-import ../rules/stock { Stock }
+import ../rules/stock { Wheel }
+import ../work/cave { Cave }
 import ./figure { Painted }
 import ./glow { Glow }
 import ./motion
 import ./shapes { Paint, box }
 import ./sky { Conditions }
 
-pub const radius: F32 = 0.38
+const radius: F32 = 0.38
 
 const curd = srgb(0xfff6dc)
 const straw = srgb(0xffd95e)
@@ -25,19 +28,38 @@ table ripe_rind(kind: Kind) -> u32 {
   :comte     => 0xbc6412
 }
 
-pub data Figure { at: Vec2, seed: F32, kind: Kind, rind: Rgb, ripeness: F32, gleam: F32 }
+pub data Figure {
+  at: Vec2,
+  seed: F32,
+  kind: Kind,
+  rind: Rgb,
+  ripeness: F32,
+  is_ordered: Bool,
+  gleam: F32 = 0,
+  is_buried: Bool = false,
+  is_hovered: Bool = false,
+}
 
-pub fn figures(stored: Stock, phase: F32, now: Conditions) -> List<Figure> {
-  stored.wheels.map((at, wheel) => {
-    ripeness = ripeness_of(wheel.cheese, stored.now)
-    Figure {
-      at: motion.glide(wheel.before, wheel.from, at, phase),
-      seed: F32(wheel.id % 97),
-      kind: wheel.cheese.kind,
-      rind: rind_color(wheel.cheese.kind, ripeness),
-      ripeness,
-      gleam: gleam_of(wheel.cheese, now),
-    }
+pub fn Figure.new(wheel: Wheel, at: Vec2, tick: Int) -> Figure {
+  (kind, ripeness) = (wheel.cheese.kind, ripeness_of(wheel.cheese, tick))
+  rind = rind_color(kind, ripeness)
+  Figure {
+    at,
+    seed: random(wheel.id) * 50,
+    kind,
+    rind,
+    ripeness,
+    is_ordered: wheel.cheese.is_ordered,
+  }
+}
+
+pub fn figures(world: Cave, phase: F32, now: Conditions, hovered: Cell?) -> List<Figure> {
+  buried = Set.of(world.buried())
+  world.stock.wheels.map((at, wheel) => Figure {
+    ..Figure(wheel, motion.glide(wheel.before, wheel.from, at, phase), world.stock.now),
+    gleam: gleam_of(wheel.cheese, now),
+    is_buried: buried.has(at),
+    is_hovered: wheel.from == hovered,
   })
 }
 
@@ -63,7 +85,7 @@ pub fn Figure.glow(self) -> Glow {
 }
 
 pub Figure is Painted {
-  fn quad(self) -> Quad { Quad.square(@at, 0.6) }
+  fn quad(self) -> Quad { Quad.square(@at, 0.8) }
 
   fn color_at(self, at: Vec2, now: Conditions) -> Rgba {
     offset = (at - @at) / radius
@@ -82,6 +104,9 @@ pub Figure is Painted {
     paint.add(abs(out - 0.74) - 0.025, groove, 0.7)
     paint.add(max(markings(@kind, face), out - 0.7), groove, 0.3 + @ripeness * 0.3)
     if @ripeness >= 1 { add_seal(edit paint, face) }
+    if @is_buried { paint.add(abs(out - 1.06) - 0.08, rgb(0.2, 0.45, 1)) }
+    if @is_ordered { add_ribbon(edit paint, face, now.seconds) }
+    if @is_hovered { paint.add(abs(out - 1.24) - 0.07, rgb(1, 1, 1)) }
     paint.color
   }
 }
@@ -102,4 +127,14 @@ fn add_seal(edit paint: Paint, face: Vec2) {
   seal = box(face, Vec2.zero(), vec2(0.36, 0.22), 0.08)
   paint.add(seal - 0.06, rgb(0.95, 0.87, 0.62))
   paint.add(seal, rgb(0.07, 0.24, 0.08))
+}
+
+// An ordered wheel is tied with a ribbon, and rings spread from it so that it's easy to find.
+fn add_ribbon(edit paint: Paint, face: Vec2, seconds: F32) {
+  band = max(min(min(abs(face.x), abs(face.y)) - 0.13, face.length() - 0.3), face.length() - 1)
+  paint.add(band - 0.06, rgb(1, 0.92, 0.8))
+  paint.add(band, rgb(0.55, 0.005, 0.03))
+
+  spread = fract(seconds * 0.6)
+  paint.add(abs(face.length() - 1.1 - spread * 0.85) - 0.07, rgb(1, 0.25, 0.25), 1 - spread)
 }

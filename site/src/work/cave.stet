@@ -23,8 +23,26 @@ pub fn Cave.new() -> Cave {
   Cave { stock: opening.wheels(galleries), tunnels: galleries }
 }
 
-pub fn Cave.buried_count(self) -> Int {
-  @stock.shelves(@tunnels).sum(shelf => shelf.buried_count())
+// The places of the wheels that are stuck behind ones due later.
+pub fn Cave.buried(self) -> List<Cell> {
+  var places = List<Cell>()
+  for lane, seen in @stock.shelves(@tunnels) {
+    for depth, at in @tunnels.lanes[lane].cells {
+      if seen.is_buried(depth) and not places.has(at) { places.push(at) }
+    }
+  }
+
+  places
+}
+
+// The place of the wheel that's drawn in a cell. A moving wheel is still in the one that it's
+// leaving.
+pub fn Cave.wheel_seen_at(self, seen: Cell) -> Cell? {
+  for at, wheel in @stock.wheels {
+    if wheel.from == seen { return at }
+  }
+
+  none
 }
 
 pub fn Cave.order(edit self, at: Cell) { @stock.order(at) }

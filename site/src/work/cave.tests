@@ -107,7 +107,7 @@ test "over a fortnight, cheese keeps coming and going, few are buried and none i
     run(edit cave, hour)
     expect cave.stock.wheels.all((_, wheel) => cave.stock.now - wheel.cheese.due < calendar.day)
     expect cave.stock.wheels.size > 100
-    buried_hours += cave.buried_count()
+    buried_hours += cave.buried().size
   }
 
   expect cave.stock.shipped > 14 * 20
@@ -119,7 +119,7 @@ test "a buried wheel is left alone by day, and uncovered in the quiet hours" {
   run(edit cave, hour - 1)
   expect cave.crew.shuttles.all(one => one.at == one.bay)
   run(edit cave, 10 * hour)
-  expect cave.buried_count() == 0
+  expect cave.buried().size == 0
   expect cave.stock.wheels.count((_, wheel) => wheel.is_shelved) == 4
 }
 
