@@ -2,12 +2,18 @@
 import browser
 import gpu
 import graphics
+import extra/gestures
+import widgets/shortcuts
+import widgets/toasts
+import widgets/tooltips
 import ./draw/scene
 import ./hand
+import ./panel
 import ./world
 
 var screen: HTMLCanvasElement? = none
 var has_gpu: Bool? = none
+var keys = shortcuts.Listener()
 
 // A browser may take its GPU away, as after a long sleep, and then have none for a while.
 task find_gpu {
@@ -45,8 +51,15 @@ task play {
   }
 }
 
+fn press_key(event: KeyEvent) {
+  if @keys.press(event, panel.commands) is some(chosen) { panel.perform(chosen) }
+  if gestures.key(event, world.viewport.width, world.viewport.height) is some(motion) {
+    world.move_view(motion)
+  }
+}
+
 view Page() {
-  <main class="dark">
+  <main class="dark" on.keydown={press_key(event)}>
     <canvas
       role="img"
       aria-label="A cheese cave in section. Shuttles carry wheels from a dairy to galleries in the rock, and ripe ones up to a shop."
@@ -58,6 +71,10 @@ view Page() {
       on.pointerleave={hand.forget()}
       on.wheel={hand.scroll(event)}
     ></canvas>
+    <panel.Heading/>
+    <panel.Controls/>
+    <toasts.ToastList/>
+    <tooltips.Tooltips/>
     if @has_gpu == false { <p class="alert no-gpu">"This page needs WebGPU."</p> }
   </main>
 }

@@ -32,6 +32,10 @@ fn color(tab: BrowserTab, x: F64, y: F64) -> TestColor {
   tab.color_at(css("canvas"), left, top)
 }
 
+fn caption(tab: BrowserTab) -> Text { tab.texts(css(".caption")).join("") }
+
+fn is_teal(seen: TestColor) -> Bool { seen.b > seen.r + 25 and seen.g > seen.r + 25 }
+
 fn is_red(seen: TestColor) -> Bool { seen.r > 120 and seen.r > seen.g * 2 }
 
 fn brightness(seen: TestColor) -> Int { seen.r + seen.g + seen.b }
@@ -52,7 +56,8 @@ test "the first screen has a sky, a village, and a track and galleries in the ro
 test "night falls, and the dairy's windows light up" {
   set_time_limit(8m)
   tab = open_cave()
-  wait(85s)
+  tab.click("8×")
+  wait(10s)
   look(tab)
   expect brightness(color(tab, 17.0, -5.8)) < 180
   expect color(tab, 6.1, -1.15).r > 230
@@ -83,10 +88,7 @@ test "each wheel is drawn in its place, pale when it's young, and colored and se
 }
 
 // A shuttle's enamel shows at its top left corner, even when it's carrying a wheel.
-fn has_shuttle(tab: BrowserTab, x: F64, y: F64) -> Bool {
-  seen = color(tab, x - 0.39, y - 0.21)
-  seen.b > seen.r + 25 and seen.g > seen.r + 25
-}
+fn has_shuttle(tab: BrowserTab, x: F64, y: F64) -> Bool { is_teal(color(tab, x - 0.39, y - 0.21)) }
 
 test "the shuttles leave their bays for the morning's work" {
   set_time_limit(8m)
@@ -117,14 +119,19 @@ test "a drag is chalked on the rock, and then a drill hollows it out" {
   point(tab, 38.0, 15.0)
   look(tab)
   expect brightness(color(tab, 37.0, 15.0)) > rock + 90
+  expect caption(tab) == "Carve a gallery for 8 wheels."
 
   tab.pointer_up()
   wait(600ms)
   look(tab)
-  expect color(tab, 33.0, 14.7).b > 190
+
+  // Three cells are done, so the drill's hub is on its way to the fourth.
+  expect tab.texts(css("dd"))[1] == "214"
+  expect [33.1, 33.3, 33.5, 33.7, 33.9].any(x => is_teal(color(tab, x, 15.0)))
   wait(2s)
   look(tab)
   expect brightness(color(tab, 37.0, 15.0)) < rock - 40
+  expect tab.texts(css("dd"))[1] == "219"
 }
 
 test "scrolling zooms in, and a click there joins the two ends that it's between" {
@@ -147,11 +154,54 @@ test "a click on the cheese at the back ties a ribbon on it, rings it in blue an
   set_time_limit(8m)
   tab = open_cave()
   expect not is_red(color(tab, 41.4, -0.95))
+  point(tab, 3.0, 3.0)
+  expect caption(tab) == "Comté, ripe, due in 6 hours, behind 10 wheels."
   click_at(tab, 3.0, 3.0)
+  expect caption(tab) == "Comté, ripe, ordered, buried behind 10 wheels."
+  expect tab.texts(css("dd"))[2] == "1"
   point(tab, 20.0, -4.0)
   wait(3s)
   look(tab)
   expect is_red(color(tab, 3.0, 3.0))
   expect color(tab, 3.0, 3.38).b > color(tab, 4.0, 3.38).b + 60
   expect is_red(color(tab, 41.4, -0.95))
+}
+
+test "the panel gives the time, the counts and the kinds of cheese" {
+  tab = open_tab("/")
+  expect tab.texts(css(".clock")) == ["Day 1, 07:00 · working hours"]
+  expect tab.texts(css("dt")) == ["wheels", "places", "buried", "sold"]
+  expect tab.texts(css("dd")) == ["{Cave().stock.wheels.size}", "211", "0", "0"]
+  expect tab.texts(css(".legend li")) == [
+    "Reblochon 2 days", "Gouda 3 days", "Raclette 4 days", "Mimolette 6 days", "Comté 8 days",
+    "ripe", "buried",
+  ]
+  expect caption(tab).starts_with("Drag in the rock to carve.")
+}
+
+test "surprise orders can be called until no ripe wheel is left" {
+  tab = open_tab("/")
+  tab.click("Surprise order")
+  expect tab.is_visible("A buyer wants 3 wheels of Comté, from the very back.")
+  expect tab.texts(css("dd"))[2] == "3"
+  for _ in 0..40 { tab.press("o") }
+  expect tab.screen().contains("Every ripe wheel is spoken for.")
+}
+
+test "the clock pauses and races, and the cave outlasts the loss of the GPU" {
+  set_time_limit(8m)
+  tab = open_cave()
+  tab.click("Pause")
+  wait(10s)
+  expect tab.texts(css(".clock")) == ["Day 1, 07:00 · working hours"]
+  tab.press("8")
+  wait(5s)
+  tab.press("p")
+  expect tab.texts(css("dd"))[3] != "0"
+
+  tab.lose_gpu()
+  wait(10s)
+  look(tab)
+  expect tab.texts(css(".clock")) == ["Day 1, 15:00 · working hours"]
+  expect is_red(color(tab, 5.0, -3.33))
 }

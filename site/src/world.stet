@@ -5,7 +5,16 @@ import ./rules/calendar
 import ./rules/cell { Cell }
 import ./viewport { Viewport }
 import ./work/cave { Cave }
+import ./work/orders { Order }
 
+pub table Pace | label: Str | key: Str | tip: Str               | rate: F64 {
+  paused       | "Pause"    | "p"      | "Stop the clock"       | 0.0
+  slow         | "1×"       | "1"      | "A day in two minutes" | 1.0
+  brisk        | "3×"       | "3"      | "A day in 40 seconds"  | 3.0
+  racing       | "8×"       | "8"      | "A day in 15 seconds"  | 8.0
+}
+
+pub var pace = Pace.slow
 pub var cave = Cave()
 pub var viewport = Viewport {}
 
@@ -13,12 +22,14 @@ pub var viewport = Viewport {}
 pub var phase = 0.0
 
 pub fn pass_time(seconds: F64) {
-  @phase += seconds * F64(calendar.ticks_per_second)
+  @phase += seconds * @pace.rate * F64(calendar.ticks_per_second)
   while @phase >= 1.0 {
     @cave.tick()
     @phase -= 1.0
   }
 }
+
+pub fn set_pace(chosen: Pace) { @pace = chosen }
 
 pub fn resize(width: F64, height: F64) {
   (@viewport.width, @viewport.height) = (max(width, 1.0), max(height, 1.0))
@@ -29,3 +40,5 @@ pub fn move_view(motion: Motion) { @viewport.follow(motion) }
 pub fn carve(route: [Cell]) { @cave.carve(route) }
 
 pub fn order(at: Cell) { @cave.order(at) }
+
+pub fn call_surprise_order() -> Order? { @cave.call_surprise_order() }

@@ -1,0 +1,80 @@
+// The words and controls around the picture.
+import icons { Icon }
+import widgets/shortcuts { Command }
+import widgets/toasts
+import ./hand
+import ./rules/cheese { Kind }
+import ./words
+import ./world { Pace }
+
+pub type Action = surprise | set_pace(Pace)
+
+pub const commands: List<Command<Action>> = [
+  Command { id: Action.surprise, label: "Surprise order", keys: "o" },
+] + Pace.all.map(pace => Command { id: Action.set_pace(pace), label: pace.label, keys: pace.key })
+
+pub fn perform(chosen: Action) {
+  match chosen {
+    :set_pace(pace) => world.set_pace(pace)
+    :surprise => toasts.show(match world.call_surprise_order() {
+      some(order) => "A buyer wants {order.places.size.with_noun("wheel", "wheels")} of {order.kind.label}, from the very back."
+      none => "Every ripe wheel is spoken for. Try again later."
+    })
+  }
+}
+
+pub view Heading() {
+  <header>
+    <hgroup>
+      <h1>"The Cheese at the Back"</h1>
+      <p class="clock">{words.clock(world.cave.stock.now)}</p>
+    </hgroup>
+    <dl>
+      <div><dt>"wheels"</dt><dd>{world.cave.stock.wheels.size}</dd></div>
+      <div><dt>"places"</dt><dd>{world.cave.tunnels.capacity()}</dd></div>
+      <div><dt>"buried"</dt><dd>{world.cave.buried().size}</dd></div>
+      <div><dt>"sold"</dt><dd>{world.cave.stock.shipped}</dd></div>
+    </dl>
+  </header>
+}
+
+pub view Controls() {
+  <footer>
+    <div class="notes">
+      <p class="caption">{words.caption(world.cave, hand.hovered, hand.route)}</p>
+      <Legend/>
+    </div>
+    <div class="segmented" role="group" aria-label="Pace">
+      for pace in Pace.all {
+        <button
+          aria-pressed={world.pace == pace}
+          data-tip={pace.tip}
+          data-tip-keys={pace.key}
+          data-tip-side="top"
+          on.click={perform(:set_pace(pace))}
+        >
+          {pace.label}
+        </button>
+      }
+    </div>
+    <button
+      class="primary"
+      data-tip="Ask for the ripe cheese that's hardest to reach"
+      data-tip-keys="o"
+      data-tip-side="top"
+      on.click={perform(:surprise)}
+    >
+      <Icon name={icons.bell_ring}/>"Surprise order"
+    </button>
+  </footer>
+}
+
+view Legend() {
+  <ul class="legend" aria-label="Days to ripen, and marks">
+    for kind in Kind.all {
+      <li class="kind-{kind.name}">"{kind.label} {kind.days_to_ripen} days"</li>
+    }
+    <li class="mark-ripe">"ripe"</li>
+    <li class="mark-buried">"buried"</li>
+  </ul>
+}

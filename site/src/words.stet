@@ -1,0 +1,76 @@
+// What the page says about the cave.
+import ./rules/calendar { day, hour }
+import ./rules/cell { Cell }
+import ./rules/layout
+import ./work/cave { Cave }
+import ./work/orders
+
+const invitation =
+  "Drag in the rock to carve. Click between two ends to join them, or on a wheel to order it."
+
+pub fn clock(now: Int) -> Text {
+  period = if calendar.is_quiet(now) { "quiet hours" } else { "working hours" }
+  "Day {now / day + 1}, {calendar.hour_of(now).zero_pad(2)}:00 · {period}"
+}
+
+// Says what's under the pointer, or what letting go of it would carve.
+pub fn caption(world: Cave, hovered: Cell?, route: [Cell]) -> Text {
+  if route.size > 1 { return about_route(world, route) }
+  if hovered is some(seen) and about_wheel(world, seen) is some(text) { text } else { invitation }
+}
+
+fn about_route(world: Cave, route: [Cell]) -> Text {
+  (end, room) = (route[route.size - 1], (route.size - 1).with_noun("wheel", "wheels"))
+  if layout.is_on_track(end) { return "Break through to the track, for a door at each end." }
+  if not world.planned().is_uncut(end) {
+    return "Join these ends, so that wheels can leave by either door."
+  }
+
+  if layout.is_on_track(route[0]) {
+    "Carve a gallery for {room}."
+  } else {
+    "Lengthen this gallery by {room}."
+  }
+}
+
+fn about_wheel(world: Cave, seen: Cell) -> Text? {
+  at = try world.wheel_seen_at(seen)
+  (one, now) = ((try world.stock.wheels.get(at)).cheese, world.stock.now)
+  ripe = if one.is_ripe(now) { "ripe" } else { "ripe in {span(one.ripe_at() - now)}" }
+  due = if one.is_ordered {
+    "ordered"
+  } else if one.due <= now {
+    "due now"
+  } else {
+    "due in {span(one.due - now)}"
+  }
+
+  var text = "{one.kind.label}, {ripe}, {due}"
+  in_the_way = orders.wheels_in_the_way(world.stock, world.tunnels, at)
+  if in_the_way > 0 {
+    behind = if world.buried().has(at) { "buried behind" } else { "behind" }
+    text.add(", {behind} {in_the_way.with_noun("wheel", "wheels")}")
+  }
+
+  text + "."
+}
+
+fn span(ticks: Int) -> Text {
+  if ticks >= 2 * day {
+    "{(ticks + day / 2) / day} days"
+  } else {
+    ticks.ceil_div(hour).with_noun("hour", "hours")
+  }
+}
+
+expect clock(day + 19 * hour) == "Day 2, 19:00 · quiet hours"
+expect [span(1), span(30 * hour), span(70 * hour)] == ["1 hour", "30 hours", "3 days"]
+
+test "a route's caption says what it would do" {
+  world = Cave()
+  expect caption(world, none, [Cell(30, 14), Cell(31, 14)]) == "Carve a gallery for 1 wheel."
+  expect caption(world, none, [Cell(39, 8), Cell(40, 8), Cell(41, 8)])
+    == "Lengthen this gallery by 2 wheels."
+  expect caption(world, none, [Cell(21, 4), Cell(22, 4), Cell(23, 4)]).starts_with("Join")
+  expect caption(world, none, [Cell(21, 4), Cell(21, 3), Cell(21, 2)]).starts_with("Break through")
+}
