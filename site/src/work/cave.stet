@@ -98,5 +98,6 @@ fn Cave.run_rollers(edit self) {
 // A wheel isn't made if the cave is crowded, or the chute has backed up to the dairy.
 fn Cave.make_cheese(edit self) {
   made = dairy.finished_at(@stock.now, @tunnels.capacity()) else return
-  if @stock.wheels.size < dairy.most_wheels(@tunnels) { _ = @stock.receive(layout.chute[0], made) }
+  is_crowded = @stock.wheels.size >= dairy.most_wheels(@tunnels, buried: @buried().size)
+  if not is_crowded { _ = @stock.receive(layout.chute[0], made) }
 }

@@ -100,18 +100,18 @@ test "the shuttles dig out the cheese at the back, and then go to bed" {
   expect cave.crew.shuttles.all(one => one.at == one.bay)
 }
 
-test "over a fortnight, cheese keeps coming and going, few are buried and none is a day late" {
-  set_time_limit(120s)
+test "over a hundred days, cheese keeps coming and going, few are buried and none is a day late" {
+  set_time_limit(8m)
   var cave = Cave(), buried_hours = 0
-  for _ in 0..14 * 24 {
+  for _ in 0..100 * 24 {
     run(edit cave, hour)
     expect cave.stock.wheels.all((_, wheel) => cave.stock.now - wheel.cheese.due < calendar.day)
     expect cave.stock.wheels.size > 100
     buried_hours += cave.buried().size
   }
 
-  expect cave.stock.shipped > 14 * 20
-  expect buried_hours / (14 * 24) < 10
+  expect cave.stock.shipped > 100 * 20
+  expect buried_hours / (100 * 24) < 10
 }
 
 test "a buried wheel is left alone by day, and uncovered in the quiet hours" {

@@ -19,7 +19,7 @@ pub fn Crew.tick(edit self, edit stored: Stock, galleries: Tunnels) {
   for edit one in @shuttles { (one.before, one.from) = (one.from, one.at) }
 
   board = Board(stored, galleries)
-  work = board.wheels_to_move() + layout.chute.count(at => stored.wheels.has(at))
+  work = board.shuttles_wanted() + layout.chute.count(at => stored.wheels.has(at))
   for number in @turns() {
     var one = @shuttles[number]
     is_needed = work > @shuttles.count(other => other != one and is_free(other, stored))

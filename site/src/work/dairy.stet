@@ -27,8 +27,9 @@ pub fn finished_at(now: Int, capacity: Int) -> Cheese? {
   Cheese { kind, made, due: due_day * day + market_hours[rng.below(market_hours.size)] * hour }
 }
 
-// The dairy stops at this many wheels. That leaves room to dig out the longest gallery.
-pub fn most_wheels(tunnels: Tunnels) -> Int {
+// The dairy stops at this many wheels. That leaves room to dig out the longest gallery, and more
+// for each buried wheel, since a full cave that's out of order has no room to put itself right.
+pub fn most_wheels(tunnels: Tunnels, buried: Int = 0) -> Int {
   longest = tunnels.lanes.map(lane => lane.cells.size).max() else 0
-  min(tunnels.capacity() * 5 / 6, tunnels.capacity() - longest)
+  min(tunnels.capacity() * 7 / 8, tunnels.capacity() - longest) - 2 * buried
 }

@@ -42,7 +42,8 @@ pub fn Board.new(stored: Stock, galleries: Tunnels) -> Board {
   Board { shelves, jobs }
 }
 
-pub fn Board.wheels_to_move(self) -> Int { @jobs.sum(job => job?.wheels else 0) }
+// A gallery takes one shuttle at a time, so it can't keep many busy.
+pub fn Board.shuttles_wanted(self) -> Int { @jobs.sum(job => min(job?.wheels else 0, 3)) }
 
 fn fetching(stored: Stock, lane: Lane) -> Job? {
   held = lane.cells.filter_map(at => stored.shelved_at(at))
