@@ -52,6 +52,7 @@ task play {
 }
 
 fn press_key(event: KeyEvent) {
+  if event.key == "Escape" { hand.forget() }
   if @keys.press(event, panel.commands) is some(chosen) { panel.perform(chosen) }
   if gestures.key(event, world.viewport.width, world.viewport.height) is some(motion) {
     world.move_view(motion)
@@ -68,7 +69,7 @@ view Page() {
       on.pointermove={hand.move(event)}
       on.pointerup={hand.lift(event)}
       on.pointercancel={hand.cancel(event)}
-      on.pointerleave={hand.forget()}
+      on.pointerleave={hand.leave(event)}
       on.wheel={hand.scroll(event)}
     ></canvas>
     <panel.Heading/>

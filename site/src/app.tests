@@ -4,9 +4,10 @@ import ./work/cave { Cave }
 with test_tabs
 
 // The tab draws only when a test looks, since its GPU is slow.
-fn open_cave(width: Int = 920, height: Int = 600) -> BrowserTab {
+fn open_cave(width: Int = 920, height: Int = 600, has_touch: Bool = false) -> BrowserTab {
   tab = open_blank_tab()
   tab.add_gpu()
+  if has_touch { tab.add_touch_screen() }
   tab.resize(width, height)
   tab.set_frame_rate(5)
   tab.visit("/")
@@ -204,4 +205,36 @@ test "the clock pauses and races, and the cave outlasts the loss of the GPU" {
   look(tab)
   expect tab.texts(css(".clock")) == ["Day 1, 15:00 · working hours"]
   expect is_red(color(tab, 5.0, -3.33))
+}
+
+test "on a phone, a pinch carves nothing, a tap tells of its wheel, and the controls fit" {
+  set_time_limit(8m)
+  (tab, canvas) = (open_cave(390, 800, has_touch: true), css("canvas"))
+  button = tab.bounding_box("Surprise order")
+  expect button.x + button.width <= 390.0 and button.y + button.height <= 800.0
+
+  // The view starts with cells of about 18.6 pixels, so this is the wheel at (22, 8).
+  middle = tab.bounding_box(canvas).height / 2.0
+  tab.finger_down(canvas, 204.0, middle + 23.0)
+  tab.finger_up()
+  expect caption(tab).ends_with("ordered, buried behind 8 wheels.")
+
+  tab.finger_down(canvas, 150.0, middle + 42.0)
+  tab.finger_down(canvas, 250.0, middle + 42.0, finger: 2)
+  tab.finger_move(canvas, 80.0, middle + 42.0)
+  tab.finger_up(finger: 2)
+  tab.finger_up()
+  wait(2s)
+  expect tab.texts(css("dd"))[1] == "211"
+}
+
+test "Escape rubs out a stroke" {
+  set_time_limit(8m)
+  tab = open_cave()
+  point(tab, 38.0, 15.0)
+  tab.pointer_down()
+  tab.press("escape")
+  tab.pointer_up()
+  wait(2s)
+  expect tab.texts(css("dd"))[1] == "211"
 }

@@ -48,6 +48,12 @@ pub fn cancel(event: PointerEvent) {
 pub fn scroll(event: PointerEvent) {
   event.prevent_default()
   world.move_view(gestures.wheel(event, always_zooms: true))
+  point_at(world.viewport.cell_at(event.x, event.y))
+}
+
+// A finger leaves as soon as it's lifted, and the caption should stay on what it touched.
+pub fn leave(event: PointerEvent) {
+  if not event.touch { forget() }
 }
 
 pub fn forget() { (@drawing, @hovered, @route) = (none, none, []) }
