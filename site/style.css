@@ -61,15 +61,16 @@ footer {
 .kind-mimolette { --rind: #e04e18; }
 .kind-comte { --rind: #bc6412; }
 
-.toasts { --toasts-inset: auto 1.25rem 4.75rem auto; }
+/* Notices go in the sky, where they hide no gallery. */
+.toasts { --toasts-inset: 0.6rem 18rem auto auto; }
 .no-gpu { position: absolute; top: 40%; justify-self: center; }
 
 @media (max-width: 64rem) {
   .notes { flex-basis: 100%; }
-  .toasts { --toasts-inset: auto 1.25rem 9.5rem auto; }
 }
 
 @media (max-width: 44rem) {
   footer { padding-inline: 0.6rem; }
   .caption { height: 2lh; }
+  .toasts { --toasts-inset: 0.6rem 0.6rem auto auto; }
 }

@@ -62,6 +62,10 @@ test "night falls, and the dairy's windows light up" {
   look(tab)
   expect brightness(color(tab, 17.0, -5.8)) < 180
   expect color(tab, 6.1, -1.15).r > 230
+
+  // The cave dims too, except where the wheels light it.
+  (near, far) = (color(tab, 18.0, 7.0), color(tab, 39.0, 16.0))
+  expect brightness(far) < 130 and near.r > far.r + 40
 }
 
 test "the page says so if there's no GPU" {

@@ -8,9 +8,8 @@ import ./sky { Conditions }
 // `glow` is the light from the wheels and lamps nearby.
 pub fn color_at(at: Vec2, near: Distances, glow: Rgb, now: Conditions) -> Rgb {
   wall = near.to_wall() + (noise(at * 3.3) - 0.5) * 0.06
-  light = rgb(0.25, 0.19, 0.15) * edge_shadow(at)
-    + now.daylight() * exp((ground - at.y) * 0.6) * 0.6
-    + glow
+  ambient = rgb(0.27, 0.2, 0.14).mix(rgb(0.07, 0.075, 0.13), now.night)
+  light = ambient * edge_shadow(at) + now.daylight() * exp((ground - at.y) * 0.6) * 0.6 + glow
   lip = smoothstep(0.09, 0, wall) * 0.9
 
   var paint = Paint { softness: now.pixel, color: (earth(at) * light * (1 + lip)).opaque() }

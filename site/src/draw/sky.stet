@@ -30,16 +30,16 @@ pub fn Conditions.daylight(self) -> Rgb {
 }
 
 fn Conditions.haze(self) -> Rgb {
-  rgb(0.78, 0.8, 0.68).mix(rgb(1, 0.47, 0.16), @dusk).mix(rgb(0.03, 0.045, 0.1), @night)
+  rgb(0.75, 0.82, 0.8).mix(rgb(1, 0.47, 0.16), @dusk).mix(rgb(0.03, 0.045, 0.1), @night)
 }
 
 pub fn color_at(at: Vec2, now: Conditions) -> Rgb {
-  zenith = rgb(0.1, 0.27, 0.48)
-    .mix(rgb(0.13, 0.14, 0.3), now.dusk)
+  zenith = rgb(0.04, 0.2, 0.48)
+    .mix(rgb(0.07, 0.09, 0.28), now.dusk)
     .mix(rgb(0.003, 0.006, 0.022), now.night)
   var paint = Paint {
     softness: now.pixel,
-    color: zenith.mix(now.haze(), saturate(exp((at.y + 2) * 0.5))).opaque(),
+    color: zenith.mix(now.haze(), saturate(exp((at.y + 2) * 0.6))).opaque(),
   }
 
   add_heavens(edit paint, at, now)
@@ -52,7 +52,7 @@ pub fn color_at(at: Vec2, now: Conditions) -> Rgb {
 fn add_heavens(edit paint: Paint, at: Vec2, now: Conditions) {
   patch = at * 1.7
   star = vec2(random_at(patch), random_at(patch + 50)) * 0.8 + 0.1
-  twinkle = random_at(patch + 90).powi(4) * (0.75 + 0.25 * sin(now.seconds * 2 + star.x * 90))
+  twinkle = random_at(patch + 90).powi(8) * (0.75 + 0.25 * sin(now.seconds * 2 + star.x * 90))
   paint.add(disc(patch.map(fract), star, 0.055) / 1.7, rgb(1, 0.95, 0.85), twinkle * now.night)
 
   moon = vec2(43 - now.sun.x, -6.6 - now.sun.y * 0.9)
@@ -67,7 +67,7 @@ fn add_heavens(edit paint: Paint, at: Vec2, now: Conditions) {
 fn add_clouds(edit paint: Paint, at: Vec2, now: Conditions) {
   drifted = vec2(at.x * 0.16 - now.seconds * 0.012, at.y * 0.9)
   thickness = noise(drifted) * 0.7 + noise(drifted * 3.1) * 0.3
-  paint.add(-1, now.daylight() * 0.6 + now.haze() * 0.4, smoothstep(0.56, 0.8, thickness) * 0.45)
+  paint.add(-1, now.daylight() * 0.6 + now.haze() * 0.4, smoothstep(0.56, 0.8, thickness) * 0.4)
 }
 
 fn add_mountains(edit paint: Paint, at: Vec2, now: Conditions) {
@@ -80,7 +80,7 @@ fn add_mountains(edit paint: Paint, at: Vec2, now: Conditions) {
   is_sunny =
     smoothstep(0.48, 0.52, zigzag(at.x * 0.21 + 0.25 + (crags - 0.5) * 0.15 * (at.y - crest)))
   snow = smoothstep(-3.45, -3.52, at.y + crags * 0.5 - 0.25)
-  stone = rgb(0.13, 0.17, 0.27).mix(rgb(0.9, 0.88, 0.9), snow) * (0.72 + is_sunny * 0.28)
+  stone = rgb(0.07, 0.13, 0.3).mix(rgb(0.9, 0.88, 0.9), snow) * (0.72 + is_sunny * 0.28)
   paint.add(
     crest - at.y,
     (stone * now.daylight()).mix(now.haze(), 0.15 + smoothstep(-3.5, -1, at.y) * 0.5),

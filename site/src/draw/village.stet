@@ -10,7 +10,6 @@ import ./sky { Conditions }
 const timber = rgb(0.2, 0.085, 0.03)
 const plaster = rgb(0.85, 0.76, 0.58)
 const iron = rgb(0.035, 0.03, 0.03)
-const gold = rgb(0.95, 0.55, 0.03)
 
 pub type Model = dairy | shop | headframe | cow
 
@@ -79,6 +78,7 @@ fn add_dairy(edit paint: Paint, at: Vec2, now: Conditions) {
 }
 
 fn add_shop(edit paint: Paint, at: Vec2, now: Conditions) {
+  gold = rgb(0.95, 0.55, 0.03).mix(window(now) * rgb(0.7, 0.45, 0.1), now.night)
   paint.add(box(at, vec2(0, 1), vec2(1.6, 1.15)), plaster * rgb(1, 0.85, 0.6))
   paint.add(
     max(abs(at.y - 2.45) - 0.35, abs(at.x) - 1.85 + (at.y - 2.1) * 0.8),
