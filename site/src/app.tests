@@ -102,6 +102,12 @@ test "the shuttles leave their bays for the morning's work" {
   wait(25s)
   look(tab)
   expect not has_shuttle(tab, 27.0, 1.0)
+
+  // Wherever they've got to, some are on the rails along the top or down the west shaft.
+  steps = List.filled_by(40, step => F64(step) * 0.35)
+  expect steps.any(
+    step => has_shuttle(tab, 13.0, 2.0 + step) or is_teal(color(tab, 14.0 + step, 2.41))
+  )
 }
 
 fn point(tab: BrowserTab, x: F64, y: F64) {
@@ -241,4 +247,17 @@ test "Escape rubs out a stroke" {
   tab.pointer_up()
   wait(2s)
   expect tab.texts(css("dd"))[1] == "211"
+}
+
+test "an ordered wheel is ringed under the pointer, and ends up on the van" {
+  set_time_limit(8m)
+  tab = open_cave()
+  click_at(tab, 3.0, 3.0)  // This one keeps the van waiting.
+  click_at(tab, 29.0, 8.0)
+  look(tab)
+  expect color(tab, 29.0, 8.47).b > 180
+  expect not is_red(color(tab, 41.4, -1.6))
+  wait(20s)
+  look(tab)
+  expect is_red(color(tab, 41.4, -1.6))
 }

@@ -86,6 +86,13 @@ pub fn Stock.ship(edit self, at: Cell) -> Wheel? {
 }
 
 pub fn Stock.shelved_at(self, cell: Cell) -> Cheese? {
+  // The claims about shelving rest on this, so it mustn't overlook a wheel.
+  claim every at, wheel in @wheels {
+    if at == cell and wheel.is_shelved { result == wheel.cheese }
+  }
+
+  claim if not @wheels.has(cell) { result is none }
+
   wheel = try @wheels.get(cell)
   if wheel.is_shelved { wheel.cheese } else { none }
 }
