@@ -8,22 +8,26 @@ const seed = 3
 const ticks_per_batch = 2 * hour
 const ticks_per_wheel = 6
 
+// The shuttles couldn't keep up with more.
+const largest_average_batch = 7
+
 // Each batch is promised to one of the day's markets.
 const market_hours = [7, 9, 11, 13]
 
 // The wheel that's finished at this tick. A batch's wheels are alike, and a larger cave gets larger
-// batches.
+// batches, and keeps them for longer once they're ripe.
 pub fn finished_at(now: Int, capacity: Int) -> Cheese? {
   into_batch = now.floor_mod(ticks_per_batch)
   if not (6 <= calendar.hour_of(now) < 18) or into_batch % ticks_per_wheel != 0 { return none }
 
   made = now - into_batch
   var rng = random.stream(seed, made)
-  batch_size = capacity / 34 + rng.between(-2, 2)
+  batch_size = min(capacity / 34, largest_average_batch) + rng.between(-2, 2)
   if into_batch / ticks_per_wheel >= batch_size { return none }
 
   kind = Kind.all[rng.below(Kind.all.size)]
-  due_day = made.floor_div(day) + kind.days_to_ripen + rng.between(1, 2)
+  days_kept = rng.between(1, max(2, capacity / 40 - 3))
+  due_day = made.floor_div(day) + kind.days_to_ripen + days_kept
   Cheese { kind, made, due: due_day * day + market_hours[rng.below(market_hours.size)] * hour }
 }
 
@@ -32,4 +36,10 @@ pub fn finished_at(now: Int, capacity: Int) -> Cheese? {
 pub fn most_wheels(tunnels: Tunnels, buried: Int = 0) -> Int {
   longest = tunnels.lanes.map(lane => lane.cells.size).max() else 0
   min(tunnels.capacity() * 7 / 8, tunnels.capacity() - longest) - 2 * buried
+}
+
+test "even for a huge cave, a day's cheese is no more than the shuttles can move" {
+  made = List.filled_by(10 * day, now => finished_at(now, 800)).filter_map(one => one)
+  expect 10 * 35 < made.size < 10 * 45
+  expect made.all(one => one.is_ripe(one.due))
 }
