@@ -51,6 +51,7 @@ test "the first screen has a sky, a village, and a track and galleries in the ro
   expect color(tab, 37.45, -2.5).r > color(tab, 37.45, -2.5).b + 150  // The shop's sign.
   expect color(tab, 17.2, -1.06).r > color(tab, 17.2, -1.06).g        // A cow.
   expect brightness(color(tab, 17.0, 17.0)) < brightness(rock)
+  expect brightness(color(tab, 30.64, 8.3)) + 40 < brightness(color(tab, 30.64, 8.8))  // A doorway.
   expect brightness(color(tab, 22.0, 16.21)) > brightness(color(tab, 22.0, 16.0)) + 60
 }
 
