@@ -199,3 +199,111 @@ test "whatever is carved, joined and ordered around them, the shuttles keep the 
   run(edit cave, 3 * calendar.day)
   expect cave.stock.wheels.all((_, wheel) => wheel.cheese.due > meddled_until)
 }
+
+// ## Reshuffling
+
+// A wheel was lifted in one gallery. `to` is none unless it was shelved again.
+data Trip { wheel: Int, due: Int, from: Int, to: Int? = none }
+
+// A joined gallery goes by the first of its two lanes.
+fn gallery_at(cave: Cave, at: Cell) -> Int {
+  cave.tunnels.lanes.find_where(lane => lane.cells.has(at)) else panic("in no gallery")
+}
+
+// Runs the cave, and tells the trips from the stock alone.
+fn watch_trips(edit cave: Cave, ticks: Int) -> List<Trip> {
+  var trips = List<Trip>()
+  for _ in 0..ticks {
+    before = copy cave.stock
+    run(edit cave, 1)
+    for at, wheel in cave.stock.wheels {
+      if wheel.is_shelved == (before.shelved_at(wheel.from) is not none) { continue }
+      if not wheel.is_shelved {
+        trips.push(Trip { wheel: wheel.id, due: wheel.cheese.due, from: gallery_at(cave, at) })
+      } else if trips.find_last_where(trip => trip.wheel == wheel.id) is some(latest) {
+        trips[latest].to = gallery_at(cave, at)
+      }
+    }
+  }
+
+  trips
+}
+
+// The days on which each lane's wheels are due, from the back.
+fn due_days(cave: Cave) -> List<List<Int>> {
+  cave.stock.shelves(cave.tunnels)
+    .map(seen => seen.held().reversed().map(due => due / calendar.day))
+}
+
+fn is_asleep(cave: Cave) -> Bool { cave.crew.shuttles.all(one => one.at == one.bay) }
+
+// The trips from 19:00 to 04:00, by when the shuttles have to be in bed, and the rows they leave.
+fn night_in(rows: [List<Int>], length: Int) -> (List<Trip>, List<List<Int>>) {
+  var cave = small_cave(rows, 19 * hour, length)
+  trips = watch_trips(edit cave, 9 * hour)
+  expect is_asleep(cave)
+  (trips, due_days(cave))
+}
+
+test "a wheel that's lifted to empty its gallery leaves it, though it fits best where it was" {
+  (trips, rows) = night_in([[5, 5], [9, 9, 9]], 6)
+  expect trips.size == 2 and rows == [[], [9, 9, 9, 5, 5]]
+}
+
+test "a gallery isn't emptied by burying other wheels" {
+  (trips, rows) = night_in([[9, 9], [5, 5, 5]], 6)
+  expect trips.all(trip => trip.due != 9 * calendar.day)
+  expect rows.all(row => row.reversed() == row.sorted())
+}
+
+test "two wheels are uncovered in at most three lifts" {
+  (trips, rows) = night_in([[5, 8, 9], [9]], 4)
+  expect trips.size <= 3 and rows.all(row => row.reversed() == row.sorted())
+}
+
+test "a lone wheel joins a fuller gallery in one lift" {
+  (trips, rows) = night_in([[5], [9, 8]], 4)
+  expect trips.size == 1 and rows == [[], [9, 8, 5]]
+}
+
+fn click_rock(edit cave: Cave, at: Cell) {
+  if cave.tunnels.is_uncut(at) and Sketch.start(cave.tunnels, at) is some(drawn) {
+    _ = cave.tunnels.cut_along(drawn.route())
+  }
+}
+
+fn join_facing_pairs(edit cave: Cave) {
+  for pair, x in [22, 20, 23, 21, 19, 22] { click_rock(edit cave, Cell(x, 4 + 2 * pair)) }
+  expect cave.tunnels.lanes.count(lane => lane.is_through()) == 12
+}
+
+fn carve_everywhere(edit cave: Cave) {
+  for x in 0..layout.width / 2 {
+    for y in 0..layout.depth {
+      click_rock(edit cave, Cell(x, y))
+      click_rock(edit cave, Cell(layout.width - 1 - x, y))
+    }
+  }
+
+  expect cave.tunnels.capacity() >= 600
+}
+
+fn expect_few_go_back(edit cave: Cave, days: Int) {
+  moved = watch_trips(edit cave, days * calendar.day).filter(trip => trip.to is not none)
+  expect moved.count(trip => trip.to == trip.from) * 20 < moved.size
+}
+
+test "over 60 days, fewer than one in twenty of the wheels that are moved go back" {
+  set_time_limit(8m)
+  var cave = Cave()
+  expect_few_go_back(edit cave, 60)
+}
+
+test "as few go back in a cave that's joined, carved to 600 places, or both" {
+  set_time_limit(8m)
+  var cave = Cave()
+  (is_joined, is_carved) = each((true, false), (false, true), (true, true))
+  if is_joined { join_facing_pairs(edit cave) }
+  if is_carved { carve_everywhere(edit cave) }
+  expect_few_go_back(edit cave, 30)
+}
