@@ -60,21 +60,22 @@ fn ids_in(cave: Cave, lane: Int) -> List<Int?> {
 fn small_cave(rows: [List<Int>], now: Int, length: Int = 4) -> Cave {
   var cave = Cave { tunnels: Tunnels(), stock: Stock(now) }
   for lane, row in rows {
-    // The rule is shown only this gallery, so that it can be filled in any order.
-    var alone = Tunnels()
-    for depth in 0..length {
-      (from, to) = (Cell(13 - depth, 4 + lane), Cell(12 - depth, 4 + lane))
-      expect cave.tunnels.cut(from, to) and alone.cut(from, to)
-    }
-
-    for place, due_day in row {
-      made = cheese.Cheese { kind: :gouda, made: -9 * calendar.day, due: due_day * calendar.day }
-      expect cave.stock.receive(Cell(13 - length + place, 4 + lane), made)
-      expect cave.stock.shelve(alone, 0, length - 1 - place)
-    }
+    add_gallery(edit cave, List.filled_by(length + 1, depth => Cell(13 - depth, 4 + lane)), row)
   }
 
   cave
+}
+
+// `route` begins with the door.
+fn add_gallery(edit cave: Cave, route: [Cell], row: [Int]) {
+  // The rule is shown only this gallery, so that it can be filled in any order.
+  var alone = Tunnels()
+  expect cave.tunnels.cut_along(route) == route.size and alone.cut_along(route) == route.size
+  for place, due_day in row {
+    made = cheese.Cheese { kind: :gouda, made: -9 * calendar.day, due: due_day * calendar.day }
+    expect cave.stock.receive(route[route.size - 1 - place], made)
+    expect cave.stock.shelve(alone, 0, route.size - 2 - place)
+  }
 }
 
 test "wheels roll to the back of a lengthened gallery, in the same order" {
@@ -211,8 +212,7 @@ fn gallery_at(cave: Cave, at: Cell) -> Int {
 }
 
 // Runs the cave, and tells the trips from the stock alone.
-fn watch_trips(edit cave: Cave, ticks: Int) -> List<Trip> {
-  var trips = List<Trip>()
+fn watch_trips(edit cave: Cave, ticks: Int, edit trips: List<Trip>) {
   for _ in 0..ticks {
     before = copy cave.stock
     run(edit cave, 1)
@@ -225,8 +225,6 @@ fn watch_trips(edit cave: Cave, ticks: Int) -> List<Trip> {
       }
     }
   }
-
-  trips
 }
 
 // The days on which each lane's wheels are due, from the back.
@@ -239,8 +237,8 @@ fn is_asleep(cave: Cave) -> Bool { cave.crew.shuttles.all(one => one.at == one.b
 
 // The trips from 19:00 to 04:00, by when the shuttles have to be in bed, and the rows they leave.
 fn night_in(rows: [List<Int>], length: Int) -> (List<Trip>, List<List<Int>>) {
-  var cave = small_cave(rows, 19 * hour, length)
-  trips = watch_trips(edit cave, 9 * hour)
+  var cave = small_cave(rows, 19 * hour, length), trips = List<Trip>()
+  watch_trips(edit cave, 9 * hour, edit trips)
   expect is_asleep(cave)
   (trips, due_days(cave))
 }
@@ -272,16 +270,21 @@ fn click_rock(edit cave: Cave, at: Cell) {
   }
 }
 
+// The walls between the facing pairs of galleries inside the track.
+const walls = [Cell(22, 4), Cell(20, 6), Cell(23, 8), Cell(21, 10), Cell(19, 12), Cell(22, 14)]
+
 fn join_facing_pairs(edit cave: Cave) {
-  for pair, x in [22, 20, 23, 21, 19, 22] { click_rock(edit cave, Cell(x, 4 + 2 * pair)) }
+  for wall in walls { click_rock(edit cave, wall) }
   expect cave.tunnels.lanes.count(lane => lane.is_through()) == 12
 }
 
+// Leaves the walls standing.
 fn carve_everywhere(edit cave: Cave) {
   for x in 0..layout.width / 2 {
     for y in 0..layout.depth {
-      click_rock(edit cave, Cell(x, y))
-      click_rock(edit cave, Cell(layout.width - 1 - x, y))
+      for at in [Cell(x, y), Cell(layout.width - 1 - x, y)] {
+        if not walls.has(at) { click_rock(edit cave, at) }
+      }
     }
   }
 
@@ -289,7 +292,9 @@ fn carve_everywhere(edit cave: Cave) {
 }
 
 fn expect_few_go_back(edit cave: Cave, days: Int) {
-  moved = watch_trips(edit cave, days * calendar.day).filter(trip => trip.to is not none)
+  var trips = List<Trip>()
+  watch_trips(edit cave, days * calendar.day, edit trips)
+  moved = trips.filter(trip => trip.to is not none)
   expect moved.count(trip => trip.to == trip.from) * 20 < moved.size
 }
 
@@ -306,4 +311,76 @@ test "as few go back in a cave that's joined, carved to 600 places, or both" {
   if is_joined { join_facing_pairs(edit cave) }
   if is_carved { carve_everywhere(edit cave) }
   expect_few_go_back(edit cave, 30)
+}
+
+// Some of the opening cave's galleries at 19:00, joined and filled at random. Nothing is due for
+// 50 days.
+fn random_cave(seed: Int) -> Cave {
+  var cave = small_cave([], 19 * hour), rng = random.new(seed)
+  (tenths_cut, fullest, spread) = (rng.between(1, 10), rng.between(2, 10), rng.between(1, 8))
+  for lane in opening.galleries().lanes {
+    if rng.below(10) >= tenths_cut { continue }
+    count = min(rng.between(0, fullest), lane.cells.size)
+    row = List.filled_by(count, _ => 50 + rng.below(spread))
+    add_gallery(edit cave, [lane.door] + lane.cells, row)
+  }
+
+  for wall in walls {
+    if rng.chance(0.5) { click_rock(edit cave, wall) }
+  }
+
+  cave
+}
+
+// The trips until the shuttles sleep through a night. The days are skipped, so nothing
+// arrives.
+fn leave_alone(edit cave: Cave) -> List<Trip> {
+  var trips = List<Trip>()
+  for _ in 0..20 {
+    so_far = trips.size
+    watch_trips(edit cave, 10 * hour, edit trips)
+    if trips.size == so_far and is_asleep(cave) { return trips }
+    while not calendar.is_quiet(cave.stock.now) { cave.stock.tick() }
+  }
+
+  panic("the shuttles are still at work after 20 nights")
+}
+
+// How many later wheels stand between a buried one and a door, and how many galleries are in use.
+fn disorder(cave: Cave) -> (Int, Int) {
+  var in_the_way = 0
+  for seen in cave.stock.shelves(cave.tunnels) {
+    for depth, held in seen.dues {
+      if held is some(due) and seen.is_buried(depth) {
+        in_the_way += seen.dues[..depth].count(ahead => (ahead else due) > due)
+      }
+    }
+  }
+
+  (in_the_way, Set.of(cave.stock.wheels.keys().map(at => gallery_at(cave, at))).size)
+}
+
+test "in any cave that's left alone, reshuffling does good, takes no wheel back, and ends" {
+  set_time_limit(8m)
+  var cave = random_cave(each(0..200))
+  at_first = disorder(cave)
+  trips = leave_alone(edit cave)
+  for index, trip in trips {
+    expect not trips[..index + 1].any(past => past.wheel == trip.wheel and trip.to == past.from)
+  }
+
+  expect trips.is_empty() or disorder(cave) < at_first
+}
+
+test "in any cave with room to dig, the shuttles fetch all that's due, and then finish" {
+  set_time_limit(8m)
+  var cave = random_cave(each(0..100))
+  if cave.stock.wheels.size > dairy.most_wheels(cave.tunnels) { return }
+
+  for at, wheel in copy cave.stock.wheels {
+    if wheel.id % 7 == 0 { cave.order(at) }
+  }
+
+  _ = leave_alone(edit cave)
+  expect cave.stock.wheels.all((_, wheel) => wheel.is_shelved and not wheel.cheese.is_ordered)
 }
