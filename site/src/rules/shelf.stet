@@ -64,5 +64,10 @@ pub fn Shelf.buried_count(self) -> Int {
   count
 }
 
+// Whether it's tidy, and would still be with this wheel.
+pub fn Shelf.welcomes(self, due: Int) -> Bool {
+  @has_room() and not @would_bury(due) and @buried_count() == 0
+}
+
 // The dues of the wheels that it holds, from the door inward.
 pub fn Shelf.held(self) -> List<Int> { @dues.filter_map(due => due) }

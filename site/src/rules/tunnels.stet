@@ -27,6 +27,10 @@ pub fn Tunnels.is_uncut(self, cell: Cell) -> Bool {
   layout.is_sound_rock(cell) and not @lanes.any(lane => lane.cells.has(cell))
 }
 
+pub fn Tunnels.is_same_gallery(self, lane: Int, other: Int) -> Bool {
+  lane == other or @lanes[lane].twin == other
+}
+
 // The lane that comes to a dead end in this cell.
 pub fn Tunnels.dead_end_at(self, cell: Cell) -> Int? {
   @lanes.find_where(lane => not lane.is_through() and lane.cells.last() == cell)

@@ -264,6 +264,62 @@ test "a lone wheel joins a fuller gallery in one lift" {
   expect trips.size == 1 and rows == [[], [9, 8, 5]]
 }
 
+test "a wheel stays if those behind it couldn't follow, to empty the gallery or uncover one" {
+  rows: List<List<Int>> = each([[9, 5], [8, 8, 8]], [[5, 9, 3], [4, 4, 4, 4, 4]])
+  expect night_in(rows, 6).0.is_empty()
+}
+
+test "a wheel that was moved aside isn't brought back once its old gallery is tidy" {
+  var cave = small_cave([[6, 6, 6, 6, 6, 9, 3], [], [9, 9, 9, 9, 9, 9], [4]], 19 * hour, length: 7)
+  trips = leave_alone(edit cave)
+  expect cave.buried().is_empty()
+  expect trips.filter(trip => trip.due == 3 * calendar.day).map(trip => trip.to) == [3]
+}
+
+test "a joined gallery is emptied into another, and not into its own other end" {
+  var cave = small_cave([[5, 5], [], [9, 9, 9]], 19 * hour, length: 6)
+  expect cave.tunnels.cut(Cell(7, 4), Cell(7, 5))
+  expect leave_alone(edit cave).size == 2 and due_days(cave) == [[], [], [9, 9, 9, 5, 5]]
+}
+
+fn run_until_lift(edit cave: Cave) {
+  while cave.stock.wheels.all((_, wheel) => wheel.is_shelved) { run(edit cave, 1) }
+}
+
+test "a wheel goes back if its place is taken while it's carried" {
+  var cave = small_cave([[5], [9, 9, 9]], 19 * hour)
+  run_until_lift(edit cave)
+  newcomer = cheese.Cheese { kind: :gouda, made: 0, due: 8 * calendar.day }
+  expect cave.stock.receive(Cell(12, 5), newcomer) and cave.stock.shelve(cave.tunnels, 1, 0)
+  run(edit cave, 7 * hour)
+  expect is_asleep(cave) and due_days(cave) == [[5], [9, 9, 9, 8]]
+}
+
+test "a wheel that's ordered while it's carried goes to the shop, and frees its place" {
+  var cave = small_cave([[5, 5], [9, 9, 9]], 19 * hour, length: 5)
+  run_until_lift(edit cave)
+  cave.order(Cell(9, 4))
+  run(edit cave, 8 * hour)
+  expect is_asleep(cave) and cave.stock.shipped == 1 and due_days(cave) == [[], [9, 9, 9, 5]]
+}
+
+test "wheels that are lifted just before dawn still go to their better place" {
+  var cave = small_cave([[9, 9, 9], [5, 5]], 4 * hour, length: 6)
+  run(edit cave, hour)
+  expect due_days(cave) == [[9, 9, 9], []]
+  run(edit cave, 3 * hour)
+  expect due_days(cave)[0] == [9, 9, 9, 5, 5]
+}
+
+test "wheels come to rest where reshuffling expects them to" {
+  var cave = small_cave([List.filled(each(0..=3), 9), List.filled(each(0..=3), 8)], 18 * hour, 3)
+  if each(false, true) { expect cave.tunnels.cut(Cell(10, 4), Cell(10, 5)) }
+  run(edit cave, hour - 1)
+  for lane, seen in cave.stock.shelves(cave.tunnels) {
+    expect seen == rollers.at_rest(cave.tunnels, lane, seen.held())
+  }
+}
+
 fn click_rock(edit cave: Cave, at: Cell) {
   if cave.tunnels.is_uncut(at) and Sketch.start(cave.tunnels, at) is some(drawn) {
     _ = cave.tunnels.cut_along(drawn.route())
@@ -332,6 +388,24 @@ fn random_cave(seed: Int) -> Cave {
   cave
 }
 
+// A few short galleries with their doors side by side, where the shuttles compete for the places.
+fn cramped_cave(seed: Int) -> Cave {
+  var rng = random.new(seed)
+  length = rng.between(1, 7)
+  rows = List.filled_by(
+    rng.between(2, 9),
+    _ => List.filled_by(min(rng.below(length + 3), length), _ => 50 + rng.below(6)),
+  )
+  var cave = small_cave(rows, 19 * hour, length)
+  for y in 4..3 + rows.size {
+    if rng.chance(0.4) {
+      _ = cave.tunnels.cut(Cell(13 - length, y), Cell(13 - length, y + 1))
+    }
+  }
+
+  cave
+}
+
 // The trips until the shuttles sleep through a night. The days are skipped, so nothing
 // arrives.
 fn leave_alone(edit cave: Cave) -> List<Trip> {
@@ -362,7 +436,7 @@ fn disorder(cave: Cave) -> (Int, Int) {
 
 test "in any cave that's left alone, reshuffling does good, takes no wheel back, and ends" {
   set_time_limit(8m)
-  var cave = random_cave(each(0..200))
+  var cave = each(random_cave(each(0..200)), cramped_cave(each(0..300)))
   at_first = disorder(cave)
   trips = leave_alone(edit cave)
   for index, trip in trips {
@@ -374,7 +448,7 @@ test "in any cave that's left alone, reshuffling does good, takes no wheel back,
 
 test "in any cave with room to dig, the shuttles fetch all that's due, and then finish" {
   set_time_limit(8m)
-  var cave = random_cave(each(0..100))
+  var cave = each(random_cave(each(0..100)), cramped_cave(each(0..200)))
   if cave.stock.wheels.size > dairy.most_wheels(cave.tunnels) { return }
 
   for at, wheel in copy cave.stock.wheels {

@@ -12,7 +12,7 @@ pub fn best_lane(shelves: [Shelf], due: Int, delays: [Int]) -> Int? {
 
 // A wheel fits best with those that are due about when it is. That saves the empty galleries, and
 // those that aren't due for a long time, for the wheels that can go nowhere else.
-fn misfit(candidate: Shelf, due: Int) -> Int {
+pub fn misfit(candidate: Shelf, due: Int) -> Int {
   held = candidate.held()
   neighbor = (if candidate.is_through { held.first() } else { held.min() }) else return 12 * day
   (neighbor - due).abs() + extra_digging(candidate, due)

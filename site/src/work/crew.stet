@@ -4,9 +4,10 @@ import ../rules/layout
 import ../rules/stock { Stock }
 import ../rules/tunnels { Tunnels }
 import ./jobs { Board }
+import ./reshuffle { Logbook }
 import ./shuttle { Shuttle, Surroundings }
 
-pub type Crew { pub readonly shuttles: List<Shuttle> }
+pub type Crew { pub readonly shuttles: List<Shuttle>, log: Logbook = Logbook() }
 
 pub fn Crew.new() -> Crew { Crew { shuttles: layout.bays.map(bay => Shuttle(bay)) } }
 
@@ -18,12 +19,13 @@ pub fn Crew.footprint(self) -> List<Cell> {
 pub fn Crew.tick(edit self, edit stored: Stock, galleries: Tunnels) {
   for edit one in @shuttles { (one.before, one.from) = (one.from, one.at) }
 
-  board = Board(stored, galleries)
+  @log.catch_up(stored)
+  board = Board(stored, galleries, @log)
   work = board.shuttles_wanted() + layout.chute.count(at => stored.wheels.has(at))
   for number in @turns() {
     var one = @shuttles[number]
     is_needed = work > @shuttles.count(other => other != one and is_free(other, stored))
-    one.act(edit stored, Surroundings { galleries, board, crew: @shuttles }, is_needed)
+    one.act(edit stored, edit @log, Surroundings { galleries, board, crew: @shuttles }, is_needed)
     @shuttles[number] = one
   }
 }

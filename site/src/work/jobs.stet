@@ -5,9 +5,7 @@ import ../rules/cheese { Cheese }
 import ../rules/shelf { Shelf }
 import ../rules/stock { Stock }
 import ../rules/tunnels { Lane, Tunnels }
-
-// A gallery with no more wheels than this is worth emptying for tomorrow's batches.
-const few_wheels = 4
+import ./reshuffle { Logbook, Move, Outlook }
 
 // The other galleries wait their turn, and take the wheels that are dug out of these.
 const most_digs = 3
@@ -22,24 +20,27 @@ pub table Reason | keep_out: Int {
 }
 
 // `wheels` is how many have to come out through this door, and `since` is when the work fell due.
-pub data Job { reason: Reason, wheels: Int, since: Int }
+// Only tidying has a `move`.
+pub data Job { reason: Reason, wheels: Int, since: Int, move: Move? = none }
 
-// Both lists have an item for each lane.
-pub data Board { shelves: List<Shelf>, jobs: List<Job?> }
+// `shelves` and `jobs` have an item for each lane. `booked` has the moves that are under way and
+// still have their places.
+pub data Board { shelves: List<Shelf>, jobs: List<Job?>, booked: List<Move> }
 
-pub fn Board.new(stored: Stock, galleries: Tunnels) -> Board {
+pub fn Board.new(stored: Stock, galleries: Tunnels, log: Logbook) -> Board {
   shelves = stored.shelves(galleries)
   var jobs = galleries.lanes.map(lane => fetching(stored, lane))
   ration_digs(edit jobs)
+  outlook = Outlook(galleries, shelves, log)
   if calendar.is_quiet(stored.now) {
     for lane, edit job in jobs {
-      if job is none and is_worth_tidying(shelves, lane) {
-        job = Job { reason: :tidy, wheels: 1, since: stored.now }
+      if job is none and outlook.next_move(stored, lane) is some(move) {
+        job = Job { reason: :tidy, wheels: 1, since: stored.now, move }
       }
     }
   }
 
-  Board { shelves, jobs }
+  Board { shelves, jobs, booked: outlook.booked }
 }
 
 // A gallery takes one shuttle at a time, so it can't keep many busy.
@@ -76,18 +77,4 @@ fn ration_digs(edit jobs: List<Job?>) {
     if rank == 0 { jobs[lane] = Job { ..dig, reason: :first_dig } }
     if rank >= most_digs { jobs[lane] = none }
   }
-}
-
-// A front wheel is moved if its gallery is out of order, or could be emptied into fuller ones.
-// Either way, it needs a tidy gallery to go to, so reshuffling comes to an end.
-fn is_worth_tidying(shelves: [Shelf], lane: Int) -> Bool {
-  held = shelves[lane].held()
-  front = held.first() else return false
-  if shelves[lane].buried_count() > 0 { return shelves.any(other => welcomes(other, front)) }
-  held.size <= few_wheels
-    and shelves.any(other => other.held().size > held.size and welcomes(other, front))
-}
-
-fn welcomes(other: Shelf, due: Int) -> Bool {
-  other.has_room() and not other.would_bury(due) and other.buried_count() == 0
 }

@@ -8,6 +8,7 @@ import ../rules/stock { Stock }
 import ../rules/tunnels { Lane, Tunnels }
 import ./choice
 import ./jobs { Board, Job }
+import ./reshuffle { Logbook, Move }
 
 // A shuttle stands still for this long when it takes a wheel or lets go of one.
 const handling_ticks = 2
@@ -46,7 +47,13 @@ fn Shuttle.lane(self) -> Int? {
 }
 
 // `is_needed` says whether there's enough work to keep it out of its bay.
-pub fn Shuttle.act(edit self, edit stored: Stock, around: Surroundings, is_needed: Bool) {
+pub fn Shuttle.act(
+  edit self,
+  edit stored: Stock,
+  edit log: Logbook,
+  around: Surroundings,
+  is_needed: Bool,
+) {
   if @pause > 0 {
     @pause -= 1
     return
@@ -57,7 +64,7 @@ pub fn Shuttle.act(edit self, edit stored: Stock, around: Surroundings, is_neede
     :circling => @circle(edit stored, around, is_needed)
     :entering(lane, depth) => match @load(stored) {
       some(_) => @set_down(edit stored, around, lane, depth)
-      none => @reach_in(edit stored, around, lane, depth)
+      none => @reach_in(edit stored, edit log, around, lane, depth)
     }
     :leaving(lane, 0) => @go(edit stored, around, around.lane(lane).door, :circling)
     :leaving(lane, depth) =>
@@ -100,11 +107,16 @@ fn Shuttle.deliver(edit self, edit stored: Stock, around: Surroundings) {
   }
 }
 
+// A wheel that was lifted for a better place goes there, unless that place has been lost.
 fn Shuttle.find_place(edit self, edit stored: Stock, around: Surroundings, load: Cheese) {
-  delays = List.filled_by(around.board.jobs.size, lane => around.delay(@at, lane))
-  if choice.best_lane(around.board.shelves, load.due, delays) is some(lane) {
+  booked = around.board.booked.first_where(move => stored.wheels.get(@at)?.id == move.wheel)
+  place = if booked is some(move) { some(move.to) } else { around.best_lane(@at, load.due) }
+  if place is some(lane) {
     door = around.lane(lane).door
-    if door == @at and not around.is_busy(lane) { return @go_in(edit stored, around, lane, 0) }
+    is_early = booked is some(move) and not around.is_ready_for(move)
+    if door == @at and not around.is_busy(lane) and not is_early {
+      return @go_in(edit stored, around, lane, 0)
+    }
 
     // It waits short of the door, so that the shuttle that's inside can get out.
     if door == layout.next_on_track(@at) and around.is_busy(lane) { return }
@@ -132,11 +144,19 @@ fn Shuttle.set_down(edit self, edit stored: Stock, around: Surroundings, lane: I
   @state = :leaving(lane, depth)
 }
 
-fn Shuttle.reach_in(edit self, edit stored: Stock, around: Surroundings, lane: Int, depth: Int) {
+fn Shuttle.reach_in(
+  edit self,
+  edit stored: Stock,
+  edit log: Logbook,
+  around: Surroundings,
+  lane: Int,
+  depth: Int,
+) {
   is_bare = around.lane(lane).cells[depth..].all(at => stored.shelved_at(at) is none)
   if is_bare or around.board.jobs[lane] is none {
     @state = :leaving(lane, depth)
   } else if stored.shelved_at(@at) is not none {
+    if around.board.jobs[lane]?.move is some(move) and not log.begin(move, stored.now) { return }
     stored.lift(@at)
     (@state, @pause) = (:leaving(lane, depth), handling_ticks)
   } else {
@@ -168,6 +188,25 @@ fn Surroundings.open_jobs(self) -> List<(Int, Job)> {
   }
 
   open
+}
+
+// Wheels go into a gallery in the order they were lifted, unless they're alike, and each has to
+// roll clear of the door before the next.
+fn Surroundings.is_ready_for(self, move: Move) -> Bool {
+  @board.shelves[move.to].has_room()
+    and @board.booked.first_where(
+      other => other == move
+        or (@galleries.is_same_gallery(other.to, move.to)
+          and (other.to, other.due) != (move.to, move.due))
+    ) == move
+}
+
+fn Surroundings.best_lane(self, from: Cell, due: Int) -> Int? {
+  choice.best_lane(
+    @board.shelves,
+    due,
+    List.filled_by(@board.jobs.size, lane => @delay(from, lane)),
+  )
 }
 
 // A gallery that's being dug out is the last resort, or a wheel might go straight back in.
