@@ -146,6 +146,28 @@ test "a drag is chalked on the rock, and then a drill hollows it out" {
   expect tab.texts(css("dd"))[1] == "219"
 }
 
+test "a stroke that's too long stops at 16 cells, and the caption says why" {
+  set_time_limit(8m)
+  (tab, why) = (open_cave(), "That's the longest that a dead end can be.")
+  point(tab, 30.0, 14.0)
+  tab.pointer_down()
+  point(tab, 38.0, 14.0)
+  expect caption(tab) == "Carve a gallery for 8 wheels."
+  point(tab, 38.0, 16.0)
+  point(tab, 30.0, 16.0)
+  expect caption(tab) == "Carve a gallery for 16 wheels. {why}"
+
+  tab.pointer_up()
+  wait(7s)
+  expect tab.texts(css("dd"))[1] == "227"
+  expect not caption(tab).contains(why)
+
+  point(tab, 32.0, 16.0)
+  tab.pointer_down()
+  point(tab, 32.0, 18.0)
+  expect caption(tab) == "This gallery has 16 places. {why}"
+}
+
 test "scrolling zooms in, and a click there joins the two ends that it's between" {
   set_time_limit(8m)
   (tab, canvas) = (open_cave(), css("canvas"))

@@ -13,6 +13,8 @@ pub var hovered: Cell? = none
 // What would be carved if the pointer were let go, or clicked, where it is.
 pub var route: List<Cell> = []
 
+pub live is_too_long = @drawing?.is_too_long() else false
+
 pub fn press(event: PointerEvent) {
   if event.button != 0 { return }
   @pointers.press(event)

@@ -41,7 +41,9 @@ pub view Heading() {
 pub view Controls() {
   <footer>
     <div class="notes">
-      <p class="caption">{words.caption(world.cave, hand.hovered, hand.route)}</p>
+      <p class="caption">
+        {words.caption(world.cave, hand.hovered, hand.route, is_too_long: hand.is_too_long)}
+      </p>
       <Legend/>
     </div>
     <div class="segmented" role="group" aria-label="Pace">

@@ -2,6 +2,7 @@
 import ./rules/calendar { day, hour }
 import ./rules/cell { Cell }
 import ./rules/layout
+import ./rules/tunnels { longest_dead_end }
 import ./work/cave { Cave }
 import ./work/orders
 
@@ -14,7 +15,11 @@ pub fn clock(now: Int) -> Text {
 }
 
 // Says what's under the pointer, or what letting go of it would carve.
-pub fn caption(world: Cave, hovered: Cell?, route: [Cell]) -> Text {
+pub fn caption(world: Cave, hovered: Cell?, route: [Cell], is_too_long: Bool = false) -> Text {
+  if is_too_long {
+    return "{about_longest(route)} That's the longest that a dead end can be."
+  }
+
   if route.size > 1 { return about_route(world, route) }
   if hovered is some(seen) and about_wheel(world, seen) is some(text) { text } else { invitation }
 }
@@ -30,6 +35,16 @@ fn about_route(world: Cave, route: [Cell]) -> Text {
     "Carve a gallery for {room}."
   } else {
     "Lengthen this gallery by {room}."
+  }
+}
+
+fn about_longest(route: [Cell]) -> Text {
+  if route.size == 1 {
+    "This gallery has {longest_dead_end} places."
+  } else if layout.is_on_track(route[0]) {
+    "Carve a gallery for {longest_dead_end} wheels."
+  } else {
+    "Lengthen this gallery by {(route.size - 1).with_noun("wheel", "wheels")}, to {longest_dead_end}."
   }
 }
 
@@ -73,4 +88,10 @@ test "a route's caption says what it would do" {
     == "Lengthen this gallery by 2 wheels."
   expect caption(world, none, [Cell(21, 4), Cell(22, 4), Cell(23, 4)]).starts_with("Join")
   expect caption(world, none, [Cell(21, 4), Cell(21, 3), Cell(21, 2)]).starts_with("Break through")
+}
+
+test "the caption says why a gallery can be lengthened no farther" {
+  route = List.filled_by(5, step => Cell(2, 7 + step))
+  expect caption(Cave(), none, route, is_too_long: true)
+    == "Lengthen this gallery by 4 wheels, to 16. That's the longest that a dead end can be."
 }

@@ -41,9 +41,19 @@ fn Sketch.step_toward(self, to: Cell) -> Cell? {
 
 // The cells to cut through, beginning with the opening that the drill starts from.
 pub fn Sketch.route(self) -> List<Cell> {
-  ways = [@stroke, @stroke.reversed()].filter_map(way => @connected(way))
-  wanted = @with_join(ways.min_by(way => way.size) else return [])
+  wanted = @wanted()
   wanted[..@cuttable_length(wanted)]
+}
+
+// Whether the route stops short with free rock ahead, as it only does at the longest dead end.
+pub fn Sketch.is_too_long(self) -> Bool {
+  wanted = @wanted()
+  wanted.get(@cuttable_length(wanted)) is some(next) and @galleries.is_uncut(next)
+}
+
+fn Sketch.wanted(self) -> List<Cell> {
+  ways = [@stroke, @stroke.reversed()].filter_map(way => @connected(way))
+  @with_join(ways.min_by(way => way.size) else return [])
 }
 
 // A route that stops just short of a dead end was surely meant to join it.

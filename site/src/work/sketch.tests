@@ -32,6 +32,18 @@ test "a stroke stops at another gallery's side, at the edge and at the longest l
   expect route_of([Cell(30, 14), Cell(43, 14), Cell(43, 19)]).last() == Cell(43, 17)
 }
 
+test "a stroke is too long just when it asks for a dead end of more than 16 cells" {
+  (cut_already, length) = (each(0..=16), each(16, 17, 18))
+  way = (row(14, 30, 43) + List.filled_by(5, i => Cell(43, 15 + i)))[..length + 1]
+  var galleries = Tunnels()
+  _ = galleries.cut_along(way[..cut_already + 1])
+  stroke: List<Cell> = each(way[cut_already..], way[cut_already..].reversed())
+  var sketch = Sketch.start(galleries, stroke[0]) else panic("it starts in rock or at an opening")
+  for point in stroke { sketch.extend(point) }
+  expect sketch.route() == way[cut_already..17]
+  expect sketch.is_too_long() == (length > 16)
+}
+
 test "nothing starts in the sky or halfway along a gallery" {
   expect route_of([Cell(20, -3)]).is_empty() and route_of([Cell(16, 4)]).is_empty()
 }
