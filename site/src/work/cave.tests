@@ -3,53 +3,7 @@ import ../rules/calendar { hour }
 import ../rules/cell { Cell }
 import ../rules/cheese
 import ./sketch { Sketch }
-
-// Every tick of every test here is watched for what the proofs leave out.
-fn run(edit cave: Cave, ticks: Int) {
-  for _ in 0..ticks {
-    before = copy cave.stock
-    cave.tick()
-    expect_nothing_collides(cave)
-    for at, wheel in cave.stock.wheels {
-      if wheel.is_shelved and wheel.from != at { expect_same_gallery(cave, wheel.from, at) }
-      if wheel.is_shelved and before.shelved_at(wheel.from) is none {
-        expect_fair(cave.tunnels, before, at, wheel.cheese.due)
-      }
-    }
-  }
-}
-
-fn expect_nothing_collides(cave: Cave) {
-  for one in cave.crew.shuttles {
-    expect one.at == one.from or one.at.is_beside(one.from)
-    expect cave.crew.shuttles.count(other => other.at == one.at or other.from == one.at) == 1
-  }
-
-  for at, wheel in cave.stock.wheels {
-    is_on_ramp = layout.chute.has(at) or layout.hoist.has(at)
-    expect wheel.is_shelved or is_on_ramp or cave.crew.shuttles.any(one => one.at == at)
-  }
-}
-
-fn expect_same_gallery(cave: Cave, from: Cell, to: Cell) {
-  expect cave.tunnels.lanes.any(
-    lane => ((lane.cells.find(from) else -9) - (lane.cells.find(to) else -99)).abs() == 1
-  )
-}
-
-// This goes by the wheels' cells, and not by the shelves that the rule is given.
-fn expect_fair(galleries: Tunnels, before: Stock, at: Cell, due: Int) {
-  chosen =
-    galleries.lanes.first_where(lane => lane.cells.has(at)) else panic("shelved in no gallery")
-  if chosen.is_through() { return }
-  depth = chosen.cells.find(at) else panic("it was just found")
-  expect chosen.cells[..depth].all(ahead => before.shelved_at(ahead) is none)
-  harmless = galleries.lanes.filter(
-    lane => before.shelved_at(lane.cells[0]) is none
-      and lane.cells.all(other => (before.shelved_at(other)?.due else due) >= due)
-  )
-  expect harmless.is_empty() or harmless.has(chosen)
-}
+import ./watch { run }
 
 fn ids_in(cave: Cave, lane: Int) -> List<Int?> {
   cave.tunnels.lanes[lane].cells.map(at => cave.stock.wheels.get(at)?.id)
