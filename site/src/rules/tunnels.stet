@@ -16,9 +16,47 @@ pub type Tunnels { pub readonly lanes: List<Lane> = [] }
   claim every lane in @lanes { layout.is_on_track(lane.door) }
   claim every lane in @lanes { lane.cells.size > 0 and lane.cells[0].is_beside(lane.door) }
   claim every lane in @lanes { is_unbroken(lane.cells) }
+  // Galleries stay in the rock, and off the track.
+  claim every lane in @lanes {
+    every cell in lane.cells { layout.is_sound_rock(cell) }
+  }
+  // The two lanes of a joined gallery have the same cells, in opposite orders.
+  claim every number, lane in @lanes {
+    if lane.twin is some(twin) {
+      0 <= twin < @lanes.size
+        and twin != number
+        and @lanes[twin].twin == number
+        and are_mirrored(lane.cells, @lanes[twin].cells)
+    }
+  }
+  // No gallery runs into itself, or into another.
+  claim every lane in @lanes { has_no_repeats(lane.cells) }
+  claim every a, one in @lanes {
+    every b, other in @lanes { a == b or one.twin == b or are_apart(one.cells, other.cells) }
+  }
+  // A gallery is at most two dead ends long.
+  claim every lane in @lanes {
+    lane.cells.size <= (if lane.twin is none { longest_dead_end } else { 2 * longest_dead_end })
+  }
 
 spec fn is_unbroken(cells: [Cell]) -> Bool {
   every i in 1..cells.size { cells[i].is_beside(cells[i - 1]) }
+}
+
+spec fn are_mirrored(one: [Cell], other: [Cell]) -> Bool {
+  one.size == other.size and every i in 0..one.size { one[i] == other[one.size - 1 - i] }
+}
+
+spec fn has_no_repeats(cells: [Cell]) -> Bool {
+  every i in 0..cells.size {
+    every j in 0..cells.size { i == j or cells[i] != cells[j] }
+  }
+}
+
+spec fn are_apart(one: [Cell], other: [Cell]) -> Bool {
+  every i in 0..one.size {
+    every j in 0..other.size { one[i] != other[j] }
+  }
 }
 
 pub fn Tunnels.new() -> Tunnels { Tunnels {} }
@@ -44,12 +82,25 @@ pub fn Tunnels.capacity(self) -> Int {
 // Cuts the wall between two cells, starting from the track or a dead end. That opens a new gallery,
 // lengthens one, joins two, or gives one a second door. Returns false if it can do none of those.
 pub fn Tunnels.cut(edit self, from: Cell, to: Cell) -> Bool {
+  claim if not result { identical(self, old self) }
+  claim @grew_from(old self)
+
   if not to.is_beside(from) { return false }
   if layout.is_on_track(from) { return @open(from, to) }
   lane = @dead_end_at(from) else return false
   if layout.is_on_track(to) { return @break_out(lane, to) }
   if @dead_end_at(to) is some(other) { return @join(lane, other) }
   @lengthen(lane, to)
+}
+
+// Whether each lane has kept its number, its door and its cells, and any second door.
+pub spec fn Tunnels.grew_from(self, earlier: Tunnels) -> Bool {
+  earlier.lanes.size <= @lanes.size and every number, lane in earlier.lanes {
+    @lanes[number].door == lane.door
+      and (lane.twin is none or @lanes[number].twin == lane.twin)
+      and lane.cells.size <= @lanes[number].cells.size
+      and every depth, cell in lane.cells { @lanes[number].cells[depth] == cell }
+  }
 }
 
 // Cuts from each cell to the next for as long as it can, and returns how many cells it reached.
@@ -62,7 +113,7 @@ pub fn Tunnels.cut_along(edit self, route: [Cell]) -> Int {
 }
 
 spec fn Tunnels.ends_beside(self, lane: Int, cell: Cell) -> Bool {
-  @lanes.get(lane)?.cells.last() is some(end) and end.is_beside(cell)
+  @lanes.get(lane)?.cells.last() is some(end) and end.is_beside(cell) and @lanes[lane].twin is none
 }
 
 fn Tunnels.open(edit self, door: Cell, mouth: Cell) -> Bool {
@@ -94,8 +145,12 @@ fn Tunnels.break_out(edit self, lane: Int, door: Cell) -> Bool {
 // Both lanes keep their numbers and their first cells, so a shuttle in either stays where it is.
 fn Tunnels.join(edit self, one: Int, other: Int) -> Bool {
   proved require @lanes.get(other)?.cells.last() is some(end) and @ends_beside(one, end)
+  proved require @lanes[other].twin is none
 
   cells = @lanes[one].cells + @lanes[other].cells.reversed()
+  prove one != other and are_apart(@lanes[one].cells, @lanes[other].cells)
+  prove has_no_repeats(cells)
+  prove has_no_repeats(cells.reversed())
   @lanes[other] = Lane { door: @lanes[other].door, cells: cells.reversed(), twin: one }
   @lanes[one] = Lane { door: @lanes[one].door, cells, twin: other }
   true
