@@ -79,7 +79,7 @@ test "each wheel is drawn in its place, pale when it's young, and colored and se
   set_time_limit(8m)
   (tab, opening) = (open_cave(), Cave())
   now = opening.stock.now
-  for at in opening.tunnels.lanes.flat_map(lane => lane.cells) {
+  for at in opening.tunnels().lanes.flat_map(lane => lane.cells) {
     (x, y) = (F64(at.x), F64(at.y))
     rind = color(tab, x - 0.2, y - 0.1)
     expect (rind.r > 125) == opening.stock.wheels.has(at)

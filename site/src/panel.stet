@@ -31,7 +31,7 @@ pub view Heading() {
     </hgroup>
     <dl>
       <div><dt>"wheels"</dt><dd>{world.cave.stock.wheels.size}</dd></div>
-      <div><dt>"places"</dt><dd>{world.cave.tunnels.capacity()}</dd></div>
+      <div><dt>"places"</dt><dd>{world.cave.tunnels().capacity()}</dd></div>
       <div><dt>"buried"</dt><dd>{world.cave.buried().size}</dd></div>
       <div><dt>"sold"</dt><dd>{world.cave.stock.shipped}</dd></div>
     </dl>

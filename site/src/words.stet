@@ -61,7 +61,7 @@ fn about_wheel(world: Cave, seen: Cell) -> Text? {
   }
 
   var text = "{one.kind.label}, {ripe}, {due}"
-  in_the_way = orders.wheels_in_the_way(world.stock, world.tunnels, at)
+  in_the_way = orders.wheels_in_the_way(world.stock, at)
   if in_the_way > 0 {
     behind = if world.buried().has(at) { "buried behind" } else { "behind" }
     text.add(", {behind} {in_the_way.with_noun("wheel", "wheels")}")

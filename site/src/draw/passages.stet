@@ -29,7 +29,7 @@ pub fn all(world: Cave, phase: F32) -> List<Passage> {
     + along([layout.intake, layout.intake.shifted(0, -3)], ramp)
     + along([layout.outlet, layout.outlet.shifted(0, -3)], ramp)
     + layout.bays.flat_map(bay => along([bay, bay.shifted(0, 1)], gallery))
-    + world.tunnels.lanes.flat_map(lane => along([lane.door] + lane.cells, gallery))
+    + world.tunnels().lanes.flat_map(lane => along([lane.door] + lane.cells, gallery))
     + carving.bits(world.drills, phase)
       .map(bit => Passage { from: bit.from, to: bit.at, channel: gallery })
 }

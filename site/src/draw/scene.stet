@@ -42,7 +42,7 @@ pub fn draw(
   frame.render_to_screen(black, (edit pass) => {
     pass.camera = camera
     draw_land(edit pass, hollows, light, now)
-    figure.draw(edit pass, routes.flat_map(one => carving.chalk(one, world.tunnels)), now)
+    figure.draw(edit pass, routes.flat_map(one => carving.chalk(one, world.tunnels())), now)
     figure.draw(edit pass, bits, now)
     figure.draw(edit pass, carriers, now)
     figure.draw(edit pass, cheeses, now)

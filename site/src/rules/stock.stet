@@ -12,6 +12,9 @@ pub data Wheel { id: Int, cheese: Cheese, from: Cell, before: Cell, is_shelved: 
 
 pub type Stock {
   pub readonly now: Int,
+  // The stock keeps the galleries itself, so that nobody can have a rule judged by other ones.
+  // They're frozen so that a shuttle can look at them while it moves a wheel, without a copy.
+  pub readonly tunnels: Frozen<Tunnels>,
   pub readonly wheels: Map<Cell, Wheel> = Map(),
   pub readonly received: Int = 0,
   pub readonly shipped: Int = 0,
@@ -29,7 +32,20 @@ pub type Stock {
     every b, other in @wheels { a == b or (one.from != b and one.from != other.from) }
   }
 
-pub fn Stock.new(now: Int) -> Stock { Stock { now } }
+pub fn Stock.new(now: Int, take galleries: Tunnels) -> Stock {
+  Stock { now, tunnels: Frozen.of(galleries) }
+}
+
+// Cuts the wall between two cells, if the galleries allow it.
+pub fn Stock.cut(edit self, from: Cell, to: Cell) -> Bool {
+  claim identical(self, Stock { ..old self, tunnels: @tunnels })
+  claim @tunnels.grew_from(old @tunnels)
+
+  var galleries = @tunnels.value
+  is_cut = galleries.cut(from, to)
+  @tunnels = Frozen.of(galleries)
+  is_cut
+}
 
 // Whether no wheel is in this cell, or on its way out of it.
 pub fn Stock.is_clear(self, cell: Cell) -> Bool {
@@ -98,9 +114,7 @@ pub fn Stock.shelved_at(self, cell: Cell) -> Cheese? {
 }
 
 // There's one for each lane, in the same order.
-pub fn Stock.shelves(self, tunnels: Tunnels) -> List<Shelf> {
-  tunnels.lanes.map(lane => @shelf(lane))
-}
+pub fn Stock.shelves(self) -> List<Shelf> { @tunnels.lanes.map(lane => @shelf(lane)) }
 
 fn Stock.shelf(self, lane: Lane) -> Shelf {
   claim result.dues.size == lane.cells.size and result.is_through == (lane.twin is not none)
@@ -111,39 +125,38 @@ fn Stock.shelf(self, lane: Lane) -> Shelf {
 
 // Sets down the wheel that's been carried to this depth of a lane, if that's still a fair place for
 // it. This is the only way that a wheel gets shelved.
-pub fn Stock.shelve(edit self, tunnels: Tunnels, lane: Int, depth: Int) -> Bool {
-  require 0 <= lane < tunnels.lanes.size and 0 <= depth < tunnels.lanes[lane].cells.size
-  spec cell = tunnels.lanes[lane].cells[depth]
+pub fn Stock.shelve(edit self, lane: Int, depth: Int) -> Bool {
+  require 0 <= lane < @tunnels.lanes.size and 0 <= depth < @tunnels.lanes[lane].cells.size
+  spec cell = old @tunnels.lanes[lane].cells[depth]
   claim result
-    == old (@wheels.get(cell) is some(wheel)
-      and shelf.is_fair(@shelves(tunnels), lane, wheel.cheese.due))
+    == old (@wheels.get(cell) is some(wheel) and shelf.is_fair(@shelves(), lane, wheel.cheese.due))
   claim every at, wheel in old @wheels {
     @wheels.get(at) == Wheel { ..wheel, is_shelved: wheel.is_shelved or (result and at == cell) }
   }
 
   // Nothing is buried in a dead end while a whole gallery stands empty.
-  claim if result and not tunnels.lanes[lane].is_through() and old @has_empty_lane(tunnels) {
-    every behind in tunnels.lanes[lane].cells {
+  claim if result and not @tunnels.lanes[lane].is_through() and old @has_empty_lane() {
+    every behind in @tunnels.lanes[lane].cells {
       if (old self).shelved_at(behind) is some(other) and @shelved_at(cell) is some(cheese) {
         cheese.due <= other.due
       }
     }
   }
 
-  spot = tunnels.lanes[lane].cells[depth]
+  spot = @tunnels.lanes[lane].cells[depth]
   carried = @wheels.get(spot) else return false
-  if not shelf.allowed_lanes(@shelves(tunnels), carried.cheese.due).has(lane) { return false }
+  if not shelf.allowed_lanes(@shelves(), carried.cheese.due).has(lane) { return false }
 
-  prove if @has_empty_lane(tunnels) {
-    not @shelf(tunnels.lanes[lane]).is_in_front_of_sooner(carried.cheese.due)
+  prove if @has_empty_lane() {
+    not @shelf(@tunnels.lanes[lane]).is_in_front_of_sooner(carried.cheese.due)
   }
 
   @wheels[spot] = Wheel { ..carried, is_shelved: true }
   true
 }
 
-spec fn Stock.has_empty_lane(self, tunnels: Tunnels) -> Bool {
-  any lane in tunnels.lanes {
+spec fn Stock.has_empty_lane(self) -> Bool {
+  any lane in @tunnels.lanes {
     every cell in lane.cells { not @wheels.has(cell) }
   }
 }

@@ -1,7 +1,13 @@
 const gouda = Cheese { kind: :gouda, made: 0, due: 5 * calendar.day }
 
+// Shelves a new wheel without asking the rule, so that a test can fill a gallery in any order.
+pub fn plant(edit stock: Stock, at: Cell, cheese: Cheese) {
+  expect stock.tunnels.lanes.any(lane => lane.cells.has(at)) and stock.receive(at, cheese)
+  if edit stock.wheels.get(at) is some(wheel) { wheel.is_shelved = true }
+}
+
 fn stock_with(cells: [Cell], now: Int = 0) -> Stock {
-  var stock = Stock(now)
+  var stock = Stock(now, Tunnels())
   for cell in cells { expect stock.receive(cell, gouda) }
   stock
 }
@@ -32,13 +38,13 @@ test "a Gouda can leave after three days, and not a tick sooner, even if it's or
 }
 
 test "a place that was fair is refused once a new gallery would avoid burying" {
-  var tunnels = Tunnels(), stock = stock_with([Cell(11, 5)])
-  expect tunnels.cut(Cell(13, 5), Cell(12, 5)) and tunnels.cut(Cell(12, 5), Cell(11, 5))
-  expect stock.shelve(tunnels, 0, 1)
+  var stock = stock_with([Cell(11, 5)])
+  expect stock.cut(Cell(13, 5), Cell(12, 5)) and stock.cut(Cell(12, 5), Cell(11, 5))
+  expect stock.shelve(0, 1)
   expect stock.receive(Cell(12, 5), Cheese { ..gouda, due: gouda.due + 1 })
 
-  var roomier = copy tunnels
+  var roomier = copy stock
   expect roomier.cut(Cell(30, 9), Cell(31, 9))
-  expect not stock.shelve(roomier, 0, 0)
-  expect stock.shelve(tunnels, 0, 0)
+  expect not roomier.shelve(0, 0)
+  expect stock.shelve(0, 0)
 }

@@ -11,23 +11,21 @@ import ./orders { Order, Van }
 import ./rollers
 
 pub type Cave {
-  pub readonly tunnels: Tunnels,
   pub readonly stock: Stock,
   pub readonly crew: Crew = Crew(),
   pub readonly drills: List<Drill> = [],
   pub readonly van: Van = Van {},
 }
 
-pub fn Cave.new() -> Cave {
-  galleries = opening.galleries()
-  Cave { stock: opening.wheels(galleries), tunnels: galleries }
-}
+pub fn Cave.new() -> Cave { Cave { stock: opening.wheels(opening.galleries()) } }
+
+pub fn Cave.tunnels(self) -> read Tunnels { @stock.tunnels }
 
 // The places of the wheels that are stuck behind ones due later.
 pub fn Cave.buried(self) -> List<Cell> {
   var places = List<Cell>()
-  for lane, seen in @stock.shelves(@tunnels) {
-    for depth, at in @tunnels.lanes[lane].cells {
+  for lane, seen in @stock.shelves() {
+    for depth, at in @tunnels().lanes[lane].cells {
       if seen.is_buried(depth) and not places.has(at) { places.push(at) }
     }
   }
@@ -48,7 +46,7 @@ pub fn Cave.wheel_seen_at(self, seen: Cell) -> Cell? {
 pub fn Cave.order(edit self, at: Cell) { @stock.order(at) }
 
 pub fn Cave.call_surprise_order(edit self) -> Order? {
-  called = try orders.surprise(@stock, @tunnels)
+  called = try orders.surprise(@stock)
   for at in called.places { @order(at) }
   called
 }
@@ -59,7 +57,7 @@ pub fn Cave.carve(edit self, route: [Cell]) {
 
 // The galleries as they'll be when all the drilling is done.
 pub fn Cave.planned(self) -> Tunnels {
-  var planned = copy @tunnels
+  var planned = @stock.tunnels.value
   for one in @drills { _ = planned.cut_along(one.route) }
   planned
 }
@@ -68,7 +66,7 @@ pub fn Cave.tick(edit self) {
   @stock.tick()
   @sell()
   @run_drills()
-  @crew.tick(edit @stock, @tunnels)
+  @crew.tick(edit @stock)
   @run_rollers()
   @make_cheese()
 }
@@ -81,15 +79,15 @@ fn Cave.sell(edit self) {
 
 // Routes are drilled in the order they were drawn, since one may go on from another.
 fn Cave.run_drills(edit self) {
-  if not @drills.is_empty() { @drills[0].tick(edit @tunnels) }
+  if not @drills.is_empty() { @drills[0].tick(edit @stock) }
   @drills.retain(one => not one.is_done())
 }
 
 fn Cave.run_rollers(edit self) {
   rollers.convey(edit @stock, layout.chute)
   rollers.convey(edit @stock, layout.hoist)
-  blocked = @crew.footprint()
-  for number, lane in @tunnels.lanes {
+  (galleries, blocked) = (copy @stock.tunnels, @crew.footprint())
+  for number, lane in galleries.lanes {
     // A through gallery is settled from just one of its doors.
     if (lane.twin else number) >= number { rollers.settle(edit @stock, lane, blocked) }
   }
@@ -97,7 +95,7 @@ fn Cave.run_rollers(edit self) {
 
 // A wheel isn't made if the cave is crowded, or the chute has backed up to the dairy.
 fn Cave.make_cheese(edit self) {
-  made = dairy.finished_at(@stock.now, @tunnels.capacity()) else return
-  is_crowded = @stock.wheels.size >= dairy.most_wheels(@tunnels, buried: @buried().size)
+  made = dairy.finished_at(@stock.now, @tunnels().capacity()) else return
+  is_crowded = @stock.wheels.size >= dairy.most_wheels(@tunnels(), buried: @buried().size)
   if not is_crowded { _ = @stock.receive(layout.chute[0], made) }
 }

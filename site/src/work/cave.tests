@@ -6,13 +6,13 @@ import ./sketch { Sketch }
 import ./watch { run }
 
 fn ids_in(cave: Cave, lane: Int) -> List<Int?> {
-  cave.tunnels.lanes[lane].cells.map(at => cave.stock.wheels.get(at)?.id)
+  cave.tunnels().lanes[lane].cells.map(at => cave.stock.wheels.get(at)?.id)
 }
 
 // It has a gallery of `length` cells for each row, running west from the track. A row gives the
 // days on which its wheels are due, from the back. They're all ripe.
 fn small_cave(rows: [List<Int>], now: Int, length: Int = 4) -> Cave {
-  var cave = Cave { tunnels: Tunnels(), stock: Stock(now) }
+  var cave = Cave { stock: Stock(now, Tunnels()) }
   for lane, row in rows {
     add_gallery(edit cave, List.filled_by(length + 1, depth => Cell(13 - depth, 4 + lane)), row)
   }
@@ -22,26 +22,27 @@ fn small_cave(rows: [List<Int>], now: Int, length: Int = 4) -> Cave {
 
 // `route` begins with the door.
 fn add_gallery(edit cave: Cave, route: [Cell], row: [Int]) {
-  // The rule is shown only this gallery, so that it can be filled in any order.
-  var alone = Tunnels()
-  expect cave.tunnels.cut_along(route) == route.size and alone.cut_along(route) == route.size
+  cut_at_once(edit cave, route)
   for place, due_day in row {
     made = cheese.Cheese { kind: :gouda, made: -9 * calendar.day, due: due_day * calendar.day }
-    expect cave.stock.receive(route[route.size - 1 - place], made)
-    expect cave.stock.shelve(alone, 0, route.size - 2 - place)
+    stock.plant(edit cave.stock, route[route.size - 1 - place], made)
   }
+}
+
+fn cut_at_once(edit cave: Cave, route: [Cell]) {
+  for step in 1..route.size { expect cave.stock.cut(route[step - 1], route[step]) }
 }
 
 test "wheels roll to the back of a lengthened gallery, in the same order" {
   var cave = small_cave([[9, 8]], 0, length: 2)
-  expect cave.tunnels.cut(Cell(11, 4), Cell(11, 5)) and cave.tunnels.cut(Cell(11, 5), Cell(10, 5))
+  expect cave.stock.cut(Cell(11, 4), Cell(11, 5)) and cave.stock.cut(Cell(11, 5), Cell(10, 5))
   run(edit cave, hour)
   expect ids_in(cave, 0) == [none, none, 1, 0]
 }
 
 test "wheels roll to the middle of a gallery that's open at both ends" {
   var cave = small_cave([[9, 8], []], 0)
-  expect cave.tunnels.cut(Cell(9, 4), Cell(9, 5))
+  expect cave.stock.cut(Cell(9, 4), Cell(9, 5))
   run(edit cave, hour)
   expect ids_in(cave, 0) == [none, none, none, 1, 0, none, none, none]
 }
@@ -90,7 +91,7 @@ test "a new gallery is drilled a cell at a time, and is put to use" {
   cave.carve([Cell(30, 9), Cell(31, 9), Cell(32, 9)])
   expect cave.planned().capacity() == 6
   run(edit cave, 2)
-  expect cave.tunnels.capacity() == 5
+  expect cave.tunnels().capacity() == 5
   run(edit cave, 6 * hour)
   expect ids_in(cave, 1) == [none, 1]
 }
@@ -162,7 +163,7 @@ data Trip { wheel: Int, due: Int, from: Int, to: Int? = none }
 
 // A joined gallery goes by the first of its two lanes.
 fn gallery_at(cave: Cave, at: Cell) -> Int {
-  cave.tunnels.lanes.find_where(lane => lane.cells.has(at)) else panic("in no gallery")
+  cave.tunnels().lanes.find_where(lane => lane.cells.has(at)) else panic("in no gallery")
 }
 
 // Runs the cave, and tells the trips from the stock alone.
@@ -183,8 +184,7 @@ fn watch_trips(edit cave: Cave, ticks: Int, edit trips: List<Trip>) {
 
 // The days on which each lane's wheels are due, from the back.
 fn due_days(cave: Cave) -> List<List<Int>> {
-  cave.stock.shelves(cave.tunnels)
-    .map(seen => seen.held().reversed().map(due => due / calendar.day))
+  cave.stock.shelves().map(seen => seen.held().reversed().map(due => due / calendar.day))
 }
 
 fn is_asleep(cave: Cave) -> Bool { cave.crew.shuttles.all(one => one.at == one.bay) }
@@ -232,7 +232,7 @@ test "a wheel that was moved aside isn't brought back once its old gallery is ti
 
 test "a joined gallery is emptied into another, and not into its own other end" {
   var cave = small_cave([[5, 5], [], [9, 9, 9]], 19 * hour, length: 6)
-  expect cave.tunnels.cut(Cell(7, 4), Cell(7, 5))
+  expect cave.stock.cut(Cell(7, 4), Cell(7, 5))
   expect leave_alone(edit cave).size == 2 and due_days(cave) == [[], [], [9, 9, 9, 5, 5]]
 }
 
@@ -244,7 +244,7 @@ test "a wheel goes back if its place is taken while it's carried" {
   var cave = small_cave([[5], [9, 9, 9]], 19 * hour)
   run_until_lift(edit cave)
   newcomer = cheese.Cheese { kind: :gouda, made: 0, due: 8 * calendar.day }
-  expect cave.stock.receive(Cell(12, 5), newcomer) and cave.stock.shelve(cave.tunnels, 1, 0)
+  expect cave.stock.receive(Cell(12, 5), newcomer) and cave.stock.shelve(1, 0)
   run(edit cave, 7 * hour)
   expect is_asleep(cave) and due_days(cave) == [[5], [9, 9, 9, 8]]
 }
@@ -267,16 +267,16 @@ test "wheels that are lifted just before dawn still go to their better place" {
 
 test "wheels come to rest where reshuffling expects them to" {
   var cave = small_cave([List.filled(each(0..=3), 9), List.filled(each(0..=3), 8)], 18 * hour, 3)
-  if each(false, true) { expect cave.tunnels.cut(Cell(10, 4), Cell(10, 5)) }
+  if each(false, true) { expect cave.stock.cut(Cell(10, 4), Cell(10, 5)) }
   run(edit cave, hour - 1)
-  for lane, seen in cave.stock.shelves(cave.tunnels) {
-    expect seen == rollers.at_rest(cave.tunnels, lane, seen.held())
+  for lane, seen in cave.stock.shelves() {
+    expect seen == rollers.at_rest(cave.tunnels(), lane, seen.held())
   }
 }
 
 fn click_rock(edit cave: Cave, at: Cell) {
-  if cave.tunnels.is_uncut(at) and Sketch.start(cave.tunnels, at) is some(drawn) {
-    _ = cave.tunnels.cut_along(drawn.route())
+  if cave.tunnels().is_uncut(at) and Sketch.start(cave.tunnels(), at) is some(drawn) {
+    cut_at_once(edit cave, drawn.route())
   }
 }
 
@@ -285,7 +285,7 @@ const walls = [Cell(22, 4), Cell(20, 6), Cell(23, 8), Cell(21, 10), Cell(19, 12)
 
 fn join_facing_pairs(edit cave: Cave) {
   for wall in walls { click_rock(edit cave, wall) }
-  expect cave.tunnels.lanes.count(lane => lane.is_through()) == 12
+  expect cave.tunnels().lanes.count(lane => lane.is_through()) == 12
 }
 
 // Leaves the walls standing.
@@ -298,7 +298,7 @@ fn carve_everywhere(edit cave: Cave) {
     }
   }
 
-  expect cave.tunnels.capacity() >= 600
+  expect cave.tunnels().capacity() >= 600
 }
 
 fn expect_few_go_back(edit cave: Cave, days: Int) {
@@ -353,7 +353,7 @@ fn cramped_cave(seed: Int) -> Cave {
   var cave = small_cave(rows, 19 * hour, length)
   for y in 4..3 + rows.size {
     if rng.chance(0.4) {
-      _ = cave.tunnels.cut(Cell(13 - length, y), Cell(13 - length, y + 1))
+      _ = cave.stock.cut(Cell(13 - length, y), Cell(13 - length, y + 1))
     }
   }
 
@@ -377,7 +377,7 @@ fn leave_alone(edit cave: Cave) -> List<Trip> {
 // How many later wheels stand between a buried one and a door, and how many galleries are in use.
 fn disorder(cave: Cave) -> (Int, Int) {
   var in_the_way = 0
-  for seen in cave.stock.shelves(cave.tunnels) {
+  for seen in cave.stock.shelves() {
     for depth, held in seen.dues {
       if held is some(due) and seen.is_buried(depth) {
         in_the_way += seen.dues[..depth].count(ahead => (ahead else due) > due)
@@ -403,7 +403,7 @@ test "in any cave that's left alone, reshuffling does good, takes no wheel back,
 test "in any cave with room to dig, the shuttles fetch all that's due, and then finish" {
   set_time_limit(8m)
   var cave = each(random_cave(each(0..100)), cramped_cave(each(0..200)))
-  if cave.stock.wheels.size > dairy.most_wheels(cave.tunnels) { return }
+  if cave.stock.wheels.size > dairy.most_wheels(cave.tunnels()) { return }
 
   for at, wheel in copy cave.stock.wheels {
     if wheel.id % 7 == 0 { cave.order(at) }

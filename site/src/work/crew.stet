@@ -2,7 +2,6 @@
 import ../rules/cell { Cell }
 import ../rules/layout
 import ../rules/stock { Stock }
-import ../rules/tunnels { Tunnels }
 import ./jobs { Board }
 import ./reshuffle { Logbook }
 import ./shuttle { Shuttle, Surroundings }
@@ -16,11 +15,11 @@ pub fn Crew.footprint(self) -> List<Cell> {
   @shuttles.map(one => one.at) + @shuttles.map(one => one.from)
 }
 
-pub fn Crew.tick(edit self, edit stored: Stock, galleries: Tunnels) {
+pub fn Crew.tick(edit self, edit stored: Stock) {
   for edit one in @shuttles { (one.before, one.from) = (one.from, one.at) }
 
   @log.catch_up(stored)
-  board = Board(stored, galleries, @log)
+  (galleries, board) = (copy stored.tunnels, Board(stored, @log))
   work = board.shuttles_wanted() + layout.chute.count(at => stored.wheels.has(at))
   for number in @turns() {
     var one = @shuttles[number]

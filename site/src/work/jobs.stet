@@ -4,7 +4,7 @@ import ../rules/calendar
 import ../rules/cheese { Cheese }
 import ../rules/shelf { Shelf }
 import ../rules/stock { Stock }
-import ../rules/tunnels { Lane, Tunnels }
+import ../rules/tunnels { Lane }
 import ./reshuffle { Logbook, Move, Outlook }
 
 // The other galleries wait their turn, and take the wheels that are dug out of these.
@@ -27,11 +27,11 @@ pub data Job { reason: Reason, wheels: Int, since: Int, move: Move? = none }
 // still have their places.
 pub data Board { shelves: List<Shelf>, jobs: List<Job?>, booked: List<Move> }
 
-pub fn Board.new(stored: Stock, galleries: Tunnels, log: Logbook) -> Board {
-  shelves = stored.shelves(galleries)
-  var jobs = galleries.lanes.map(lane => fetching(stored, lane))
+pub fn Board.new(stored: Stock, log: Logbook) -> Board {
+  shelves = stored.shelves()
+  var jobs = stored.tunnels.lanes.map(lane => fetching(stored, lane))
   ration_digs(edit jobs)
-  outlook = Outlook(galleries, shelves, log)
+  outlook = Outlook(stored.tunnels, shelves, log)
   if calendar.is_quiet(stored.now) {
     for lane, edit job in jobs {
       if job is none and outlook.next_move(stored, lane) is some(move) {

@@ -60,23 +60,23 @@ pub fn galleries() -> Tunnels {
 
 // All that the dairy has made lately and that isn't due yet, put where the shuttles would put it.
 pub fn wheels(cave: Tunnels) -> Stock {
-  var stored = Stock(time)
+  var stored = Stock(time, cave)
   (capacity, limit) = (cave.capacity(), dairy.most_wheels(cave))
   for tick in time - 10 * day..time {
     made = dairy.finished_at(tick, capacity) else continue
-    if made.due >= time and stored.wheels.size < limit { put_away(edit stored, cave, made) }
+    if made.due >= time and stored.wheels.size < limit { put_away(edit stored, made) }
   }
 
   stored
 }
 
-fn put_away(edit stored: Stock, cave: Tunnels, made: Cheese) {
-  shelves = stored.shelves(cave)
+fn put_away(edit stored: Stock, made: Cheese) {
+  shelves = stored.shelves()
   lane =
     choice.best_lane(shelves, made.due, List.filled(shelves.size, 0)) else panic("the cave is full")
   depth = shelves[lane].dues.size - shelves[lane].held().size - 1
   is_stored =
-    stored.receive(cave.lanes[lane].cells[depth], made) and stored.shelve(cave, lane, depth)
+    stored.receive(stored.tunnels.lanes[lane].cells[depth], made) and stored.shelve(lane, depth)
   if not is_stored { panic("the chosen place was refused") }
 }
 

@@ -2,7 +2,6 @@
 import ../rules/cell { Cell }
 import ../rules/cheese { Kind }
 import ../rules/stock { Stock, Wheel }
-import ../rules/tunnels { Tunnels }
 
 const largest_order = 3
 
@@ -12,15 +11,15 @@ data Candidate { at: Cell, kind: Kind, in_the_way: Int }
 
 // A buyer always wants the cheese at the back: the ripe wheel that's hardest to reach, and others
 // of its kind. It's none if every ripe wheel is spoken for.
-pub fn surprise(stored: Stock, galleries: Tunnels) -> Order? {
-  deepest = candidates(stored, galleries).sorted_by(one => -one.in_the_way)
+pub fn surprise(stored: Stock) -> Order? {
+  deepest = candidates(stored).sorted_by(one => -one.in_the_way)
   kind = (try deepest.first()).kind
   var places = deepest.filter(one => one.kind == kind).map(one => one.at)
   places.truncate(largest_order)
   Order { kind, places }
 }
 
-fn candidates(stored: Stock, galleries: Tunnels) -> List<Candidate> {
+fn candidates(stored: Stock) -> List<Candidate> {
   var found = List<Candidate>()
   for at, wheel in stored.wheels {
     if wheel.is_shelved
@@ -29,7 +28,7 @@ fn candidates(stored: Stock, galleries: Tunnels) -> List<Candidate> {
       found.push(Candidate {
         at,
         kind: wheel.cheese.kind,
-        in_the_way: wheels_in_the_way(stored, galleries, at),
+        in_the_way: wheels_in_the_way(stored, at),
       })
     }
   }
@@ -38,8 +37,8 @@ fn candidates(stored: Stock, galleries: Tunnels) -> List<Candidate> {
 }
 
 // How many wheels stand between a cell and the easier of its doors.
-pub fn wheels_in_the_way(stored: Stock, galleries: Tunnels, at: Cell) -> Int {
-  galleries.lanes
+pub fn wheels_in_the_way(stored: Stock, at: Cell) -> Int {
+  stored.tunnels.lanes
       .filter_map(
         lane => Int(
           lane.cells[..try lane.cells.find(at)].count(ahead => stored.shelved_at(ahead) is not none)

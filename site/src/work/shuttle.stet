@@ -63,7 +63,7 @@ pub fn Shuttle.act(
     :parked => if is_needed { @go(edit stored, around, @bay.shifted(0, 1), :circling) }
     :circling => @circle(edit stored, around, is_needed)
     :entering(lane, depth) => match @load(stored) {
-      some(_) => @set_down(edit stored, around, lane, depth)
+      some(_) => @set_down(edit stored, lane, depth)
       none => @reach_in(edit stored, edit log, around, lane, depth)
     }
     :leaving(lane, 0) => @go(edit stored, around, around.lane(lane).door, :circling)
@@ -139,8 +139,8 @@ fn Shuttle.find_work(edit self, edit stored: Stock, around: Surroundings) {
 
 // It lets go just inside the door, and the wheel rolls on by itself. The stock refuses if a
 // harmless place has come free in the meantime, and then the wheel comes back out.
-fn Shuttle.set_down(edit self, edit stored: Stock, around: Surroundings, lane: Int, depth: Int) {
-  if stored.shelve(around.galleries, lane, depth) { @pause = handling_ticks }
+fn Shuttle.set_down(edit self, edit stored: Stock, lane: Int, depth: Int) {
+  if stored.shelve(lane, depth) { @pause = handling_ticks }
   @state = :leaving(lane, depth)
 }
 

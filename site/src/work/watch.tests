@@ -23,7 +23,7 @@ fn watch_shuttles(world: Cave) {
     expect world.crew.shuttles.count(other => other.at == one.at or other.from == one.at) == 1
     if one.at == one.from { continue }
     expect one.at.is_beside(one.from)
-    expect can_drive(world.tunnels, one.from, one.at)
+    expect can_drive(world.tunnels(), one.from, one.at)
       or is_along([one.bay, Cell(one.bay.x, layout.top)], one.from, one.at)
   }
 }
@@ -37,7 +37,7 @@ fn watch_wheels(world: Cave) {
     expect wheel.is_shelved or is_on_ramp or world.crew.shuttles.any(one => one.at == at)
     if wheel.from == at { continue }
     if wheel.is_shelved {
-      expect world.tunnels.lanes.any(lane => is_along(lane.cells, wheel.from, at))
+      expect world.tunnels().lanes.any(lane => is_along(lane.cells, wheel.from, at))
     } else {
       // A carried wheel goes just where its shuttle does, so it keeps to the same passages.
       expect is_onward(way_in, wheel.from, at)
@@ -95,7 +95,7 @@ fn watch_handling(before: Stock, world: Cave) {
   for wheel in in_turn {
     expect world.crew.shuttles.any(one => one.at == wheel.from)
     if wheel.is_shelved {
-      expect is_fair(world.tunnels, dues, wheel.from, wheel.cheese.due)
+      expect is_fair(world.tunnels(), dues, wheel.from, wheel.cheese.due)
       dues[wheel.from] = wheel.cheese.due
     } else {
       _ = dues.swap_remove(wheel.from)
