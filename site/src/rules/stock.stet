@@ -102,19 +102,24 @@ pub fn Stock.ship(edit self, at: Cell) -> Wheel? {
 }
 
 pub fn Stock.shelved_at(self, cell: Cell) -> Cheese? {
-  // The claims about shelving rest on this, so it mustn't overlook a wheel.
+  // The claims about shelving rest on this, so it mustn't overlook a wheel, or see one too many.
   claim every at, wheel in @wheels {
     if at == cell and wheel.is_shelved { result == wheel.cheese }
   }
 
-  claim if not @wheels.has(cell) { result is none }
+  claim if @wheels.get(cell)?.is_shelved != true { result is none }
 
   wheel = try @wheels.get(cell)
   if wheel.is_shelved { wheel.cheese } else { none }
 }
 
 // There's one for each lane, in the same order.
-pub fn Stock.shelves(self) -> List<Shelf> { @tunnels.lanes.map(lane => @shelf(lane)) }
+pub fn Stock.shelves(self) -> List<Shelf> {
+  claim result.size == @tunnels.lanes.size
+  claim every number, lane in @tunnels.lanes { result[number] == @shelf(lane) }
+
+  @tunnels.lanes.map(lane => @shelf(lane))
+}
 
 fn Stock.shelf(self, lane: Lane) -> Shelf {
   claim result.dues.size == lane.cells.size and result.is_through == (lane.twin is not none)
@@ -124,12 +129,19 @@ fn Stock.shelf(self, lane: Lane) -> Shelf {
 }
 
 // Sets down the wheel that's been carried to this depth of a lane, if that's still a fair place for
-// it. This is the only way that a wheel gets shelved.
+// it. This is the only way that a wheel gets shelved. Fairness is judged from the door, so the
+// wheel has to be in front of all that are shelved there.
 pub fn Stock.shelve(edit self, lane: Int, depth: Int) -> Bool {
   require 0 <= lane < @tunnels.lanes.size and 0 <= depth < @tunnels.lanes[lane].cells.size
   spec cell = old @tunnels.lanes[lane].cells[depth]
+  spec is_foremost = every ahead in 0..=depth {
+    old @shelved_at(@tunnels.lanes[lane].cells[ahead]) is none
+  }
+
   claim result
-    == old (@wheels.get(cell) is some(wheel) and shelf.is_fair(@shelves(), lane, wheel.cheese.due))
+    == (is_foremost
+      and old (@wheels.get(cell) is some(wheel)
+        and shelf.is_fair(@shelves(), lane, wheel.cheese.due)))
   claim every at, wheel in old @wheels {
     @wheels.get(at) == Wheel { ..wheel, is_shelved: wheel.is_shelved or (result and at == cell) }
   }
@@ -143,8 +155,18 @@ pub fn Stock.shelve(edit self, lane: Int, depth: Int) -> Bool {
     }
   }
 
+  // Nor is any wheel newly buried then in a joined gallery, and the wheel itself never is.
+  claim if old @has_empty_lane() {
+    every place in 0..@tunnels.lanes[lane].cells.size {
+      if @is_buried(@tunnels.lanes[lane], place) { old @is_buried(@tunnels.lanes[lane], place) }
+    }
+  }
+
+  claim if result { not @is_buried(@tunnels.lanes[lane], depth) }
+
   spot = @tunnels.lanes[lane].cells[depth]
   carried = @wheels.get(spot) else return false
+  if @tunnels.lanes[lane].cells[..depth + 1].any(at => @shelved_at(at) is not none) { return false }
   if not shelf.allowed_lanes(@shelves(), carried.cheese.due).has(lane) { return false }
 
   prove if @has_empty_lane() {
@@ -153,6 +175,18 @@ pub fn Stock.shelve(edit self, lane: Int, depth: Int) -> Bool {
 
   @wheels[spot] = Wheel { ..carried, is_shelved: true }
   true
+}
+
+// Whether a later wheel is shelved between this one and each of its gallery's doors.
+spec fn Stock.is_buried(self, lane: Lane, depth: Int) -> Bool {
+  @shelved_at(lane.cells[depth]) is some(cheese)
+    and (any i in 0..depth { @is_later(lane.cells[i], cheese.due) })
+    and (lane.twin is none
+      or any i in depth..lane.cells.size { @is_later(lane.cells[i], cheese.due) })
+}
+
+spec fn Stock.is_later(self, at: Cell, due: Int) -> Bool {
+  @shelved_at(at) is some(cheese) and cheese.due > due
 }
 
 spec fn Stock.has_empty_lane(self) -> Bool {

@@ -48,3 +48,23 @@ test "a place that was fair is refused once a new gallery would avoid burying" {
   expect not roomier.shelve(0, 0)
   expect stock.shelve(0, 0)
 }
+
+// Three dead ends of three cells lie side by side, west of the track.
+fn side_by_side() -> Stock {
+  var stock = Stock(0, Tunnels())
+  for y in 4..=6 {
+    for x in reverse 11..=13 { expect stock.cut(Cell(x, y), Cell(x - 1, y)) }
+  }
+
+  stock
+}
+
+test "a wheel can't be shelved behind a later one, though it would be harmless at the door" {
+  var stock = side_by_side()
+  plant(edit stock, Cell(11, 4), Cheese { ..gouda, due: gouda.due + 1 })
+  expect stock.receive(Cell(10, 4), gouda) and not stock.shelve(0, 2)
+
+  // Once the back is open, it's the foremost wheel from there.
+  expect stock.cut(Cell(10, 4), Cell(10, 5))
+  expect not stock.shelve(0, 2) and stock.shelve(1, 3)
+}
