@@ -7,6 +7,10 @@ pub fn Cell.new(x: Int, y: Int) -> Cell { Cell { x, y } }
 
 // Cells that only touch at a corner aren't beside each other.
 pub fn Cell.is_beside(self, other: Cell) -> Bool {
+  claim result
+    == ((@x == other.x and (@y - other.y) is -1 | 1)
+      or (@y == other.y and (@x - other.x) is -1 | 1))
+
   (@x - other.x).abs() + (@y - other.y).abs() == 1
 }
 
@@ -22,4 +26,15 @@ pub fn Cell.neighbors(self) -> List<Cell> {
 
 pub fn Cell.distance_squared(self, other: Cell) -> Int {
   (@x - other.x).pow(2) + (@y - other.y).pow(2)
+}
+
+// Whether `to` comes straight after `from` on this way.
+pub fn is_step(way: [Cell], from: Cell, to: Cell) -> Bool {
+  claim result == any i in 1..way.size { way[i - 1] == from and way[i] == to }
+
+  for i in 1..way.size {
+    if way[i - 1] == from and way[i] == to { return true }
+  }
+
+  false
 }

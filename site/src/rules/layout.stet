@@ -1,6 +1,6 @@
 // The parts of the cave that never change. The shuttles' track is a one-way loop: down the west
 // shaft, along the bottom, up the east shaft and back along the top.
-import ./cell { Cell }
+import ./cell { Cell, is_step }
 
 pub const width = 44
 pub const depth = 20
@@ -54,6 +54,16 @@ pub const hoist = ramp(outlet, 1)
 // Three cells up to the meadow, and seven along it.
 fn ramp(foot: Cell, across: Int) -> List<Cell> {
   List.filled_by(10, step => foot.shifted(max(Int(step) - 2, 0) * across, -1 - min(step, 2)))
+}
+
+const way_in = chute + [intake]
+const way_out = [outlet] + hoist
+
+// Whether the track, the chute or the hoist runs from one cell to the other. Each is one-way.
+pub fn leads(from: Cell, to: Cell) -> Bool {
+  (is_on_track(from) and next_on_track(from) == to)
+    or is_step(way_in, from, to)
+    or is_step(way_out, from, to)
 }
 
 // Each shuttle sleeps in a bay of its own, above the track.

@@ -31,6 +31,13 @@ pub type Stock {
   claim every a, one in @wheels {
     every b, other in @wheels { a == b or (one.from != b and one.from != other.from) }
   }
+  // None passes through a wall, and none is shelved outside a gallery.
+  claim every at, wheel in @wheels { wheel.from == at or @tunnels.is_open(wheel.from, at) }
+  claim every at, wheel in @wheels {
+    if wheel.is_shelved {
+      any lane in @tunnels.lanes { lane.cells.has(at) }
+    }
+  }
 
 pub fn Stock.new(now: Int, take galleries: Tunnels) -> Stock {
   Stock { now, tunnels: Frozen.of(galleries) }
@@ -64,9 +71,16 @@ pub fn Stock.receive(edit self, at: Cell, cheese: Cheese) -> Bool {
   true
 }
 
-// Moves a wheel to a clear cell beside it, unless it has already moved in this tick.
+// Moves a wheel to a clear cell beside it, unless there's a wall between them or it has already
+// moved in this tick. A shelved wheel can only roll along its own gallery.
 pub fn Stock.move(edit self, from: Cell, to: Cell) -> Bool {
-  claim result == old (@wheels.get(from)?.from == from and from.is_beside(to) and @is_clear(to))
+  claim result
+    == old (@wheels.get(from) is some(wheel)
+      and wheel.from == from
+      and from.is_beside(to)
+      and @is_clear(to)
+      and (@tunnels.runs_between(from, to)
+        or (not wheel.is_shelved and @tunnels.is_open(from, to))))
   claim if result {
     @wheels.get(to) == old @wheels.get(from) and not @wheels.has(from)
   }
@@ -76,6 +90,13 @@ pub fn Stock.move(edit self, from: Cell, to: Cell) -> Bool {
 
   wheel = @wheels.get(from) else return false
   if wheel.from != from or not from.is_beside(to) or not @is_clear(to) { return false }
+  has_way = if wheel.is_shelved {
+    @tunnels.runs_between(from, to)
+  } else {
+    @tunnels.is_open(from, to)
+  }
+
+  if not has_way { return false }
   _ = @wheels.swap_remove(from)
   @wheels[to] = wheel
   true
@@ -169,11 +190,17 @@ pub fn Stock.shelve(edit self, lane: Int, depth: Int) -> Bool {
   if @tunnels.lanes[lane].cells[..depth + 1].any(at => @shelved_at(at) is not none) { return false }
   if not shelf.allowed_lanes(@shelves(), carried.cheese.due).has(lane) { return false }
 
+  proof empty_lane_is_harmless(self, carried.cheese.due)
   prove if @has_empty_lane() {
     not @shelf(@tunnels.lanes[lane]).is_in_front_of_sooner(carried.cheese.due)
   }
 
   @wheels[spot] = Wheel { ..carried, is_shelved: true }
+  prove @shelved_at(spot) == carried.cheese
+  prove every place, at in @tunnels.lanes[lane].cells {
+    place == depth or @shelved_at(at) == old @shelved_at(at)
+  }
+
   true
 }
 
@@ -192,6 +219,20 @@ spec fn Stock.is_later(self, at: Cell, due: Int) -> Bool {
 spec fn Stock.has_empty_lane(self) -> Bool {
   any lane in @tunnels.lanes {
     every cell in lane.cells { not @wheels.has(cell) }
+  }
+}
+
+proof fn empty_lane_is_harmless(stock: Stock, due: Int) {
+  claim if stock.has_empty_lane() {
+    any other in stock.shelves() { other.has_room() and not other.is_in_front_of_sooner(due) }
+  }
+
+  prove every number, lane in stock.tunnels.lanes {
+    if every cell in lane.cells { not stock.wheels.has(cell) } {
+      stock.shelves()[number].has_room() and not stock.shelves()[number].is_in_front_of_sooner(due)
+    }
+  } by {
+    prove every depth in 0..lane.cells.size { stock.shelf(lane).dues[depth] is none }
   }
 }
 

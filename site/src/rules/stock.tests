@@ -13,19 +13,19 @@ fn stock_with(cells: [Cell], now: Int = 0) -> Stock {
 }
 
 test "a wheel can't enter a cell until the tick after another has left it" {
-  var stock = stock_with([Cell(0, 0), Cell(1, 0)])
-  expect not stock.move(Cell(0, 0), Cell(1, 0))
-  expect stock.move(Cell(1, 0), Cell(1, 1))
-  expect not stock.move(Cell(0, 0), Cell(1, 0))
+  var stock = stock_with([Cell(14, 2), Cell(13, 2)])
+  expect not stock.move(Cell(14, 2), Cell(13, 2))
+  expect stock.move(Cell(13, 2), Cell(13, 3))
+  expect not stock.move(Cell(14, 2), Cell(13, 2))
   stock.tick()
-  expect stock.move(Cell(0, 0), Cell(1, 0))
+  expect stock.move(Cell(14, 2), Cell(13, 2))
 }
 
 test "a wheel moves by one cell in a tick" {
-  var stock = stock_with([Cell(0, 0)])
-  expect not stock.move(Cell(0, 0), Cell(2, 0))
-  expect stock.move(Cell(0, 0), Cell(1, 0))
-  expect not stock.move(Cell(1, 0), Cell(2, 0))
+  var stock = stock_with([Cell(13, 2)])
+  expect not stock.move(Cell(13, 2), Cell(13, 4))
+  expect stock.move(Cell(13, 2), Cell(13, 3))
+  expect not stock.move(Cell(13, 3), Cell(13, 4))
 }
 
 test "a Gouda can leave after three days, and not a tick sooner, even if it's ordered" {
@@ -67,4 +67,28 @@ test "a wheel can't be shelved behind a later one, though it would be harmless a
   // Once the back is open, it's the foremost wheel from there.
   expect stock.cut(Cell(10, 4), Cell(10, 5))
   expect not stock.shelve(0, 2) and stock.shelve(1, 3)
+}
+
+// Where a lone wheel could go from this cell, once the first two galleries are joined at the back.
+fn ways_from(at: Cell, is_shelved: Bool = false) -> List<Cell> {
+  at.neighbors().filter(to => {
+    var stock = side_by_side()
+    expect stock.cut(Cell(10, 4), Cell(10, 5))
+    if is_shelved { plant(edit stock, at, gouda) } else { expect stock.receive(at, gouda) }
+    stock.move(at, to)
+  })
+}
+
+test "a shelved wheel can't roll into the next gallery, across a bend or out of the door" {
+  expect ways_from(Cell(12, 5), is_shelved: true) == [Cell(11, 5)]
+  expect ways_from(Cell(10, 5), is_shelved: true) == [Cell(11, 5), Cell(10, 4)]
+  expect ways_from(Cell(10, 6), is_shelved: true) == [Cell(11, 6)]
+}
+
+test "a carried wheel keeps to the passages, and goes one way on the track and the ramps" {
+  expect ways_from(Cell(12, 5)) == [Cell(11, 5), Cell(13, 5)]
+  expect ways_from(Cell(13, 5)) == [Cell(12, 5), Cell(13, 6)]
+  expect ways_from(Cell(13, 1)) == [Cell(13, 2)] and ways_from(Cell(13, 2)) == [Cell(13, 3)]
+  expect ways_from(Cell(30, 2)) == [Cell(29, 2), Cell(30, 1)]
+  expect ways_from(Cell(30, 1)) == [Cell(30, 0)]
 }

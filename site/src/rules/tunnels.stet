@@ -1,5 +1,5 @@
 // The galleries that have been cut in the rock.
-import ./cell { Cell }
+import ./cell { Cell, is_step }
 import ./layout
 
 // A longer dead end would keep a shuttle away for too much of the day.
@@ -67,6 +67,61 @@ pub fn Tunnels.is_uncut(self, cell: Cell) -> Bool {
 
 pub fn Tunnels.is_same_gallery(self, lane: Int, other: Int) -> Bool {
   lane == other or @lanes[lane].twin == other
+}
+
+// Whether these are cells of one gallery, with no wall between them.
+pub fn Tunnels.runs_between(self, from: Cell, to: Cell) -> Bool {
+  // It's one step in each lane that has either cell, so it never leads into another gallery, or
+  // across a bend.
+  claim if result {
+    every lane in @lanes {
+      every depth, cell in lane.cells {
+        (cell != from or is_next_to(lane.cells, depth, to))
+          and (cell != to or is_next_to(lane.cells, depth, from))
+      }
+    }
+  }
+
+  prove every a in 0..@lanes.size {
+    every b in 0..@lanes.size { steps_agree(@lanes[a].cells, @lanes[b].cells) }
+  } by {
+    lanes_agree(@lanes[a].cells, @lanes[b].cells)
+  }
+
+  @lanes.any(lane => is_step(lane.cells, from, to) or is_step(lane.cells, to, from))
+}
+
+// Whether a cell that's in both lanes has the same neighbors in each.
+spec fn steps_agree(one: [Cell], other: [Cell]) -> Bool {
+  every i in 1..one.size {
+    every j in 0..other.size {
+      (one[i] != other[j] or is_next_to(other, j, one[i - 1]))
+        and (one[i - 1] != other[j] or is_next_to(other, j, one[i]))
+    }
+  }
+}
+
+proof fn lanes_agree(one: [Cell], other: [Cell]) {
+  require has_no_repeats(other)
+  require identical(one, other) or are_mirrored(one, other) or are_apart(one, other)
+  claim steps_agree(one, other)
+}
+
+pub spec fn is_next_to(cells: [Cell], depth: Int, other: Cell) -> Bool {
+  (depth > 0 and cells[depth - 1] == other)
+    or (depth + 1 < cells.size and cells[depth + 1] == other)
+}
+
+// Whether a wheel can be carried from one cell to the other without going through a wall.
+pub fn Tunnels.is_open(self, from: Cell, to: Cell) -> Bool {
+  layout.leads(from, to)
+    or @is_doorway(from, to)
+    or @is_doorway(to, from)
+    or @runs_between(from, to)
+}
+
+fn Tunnels.is_doorway(self, door: Cell, mouth: Cell) -> Bool {
+  @lanes.any(lane => lane.door == door and lane.cells[0] == mouth)
 }
 
 // The lane that comes to a dead end in this cell.
