@@ -6,6 +6,8 @@ import ./cheese { Cheese }
 import ./shelf { Shelf }
 import ./tunnels { Lane, Tunnels }
 
+part proofs/stock
+
 // `from` is where the wheel was when this tick began, and `before` is where it was a tick earlier.
 // One that isn't shelved is on a shuttle or a ramp.
 pub data Wheel { id: Int, cheese: Cheese, from: Cell, before: Cell, is_shelved: Bool = false }
@@ -88,6 +90,12 @@ pub fn Stock.move(edit self, from: Cell, to: Cell) -> Bool {
   claim if not result { identical(self, old self) }
   claim every cell, wheel in old @wheels { cell == from or @wheels.get(cell) == wheel }
 
+  // So no move goes round the rule on burial: each gallery holds the same wheels, in the same
+  // order.
+  claim every lane in @tunnels.lanes {
+    lineup(@wheels, lane.cells) == lineup(old @wheels, lane.cells)
+  }
+
   wheel = @wheels.get(from) else return false
   if wheel.from != from or not from.is_beside(to) or not @is_clear(to) { return false }
   has_way = if wheel.is_shelved {
@@ -99,7 +107,22 @@ pub fn Stock.move(edit self, from: Cell, to: Cell) -> Bool {
   if not has_way { return false }
   _ = @wheels.swap_remove(from)
   @wheels[to] = wheel
+  prove every lane in @tunnels.lanes {
+    lineup(@wheels, lane.cells) == lineup(old @wheels, lane.cells)
+  } by {
+    lineup_outlasts_move(old @wheels, @wheels, lane.cells, from, to)
+  }
+
   true
+}
+
+// The wheels that are shelved in these cells, in order.
+spec fn lineup(wheels: Map<Cell, Wheel>, cells: [Cell]) -> List<Wheel> {
+  cells.filter_map(at => if_shelved(wheels, at))
+}
+
+spec fn if_shelved(wheels: Map<Cell, Wheel>, at: Cell) -> Wheel? {
+  if wheels.get(at) is some(wheel) and wheel.is_shelved { wheel } else { none }
 }
 
 // This is the only way out of the cave, and an unripe wheel is refused.
@@ -219,20 +242,6 @@ spec fn Stock.is_later(self, at: Cell, due: Int) -> Bool {
 spec fn Stock.has_empty_lane(self) -> Bool {
   any lane in @tunnels.lanes {
     every cell in lane.cells { not @wheels.has(cell) }
-  }
-}
-
-proof fn empty_lane_is_harmless(stock: Stock, due: Int) {
-  claim if stock.has_empty_lane() {
-    any other in stock.shelves() { other.has_room() and not other.is_in_front_of_sooner(due) }
-  }
-
-  prove every number, lane in stock.tunnels.lanes {
-    if every cell in lane.cells { not stock.wheels.has(cell) } {
-      stock.shelves()[number].has_room() and not stock.shelves()[number].is_in_front_of_sooner(due)
-    }
-  } by {
-    prove every depth in 0..lane.cells.size { stock.shelf(lane).dues[depth] is none }
   }
 }
 

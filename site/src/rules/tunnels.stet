@@ -2,6 +2,8 @@
 import ./cell { Cell, is_step }
 import ./layout
 
+part proofs/tunnels
+
 // A longer dead end would keep a shuttle away for too much of the day.
 pub const longest_dead_end = 16
 
@@ -47,7 +49,7 @@ spec fn are_mirrored(one: [Cell], other: [Cell]) -> Bool {
   one.size == other.size and every i in 0..one.size { one[i] == other[one.size - 1 - i] }
 }
 
-spec fn has_no_repeats(cells: [Cell]) -> Bool {
+pub spec fn has_no_repeats(cells: [Cell]) -> Bool {
   every i in 0..cells.size {
     every j in 0..cells.size { i == j or cells[i] != cells[j] }
   }
@@ -89,22 +91,6 @@ pub fn Tunnels.runs_between(self, from: Cell, to: Cell) -> Bool {
   }
 
   @lanes.any(lane => is_step(lane.cells, from, to) or is_step(lane.cells, to, from))
-}
-
-// Whether a cell that's in both lanes has the same neighbors in each.
-spec fn steps_agree(one: [Cell], other: [Cell]) -> Bool {
-  every i in 1..one.size {
-    every j in 0..other.size {
-      (one[i] != other[j] or is_next_to(other, j, one[i - 1]))
-        and (one[i - 1] != other[j] or is_next_to(other, j, one[i]))
-    }
-  }
-}
-
-proof fn lanes_agree(one: [Cell], other: [Cell]) {
-  require has_no_repeats(other)
-  require identical(one, other) or are_mirrored(one, other) or are_apart(one, other)
-  claim steps_agree(one, other)
 }
 
 pub spec fn is_next_to(cells: [Cell], depth: Int, other: Cell) -> Bool {
