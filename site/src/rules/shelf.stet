@@ -33,8 +33,17 @@ pub spec fn Shelf.is_in_front_of_sooner(self, due: Int) -> Bool {
 
 // Whether each way out for the wheel at this depth is blocked by one that's due later.
 pub fn Shelf.is_buried(self, depth: Int) -> Bool {
+  claim result == @is_shut_in(depth)
+
   due = @dues[depth] else return false
   @dues[..depth].any(other => (other else due) > due) and not @has_back_way(depth, due)
+}
+
+// The same question, as the claims ask it.
+pub spec fn Shelf.is_shut_in(self, depth: Int) -> Bool {
+  @dues[depth] is some(due)
+    and (any i in 0..depth { @dues[i] is some(later) and later > due })
+    and (not @is_through or any j in depth..@dues.size { @dues[j] is some(later) and later > due })
 }
 
 // The lanes that may take a wheel: those where it buries nothing or, failing that, any with room.
@@ -56,6 +65,9 @@ pub spec fn is_fair(shelves: [Shelf], lane: Int, due: Int) -> Bool {
 }
 
 pub fn Shelf.buried_count(self) -> Int {
+  claim result >= 0
+  claim (result == 0) == every depth in 0..@dues.size { not @is_shut_in(depth) }
+
   var count = 0
   for depth in 0..@dues.size {
     if @is_buried(depth) { count += 1 }
@@ -70,4 +82,8 @@ pub fn Shelf.welcomes(self, due: Int) -> Bool {
 }
 
 // The dues of the wheels that it holds, from the door inward.
-pub fn Shelf.held(self) -> List<Int> { @dues.filter_map(due => due) }
+pub fn Shelf.held(self) -> List<Int> {
+  claim result.size == @dues.count(due => due is not none)
+
+  @dues.filter_map(due => due)
+}

@@ -58,11 +58,14 @@ pub fn Stock.cut(edit self, from: Cell, to: Cell) -> Bool {
 
 // Whether no wheel is in this cell, or on its way out of it.
 pub fn Stock.is_clear(self, cell: Cell) -> Bool {
+  claim result == every at, wheel in @wheels { at != cell and wheel.from != cell }
+
   not @wheels.has(cell) and @wheels.all((_, wheel) => wheel.from != cell)
 }
 
 // Takes in a new wheel, if the cell is clear.
 pub fn Stock.receive(edit self, at: Cell, cheese: Cheese) -> Bool {
+  claim identical(self, Stock { ..old self, wheels: @wheels, received: @received })
   claim result == old @is_clear(at)
   claim if result { @wheels.get(at)?.cheese == cheese } else { identical(self, old self) }
   claim every cell, wheel in old @wheels { @wheels.get(cell) == wheel }
@@ -76,6 +79,7 @@ pub fn Stock.receive(edit self, at: Cell, cheese: Cheese) -> Bool {
 // Moves a wheel to a clear cell beside it, unless there's a wall between them or it has already
 // moved in this tick. A shelved wheel can only roll along its own gallery.
 pub fn Stock.move(edit self, from: Cell, to: Cell) -> Bool {
+  claim identical(self, Stock { ..old self, wheels: @wheels })
   claim result
     == old (@wheels.get(from) is some(wheel)
       and wheel.from == from
@@ -127,6 +131,7 @@ spec fn if_shelved(wheels: Map<Cell, Wheel>, at: Cell) -> Wheel? {
 
 // This is the only way out of the cave, and an unripe wheel is refused.
 pub fn Stock.ship(edit self, at: Cell) -> Wheel? {
+  claim identical(self, Stock { ..old self, wheels: @wheels, shipped: @shipped })
   claim (result is not none) == (old @wheels.get(at) is some(wheel) and wheel.cheese.is_ripe(@now))
   claim if result is some(gone) {
     @now - gone.cheese.made >= gone.cheese.kind.days_to_ripen * calendar.day
@@ -182,6 +187,7 @@ pub fn Stock.shelve(edit self, lane: Int, depth: Int) -> Bool {
     old @shelved_at(@tunnels.lanes[lane].cells[ahead]) is none
   }
 
+  claim identical(self, Stock { ..old self, wheels: @wheels })
   claim result
     == (is_foremost
       and old (@wheels.get(cell) is some(wheel)
@@ -246,6 +252,7 @@ spec fn Stock.has_empty_lane(self) -> Bool {
 }
 
 pub fn Stock.lift(edit self, at: Cell) {
+  claim identical(self, Stock { ..old self, wheels: @wheels })
   claim every cell, wheel in old @wheels {
     @wheels.get(cell) == Wheel { ..wheel, is_shelved: wheel.is_shelved and cell != at }
   }
@@ -254,6 +261,7 @@ pub fn Stock.lift(edit self, at: Cell) {
 }
 
 pub fn Stock.order(edit self, at: Cell) {
+  claim identical(self, Stock { ..old self, wheels: @wheels })
   claim every cell, wheel in old @wheels {
     @wheels.get(cell)
       == (if cell == at { Wheel { ..wheel, cheese: wheel.cheese.ordered(@now) } } else { wheel })
@@ -265,6 +273,7 @@ pub fn Stock.order(edit self, at: Cell) {
 // Begins the next tick, in which each wheel lets go of the cell that it has left.
 pub fn Stock.tick(edit self) {
   claim @now == old @now + 1
+  claim identical(self, Stock { ..old self, wheels: @wheels, now: @now })
   claim every at, wheel in old @wheels {
     @wheels.get(at) == Wheel { ..wheel, from: at, before: wheel.from }
   }
