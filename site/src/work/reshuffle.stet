@@ -25,8 +25,19 @@ pub type Logbook {
 
 pub fn Logbook.new() -> Logbook { Logbook {} }
 
+spec fn Logbook.has_left(self, wheel: Int, lane: Int) -> Bool {
+  @left.get(wheel) is some(lanes) and lanes.has(lane)
+}
+
 // Refuses a second move in one tick, since that was planned without knowing of the first.
 pub fn Logbook.begin(edit self, move: Move, now: Int) -> Bool {
+  // The lane that the wheel leaves is noted, and no earlier one is forgotten.
+  claim result == (old @last_lift != now)
+  claim if result { @has_left(move.wheel, move.from) } else { identical(self, old self) }
+  claim every wheel, lanes in old @left {
+    every lane in lanes { @has_left(wheel, lane) }
+  }
+
   if @last_lift == now { return false }
   @last_lift = now
   @under_way.push(move)
@@ -36,6 +47,9 @@ pub fn Logbook.begin(edit self, move: Move, now: Int) -> Bool {
 
 // A move is over once its wheel is shelved, or is wanted in the shop.
 pub fn Logbook.catch_up(edit self, stored: Stock) {
+  // Where a wheel has been is remembered for as long as it's in the cave.
+  claim every _, wheel in stored.wheels { @left.get(wheel.id) == (old @left).get(wheel.id) }
+
   if @under_way.is_empty() { return }
   by_id = Map.of(stored.wheels.values(), wheel => (wheel.id, wheel))
   @left.retain((id, _) => by_id.has(id))
@@ -82,6 +96,8 @@ fn add_wheel(edit shelves: List<Shelf>, galleries: Tunnels, move: Move) {
 // Where a lane's front wheel should go, if anywhere. The wheels that would have to follow it for
 // that to do any good need places too.
 pub fn Outlook.next_move(self, stored: Stock, lane: Int) -> Move? {
+  claim if result is some(move) { move.from == lane and @is_improvement(@shelves, move) }
+
   // A wheel that has lost its place may take any other, so nothing is promised until it's shelved.
   if @booked.size < @log.under_way.size { return none }
   if @booked.any(move => @galleries.is_same_gallery(move.to, lane)) { return none }
@@ -121,15 +137,40 @@ fn worth_moving(source: Shelf) -> Int? {
   none
 }
 
+spec fn Outlook.is_improvement(self, shelves: [Shelf], move: Move) -> Bool {
+  (source, target) = (shelves[move.from], shelves[move.to])
+
+  // The place has room, has nothing buried and gets nothing buried.
+  is_harmless =
+    target.has_room() and target.buried_count() == 0 and not target.is_in_front_of_sooner(move.due)
+
+  // A tidy gallery is emptied only into fuller ones.
+  is_progress = source.buried_count() > 0 or target.held().size > source.held().size
+
+  // It's in another gallery, and not in one that the wheel has left, by either door.
+  is_new = not @is_in_gallery_of(move.to, move.from) and every former: Int {
+    if @log.has_left(move.wheel, former) { not @is_in_gallery_of(move.to, former) }
+  }
+
+  is_harmless and is_progress and is_new
+}
+
+spec fn Outlook.is_in_gallery_of(self, lane: Int, other: Int) -> Bool {
+  lane == other or @galleries.lanes.get(other)?.twin == lane
+}
+
 // A wheel isn't taken back to a gallery that it was moved out of, however well it would fit by now.
 fn Outlook.best_move(self, shelves: [Shelf], from: Int, wheel: Wheel) -> Move? {
-  // The place is in another gallery, which has room, has nothing buried and gets nothing buried.
   claim if result is some(move) {
-    move.to != from
-      and @galleries.lanes[from].twin != move.to
-      and shelves[move.to].has_room()
-      and not shelves[move.to].is_in_front_of_sooner(wheel.cheese.due)
-      and shelves[move.to].buried_count() == 0
+    move == Move { wheel: wheel.id, due: wheel.cheese.due, from, to: move.to }
+      and @is_improvement(shelves, move)
+  }
+
+  // No better place is overlooked.
+  claim if result is none {
+    every lane in 0..shelves.size {
+      not @is_improvement(shelves, Move { wheel: wheel.id, due: wheel.cheese.due, from, to: lane })
+    }
   }
 
   (due, door) = (wheel.cheese.due, @galleries.lanes[from].door)
