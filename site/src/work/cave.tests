@@ -400,10 +400,45 @@ test "in any cave that's left alone, reshuffling does good, takes no wheel back,
   expect trips.is_empty() or disorder(cave) < at_first
 }
 
+// ## Room to dig
+
+// How many more places the cave needs, for its longest gallery to be emptied into the others.
+fn places_short(cave: Cave) -> Int {
+  lanes = cave.tunnels().lanes
+  places = Set.of(lanes.flat_map(lane => lane.cells)).size
+  cave.stock.wheels.size + (lanes.map(lane => lane.cells.size).max() else 0) - places
+}
+
+// All of the opening cave's galleries, full to their doors but for three. Some are joined.
+fn packed_cave(seed: Int) -> Cave {
+  var cave = small_cave([], 19 * hour), rng = random.new(seed)
+  lanes = opening.galleries().lanes
+  first_roomy = rng.below(lanes.size - 2)
+  for number, lane in lanes {
+    count = if first_roomy <= number < first_roomy + 3 {
+      rng.between(1, 4)
+    } else {
+      lane.cells.size
+    }
+
+    add_gallery(edit cave, [lane.door] + lane.cells, List.filled_by(count, _ => 50 + rng.below(6)))
+  }
+
+  for wall in walls {
+    if rng.chance(0.2) { click_rock(edit cave, wall) }
+  }
+
+  cave
+}
+
 test "in any cave with room to dig, the shuttles fetch all that's due, and then finish" {
   set_time_limit(8m)
-  var cave = each(random_cave(each(0..100)), cramped_cave(each(0..200)))
-  if cave.stock.wheels.size > dairy.most_wheels(cave.tunnels()) { return }
+  var cave = each(random_cave(each(0..100)), cramped_cave(each(0..1000)), packed_cave(each(0..20)))
+
+  // A cave that's too full gets one more gallery, which leaves it no place to spare.
+  short = max(places_short(cave), 0)
+  cut_at_once(edit cave, List.filled_by(short + 1, step => Cell(layout.east - step, 15)))
+  expect places_short(cave) <= 0
 
   for at, wheel in copy cave.stock.wheels {
     if wheel.id % 7 == 0 { cave.order(at) }
@@ -411,4 +446,17 @@ test "in any cave with room to dig, the shuttles fetch all that's due, and then 
 
   _ = leave_alone(edit cave)
   expect cave.stock.wheels.all((_, wheel) => wheel.is_shelved and not wheel.cheese.is_ordered)
+}
+
+test "two wheels that are uncovered together aren't both buried again" {
+  var cave = small_cave([[0, 52], [55, 50, 54, 55, 50], [0, 55]], 19 * hour, length: 5)
+  _ = leave_alone(edit cave)
+  expect cave.stock.shipped == 2
+}
+
+test "a shuttle that has to put its wheel back doesn't hold up the track for ever" {
+  rows: List<List<Int>> = [[0, 51, 53, 50, 51], [52, 54, 0, 50, 53, 54, 52], [55, 55]]
+  var cave = small_cave(rows, 19 * hour, length: 7)
+  _ = leave_alone(edit cave)
+  expect cave.stock.shipped == 2
 }

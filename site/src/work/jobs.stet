@@ -11,8 +11,10 @@ import ./reshuffle { Logbook, Move, Outlook }
 const most_digs = 3
 
 // `keep_out` counts against the gallery as a place for other wheels. One dig always outranks the
-// rest, or two galleries could pass the same wheels back and forth for ever.
+// rest, or two galleries could pass the same wheels back and forth for ever. So does one fetch, or
+// each wheel that had just been uncovered could be buried again before a shuttle came for it.
 pub table Reason | keep_out: Int {
+  first_fetch    | 300 * calendar.day
   first_dig      | 200 * calendar.day
   dig            | 100 * calendar.day
   fetch          | 100 * calendar.day
@@ -31,6 +33,7 @@ pub fn Board.new(stored: Stock, log: Logbook) -> Board {
   shelves = stored.shelves()
   var jobs = stored.tunnels.lanes.map(lane => fetching(stored, lane))
   ration_digs(edit jobs)
+  rank_fetches(edit jobs)
   outlook = Outlook(stored.tunnels, shelves, log)
   if calendar.is_quiet(stored.now) {
     for lane, edit job in jobs {
@@ -68,13 +71,24 @@ fn place_in_line(one: Cheese) -> Int {
 
 // The longest overdue are dug first, and of those, the shallowest.
 fn ration_digs(edit jobs: List<Job?>) {
-  var digs = List<(Int, Job)>()
-  for lane, job in jobs {
-    if job is some(dig) and dig.reason == :dig { digs.push((lane, dig)) }
-  }
-
+  digs = jobs_for(jobs, :dig)
   for rank, (lane, dig) in digs.sorted_by(((_, job)) => (job.since, job.wheels)) {
     if rank == 0 { jobs[lane] = Job { ..dig, reason: :first_dig } }
     if rank >= most_digs { jobs[lane] = none }
   }
+}
+
+fn rank_fetches(edit jobs: List<Job?>) {
+  (lane, fetch) = jobs_for(jobs, :fetch).min_by(((_, job)) => job.since) else return
+  jobs[lane] = Job { ..fetch, reason: :first_fetch }
+}
+
+// The jobs that have this reason, with their lanes.
+fn jobs_for(jobs: [Job?], reason: Reason) -> List<(Int, Job)> {
+  var found = List<(Int, Job)>()
+  for lane, posted in jobs {
+    if posted is some(job) and job.reason == reason { found.push((lane, job)) }
+  }
+
+  found
 }

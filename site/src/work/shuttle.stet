@@ -125,8 +125,10 @@ fn Shuttle.find_place(edit self, edit stored: Stock, around: Surroundings, load:
   @drive_on(edit stored, around)
 }
 
+// It doesn't turn straight back into the gallery that it's just left. It could go in and out for
+// ever, and hold up the track behind a shuttle that's waiting for its turn.
 fn Shuttle.find_work(edit self, edit stored: Stock, around: Surroundings) {
-  if around.job_at(@at, stored) is some(lane) {
+  if around.job_at(@at, stored) is some(lane) and around.lane(lane).cells[0] != @before {
     @go_in(edit stored, around, lane, 0)
   } else if @at == layout.intake and stored.move(@at.shifted(0, -1), @at) {
     @pause = handling_ticks
