@@ -49,12 +49,15 @@ pub fn Stock.new(now: Int, take galleries: Tunnels) -> Stock {
 pub fn Stock.cut(edit self, from: Cell, to: Cell) -> Bool {
   claim identical(self, Stock { ..old self, tunnels: @tunnels })
   claim @tunnels.grew_from(old @tunnels)
+  claim if old @has_room_to_dig() { @has_room_to_dig() }
 
   var galleries = @tunnels.value
   is_cut = galleries.cut(from, to)
   @tunnels = Frozen.of(galleries)
   is_cut
 }
+
+pub spec fn Stock.has_room_to_dig(self) -> Bool { @wheels.size == 0 or @tunnels.has_room_to_dig(@wheels.size) }
 
 // Whether no wheel is in this cell, or on its way out of it.
 pub fn Stock.is_clear(self, cell: Cell) -> Bool {

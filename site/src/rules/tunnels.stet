@@ -120,11 +120,48 @@ pub fn Tunnels.capacity(self) -> Int {
   @lanes.sum(lane => if lane.is_through() { lane.cells.size } else { 2 * lane.cells.size }) / 2
 }
 
+// Whether this many wheels would fit with any one gallery left empty, or any two dead ends, since
+// those could be joined.
+pub spec fn Tunnels.has_room_to_dig(self, wheels: Int) -> Bool {
+  free = @capacity() - wheels
+  free >= 0 and every a, one in @lanes {
+    one.cells.size <= free and every b, other in @lanes {
+      if a != b and one.twin is none and other.twin is none { one.cells.size + other.cells.size <= free }
+    }
+  }
+}
+
+// The length of the longest gallery that there is, or that a join could make.
+pub fn Tunnels.longest_if_joined(self) -> Int {
+  claim @has_room_to_dig(@capacity() - result)
+
+  var longest = 0, deepest = 0
+  for done, lane in @lanes {
+    invariant 0 <= deepest <= longest
+    invariant every a in 0..done { @lanes[a].cells.size <= (if @lanes[a].twin is none { deepest } else { longest }) }
+    invariant every a in 0..done {
+      every b in 0..done {
+        if a != b and @lanes[a].twin is none and @lanes[b].twin is none { @lanes[a].cells.size + @lanes[b].cells.size <= longest }
+      }
+    }
+
+    if lane.is_through() {
+      longest = max(longest, lane.cells.size)
+    } else {
+      longest = max(longest, deepest + lane.cells.size)
+      deepest = max(deepest, lane.cells.size)
+    }
+  }
+
+  longest
+}
+
 // Cuts the wall between two cells, starting from the track or a dead end. That opens a new gallery,
 // lengthens one, joins two, or gives one a second door. Returns false if it can do none of those.
 pub fn Tunnels.cut(edit self, from: Cell, to: Cell) -> Bool {
   claim if not result { identical(self, old self) }
   claim @grew_from(old self)
+  claim every wheels: Int { if (old self).has_room_to_dig(wheels) { @has_room_to_dig(wheels) } }
 
   if not to.is_beside(from) { return false }
   if layout.is_on_track(from) { return @open(from, to) }

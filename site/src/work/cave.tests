@@ -409,6 +409,25 @@ fn places_short(cave: Cave) -> Int {
   cave.stock.wheels.size + (lanes.map(lane => lane.cells.size).max() else 0) - places
 }
 
+test "joining two long galleries in a full cave leaves room to dig" {
+  set_time_limit(8m)
+  var cave = Cave()
+  cave.carve([Cell(3, 5), Cell(2, 5), Cell(2, 4), Cell(1, 4), Cell(0, 4), Cell(0, 5)])
+  cave.carve([Cell(2, 7), Cell(1, 7), Cell(0, 7), Cell(0, 6)])
+  var shortages = List<Int>()
+  for _ in 0..12 * 24 {
+    run(edit cave, hour)
+    var joined = copy cave
+    joined.carve([Cell(0, 5), Cell(0, 6)])
+    run(edit joined, 2)
+    expect joined.tunnels().lanes[1].cells.size == 31
+    shortages.push(places_short(joined))
+  }
+
+  // At its fullest, it has just enough.
+  expect shortages.max() == 0
+}
+
 // All of the opening cave's galleries, full to their doors but for three. Some are joined.
 fn packed_cave(seed: Int) -> Cave {
   var cave = small_cave([], 19 * hour), rng = random.new(seed)

@@ -31,10 +31,13 @@ pub fn finished_at(now: Int, capacity: Int) -> Cheese? {
   Cheese { kind, made, due: due_day * day + market_hours[rng.below(market_hours.size)] * hour }
 }
 
-// The dairy stops at this many wheels. That leaves room to dig out the longest gallery, and more
-// for each buried wheel, since a full cave that's out of order has no room to put itself right.
+// The dairy stops at this many wheels. That leaves room to dig out the longest gallery, even one
+// that's joined later, and more for each buried wheel, since a full cave that's out of order has no
+// room to put itself right.
 pub fn most_wheels(tunnels: Tunnels, buried: Int = 0) -> Int {
-  longest = tunnels.lanes.map(lane => lane.cells.size).max() else 0
+  claim if buried >= 0 { tunnels.has_room_to_dig(result) }
+
+  longest = tunnels.longest_if_joined()
   min(tunnels.capacity() * 7 / 8, tunnels.capacity() - longest) - 2 * buried
 }
 
