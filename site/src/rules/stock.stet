@@ -57,7 +57,10 @@ pub fn Stock.cut(edit self, from: Cell, to: Cell) -> Bool {
   is_cut
 }
 
-pub spec fn Stock.has_room_to_dig(self) -> Bool { @wheels.size == 0 or @tunnels.has_room_to_dig(@wheels.size) }
+// With no wheels, there's nothing to dig for.
+pub spec fn Stock.has_room_to_dig(self) -> Bool {
+  @wheels.size == 0 or @tunnels.has_room_to_dig(@wheels.size)
+}
 
 // Whether no wheel is in this cell, or on its way out of it.
 pub fn Stock.is_clear(self, cell: Cell) -> Bool {

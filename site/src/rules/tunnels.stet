@@ -117,16 +117,24 @@ pub fn Tunnels.dead_end_at(self, cell: Cell) -> Int? {
 
 // How many wheels the galleries can hold. A through gallery's cells are in two lanes.
 pub fn Tunnels.capacity(self) -> Int {
+  claim result == @places()
+
   @lanes.sum(lane => if lane.is_through() { lane.cells.size } else { 2 * lane.cells.size }) / 2
+}
+
+spec fn Tunnels.places(self) -> Int {
+  @lanes.sum(lane => lane.cells.size + (if lane.twin is none { lane.cells.size } else { 0 })) / 2
 }
 
 // Whether this many wheels would fit with any one gallery left empty, or any two dead ends, since
 // those could be joined.
 pub spec fn Tunnels.has_room_to_dig(self, wheels: Int) -> Bool {
-  free = @capacity() - wheels
+  free = @places() - wheels
   free >= 0 and every a, one in @lanes {
     one.cells.size <= free and every b, other in @lanes {
-      if a != b and one.twin is none and other.twin is none { one.cells.size + other.cells.size <= free }
+      if a != b and one.twin is none and other.twin is none {
+        one.cells.size + other.cells.size <= free
+      }
     }
   }
 }
@@ -138,10 +146,15 @@ pub fn Tunnels.longest_if_joined(self) -> Int {
   var longest = 0, deepest = 0
   for done, lane in @lanes {
     invariant 0 <= deepest <= longest
-    invariant every a in 0..done { @lanes[a].cells.size <= (if @lanes[a].twin is none { deepest } else { longest }) }
+    invariant every a in 0..done {
+      @lanes[a].cells.size <= (if @lanes[a].twin is none { deepest } else { longest })
+    }
+
     invariant every a in 0..done {
       every b in 0..done {
-        if a != b and @lanes[a].twin is none and @lanes[b].twin is none { @lanes[a].cells.size + @lanes[b].cells.size <= longest }
+        if a != b and @lanes[a].twin is none and @lanes[b].twin is none {
+          @lanes[a].cells.size + @lanes[b].cells.size <= longest
+        }
       }
     }
 
@@ -161,7 +174,10 @@ pub fn Tunnels.longest_if_joined(self) -> Int {
 pub fn Tunnels.cut(edit self, from: Cell, to: Cell) -> Bool {
   claim if not result { identical(self, old self) }
   claim @grew_from(old self)
-  claim every wheels: Int { if (old self).has_room_to_dig(wheels) { @has_room_to_dig(wheels) } }
+  claim @places() == old @places() + (if result and old @is_uncut(to) { 1 } else { 0 })
+  claim every wheels: Int {
+    if (old self).has_room_to_dig(wheels) { @has_room_to_dig(wheels) }
+  }
 
   if not to.is_beside(from) { return false }
   if layout.is_on_track(from) { return @open(from, to) }

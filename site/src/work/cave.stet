@@ -16,6 +16,8 @@ pub type Cave {
   pub readonly drills: List<Drill> = [],
   pub readonly van: Van = Van {},
 }
+  // However it's carved and joined, there's room to empty any gallery into the others.
+  claim @stock.has_room_to_dig()
 
 pub fn Cave.new() -> Cave { Cave { stock: opening.wheels(opening.galleries()) } }
 
@@ -80,6 +82,7 @@ fn Cave.sell(edit self) {
 // Routes are drilled in the order they were drawn, since one may go on from another.
 fn Cave.run_drills(edit self) {
   if not @drills.is_empty() { @drills[0].tick(edit @stock) }
+  prove @stock.has_room_to_dig()
   @drills.retain(one => not one.is_done())
 }
 

@@ -11,6 +11,8 @@ pub fn Drill.is_done(self) -> Bool { @route.size < 2 }
 
 // It gives up if the route can't be cut.
 pub fn Drill.tick(edit self, edit stored: Stock) {
+  claim if (old stored).has_room_to_dig() { stored.has_room_to_dig() }
+
   @ticks_spent += 1
   if @ticks_spent < ticks_per_cell { return }
   @ticks_spent = 0

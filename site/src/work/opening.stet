@@ -60,9 +60,13 @@ pub fn galleries() -> Tunnels {
 
 // All that the dairy has made lately and that isn't due yet, put where the shuttles would put it.
 pub fn wheels(cave: Tunnels) -> Stock {
+  claim result.has_room_to_dig()
+
   var stored = Stock(time, cave)
   (capacity, limit) = (cave.capacity(), dairy.most_wheels(cave))
   for tick in time - 10 * day..time {
+    invariant identical(stored.tunnels.value, cave) and stored.wheels.size <= max(limit, 0)
+
     made = dairy.finished_at(tick, capacity) else continue
     if made.due >= time and stored.wheels.size < limit { put_away(edit stored, made) }
   }
