@@ -125,16 +125,21 @@ fn Shuttle.find_place(edit self, edit stored: Stock, around: Surroundings, load:
   @drive_on(edit stored, around)
 }
 
-// It doesn't turn straight back into the gallery that it's just left. It could go in and out for
-// ever, and hold up the track behind a shuttle that's waiting for its turn.
 fn Shuttle.find_work(edit self, edit stored: Stock, around: Surroundings) {
-  if around.job_at(@at, stored) is some(lane) and around.lane(lane).cells[0] != @before {
+  if around.job_at(@at, stored) is some(lane) and not @has_had_turn(around, lane) {
     @go_in(edit stored, around, lane, 0)
   } else if @at == layout.intake and stored.move(@at.shifted(0, -1), @at) {
     @pause = handling_ticks
   } else {
     @drive_on(edit stored, around)
   }
+}
+
+// A shuttle that has just come out makes way for one behind it. Otherwise it could go in and out
+// for ever, while the other waited and held up the track.
+fn Shuttle.has_had_turn(self, around: Surroundings, lane: Int) -> Bool {
+  @before == around.lane(lane).cells[0]
+    and around.crew.any(other => other.state == :circling and layout.next_on_track(other.at) == @at)
 }
 
 // ## In a gallery
