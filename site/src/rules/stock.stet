@@ -236,6 +236,17 @@ pub fn Stock.shelve(edit self, lane: Int, depth: Int) -> Bool {
     place == depth or @shelved_at(at) == old @shelved_at(at)
   }
 
+  // No sooner wheel was shut in at the back, so this one can't be what buries it.
+  prove every place, at in @tunnels.lanes[lane].cells {
+    if old @has_empty_lane()
+        and old @shelved_at(at) is some(other)
+        and other.due < carried.cheese.due {
+      @tunnels.lanes[lane].twin is not none and every i in place..@tunnels.lanes[lane].cells.size {
+        not (old self).is_later(@tunnels.lanes[lane].cells[i], other.due)
+      }
+    }
+  }
+
   true
 }
 

@@ -35,12 +35,4 @@ proof fn empty_lane_is_harmless(stock: Stock, due: Int) {
   claim if stock.has_empty_lane() {
     any other in stock.shelves() { other.has_room() and not other.is_in_front_of_sooner(due) }
   }
-
-  prove every number, lane in stock.tunnels.lanes {
-    if every cell in lane.cells { not stock.wheels.has(cell) } {
-      stock.shelves()[number].has_room() and not stock.shelves()[number].is_in_front_of_sooner(due)
-    }
-  } by {
-    prove every depth in 0..lane.cells.size { stock.shelf(lane).dues[depth] is none }
-  }
 }
