@@ -479,3 +479,22 @@ test "a shuttle that has to put its wheel back doesn't hold up the track for eve
   _ = leave_alone(edit cave)
   expect cave.stock.shipped == 2
 }
+
+// ## Jams
+
+test "a shuttle that's kept waiting in a newly joined gallery isn't shut in" {
+  rows: List<List<Int>> = [
+    [],
+    [53, 50, 51, 51],
+    [52, 52, 53, 50, 51],
+    [52, 50, 52, 50, 53, 52, 50],
+    [53, 51],
+  ]
+  var cave = small_cave(rows, 19 * hour, length: 12)
+  run(edit cave, 10)
+  expect cave.stock.cut(Cell(1, 4), Cell(1, 5))
+  run(edit cave, 7)
+  expect cave.stock.cut(Cell(1, 6), Cell(1, 7))
+  _ = leave_alone(edit cave)
+  expect cave.stock.wheels.all((_, wheel) => wheel.is_shelved)
+}
