@@ -2,6 +2,7 @@ import random
 import ../rules/calendar { hour }
 import ../rules/cell { Cell }
 import ../rules/cheese
+import ./crew
 import ./sketch { Sketch }
 import ./watch { run }
 
@@ -495,6 +496,23 @@ test "a shuttle that's kept waiting in a newly joined gallery isn't shut in" {
   expect cave.stock.cut(Cell(1, 4), Cell(1, 5))
   run(edit cave, 7)
   expect cave.stock.cut(Cell(1, 6), Cell(1, 7))
+  _ = leave_alone(edit cave)
+  expect cave.stock.wheels.all((_, wheel) => wheel.is_shelved)
+}
+
+test "however the shuttles are held up, and whenever galleries are joined, the work gets done" {
+  set_time_limit(8m)
+  var rng = random.new(each(0..200))
+  length = rng.between(2, 12)
+  rows = List.filled_by(8, _ => List.filled_by(rng.below(length), _ => 50 + rng.below(4)))
+  var cave = small_cave(rows, 19 * hour, length)
+  for _ in 0..4 * hour {
+    end = Cell(13 - length, 4 + rng.below(rows.size - 1))
+    if rng.chance(0.1) { _ = cave.stock.cut(end, end.shifted(0, 1)) }
+    crew.hold_up(edit cave.crew, rng.below(cave.crew.shuttles.size), rng.below(6))
+    run(edit cave, 1)
+  }
+
   _ = leave_alone(edit cave)
   expect cave.stock.wheels.all((_, wheel) => wheel.is_shelved)
 }

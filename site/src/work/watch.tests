@@ -21,6 +21,12 @@ pub fn run(edit world: Cave, ticks: Int) {
 fn watch_shuttles(world: Cave) {
   for one in world.crew.shuttles {
     expect world.crew.shuttles.count(other => other.at == one.at or other.from == one.at) == 1
+
+    // A shuttle leaves by the door that it came in at, so no wheel may get between them.
+    if one.state is :entering(lane, depth) | :leaving(lane, depth) {
+      expect not world.tunnels().lanes[lane].cells[..depth].any(at => world.stock.wheels.has(at))
+    }
+
     if one.at == one.from { continue }
     expect one.at.is_beside(one.from)
     expect can_drive(world.tunnels(), one.from, one.at)
