@@ -89,7 +89,7 @@ fn Cave.run_drills(edit self) {
 fn Cave.run_rollers(edit self) {
   rollers.convey(edit @stock, layout.chute)
   rollers.convey(edit @stock, layout.hoist)
-  (galleries, blocked) = (copy @stock.tunnels, @crew.footprint())
+  (galleries, blocked) = (copy @stock.tunnels, @crew.footprint(@tunnels()))
   for number, lane in galleries.lanes {
     // A through gallery is settled from just one of its doors.
     if (lane.twin else number) >= number { rollers.settle(edit @stock, lane, blocked) }

@@ -2,6 +2,7 @@
 import ../rules/cell { Cell }
 import ../rules/layout
 import ../rules/stock { Stock }
+import ../rules/tunnels { Tunnels }
 import ./jobs { Board }
 import ./reshuffle { Logbook }
 import ./shuttle { Shuttle, Surroundings }
@@ -10,9 +11,9 @@ pub type Crew { pub readonly shuttles: List<Shuttle>, log: Logbook = Logbook() }
 
 pub fn Crew.new() -> Crew { Crew { shuttles: layout.bays.map(bay => Shuttle(bay)) } }
 
-// The cells that shuttles are in, or on their way out of.
-pub fn Crew.footprint(self) -> List<Cell> {
-  @shuttles.map(one => one.at) + @shuttles.map(one => one.from)
+// The cells that shuttles are in, have just left, or need in order to get out of a gallery.
+pub fn Crew.footprint(self, galleries: Tunnels) -> List<Cell> {
+  @shuttles.flat_map(one => one.way_out(galleries) + [one.at, one.from])
 }
 
 pub fn Crew.tick(edit self, edit stored: Stock) {

@@ -10,7 +10,7 @@ pub fn convey(edit stored: Stock, ramp: [Cell]) {
 }
 
 // A gallery's floor slopes to its back, or to its middle if both ends are open. So the free room is
-// always by a door. Wheels don't roll into the cells in `blocked`, which have shuttles in them.
+// always by a door. Wheels don't roll into the cells in `blocked`, which the shuttles need.
 pub fn settle(edit stored: Stock, lane: Lane, blocked: [Cell]) {
   free = lane.cells.count(at => stored.shelved_at(at) is none)
   var goal = if lane.is_through() { free / 2 } else { free }

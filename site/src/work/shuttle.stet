@@ -46,6 +46,14 @@ fn Shuttle.lane(self) -> Int? {
   }
 }
 
+// The cells between it and the door that it came in at.
+pub fn Shuttle.way_out(self, galleries: Tunnels) -> List<Cell> {
+  match @state {
+    :entering(lane, depth) | :leaving(lane, depth) => galleries.lanes[lane].cells[..depth]
+    :parked | :circling => []
+  }
+}
+
 // `is_needed` says whether there's enough work to keep it out of its bay.
 pub fn Shuttle.act(
   edit self,
