@@ -516,3 +516,29 @@ test "however the shuttles are held up, and whenever galleries are joined, the w
   _ = leave_alone(edit cave)
   expect cave.stock.wheels.all((_, wheel) => wheel.is_shelved)
 }
+
+// ## Free places
+
+// A wheel that's due on this day comes down the chute, and a shuttle takes it.
+fn take_delivery(edit cave: Cave, due_day: Int) {
+  newcomer = cheese.Cheese { kind: :gouda, made: 0, due: due_day * calendar.day }
+  expect cave.stock.receive(layout.chute[0], newcomer)
+  while not cave.stock.wheels.has(layout.intake) { run(edit cave, 1) }
+}
+
+test "a queue's last place is used rather than bury a wheel, whichever way the queue runs" {
+  rows: List<List<Int>> = each([[6, 7], [5], [3]], [[6, 5], [7], [3]])
+  var cave = small_cave(rows, 10 * hour, length: 2)
+  expect cave.stock.cut(Cell(11, 4), Cell(11, 5))
+  take_delivery(edit cave, 9)
+  run(edit cave, 4 * hour)
+  expect due_days(cave)[0].sorted() == [5, 6, 7, 9] and cave.buried().is_empty()
+}
+
+test "a gallery that was just lengthened is used rather than bury a wheel" {
+  var cave = small_cave([List.filled(12, 9), [3]], 10 * hour, length: 12)
+  take_delivery(edit cave, 5)
+  expect cave.stock.cut(Cell(1, 4), Cell(0, 4))
+  run(edit cave, 4 * hour)
+  expect due_days(cave) == [List.filled(12, 9) + [5], [3]]
+}
