@@ -58,9 +58,10 @@ pub fn allowed_lanes(shelves: [Shelf], due: Int) -> List<Int> {
   if harmless.is_empty() { roomy } else { harmless }
 }
 
-// A wheel is never put in front of one due sooner while any gallery would avoid that.
+// A wheel is never put in front of one due sooner while any gallery would avoid that. Any free
+// place counts, even if wheels have to roll aside before it's at the door.
 pub spec fn is_fair(shelves: [Shelf], lane: Int, due: Int) -> Bool {
-  can_avoid = any other in shelves { other.has_room() and not other.is_in_front_of_sooner(due) }
+  can_avoid = any other in shelves { other.dues.has(none) and not other.is_in_front_of_sooner(due) }
   shelves[lane].has_room() and not (shelves[lane].is_in_front_of_sooner(due) and can_avoid)
 }
 

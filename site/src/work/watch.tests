@@ -110,8 +110,8 @@ fn watch_handling(before: Stock, world: Cave) {
 }
 
 fn is_fair(galleries: Tunnels, dues: Dues, at: Cell, due: Int) -> Bool {
-  roomy = galleries.lanes.filter(lane => not dues.has(lane.cells[0]))
-  chosen = roomy.first_where(lane => lane.cells[0] == at) else return false
+  roomy = galleries.lanes.filter(lane => lane.cells.any(cell => not dues.has(cell)))
+  chosen = roomy.first_where(lane => lane.cells[0] == at and not dues.has(at)) else return false
   is_harmless(galleries, dues, chosen, due)
     or not roomy.any(lane => is_harmless(galleries, dues, lane, due))
 }
@@ -160,9 +160,11 @@ test "the watch sees a needless burial at either door of a joined gallery" {
   (dues[Cell(11, 4)], dues[Cell(11, 5)]) = (7, 3)
   expect is_fair(neighbors(), dues, north, 9) and not is_fair(neighbors(), dues, south, 9)
 
-  // The back of the queue is a harmless place, until it's taken.
+  // The back of the queue is a harmless place, until the gallery is full.
   dues[Cell(11, 6)] = 1
   expect not is_fair(neighbors(), dues, dead_end, 9)
   dues[north] = 8
+  expect not is_fair(neighbors(), dues, dead_end, 9)
+  dues[south] = 2
   expect is_fair(neighbors(), dues, dead_end, 9)
 }
