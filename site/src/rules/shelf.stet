@@ -3,7 +3,7 @@
 // A lane as a shuttle sees it from the door: when the wheel in each cell is due, if there is one.
 pub data Shelf { dues: List<Int?>, is_through: Bool = false }
 
-pub fn Shelf.has_room(self) -> Bool { @dues.size > 0 and @dues[0] is none }
+pub fn Shelf.is_door_clear(self) -> Bool { @dues.size > 0 and @dues[0] is none }
 
 // Whether the wheel at this depth could leave in its turn by the gallery's other door.
 fn Shelf.has_back_way(self, depth: Int, due: Int) -> Bool {
@@ -31,6 +31,18 @@ pub spec fn Shelf.is_in_front_of_sooner(self, due: Int) -> Bool {
   }
 }
 
+// The latest that a wheel can be due, and come in at this door without burying another.
+pub fn Shelf.latest_harmless(self) -> Int {
+  claim every due: Int { @is_in_front_of_sooner(due) == (due > result) }
+
+  var latest = Int.max_value()
+  for depth, held in @dues {
+    if held is some(due) and not @has_back_way(depth, due) { latest = min(latest, due) }
+  }
+
+  latest
+}
+
 // Whether each way out for the wheel at this depth is blocked by one that's due later.
 pub fn Shelf.is_buried(self, depth: Int) -> Bool {
   claim result == @is_shut_in(depth)
@@ -46,23 +58,28 @@ pub spec fn Shelf.is_shut_in(self, depth: Int) -> Bool {
     and (not @is_through or any j in depth..@dues.size { @dues[j] is some(later) and later > due })
 }
 
-// The lanes that may take a wheel: those where it buries nothing or, failing that, any with room.
+// The lanes that may take a wheel now: those where it buries nothing or, if they're all full, any
+// other. While the wheels in a harmless one are rolling away from its door, there may be none.
 pub fn allowed_lanes(shelves: [Shelf], due: Int) -> List<Int> {
   claim every lane in 0..shelves.size { result.has(lane) == is_fair(shelves, lane, due) }
+  claim every lane in result { 0 <= lane < shelves.size }
 
-  // However crowded the cave is, a wheel isn't left with nowhere to go while there's room.
-  claim result.is_empty() == not shelves.any(shelf => shelf.has_room())
-
-  roomy = List.filled_by(shelves.size, lane => Int(lane)).filter(lane => shelves[lane].has_room())
-  harmless = roomy.filter(lane => not shelves[lane].would_bury(due))
-  if harmless.is_empty() { roomy } else { harmless }
+  must_bury = not shelves.any(other => other.dues.has(none) and not other.would_bury(due))
+  List
+    .filled_by(shelves.size, lane => Int(lane))
+    .filter(
+      lane => shelves[lane].is_door_clear() and (must_bury or not shelves[lane].would_bury(due))
+    )
 }
 
 // A wheel is never put in front of one due sooner while any gallery would avoid that. Any free
 // place counts, even if wheels have to roll aside before it's at the door.
 pub spec fn is_fair(shelves: [Shelf], lane: Int, due: Int) -> Bool {
-  can_avoid = any other in shelves { other.dues.has(none) and not other.is_in_front_of_sooner(due) }
-  shelves[lane].has_room() and not (shelves[lane].is_in_front_of_sooner(due) and can_avoid)
+  can_avoid = any other in shelves {
+    other.dues.has(none) and not other.is_in_front_of_sooner(due)
+  }
+
+  shelves[lane].is_door_clear() and not (shelves[lane].is_in_front_of_sooner(due) and can_avoid)
 }
 
 pub fn Shelf.buried_count(self) -> Int {
@@ -79,7 +96,7 @@ pub fn Shelf.buried_count(self) -> Int {
 
 // Whether it's tidy, and would still be with this wheel.
 pub fn Shelf.welcomes(self, due: Int) -> Bool {
-  @has_room() and not @would_bury(due) and @buried_count() == 0
+  @is_door_clear() and not @would_bury(due) and @buried_count() == 0
 }
 
 // The dues of the wheels that it holds, from the door inward.

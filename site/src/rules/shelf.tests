@@ -19,3 +19,9 @@ test "a wheel may only bury another when every gallery with room would" {
   expect allowed_lanes([early, late, full], 9) == [0, 1]
   expect allowed_lanes([full], 5).is_empty() and allowed_lanes([], 5).is_empty()
 }
+
+test "a wheel waits for a harmless gallery whose wheels are still rolling away from the door" {
+  (early, rolling) = (Shelf { dues: [none, 3] }, Shelf { dues: [8, none] })
+  expect allowed_lanes([early, rolling], 5).is_empty()
+  expect allowed_lanes([early, rolling], 9) == [0]
+}

@@ -92,7 +92,7 @@ fn Cave.run_rollers(edit self) {
   (galleries, blocked) = (copy @stock.tunnels, @crew.footprint(@tunnels()))
   for number, lane in galleries.lanes {
     // A through gallery is settled from just one of its doors.
-    if (lane.twin else number) >= number { rollers.settle(edit @stock, lane, blocked) }
+    if (lane.twin else number) >= number { rollers.settle(edit @stock, galleries, number, blocked) }
   }
 }
 

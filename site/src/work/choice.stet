@@ -5,7 +5,7 @@ import ../rules/shelf { Shelf }
 // `delays` says how much it counts against each lane that it's far away or busy, in ticks.
 pub fn best_lane(shelves: [Shelf], due: Int, delays: [Int]) -> Int? {
   claim if result is some(lane) { shelf.is_fair(shelves, lane, due) }
-  claim (result is none) == not shelves.any(other => other.has_room())
+  claim (result is none) == every lane in 0..shelves.size { not shelf.is_fair(shelves, lane, due) }
 
   shelf.allowed_lanes(shelves, due).min_by(lane => misfit(shelves[lane], due) + delays[lane])
 }

@@ -141,8 +141,9 @@ spec fn Outlook.is_improvement(self, shelves: [Shelf], move: Move) -> Bool {
   (source, target) = (shelves[move.from], shelves[move.to])
 
   // The place has room, has nothing buried and gets nothing buried.
-  is_harmless =
-    target.has_room() and target.buried_count() == 0 and not target.is_in_front_of_sooner(move.due)
+  is_harmless = target.is_door_clear()
+    and target.buried_count() == 0
+    and not target.is_in_front_of_sooner(move.due)
 
   // A tidy gallery is emptied only into fuller ones.
   is_progress = source.buried_count() > 0 or target.held().size > source.held().size

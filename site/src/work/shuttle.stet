@@ -115,7 +115,8 @@ fn Shuttle.deliver(edit self, edit stored: Stock, around: Surroundings) {
   }
 }
 
-// A wheel that was lifted for a better place goes there, unless that place has been lost.
+// A wheel that was lifted for a better place goes there, unless that place has been lost. If no
+// door that it may use is clear yet, it's driven on round the track.
 fn Shuttle.find_place(edit self, edit stored: Stock, around: Surroundings, load: Cheese) {
   booked = around.board.booked.first_where(move => stored.wheels.get(@at)?.id == move.wheel)
   place = if booked is some(move) { some(move.to) } else { around.best_lane(@at, load.due) }
@@ -208,7 +209,7 @@ fn Surroundings.open_jobs(self) -> List<(Int, Job)> {
 // Wheels go into a gallery in the order they were lifted, unless they're alike, and each has to
 // roll clear of the door before the next.
 fn Surroundings.is_ready_for(self, move: Move) -> Bool {
-  @board.shelves[move.to].has_room()
+  @board.shelves[move.to].is_door_clear()
     and @board.booked.first_where(
       other => other == move
         or (@galleries.is_same_gallery(other.to, move.to)
