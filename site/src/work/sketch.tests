@@ -1,7 +1,9 @@
 import ./opening
 
-fn route_of(points: [Cell]) -> List<Cell> {
-  var sketch = Sketch.start(opening.galleries(), points[0]) else return []
+fn route_of(points: [Cell]) -> List<Cell> { route_in(opening.galleries(), points) }
+
+fn route_in(galleries: Tunnels, points: [Cell]) -> List<Cell> {
+  var sketch = Sketch.start(galleries, points[0]) else return []
   for point in points { sketch.extend(point) }
   sketch.route()
 }
@@ -46,4 +48,29 @@ test "a stroke is too long just when it asks for a dead end of more than 16 cell
 
 test "nothing starts in the sky or halfway along a gallery" {
   expect route_of([Cell(20, -3)]).is_empty() and route_of([Cell(16, 4)]).is_empty()
+}
+
+// The opening cave, with more carved along each of these routes.
+fn carved(routes: [List<Cell>]) -> Tunnels {
+  var galleries = opening.galleries()
+  for route in routes { expect galleries.cut_along(route) == route.size }
+  galleries
+}
+
+test "a dead end that's beside the track can be opened by a drag from the track" {
+  galleries = carved([[Cell(24, 18), Cell(24, 17)]])
+  expect route_in(galleries, [Cell(24, 16), Cell(24, 17)]) == [Cell(24, 17), Cell(24, 16)]
+}
+
+test "a long dead end can be carved back to the track, though it couldn't grow that far" {
+  galleries = carved([[Cell(24, 18)] + row(18, 25, 31)])
+  expect route_in(galleries, [Cell(31, 18), Cell(31, 16), Cell(30, 16)]).size == 4
+}
+
+test "a click between two ends joins them, though the track or a third end is beside it too" {
+  beside_track = carved([[Cell(30, 12), Cell(31, 12)], [Cell(30, 14), Cell(31, 14)]])
+  expect route_in(beside_track, [Cell(31, 13)]) == [Cell(31, 12), Cell(31, 13), Cell(31, 14)]
+
+  beside_third = carved([row(12, 30, 32), row(13, 30, 31), row(14, 30, 32)])
+  expect route_in(beside_third, [Cell(32, 13)]) == [Cell(32, 12), Cell(32, 13), Cell(32, 14)]
 }
