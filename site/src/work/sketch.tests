@@ -1,3 +1,4 @@
+import random
 import ./opening
 
 fn route_of(points: [Cell]) -> List<Cell> { route_in(opening.galleries(), points) }
@@ -73,4 +74,69 @@ test "a click between two ends joins them, though the track or a third end is be
 
   beside_third = carved([row(12, 30, 32), row(13, 30, 31), row(14, 30, 32)])
   expect route_in(beside_third, [Cell(32, 13)]) == [Cell(32, 12), Cell(32, 13), Cell(32, 14)]
+}
+
+// A way from the track or a dead end, through the rock, that stops if it comes to either again.
+fn wander(galleries: Tunnels, edit rng: random.Rng) -> List<Cell> {
+  ends = galleries.lanes.filter(lane => not lane.is_through()).filter_map(lane => lane.cells.last())
+  door = Cell([layout.west, layout.east][rng.below(2)], rng.between(layout.top, layout.bottom))
+  var way: List<Cell> = [if rng.chance(0.3) { door } else { ends[rng.below(ends.size)] }]
+  for _ in 0..rng.between(1, 9) {
+    onward = way[way.size - 1].neighbors()
+      .filter(at => galleries.is_uncut(at) or ends.has(at) or layout.is_on_track(at))
+      .filter(at => not way.has(at))
+    if onward.is_empty() { break }
+    way.push(onward[rng.below(onward.size)])
+    if not galleries.is_uncut(way[way.size - 1]) { break }
+  }
+
+  way
+}
+
+fn random_galleries(edit rng: random.Rng) -> Tunnels {
+  var galleries = opening.galleries()
+  for _ in 0..rng.below(60) {
+    way = wander(galleries, edit rng)
+    _ = galleries.cut_along(way[..way.size - 1])
+  }
+
+  galleries
+}
+
+fn can_cut(galleries: Tunnels, way: [Cell]) -> Bool {
+  var trial = copy galleries
+  trial.cut_along(way) == way.size
+}
+
+test "a stroke that could be cut from either of its ends is carved in full" {
+  var rng = random.new(each(0..100))
+  galleries = random_galleries(edit rng)
+  for _ in 0..40 {
+    way = wander(galleries, edit rng)
+    if can_cut(galleries, way) or can_cut(galleries, way.reversed()) {
+      route = route_in(galleries, way)
+      expect can_cut(galleries, route) and way.all(at => route.has(at))
+    }
+  }
+}
+
+test "a click straight between two ends that could be joined makes a joined gallery of them" {
+  var rng = random.new(each(0..100))
+  galleries = random_galleries(edit rng)
+  for x in 0..layout.width {
+    for y in 0..layout.depth {
+      across: List<List<Cell>> = [
+        row(y, x - 1, x + 1),
+        [Cell(x, y - 1), Cell(x, y), Cell(x, y + 1)],
+      ]
+      joins = across.filter(
+        way => galleries.dead_end_at(way[0]) is not none
+          and galleries.dead_end_at(way[2]) is not none
+          and (can_cut(galleries, way) or can_cut(galleries, way.reversed()))
+      )
+      if joins.is_empty() { continue }
+      route = route_in(galleries, [Cell(x, y)])
+      expect can_cut(galleries, route) and (joins.has(route) or joins.has(route.reversed()))
+    }
+  }
 }
