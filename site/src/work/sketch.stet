@@ -52,8 +52,29 @@ pub fn Sketch.is_too_long(self) -> Bool {
 }
 
 fn Sketch.wanted(self) -> List<Cell> {
+  if @stroke is [at] and @join_across(at) is some(join) { return join }
+
   ways = [@stroke, @stroke.reversed()].filter_map(way => @connected(way))
-  @with_join(ways.min_by(way => way.size) else return [])
+  drawn = @with_join(ways.min_by(way => way.size) else return [])
+  @in_full(drawn) else drawn
+}
+
+// The route that joins two dead ends on opposite sides of this cell.
+fn Sketch.join_across(self, at: Cell) -> List<Cell>? {
+  ways: List<List<Cell>> = [
+    [at.shifted(-1, 0), at, at.shifted(1, 0)],
+    [at.shifted(0, -1), at, at.shifted(0, 1)],
+  ]
+  ways
+    .filter(way => [way[0], way[2]].all(end => @galleries.dead_end_at(end) is not none))
+    .filter_map(way => @in_full(way))
+    .first()
+}
+
+// A way between two openings may have to be drilled from its far end, as when the near one is as
+// long as a dead end can be. It's none if all of it can't be cut from either.
+fn Sketch.in_full(self, way: List<Cell>) -> List<Cell>? {
+  [way, way.reversed()].first_where(route => @cuttable_length(route) == route.size)
 }
 
 // A route that stops just short of a dead end was surely meant to join it.
