@@ -284,3 +284,28 @@ test "an ordered wheel is ringed under the pointer, and ends up on the van" {
   look(tab)
   expect is_red(color(tab, 41.4, -1.6))
 }
+
+// ## With no pointer
+
+fn press_keys(tab: BrowserTab, keys: Str) {
+  for key in keys.words() { tab.press(key) }
+}
+
+test "the keys alone can read a wheel's dates, order it, join two ends and carve" {
+  set_time_limit(8m)
+  tab = open_cave()
+
+  // They start from the middle of the view, at (22, 7).
+  press_keys(tab, "s")
+  expect caption(tab).ends_with(", behind 8 wheels.")
+  press_keys(tab, "c")
+  expect caption(tab).ends_with("ordered, buried behind 8 wheels.")
+
+  press_keys(tab, "d")
+  expect caption(tab).starts_with("Join these ends")
+  press_keys(tab, "c d d d d d d d s s s s s s s shift+d shift+d shift+d shift+s")
+  expect caption(tab) == "Carve a gallery for 4 wheels."
+  press_keys(tab, "c")
+  wait(3s)
+  expect tab.texts(css("dd"))[1] == "216"
+}
