@@ -1,4 +1,6 @@
+import random
 import test_tabs { BrowserTab, TestColor, css, open_blank_tab, open_tab, wait }
+import ./rules/cell { Cell }
 import ./work/cave { Cave }
 
 with test_tabs
@@ -308,4 +310,46 @@ test "the keys alone can read a wheel's dates, order it, join two ends and carve
   press_keys(tab, "c")
   wait(3s)
   expect tab.texts(css("dd"))[1] == "216"
+}
+
+table Step | across: Int | down: Int {
+  w        | 0           | -1
+  a        | -1          | 0
+  s        | 0           | 1
+  d        | 1           | 0
+}
+
+fn point_at_cell(tab: BrowserTab, at: Cell) { point(tab, F64(at.x), F64(at.y)) }
+
+test "wherever the keys point or drag, the caption offers what it does to the pointer" {
+  set_time_limit(8m)
+  (tab, opening) = (open_cave(), Cave())
+  tab.click("Pause")
+  var rng = random.new(1)
+  for _ in 0..20 {
+    start = Cell(rng.between(4, 39), rng.between(6, 15))
+    steps = List.filled_by(4, _ => Step.all[rng.below(Step.all.size)])
+
+    // A drag that began on a gallery would pan the view.
+    is_drag = opening.tunnels().is_uncut(start) and rng.chance(0.7)
+    point_at_cell(tab, start)
+    if is_drag { tab.pointer_down() }
+    var at = start
+    for step in steps {
+      at = at.shifted(step.across, step.down)
+      point_at_cell(tab, at)
+    }
+
+    by_pointer = caption(tab)
+    tab.press("escape")
+    if is_drag { tab.pointer_up() }
+
+    point_at_cell(tab, start)
+    for step in steps {
+      tab.press(if is_drag { "shift+{step.name}" } else { "{step.name}" })
+    }
+
+    expect caption(tab) == by_pointer
+    tab.press("escape")
+  }
 }
