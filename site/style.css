@@ -55,6 +55,7 @@ footer {
 .legend [class^="kind-"]::before { width: 1.6rem; background: linear-gradient(90deg, #fff6dc, #ffd95e 30%, var(--rind) 75%); }
 .legend .mark-ripe::before { height: 0.55rem; border: 1px solid #f9f0ce; border-radius: 2px; background: #4b8650; }
 .legend .mark-buried::before { border: 2px solid #7cb3ff; }
+.legend .keys::before { content: none; }
 .kind-reblochon { --rind: #faa05c; }
 .kind-gouda { --rind: #fabc12; }
 .kind-raclette { --rind: #ee8614; }
@@ -64,6 +65,10 @@ footer {
 /* Notices go in the sky, where they hide no gallery. */
 .toasts { --toasts-inset: 0.6rem 18rem auto auto; }
 .no-gpu { position: absolute; top: 40%; justify-self: center; }
+
+@media (hover: none) {
+  .legend .keys { display: none; }
+}
 
 @media (max-width: 64rem) {
   .notes { flex-basis: 100%; }

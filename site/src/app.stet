@@ -47,6 +47,7 @@ task play {
       world.viewport.camera(),
       hand.route,
       hand.hovered,
+      hand.marked,
     )
   }
 }

@@ -209,8 +209,14 @@ test "the panel gives the time, the counts and the kinds of cheese" {
   expect tab.texts(css("dt")) == ["wheels", "places", "buried", "sold"]
   expect tab.texts(css("dd")) == ["{Cave().stock.wheels.size}", "211", "0", "0"]
   expect tab.texts(css(".legend li")) == [
-    "Reblochon 2 days", "Gouda 3 days", "Raclette 4 days", "Mimolette 6 days", "Comté 8 days",
-    "ripe", "buried",
+    "Reblochon 2 days",
+    "Gouda 3 days",
+    "Raclette 4 days",
+    "Mimolette 6 days",
+    "Comté 8 days",
+    "ripe",
+    "buried",
+    "Keys: W A S D point, Shift drags, C clicks",
   ]
   expect caption(tab).starts_with("Drag in the rock to carve.")
 }
@@ -305,7 +311,10 @@ test "the keys alone can read a wheel's dates, order it, join two ends and carve
 
   press_keys(tab, "d")
   expect caption(tab).starts_with("Join these ends")
-  press_keys(tab, "c d d d d d d d s s s s s s s shift+d shift+d shift+d shift+s")
+  press_keys(tab, "c d d d d d d d s s s s s s s")
+  look(tab)
+  expect brightness(color(tab, 30.0, 15.0)) > brightness(color(tab, 30.0, 13.0)) + 200  // The mark.
+  press_keys(tab, "shift+d shift+d shift+d shift+s")
   expect caption(tab) == "Carve a gallery for 4 wheels."
   press_keys(tab, "c")
   wait(3s)
@@ -352,4 +361,12 @@ test "wherever the keys point or drag, the caption offers what it does to the po
     expect caption(tab) == by_pointer
     tab.press("escape")
   }
+}
+
+test "moving the mouse rubs out a stroke that the keys began" {
+  tab = open_tab("/")
+  press_keys(tab, "shift+a shift+a")
+  expect not caption(tab).starts_with("Drag in the rock")
+  tab.point_at(css("canvas"), 300.0, 5.0)
+  expect caption(tab).starts_with("Drag in the rock")
 }

@@ -7,15 +7,24 @@ import ./rules/cheese { Kind }
 import ./words
 import ./world { Pace }
 
-pub type Action = surprise | set_pace(Pace)
+pub type Action = surprise | set_pace(Pace) | point(hand.Direction) | drag(hand.Direction) | click
 
 pub const commands: List<Command<Action>> = [
   Command { id: Action.surprise, label: "Surprise order", keys: "o" },
-] + Pace.all.map(pace => Command { id: Action.set_pace(pace), label: pace.label, keys: pace.key })
+  Command { id: Action.click, label: "Click", keys: "c" },
+]
+  + Pace.all.map(pace => Command { id: Action.set_pace(pace), label: pace.label, keys: pace.key })
+  + hand.Direction.all.flat_map(way => [
+    Command { id: Action.point(way), label: "Point {way.name}", keys: way.key },
+    Command { id: Action.drag(way), label: "Drag {way.name}", keys: "shift+{way.key}" },
+  ])
 
 pub fn perform(chosen: Action) {
   match chosen {
     :set_pace(pace) => world.set_pace(pace)
+    :point(way) => hand.step(way)
+    :drag(way) => hand.step(way, is_drag: true)
+    :click => hand.click()
     :surprise => toasts.show(match world.call_surprise_order() {
       some(order) => "A buyer wants {order.places.size.with_noun("wheel", "wheels")} of {order.kind.label}, from the very back."
       none => "Every ripe wheel is spoken for. Try again later."
@@ -72,11 +81,12 @@ pub view Controls() {
 }
 
 view Legend() {
-  <ul class="legend" aria-label="Days to ripen, and marks">
+  <ul class="legend" aria-label="Days to ripen, marks and keys">
     for kind in Kind.all {
       <li class="kind-{kind.name}">"{kind.label} {kind.days_to_ripen} days"</li>
     }
     <li class="mark-ripe">"ripe"</li>
     <li class="mark-buried">"buried"</li>
+    <li class="keys">"Keys: W A S D point, Shift drags, C clicks"</li>
   </ul>
 }

@@ -21,6 +21,17 @@ pub fn Viewport.cell_at(self, x: F64, y: F64) -> Cell {
   Cell(place.x.round().to_int_clamped(-999, 999), place.y.round().to_int_clamped(-999, 999))
 }
 
+pub fn Viewport.middle(self) -> Cell { @cell_at(@width / 2.0, @height / 2.0) }
+
+// Pans just far enough to show a cell, with a little of what's round it.
+pub fn Viewport.bring_into_view(edit self, at: Cell) {
+  (shown, place) = (@camera(), vec2(F32(at.x), F32(at.y)))
+  nearest = place.max(shown.top_left + 1).min(shown.top_left + shown.size - 1)
+  if nearest == place { return }
+  share = (nearest - place) / shown.size
+  @follow(Motion { x: 0.0, y: 0.0, dx: F64(share.x) * @width, dy: F64(share.y) * @height })
+}
+
 pub fn Viewport.follow(edit self, motion: Motion) {
   var moved = @current()
   moved.follow(motion, @across(), @down(), most_zoom)
@@ -47,3 +58,12 @@ fn Viewport.down(self) -> Extent { Extent.new(@height, @cell_pixels() * whole.si
 
 // The size of a cell when the whole world just fits.
 fn Viewport.cell_pixels(self) -> F64 { min(@width / whole.size.x, @height / whole.size.y) }
+
+test "any cell can be brought into view, however far it's zoomed in" {
+  var port = each(Viewport { width: 920.0, height: 520.0 }, Viewport { width: 390.0, height: 640.0 })
+  port.follow(Motion { x: 100.0, y: 100.0, scale: each(1.0, 2.5, 6.0) })
+  at = Cell(each(0, 20, 43), each(-1, 8, 19))
+  port.bring_into_view(at)
+  (first, last) = (port.cell_at(0.0, 0.0), port.cell_at(port.width, port.height))
+  expect first.x <= at.x <= last.x and first.y <= at.y <= last.y
+}

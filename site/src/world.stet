@@ -37,6 +37,8 @@ pub fn resize(width: F64, height: F64) {
 
 pub fn move_view(motion: Motion) { @viewport.follow(motion) }
 
+pub fn bring_into_view(at: Cell) { @viewport.bring_into_view(at) }
+
 pub fn carve(route: [Cell]) { @cave.carve(route) }
 
 pub fn order(at: Cell) { @cave.order(at) }

@@ -25,6 +25,12 @@ pub fn chalk(route: [Cell], galleries: Tunnels) -> List<Chalk> {
   })
 }
 
+// A lone ring, or nothing if no cell is marked.
+pub fn mark(marked: Cell?) -> List<Chalk> {
+  at = center_of(marked else return [])
+  [Chalk { from: at - vec2(0.01, 0), to: at, color: white_chalk }]
+}
+
 pub Chalk is Painted {
   fn quad(self) -> Quad { Quad.stroke(@from, @to, 0.5) }
 

@@ -18,6 +18,7 @@ import ./village
 import ./wheels
 
 // `phase` is how much of the present tick has passed, and `route` is what the pointer would carve.
+// `marked` is where the keys point.
 pub fn draw(
   canvas: HTMLCanvasElement,
   world: Cave,
@@ -25,6 +26,7 @@ pub fn draw(
   camera: Camera2d,
   route: [Cell],
   hovered: Cell?,
+  marked: Cell?,
 ) {
   var frame = Frame.new(canvas)
   now = Conditions(F64(world.stock.now) + phase, camera.size.y / F32(frame.height))
@@ -48,6 +50,7 @@ pub fn draw(
     figure.draw(edit pass, cheeses, now)
     figure.draw(edit pass, village.props, now)
     figure.draw(edit pass, vans, now)
+    figure.draw(edit pass, carving.mark(marked), now)
   })
 }
 
