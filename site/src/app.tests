@@ -269,6 +269,19 @@ test "on a phone, a pinch carves nothing, a tap tells of its wheel, and the cont
   expect tab.texts(css("dd"))[1] == "211"
 }
 
+// The first caption is the longest.
+test "all of the caption shows, at any width" {
+  set_time_limit(8m)
+  tab = open_blank_tab()
+  if each(true, false) { tab.add_touch_screen() }
+  tab.visit("/")
+  for width in 320..=1300 by 15 {
+    tab.resize(width, 700)
+    (box, text) = (tab.bounding_box(css(".caption")), tab.bounding_box(css(".caption span")))
+    expect text.y + text.height <= box.y + box.height
+  }
+}
+
 test "Escape rubs out a stroke" {
   set_time_limit(8m)
   tab = open_cave()

@@ -51,7 +51,9 @@ pub view Controls() {
   <footer>
     <div class="notes">
       <p class="caption">
-        {words.caption(world.cave, hand.hovered, hand.route, is_too_long: hand.is_too_long)}
+        <span>
+          {words.caption(world.cave, hand.hovered, hand.route, is_too_long: hand.is_too_long)}
+        </span>
       </p>
       <Legend/>
     </div>
