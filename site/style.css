@@ -70,7 +70,7 @@ footer {
   .legend .keys { display: none; }
 }
 
-@media (max-width: 64rem) {
+@media (max-width: 68rem) {
   .notes { flex-basis: 100%; }
 }
 
@@ -78,4 +78,8 @@ footer {
   footer { padding-inline: 0.6rem; }
   .caption { height: 2lh; }
   .toasts { --toasts-inset: 0.6rem 0.6rem auto auto; }
+}
+
+@media (max-width: 22rem) {
+  .caption { height: 3lh; }
 }
