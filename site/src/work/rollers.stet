@@ -36,8 +36,9 @@ pub fn at_rest(galleries: Tunnels, number: Int, held: [Int]) -> Shelf {
 fn gap_at_door(galleries: Tunnels, number: Int, held: [Int]) -> Int {
   free = galleries.lanes[number].cells.size - held.size
   twin = galleries.lanes[number].twin else return free
+  if free % 2 == 0 { return free / 2 }
   has_odd_cell = (latest_harmless(held), number) > (latest_harmless(held.reversed()), twin)
-  if has_odd_cell { free - free / 2 } else { free / 2 }
+  if has_odd_cell { free / 2 + 1 } else { free / 2 }
 }
 
 fn latest_harmless(held: [Int]) -> Int {
