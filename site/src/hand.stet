@@ -8,7 +8,6 @@ import ./world
 
 var pointers = gestures.Pointers.new()
 var drawing: Sketch? = none
-
 var is_keyed = false
 
 pub var hovered: Cell? = none
@@ -82,10 +81,10 @@ fn point_at(at: Cell) {
 // ## The keys
 
 pub table Direction | key: Str | across: Int | down: Int {
-  north | "w" | 0 | -1
-  west | "a" | -1 | 0
-  south | "s" | 0 | 1
-  east | "d" | 1 | 0
+  north             | "w"      | 0           | -1
+  west              | "a"      | -1          | 0
+  south             | "s"      | 0           | 1
+  east              | "d"      | 1           | 0
 }
 
 // Points at the next cell, starting from the middle of the view. A drag goes on until it's clicked

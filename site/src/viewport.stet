@@ -60,7 +60,8 @@ fn Viewport.down(self) -> Extent { Extent.new(@height, @cell_pixels() * whole.si
 fn Viewport.cell_pixels(self) -> F64 { min(@width / whole.size.x, @height / whole.size.y) }
 
 test "any cell can be brought into view, however far it's zoomed in" {
-  var port = each(Viewport { width: 920.0, height: 520.0 }, Viewport { width: 390.0, height: 640.0 })
+  var port =
+    each(Viewport { width: 920.0, height: 520.0 }, Viewport { width: 390.0, height: 640.0 })
   port.follow(Motion { x: 100.0, y: 100.0, scale: each(1.0, 2.5, 6.0) })
   at = Cell(each(0, 20, 43), each(-1, 8, 19))
   port.bring_into_view(at)
