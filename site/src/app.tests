@@ -1,6 +1,9 @@
+import math
 import random
 import test_tabs { BrowserTab, TestColor, css, open_blank_tab, open_tab, wait }
+import ./rules/calendar
 import ./rules/cell { Cell }
+import ./rules/layout
 import ./work/cave { Cave }
 
 with test_tabs
@@ -24,9 +27,11 @@ fn look(tab: BrowserTab) {
 }
 
 // Where a place in the world is on the canvas, which shows 46 by 26.5 cells around (21.5, 6.75).
+// An upright phone starts closer in.
 fn pixel_of(tab: BrowserTab, x: F64, y: F64) -> (F64, F64) {
   frame = tab.bounding_box(css("canvas"))
-  scale = min(frame.width / 46.0, frame.height / 26.5)
+  zoom = (1.4 * frame.height / frame.width).clamp(1.0, 2.2)
+  scale = zoom * min(frame.width / 46.0, frame.height / 26.5)
   (frame.width / 2.0 + (x - 21.5) * scale, frame.height / 2.0 + (y - 6.75) * scale)
 }
 
@@ -258,7 +263,7 @@ test "on a phone, a pinch carves nothing, a tap tells of its wheel, and the cont
   middle = tab.bounding_box(canvas).height / 2.0
   tab.finger_down(canvas, 204.0, middle + 23.0)
   tab.finger_up()
-  expect caption(tab).ends_with("ordered, buried behind 8 wheels.")
+  expect caption(tab).ends_with(", behind 8 wheels. Tap again to order.")
 
   tab.finger_down(canvas, 150.0, middle + 42.0)
   tab.finger_down(canvas, 250.0, middle + 42.0, finger: 2)
@@ -277,8 +282,7 @@ test "all of the caption shows, at any width" {
   tab.visit("/")
   for width in 320..=1300 by 15 {
     tab.resize(width, 700)
-    (box, text) = (tab.bounding_box(css(".caption")), tab.bounding_box(css(".caption span")))
-    expect text.y + text.height <= box.y + box.height
+    expect is_caption_whole(tab)
   }
 }
 
@@ -304,6 +308,141 @@ test "an ordered wheel is ringed under the pointer, and ends up on the van" {
   wait(20s)
   look(tab)
   expect is_red(color(tab, 41.4, -1.6))
+}
+
+// ## With a finger
+
+const opening_caption =
+  "Drag in the rock to carve. Click between two ends to join them, or on a wheel to order it."
+
+const raclette_read =
+  "Raclette, ripe in 5 hours, due in 2 days, behind 8 wheels. Tap again to order."
+
+const raclette_ordered = "Raclette, ripe in 5 hours, ordered, buried behind 8 wheels."
+
+fn paused_phone(width: Int = 390) -> BrowserTab {
+  tab = open_cave(width, 800, has_touch: true)
+  tab.click("Pause")
+  tab
+}
+
+fn touch(tab: BrowserTab, x: F64, y: F64, finger: Int = 1) {
+  (left, top) = pixel_of(tab, x, y)
+  tab.finger_down(css("canvas"), left, top, finger: finger)
+}
+
+fn slide(tab: BrowserTab, x: F64, y: F64, finger: Int = 1) {
+  (left, top) = pixel_of(tab, x, y)
+  tab.finger_move(css("canvas"), left, top, finger: finger)
+}
+
+fn tap(tab: BrowserTab, x: F64, y: F64) {
+  touch(tab, x, y)
+  tab.finger_up()
+}
+
+fn buried(tab: BrowserTab) -> Text { tab.texts(css("dd"))[2] }
+
+fn is_caption_whole(tab: BrowserTab) -> Bool {
+  (box, text) = (tab.bounding_box(css(".caption")), tab.bounding_box(css(".caption span")))
+  text.y + text.height <= box.y + box.height
+}
+
+// On a phone the ring is about a pixel thick, so this looks all the way round it.
+fn is_ringed(tab: BrowserTab, x: F64, y: F64) -> Bool {
+  angles = List.filled_by(12, step => F64(step) * math.tau / 12.0)
+  angles.count(angle => {
+    seen = color(tab, x + 0.47 * angle.cos(), y + 0.47 * angle.sin())
+    seen.r > 150 and seen.b > 150
+  }) > 6
+}
+
+test "a first tap rings a wheel and reads it, and a second orders it, however much later" {
+  set_time_limit(8m)
+  tab = paused_phone(each(390, 320))
+  tap(tab, 22.0, 8.0)
+  expect caption(tab) == raclette_read and buried(tab) == "0"
+  expect is_caption_whole(tab)
+  look(tab)
+  expect is_ringed(tab, 22.0, 8.0) and not is_ringed(tab, 21.0, 8.0)
+
+  wait(20s)
+  tap(tab, 22.0, 8.0)
+  expect caption(tab) == raclette_ordered and buried(tab) == "1"
+
+  // There's nothing left to offer when it's read afresh.
+  tap(tab, 21.0, 8.0)
+  tap(tab, 22.0, 8.0)
+  expect caption(tab) == raclette_ordered and buried(tab) == "1"
+}
+
+test "a tap on another wheel or on the sky ends a reading, and a pan doesn't" {
+  set_time_limit(8m)
+  tab = paused_phone()
+  for x in [22.0, 21.0, 20.0, 19.0, 22.0] {
+    tap(tab, x, 8.0)
+    expect caption(tab).ends_with("Tap again to order.") and buried(tab) == "0"
+  }
+
+  tap(tab, 22.0, -4.0)
+  expect caption(tab) == opening_caption
+  tap(tab, 22.0, 8.0)
+  expect caption(tab) == raclette_read and buried(tab) == "0"
+
+  // The pan begins on another wheel, and leaves everything two cells to the right.
+  touch(tab, 18.0, 8.0)
+  slide(tab, 20.0, 8.0)
+  expect caption(tab) == raclette_read
+  tab.finger_up()
+  expect caption(tab) == raclette_read and buried(tab) == "0"
+  tap(tab, 24.0, 8.0)
+  expect caption(tab) == raclette_ordered and buried(tab) == "1"
+}
+
+test "a reading goes with its wheel as it rolls, and doesn't pass to the one that takes its place" {
+  set_time_limit(8m)
+  tab = paused_phone()
+  touch(tab, 22.0, 8.0)
+  slide(tab, 22.0, 7.0)
+  tab.finger_up()
+  tap(tab, 22.0, 8.0)
+  expect caption(tab) == raclette_read
+
+  tab.click("1×")
+  wait(3s)
+  tab.click("Pause")
+  look(tab)
+  expect is_ringed(tab, 22.0, 7.0) and not is_ringed(tab, 22.0, 8.0)
+  expect caption(tab).ends_with(", behind 8 wheels. Tap again to order.")
+
+  if each(false, true) {
+    tap(tab, 22.0, 8.0)
+    expect caption(tab).ends_with(", behind 7 wheels. Tap again to order.") and buried(tab) == "0"
+  } else {
+    tap(tab, 22.0, 7.0)
+    expect caption(tab).ends_with(", ordered, buried behind 8 wheels.") and buried(tab) == "1"
+  }
+}
+
+test "a reading lasts while its wheel is carried to the shop, and ends when it's sold" {
+  set_time_limit(8m)
+  tab = paused_phone()
+  var model = Cave()
+  (at, wheel) = model.stock.wheels
+      .map((place, one) => (place, one))
+      .filter(((place, _)) => layout.west < place.x < layout.east)
+      .min_by(((_, one)) => one.cheese.due)
+    else panic("there are wheels inside the track")
+  (x, y, opened) = (F64(at.x), F64(at.y), model.stock.now)
+  while model.stock.wheels.any((_, one) => one.id == wheel.id) { model.tick() }
+
+  tap(tab, x, y)
+  tab.click("1×")
+  wait(1s * (model.stock.now - opened) / calendar.ticks_per_second - 1s)
+  expect caption(tab) == "{wheel.cheese.kind.label}, ripe, due now. Tap again to order."
+  wait(2s)
+  look(tab)
+  expect caption(tab) == opening_caption and not is_ringed(tab, x, y)
 }
 
 // ## With no pointer
