@@ -4,6 +4,7 @@ import test_tabs { BrowserTab, TestColor, css, open_blank_tab, open_tab, wait }
 import ./rules/calendar
 import ./rules/cell { Cell }
 import ./rules/layout
+import ./words
 import ./work/cave { Cave }
 
 with test_tabs
@@ -443,6 +444,63 @@ test "a reading lasts while its wheel is carried to the shop, and ends when it's
   wait(2s)
   look(tab)
   expect caption(tab) == opening_caption and not is_ringed(tab, x, y)
+}
+
+type Gesture = tap_wheel | tap_sky | tap_rock | stroke | pan | pinch | interrupted_touch
+
+// A pan or a pinch comes back to where it began, so it's let go on a wheel and the view stays put.
+fn make_gesture(tab: BrowserTab, gesture: Gesture, wheel: Cell) {
+  (x, y) = (F64(wheel.x), F64(wheel.y))
+  match gesture {
+    :tap_wheel => tap(tab, x, y)
+    :tap_sky => tap(tab, x, -4.0)
+    :tap_rock => tap(tab, x, 19.0)
+    :stroke => {
+      touch(tab, x, y - 1.0)
+      slide(tab, x, y)
+      tab.finger_up()
+    }
+    :pan => {
+      touch(tab, x, y)
+      slide(tab, x + 2.0, y)
+      slide(tab, x, y)
+      tab.finger_up()
+    }
+    :pinch => {
+      touch(tab, x, y - 1.0)
+      touch(tab, x, y, finger: 2)
+      slide(tab, x, y - 0.2, finger: 1)
+      slide(tab, x, y - 1.0, finger: 1)
+      tab.finger_up()
+      tab.finger_up(finger: 2)
+    }
+    :interrupted_touch => {
+      touch(tab, x, y)
+      tab.cancel_touch()
+    }
+  }
+}
+
+test "whatever a finger does, it orders a wheel just when the tap before read that wheel" {
+  set_time_limit(8m)
+  tab = paused_phone()
+  var rng = random.new(each(0..4)), model = Cave(), being_read: Cell? = none
+  for _ in 0..30 {
+    wheel = Cell(rng.between(17, 20), 8)
+    gesture = if rng.chance(0.4) { :tap_wheel } else { Gesture.all[rng.below(Gesture.all.size)] }
+    make_gesture(tab, gesture, wheel)
+    if gesture == :tap_wheel and being_read == wheel { model.order(wheel) }
+    being_read = match gesture {
+      :tap_wheel => wheel
+      :tap_sky | :tap_rock | :stroke => none
+      :pan | :pinch | :interrupted_touch => being_read
+    }
+
+    is_offered = being_read is some(at) and model.stock.shelved_at(at)?.is_ordered == false
+    offer = if is_offered { " Tap again to order." } else { "" }
+    expect caption(tab) == words.caption(model, being_read, []) + offer
+    expect buried(tab) == "{model.buried().size}"
+  }
 }
 
 // ## With no pointer

@@ -39,6 +39,9 @@ pub fn move(event: PointerEvent) {
 }
 
 pub fn lift(event: PointerEvent) {
+  // A finger never orders at once, as a mouse does.
+  claim if event.touch { world.order never called }
+
   under = world.cave.wheel_seen_at(world.viewport.cell_at(event.x, event.y))
   if @pointers.lift(event) and under is some(at) {
     world.order(at)
