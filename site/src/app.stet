@@ -46,7 +46,7 @@ task play {
       F32(world.phase),
       world.viewport.camera(),
       hand.route,
-      hand.hovered,
+      hand.ringed,
       hand.marked,
     )
   }
@@ -70,7 +70,7 @@ view Page() {
       on.pointermove={hand.move(event)}
       on.pointerup={hand.lift(event)}
       on.pointercancel={hand.cancel(event)}
-      on.pointerleave={hand.leave(event)}
+      on.pointerleave={hand.forget()}
       on.wheel={hand.scroll(event)}
     ></canvas>
     <panel.Heading/>

@@ -275,7 +275,7 @@ test "on a phone, a pinch carves nothing, a tap tells of its wheel, and the cont
   expect tab.texts(css("dd"))[1] == "211"
 }
 
-// The first caption is the longest.
+// The first caption is the longest, and a reading's can be as long.
 test "all of the caption shows, at any width" {
   set_time_limit(8m)
   tab = open_blank_tab()
@@ -456,7 +456,7 @@ fn make_gesture(tab: BrowserTab, gesture: Gesture, wheel: Cell) {
     :tap_sky => tap(tab, x, -4.0)
     :tap_rock => tap(tab, x, 19.0)
     :stroke => {
-      touch(tab, x, y - 1.0)
+      touch(tab, F64(layout.west), y)
       slide(tab, x, y)
       tab.finger_up()
     }
@@ -469,8 +469,8 @@ fn make_gesture(tab: BrowserTab, gesture: Gesture, wheel: Cell) {
     :pinch => {
       touch(tab, x, y - 1.0)
       touch(tab, x, y, finger: 2)
-      slide(tab, x, y - 0.2, finger: 1)
-      slide(tab, x, y - 1.0, finger: 1)
+      slide(tab, x + 0.7, y - 1.0)
+      slide(tab, x, y - 1.0)
       tab.finger_up()
       tab.finger_up(finger: 2)
     }

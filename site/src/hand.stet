@@ -1,19 +1,30 @@
-// What the pointer does. A tap orders a wheel, one pointer on the rock carves it, and anything else
-// moves the view. The keys can stand in for it.
+// What the pointer does. A click orders a wheel, and so does a second tap. One pointer on the rock
+// carves it, and anything else moves the view. The keys can stand in for it.
 import extra/gestures
 import ./rules/cell { Cell }
 import ./rules/layout
 import ./work/sketch { Sketch }
 import ./world
 
+type Tool = mouse | finger | keys
+
 var pointers = gestures.Pointers.new()
 var drawing: Sketch? = none
-var is_keyed = false
+var tool = Tool.mouse
+var hovered: Cell? = none
 
-pub var hovered: Cell? = none
+// The cell whose wheel is ringed and captioned. A finger that's down may be about to pan, so it
+// doesn't take that from the wheel that's being read.
+pub live ringed = if @tool != :finger and @is_over_wheel {
+  @hovered
+} else {
+  world.being_read else @hovered
+}
+
+live is_over_wheel = @hovered is some(seen) and world.cave.wheel_seen_at(seen) is not none
 
 // The keys have no cursor to show where they point, so that cell is marked.
-pub live marked = if @is_keyed { @hovered } else { none }
+pub live marked = if @tool == :keys { @hovered } else { none }
 
 // What would be carved if the pointer were let go, or clicked, where it is.
 pub var route: List<Cell> = []
@@ -22,7 +33,7 @@ pub live is_too_long = @drawing?.is_too_long() else false
 
 pub fn press(event: PointerEvent) {
   if event.button != 0 { return }
-  take_over_from_keys()
+  take_over(event)
   @pointers.press(event)
   if @pointers.count() > 1 { return forget() }
 
@@ -32,7 +43,7 @@ pub fn press(event: PointerEvent) {
 }
 
 pub fn move(event: PointerEvent) {
-  take_over_from_keys()
+  take_over(event)
   if @pointers.move(event) is some(motion) and @drawing is none { return world.move_view(motion) }
   at = world.viewport.cell_at(event.x, event.y)
   if at != @hovered { point_at(at) }
@@ -43,10 +54,13 @@ pub fn lift(event: PointerEvent) {
   claim if event.touch { world.order never called }
 
   under = world.cave.wheel_seen_at(world.viewport.cell_at(event.x, event.y))
-  if @pointers.lift(event) and under is some(at) {
-    world.order(at)
+  is_tap = @pointers.lift(event)
+  if is_tap and under is some(at) {
+    if event.touch { world.tap(at) } else { order(at) }
   } else if @drawing is not none {
-    world.carve(@route)
+    carve()
+  } else if is_tap {
+    world.stop_reading()
   }
 
   (@drawing, @route) = (none, [])
@@ -59,17 +73,22 @@ pub fn cancel(event: PointerEvent) {
 
 pub fn scroll(event: PointerEvent) {
   event.prevent_default()
-  take_over_from_keys()
+  take_over(event)
   world.move_view(gestures.wheel(event, always_zooms: true))
   point_at(world.viewport.cell_at(event.x, event.y))
 }
 
-// A finger leaves as soon as it's lifted, and the caption should stay on what it touched.
-pub fn leave(event: PointerEvent) {
-  if not event.touch { forget() }
+pub fn forget() { (@drawing, @hovered, @route) = (none, none, []) }
+
+fn order(at: Cell) {
+  world.stop_reading()
+  world.order(at)
 }
 
-pub fn forget() { (@drawing, @hovered, @route) = (none, none, []) }
+fn carve() {
+  world.stop_reading()
+  world.carve(@route)
+}
 
 fn point_at(at: Cell) {
   @hovered = at
@@ -101,7 +120,7 @@ pub fn step(way: Direction, is_drag: Bool = false) {
     (from.x + way.across).clamp(0, layout.width - 1),
     (from.y + way.down).clamp(layout.chute[0].y, layout.depth - 1),
   )
-  @is_keyed = true
+  @tool = :keys
   world.bring_into_view(to)
   point_at(to)
 }
@@ -109,16 +128,12 @@ pub fn step(way: Direction, is_drag: Bool = false) {
 // Orders the marked wheel, or carves what's chalked.
 pub fn click() {
   seen = @marked else return
-  if @drawing is none and world.cave.wheel_seen_at(seen) is some(at) {
-    world.order(at)
-  } else {
-    world.carve(@route)
-  }
+  if @drawing is none and world.cave.wheel_seen_at(seen) is some(at) { order(at) } else { carve() }
 
   (@drawing, @route) = (none, [])
 }
 
-fn take_over_from_keys() {
-  if @is_keyed { forget() }
-  @is_keyed = false
+fn take_over(event: PointerEvent) {
+  if @tool == :keys { forget() }
+  @tool = if event.touch { :finger } else { :mouse }
 }

@@ -52,7 +52,13 @@ pub view Controls() {
     <div class="notes">
       <p class="caption">
         <span>
-          {words.caption(world.cave, hand.hovered, hand.route, is_too_long: hand.is_too_long)}
+          {words.caption(
+            world.cave,
+            hand.ringed,
+            hand.route,
+            is_too_long: hand.is_too_long,
+            being_read: world.being_read,
+          )}
         </span>
       </p>
       <Legend/>

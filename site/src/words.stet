@@ -14,14 +14,21 @@ pub fn clock(now: Int) -> Text {
   "Day {now / day + 1}, {calendar.hour_of(now).zero_pad(2)}:00 · {period}"
 }
 
-// Says what's under the pointer, or what letting go of it would carve.
-pub fn caption(world: Cave, hovered: Cell?, route: [Cell], is_too_long: Bool = false) -> Text {
+// Tells of the ringed wheel, or says what letting go of the pointer would carve.
+pub fn caption(
+  world: Cave,
+  ringed: Cell?,
+  route: [Cell],
+  is_too_long: Bool = false,
+  being_read: Cell? = none,
+) -> Text {
   if is_too_long {
     return "{about_longest(route)} That's the longest that a dead end can be."
   }
 
   if route.size > 1 { return about_route(world, route) }
-  if hovered is some(seen) and about_wheel(world, seen) is some(text) { text } else { invitation }
+  seen = ringed else return invitation
+  about_wheel(world, seen, seen == being_read) else invitation
 }
 
 fn about_route(world: Cave, route: [Cell]) -> Text {
@@ -48,7 +55,7 @@ fn about_longest(route: [Cell]) -> Text {
   }
 }
 
-fn about_wheel(world: Cave, seen: Cell) -> Text? {
+fn about_wheel(world: Cave, seen: Cell, is_being_read: Bool) -> Text? {
   at = try world.wheel_seen_at(seen)
   (one, now) = ((try world.stock.wheels.get(at)).cheese, world.stock.now)
   ripe = if one.is_ripe(now) { "ripe" } else { "ripe in {span(one.ripe_at() - now)}" }
@@ -67,7 +74,7 @@ fn about_wheel(world: Cave, seen: Cell) -> Text? {
     text.add(", {behind} {in_the_way.with_noun("wheel", "wheels")}")
   }
 
-  text + "."
+  text + (if is_being_read and not one.is_ordered { ". Tap again to order." } else { "." })
 }
 
 fn span(ticks: Int) -> Text {

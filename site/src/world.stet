@@ -6,6 +6,7 @@ import ./rules/cell { Cell }
 import ./viewport { Viewport }
 import ./work/cave { Cave }
 import ./work/orders { Order }
+import ./work/reading { Reading }
 
 pub table Pace | label: Str | key: Str | tip: Str               | rate: F64 {
   paused       | "Pause"    | "p"      | "Stop the clock"       | 0.0
@@ -17,6 +18,11 @@ pub table Pace | label: Str | key: Str | tip: Str               | rate: F64 {
 pub var pace = Pace.slow
 pub var cave = Cave()
 pub var viewport = Viewport {}
+
+var reading = Reading()
+
+// Where the wheel that a finger is reading is drawn.
+pub live being_read = @reading.seen_at(@cave)
 
 // How much of the present tick has passed.
 pub var phase = 0.0
@@ -42,5 +48,9 @@ pub fn bring_into_view(at: Cell) { @viewport.bring_into_view(at) }
 pub fn carve(route: [Cell]) { @cave.carve(route) }
 
 pub fn order(at: Cell) { @cave.order(at) }
+
+pub fn tap(at: Cell) { @reading.tap(edit @cave, at) }
+
+pub fn stop_reading() { @reading = Reading() }
 
 pub fn call_surprise_order() -> Order? { @cave.call_surprise_order() }

@@ -25,13 +25,13 @@ pub fn draw(
   phase: F32,
   camera: Camera2d,
   route: [Cell],
-  hovered: Cell?,
+  ringed: Cell?,
   marked: Cell?,
 ) {
   var frame = Frame.new(canvas)
   now = Conditions(F64(world.stock.now) + phase, camera.size.y / F32(frame.height))
   vans = van.figures(world.van, phase)
-  cheeses = wheels.figures(world, phase, now, hovered)
+  cheeses = wheels.figures(world, phase, now, ringed)
     + vans.flat_map(one => one.cargo(world.van, world.stock.now))
   carriers = shuttles.figures(world.crew, phase, now)
   bits = carving.bits(world.drills, phase)

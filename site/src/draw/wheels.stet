@@ -37,7 +37,7 @@ pub data Figure {
   is_ordered: Bool,
   gleam: F32 = 0,
   is_buried: Bool = false,
-  is_hovered: Bool = false,
+  is_ringed: Bool = false,
 }
 
 pub fn Figure.new(wheel: Wheel, at: Vec2, tick: Int) -> Figure {
@@ -53,13 +53,13 @@ pub fn Figure.new(wheel: Wheel, at: Vec2, tick: Int) -> Figure {
   }
 }
 
-pub fn figures(world: Cave, phase: F32, now: Conditions, hovered: Cell?) -> List<Figure> {
+pub fn figures(world: Cave, phase: F32, now: Conditions, ringed: Cell?) -> List<Figure> {
   buried = Set.of(world.buried())
   world.stock.wheels.map((at, wheel) => Figure {
     ..Figure(wheel, motion.glide(wheel.before, wheel.from, at, phase), world.stock.now),
     gleam: gleam_of(wheel.cheese, now),
     is_buried: buried.has(at),
-    is_hovered: wheel.from == hovered,
+    is_ringed: wheel.from == ringed,
   })
 }
 
@@ -106,7 +106,7 @@ pub Figure is Painted {
     if @ripeness >= 1 { add_seal(edit paint, face) }
     if @is_buried { paint.add(abs(out - 1.06) - 0.08, rgb(0.2, 0.45, 1)) }
     if @is_ordered { add_ribbon(edit paint, face, now.seconds) }
-    if @is_hovered { paint.add(abs(out - 1.24) - 0.07, rgb(1, 1, 1)) }
+    if @is_ringed { paint.add(abs(out - 1.24) - 0.07, rgb(1, 1, 1)) }
     paint.color
   }
 }

@@ -1,0 +1,37 @@
+// A finger can't point without touching, so its first tap on a wheel only reads it.
+import ../rules/cell { Cell }
+import ./cave { Cave }
+
+// `wheel` is an id, so a reading goes wherever its wheel does, and never passes to another.
+pub type Reading { wheel: Int? = none }
+
+pub fn Reading.new() -> Reading { Reading {} }
+
+// The cell that its wheel is drawn in. It's none once that's been sold.
+pub fn Reading.seen_at(self, world: Cave) -> Cell? {
+  claim every _, one in world.stock.wheels { (one.id == @wheel) == (one.from == result) }
+  claim (result is none) == every _, one in world.stock.wheels { one.id != @wheel }
+
+  for _, one in world.stock.wheels {
+    if one.id == @wheel { return one.from }
+  }
+
+  none
+}
+
+// Reads the wheel in this place, and orders it if it was being read already.
+pub fn Reading.tap(edit self, edit world: Cave, at: Cell) {
+  claim @wheel == old world.stock.wheels.get(at)?.id
+  claim every place, one in old world.stock.wheels {
+    world.stock.wheels.get(place)?.cheese
+      == (if place == at and one.id == old @wheel {
+        one.cheese.ordered(world.stock.now)
+      } else {
+        one.cheese
+      })
+  }
+
+  tapped = world.stock.wheels.get(at)?.id
+  if tapped == @wheel { world.order(at) }
+  @wheel = tapped
+}
