@@ -580,3 +580,64 @@ test "moving the mouse rubs out a stroke that the keys began" {
   tab.point_at(css("canvas"), 300.0, 5.0)
   expect caption(tab).starts_with("Drag in the rock")
 }
+
+// ## Ends that meet at a corner
+
+const join_offer = "Join these ends, so that wheels can leave by either door."
+
+fn places(tab: BrowserTab) -> Text { tab.texts(css("dd"))[1] }
+
+fn drag(tab: BrowserTab, from: Cell, to: Cell) {
+  point_at_cell(tab, from)
+  tab.pointer_down()
+  point_at_cell(tab, to)
+  tab.pointer_up()
+}
+
+// Its two new galleries end at (34, 14) and (35, 15).
+fn cave_with_corner() -> BrowserTab {
+  tab = open_cave()
+  drag(tab, Cell(30, 14), Cell(34, 14))
+  drag(tab, Cell(30, 15), Cell(35, 15))
+  wait(4s)
+  expect places(tab) == "220"
+  tab
+}
+
+// Only a dead end can be lengthened.
+fn is_dead_end(tab: BrowserTab, at: Cell) -> Bool {
+  point_at_cell(tab, at.shifted(1, 0))
+  caption(tab) == "Lengthen this gallery by 1 wheel."
+}
+
+type Press = click | key | tap | slipping_tap
+
+test "a click, C or a tap between two ends that meet at a corner joins them" {
+  set_time_limit(8m)
+  tab = cave_with_corner()
+  point(tab, 35.0, 14.0)
+  expect caption(tab) == join_offer
+  match Press.all[each(0..Press.all.size)] {
+    :click => click_at(tab, 35.0, 14.0)
+    :key => press_keys(tab, "w s c")
+    :tap => tap(tab, 35.0, 14.0)
+    :slipping_tap => {
+      touch(tab, 35.4, 14.0)
+      slide(tab, 35.6, 14.0)
+      tab.finger_up()
+    }
+  }
+
+  wait(2s)
+  expect places(tab) == "221"
+  expect not is_dead_end(tab, Cell(35, 14)) and not is_dead_end(tab, Cell(35, 15))
+}
+
+test "a drag from one end into the corner only lengthens it" {
+  set_time_limit(8m)
+  tab = cave_with_corner()
+  drag(tab, Cell(34, 14), Cell(35, 14))
+  wait(2s)
+  expect places(tab) == "221"
+  expect is_dead_end(tab, Cell(35, 14)) and is_dead_end(tab, Cell(35, 15))
+}

@@ -76,6 +76,25 @@ test "a click between two ends joins them, though the track or a third end is be
   expect route_in(beside_third, [Cell(32, 13)]) == [Cell(32, 12), Cell(32, 13), Cell(32, 14)]
 }
 
+// Each lane's length, and whether it's joined, once two ends meet at a corner and this is drawn.
+fn lanes_after(points: [Cell]) -> List<(Int, Bool)> {
+  var galleries = carved([row(14, 30, 34), row(15, 30, 35)])
+  _ = galleries.cut_along(route_in(galleries, points))
+  galleries.lanes[24..].map(lane => (Int(lane.cells.size), lane.is_through()))
+}
+
+test "a click between two ends that meet at a corner joins them, and a drag there doesn't" {
+  expect lanes_after([Cell(35, 14)]) == [(10, true), (10, true)]
+  expect lanes_after([Cell(34, 14), Cell(35, 14)]) == [(5, false), (5, false)]
+  expect lanes_after([Cell(35, 14), Cell(34, 14)]) == [(5, false), (5, false)]
+  expect lanes_after([Cell(35, 14), Cell(38, 14), Cell(35, 14)]) == [(5, false), (5, false)]
+}
+
+test "ends that touch are joined by a drag" {
+  galleries = carved([row(14, 30, 35), row(15, 30, 35)])
+  expect route_in(galleries, [Cell(35, 14), Cell(35, 15)]) == [Cell(35, 14), Cell(35, 15)]
+}
+
 // A way from the track or a dead end, through the rock, that stops if it comes to either again.
 fn wander(galleries: Tunnels, edit rng: random.Rng) -> List<Cell> {
   ends = galleries.lanes.filter(lane => not lane.is_through()).filter_map(lane => lane.cells.last())
