@@ -139,23 +139,20 @@ test "a stroke that could be cut from either of its ends is carved in full" {
   }
 }
 
-test "a click straight between two ends that could be joined makes a joined gallery of them" {
+test "a click beside two ends that could be joined joins them, and opposite ones come first" {
   var rng = random.new(each(0..100))
   galleries = random_galleries(edit rng)
   for x in 0..layout.width {
     for y in 0..layout.depth {
-      across: List<List<Cell>> = [
-        row(y, x - 1, x + 1),
-        [Cell(x, y - 1), Cell(x, y), Cell(x, y + 1)],
-      ]
-      joins = across.filter(
-        way => galleries.dead_end_at(way[0]) is not none
-          and galleries.dead_end_at(way[2]) is not none
-          and (can_cut(galleries, way) or can_cut(galleries, way.reversed()))
-      )
+      at = Cell(x, y)
+      ends = at.neighbors().filter(end => galleries.dead_end_at(end) is not none)
+      joins = ends
+        .flat_map(one => ends.map(other => [one, at][..] + [other]))
+        .filter(way => way[0] != way[2] and can_cut(galleries, way))
       if joins.is_empty() { continue }
-      route = route_in(galleries, [Cell(x, y)])
-      expect can_cut(galleries, route) and (joins.has(route) or joins.has(route.reversed()))
+      straight = joins.filter(way => way[0].x == way[2].x or way[0].y == way[2].y)
+      route = route_in(galleries, [at])
+      expect joins.has(route) and (straight.is_empty() or straight.has(route))
     }
   }
 }
