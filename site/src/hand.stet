@@ -44,7 +44,11 @@ pub fn press(event: PointerEvent) {
 
 pub fn move(event: PointerEvent) {
   take_over(event)
-  if @pointers.move(event) is some(motion) and @drawing is none { return world.move_view(motion) }
+  moved = @pointers.move(event)
+  if moved is some(motion) and @drawing is none { return world.move_view(motion) }
+
+  // A tap between two ends still joins them if it slips over the edge of its cell.
+  if moved is none and @drawing?.is_click_to_join() == true { return }
   at = world.viewport.cell_at(event.x, event.y)
   if at != @hovered { point_at(at) }
 }

@@ -3,8 +3,9 @@ import ../rules/cell { Cell }
 import ../rules/layout
 import ../rules/tunnels { Tunnels }
 
-// The stroke runs through uncut rock, though either end may be on the track or at a dead end.
-pub type Sketch { galleries: Tunnels, stroke: List<Cell> }
+// The stroke runs through uncut rock, though either end may be on the track or at a dead end. It's
+// a drag once the pointer has left the first cell.
+pub type Sketch { galleries: Tunnels, stroke: List<Cell>, is_drag: Bool = false }
 
 // It's none where no carving can begin, as in the sky or halfway along a gallery.
 pub fn Sketch.start(galleries: Tunnels, at: Cell) -> Sketch? {
@@ -18,6 +19,7 @@ fn Sketch.is_opening(self, at: Cell) -> Bool {
 
 // Follows the pointer as far as it can. Going back over the stroke rubs it out.
 pub fn Sketch.extend(edit self, to: Cell) {
+  if to != @stroke[0] { @is_drag = true }
   if @stroke.find(to) is some(index) { @stroke.truncate(index + 1) }
   if @stroke.size == 1 and runs_along_track(@stroke[0], to) { @stroke = [to] }
   while @step_toward(to) is some(next) { @stroke.push(next) }
@@ -51,20 +53,27 @@ pub fn Sketch.is_too_long(self) -> Bool {
   wanted.get(@cuttable_length(wanted)) is some(next) and @galleries.is_uncut(next)
 }
 
+pub fn Sketch.is_click_to_join(self) -> Bool { not @is_drag and @join_through() is not none }
+
 fn Sketch.wanted(self) -> List<Cell> {
-  if @stroke is [at] and @join_across(at) is some(join) { return join }
+  if @join_through() is some(join) { return join }
 
   ways = [@stroke, @stroke.reversed()].filter_map(way => @connected(way))
   drawn = @with_join(ways.min_by(way => way.size) else return [])
   @in_full(drawn) else drawn
 }
 
-// The route that joins two dead ends on opposite sides of this cell.
-fn Sketch.join_across(self, at: Cell) -> List<Cell>? {
-  ways: List<List<Cell>> = [
-    [at.shifted(-1, 0), at, at.shifted(1, 0)],
-    [at.shifted(0, -1), at, at.shifted(0, 1)],
-  ]
+// The route that joins two dead ends through a stroke of one cell. Those on opposite sides come
+// first, and only a click joins two that meet at a corner.
+fn Sketch.join_through(self) -> List<Cell>? {
+  [at] = @stroke else return none
+  (left, right, up, down) =
+    (at.shifted(-1, 0), at.shifted(1, 0), at.shifted(0, -1), at.shifted(0, 1))
+  var ways: List<List<Cell>> = [[left, at, right], [up, at, down]]
+  if not @is_drag {
+    ways += [[left, at, up], [left, at, down], [right, at, up], [right, at, down]]
+  }
+
   ways
     .filter(way => [way[0], way[2]].all(end => @galleries.dead_end_at(end) is not none))
     .filter_map(way => @in_full(way))
