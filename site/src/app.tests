@@ -287,6 +287,28 @@ test "all of the caption shows, at any width" {
   }
 }
 
+fn expect_notices_in_the_clear(tab: BrowserTab) {
+  page = tab.bounding_box(css("main"))
+  in_sight = tab.bounding_boxes(css("h1, .clock, dt, dd"))
+  expect in_sight.size == 10 and not tab.overflows_horizontally(css(".toast"))
+  for notice in tab.bounding_boxes(css(".toast")) {
+    expect not in_sight.any(other => notice.overlaps(other))
+    expect notice.x >= 0.0 and notice.x + notice.width <= page.width
+    expect notice.y >= 0.0 and notice.y + notice.height <= page.height
+  }
+}
+
+test "a notice shows whole, and covers neither the title, the clock nor the counts" {
+  set_time_limit(8m)
+  tab = open_blank_tab()
+  tab.resize(each(320, 390, 600, 720, 800, 1280), 800)
+  tab.visit("/")
+  tab.click("Surprise order")
+  wait(1s)
+  expect tab.is_visible("A buyer wants 3 wheels of Comté, from the very back.")
+  expect_notices_in_the_clear(tab)
+}
+
 test "Escape rubs out a stroke" {
   set_time_limit(8m)
   tab = open_cave()
