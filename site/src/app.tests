@@ -309,6 +309,20 @@ test "a notice shows whole, and covers neither the title, the clock nor the coun
   expect_notices_in_the_clear(tab)
 }
 
+// Three is the most that show at once. The lower window is a phone on its side.
+test "so do three notices, at any width" {
+  set_time_limit(8m)
+  (tab, height) = (open_blank_tab(), each(800, 360))
+  tab.visit("/")
+  for _ in 0..3 { tab.press("o") }
+  wait(1s)
+  expect tab.count(css(".toast")) == 3
+  for width in 320..=1400 by 8 {
+    tab.resize(width, height)
+    expect_notices_in_the_clear(tab)
+  }
+}
+
 test "Escape rubs out a stroke" {
   set_time_limit(8m)
   tab = open_cave()
