@@ -62,7 +62,7 @@ footer {
 .kind-mimolette { --rind: #e04e18; }
 .kind-comte { --rind: #bc6412; }
 
-/* Notices go in the sky, where they hide no gallery. */
+/* Notices go in the sky, between the title and the counts, or under them if there's no room. */
 .toasts { --toasts-inset: 0.6rem 18rem auto auto; }
 .no-gpu { position: absolute; top: 40%; justify-self: center; }
 
@@ -74,10 +74,16 @@ footer {
   .notes { flex-basis: 100%; }
 }
 
+@media (max-width: 60rem) {
+  .toasts { --toasts-inset: 3.75rem 18rem auto auto; }
+}
+
 @media (max-width: 44rem) {
   footer { padding-inline: 0.6rem; }
   .caption { height: 2lh; }
-  .toasts { --toasts-inset: 0.6rem 0.6rem auto auto; }
+
+  /* The counts may have wrapped under the title. */
+  .toasts { --toasts-inset: 7rem 0.6rem auto auto; }
 }
 
 @media (max-width: 22rem) {
