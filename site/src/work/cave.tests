@@ -2,6 +2,7 @@ import random
 import ../rules/calendar { hour }
 import ../rules/cell { Cell }
 import ../rules/cheese
+import ../rules/shelf
 import ./crew
 import ./sketch { Sketch }
 import ./watch { run }
@@ -533,6 +534,18 @@ test "a queue's last place is used rather than bury a wheel, whichever way the q
   take_delivery(edit cave, 9)
   run(edit cave, 4 * hour)
   expect due_days(cave)[0].sorted() == [5, 6, 7, 9] and cave.buried().is_empty()
+}
+
+test "in a joined gallery of three, the free place comes to the door beside the later wheel" {
+  (near, far) = each((5, 7), (7, 5))
+  var cave = small_cave([], 10 * hour)
+  add_gallery(edit cave, [Cell(13, 3), Cell(14, 3)], [near])
+  add_gallery(edit cave, [Cell(16, 2), Cell(16, 3), Cell(15, 3)], [far])
+  expect cave.stock.cut(Cell(14, 3), Cell(15, 3))
+  run(edit cave, 5)
+  door = if near == 7 { 0 } else { 1 }
+  expect cave.stock.shelves()[door].dues == [none, 7 * calendar.day, 5 * calendar.day]
+  expect shelf.allowed_lanes(cave.stock.shelves(), 9 * calendar.day) == [door]
 }
 
 test "a gallery that was just lengthened is used rather than bury a wheel" {

@@ -1,0 +1,53 @@
+// Lemmas for the claims in ../rollers.stet.
+part of rollers
+
+// Where a row lies makes no difference to what a new wheel would bury.
+proof fn row_buries_alike(seen: Shelf, held: [Int], gap: Int, new: Cheese) {
+  require seen.is_through
+    and 0 <= gap <= seen.dues.size - held.size
+    and lies_in_row(seen, held, gap)
+  claim seen.is_in_front_of_sooner(new.due) == (new.due > latest_harmless(held))
+
+  prove every i in 0..held.size { seen.dues[i + gap] == held[i] }
+}
+
+// Whether `door` is clear, and is harmless if `other` is.
+spec fn stands_in_for(door: Shelf, other: Shelf, due: Int) -> Bool {
+  door.is_door_clear() and (other.is_in_front_of_sooner(due) or not door.is_in_front_of_sooner(due))
+}
+
+// If one door of a joined gallery is blocked, the other has the last place, and does as well.
+proof fn last_place_serves_both(stored: Stock, number: Int, twin: Int, new: Cheese) {
+  require 0 <= number < twin and stored.tunnels.lanes.get(number)?.twin == twin
+  require is_at_rest(stored)
+
+  spec near = stored.shelves()[number]
+  spec far = stored.shelves()[twin]
+  claim if near.dues.has(none) { near.is_door_clear() or stands_in_for(far, near, new.due) }
+  claim if far.dues.has(none) { far.is_door_clear() or stands_in_for(near, far, new.due) }
+
+  held = near.held()
+  gap = gap_at_door(stored.tunnels, number, held)
+  size = near.dues.size
+  prove lies_in_row(near, held, gap)
+  prove far.dues.size == size
+    and every depth, one in far.dues { one == near.dues[size - 1 - depth] }
+  prove lies_in_row(far, held.reversed(), size - held.size - gap)
+  row_buries_alike(near, held, gap, new)
+  row_buries_alike(far, held.reversed(), size - held.size - gap, new)
+}
+
+proof fn free_place_has_door(stored: Stock, number: Int, new: Cheese) {
+  require 0 <= number < stored.tunnels.lanes.size and is_at_rest(stored)
+
+  spec seen = stored.shelves()[number]
+  claim if seen.dues.has(none) {
+    any door in stored.shelves() { stands_in_for(door, seen, new.due) }
+  }
+
+  if stored.tunnels.lanes[number].twin is some(twin) {
+    last_place_serves_both(stored, min(number, twin), max(number, twin), new)
+  } else {
+    prove if seen.dues.has(none) { seen.is_door_clear() }
+  }
+}
