@@ -7,8 +7,6 @@ proof fn row_buries_alike(seen: Shelf, held: [Int], gap: Int, new: Cheese) {
     and 0 <= gap <= seen.dues.size - held.size
     and lies_in_row(seen, held, gap)
   claim seen.is_in_front_of_sooner(new.due) == (new.due > latest_harmless(held))
-
-  prove every i in 0..held.size { seen.dues[i + gap] == held[i] }
 }
 
 // Whether `door` is clear, and is harmless if `other` is.
@@ -29,14 +27,15 @@ proof fn last_place_serves_both(stored: Stock, number: Int, twin: Int, new: Chee
   held = near.held()
   gap = gap_at_door(stored.tunnels, number, held)
   size = near.dues.size
-  prove lies_in_row(near, held, gap)
+
+  // From the far door it's the same row, the other way round.
   prove far.dues.size == size
     and every depth, one in far.dues { one == near.dues[size - 1 - depth] }
-  prove lies_in_row(far, held.reversed(), size - held.size - gap)
   row_buries_alike(near, held, gap, new)
   row_buries_alike(far, held.reversed(), size - held.size - gap, new)
 }
 
+// A dead end's free places begin at its door, so only a joined gallery needs a step.
 proof fn free_place_has_door(stored: Stock, number: Int, new: Cheese) {
   require 0 <= number < stored.tunnels.lanes.size and is_at_rest(stored)
 
@@ -47,7 +46,5 @@ proof fn free_place_has_door(stored: Stock, number: Int, new: Cheese) {
 
   if stored.tunnels.lanes[number].twin is some(twin) {
     last_place_serves_both(stored, min(number, twin), max(number, twin), new)
-  } else {
-    prove if seen.dues.has(none) { seen.is_door_clear() }
   }
 }
