@@ -57,9 +57,19 @@ pub fn Stock.cut(edit self, from: Cell, to: Cell) -> Bool {
   is_cut
 }
 
+pub fn Stock.mark_or_keep(edit self, lane: Int) {
+  require 0 <= lane < @tunnels.lanes.size
+  claim identical(self, Stock { ..old self, tunnels: @tunnels })
+  claim if old @has_room_to_dig() { @has_room_to_dig() }
+
+  var galleries = @tunnels.value
+  galleries.mark_or_keep(lane)
+  @tunnels = Frozen.of(galleries)
+}
+
 // With no wheels, there's nothing to dig for.
 pub spec fn Stock.has_room_to_dig(self) -> Bool {
-  @wheels.size == 0 or @tunnels.has_room_to_dig(@wheels.size)
+  @wheels.size == 0 or @tunnels.has_room_to_dig(@wheels.size, 0)
 }
 
 // Whether no wheel is in this cell, or on its way out of it.

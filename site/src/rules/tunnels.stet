@@ -8,12 +8,20 @@ part proofs/tunnels
 pub const longest_dead_end = 16
 
 // A lane is a gallery as it's seen from one of its doors, which is a cell of the track. A dead end
-// is one lane. A gallery that's open at both ends is two, and each is the other's `twin`.
-pub data Lane { door: Cell, cells: List<Cell>, twin: Int? = none }
+// is one lane. A gallery that's open at both ends is two, and each is the other's `twin`. A gallery
+// that's marked to be filled in has a `turn`. The first mark gets turn 1, and none is given twice.
+pub data Lane { door: Cell, cells: List<Cell>, twin: Int? = none, turn: Int? = none }
 
 pub fn Lane.is_through(self) -> Bool { @twin is not none }
 
-pub type Tunnels { pub readonly lanes: List<Lane> = [] }
+pub fn Lane.is_marked(self) -> Bool { @turn is not none }
+
+// Its length, unless it's one of the galleries that go by this turn.
+fn Lane.length_after(self, turn: Int) -> Int {
+  if @turn is some(own) and own <= turn { 0 } else { @cells.size }
+}
+
+pub type Tunnels { pub readonly lanes: List<Lane> = [], pub readonly last_turn: Int = 0 }
   // A shuttle can reach all of every gallery from the track.
   claim every lane in @lanes { layout.is_on_track(lane.door) }
   claim every lane in @lanes { lane.cells.size > 0 and lane.cells[0].is_beside(lane.door) }
@@ -29,6 +37,7 @@ pub type Tunnels { pub readonly lanes: List<Lane> = [] }
         and twin != number
         and @lanes[twin].twin == number
         and are_mirrored(lane.cells, @lanes[twin].cells)
+        and @lanes[twin].turn == lane.turn
     }
   }
   // No gallery runs into itself, or into another.
@@ -110,63 +119,83 @@ fn Tunnels.is_doorway(self, door: Cell, mouth: Cell) -> Bool {
   @lanes.any(lane => lane.door == door and lane.cells[0] == mouth)
 }
 
-// The lane that comes to a dead end in this cell.
+// A lane of the gallery that has this cell.
+pub fn Tunnels.lane_at(self, cell: Cell) -> Int? { @lanes.find_where(lane => lane.cells.has(cell)) }
+
+// The lane that comes to a dead end in this cell, unless it's marked. Only those can be carved on.
 pub fn Tunnels.dead_end_at(self, cell: Cell) -> Int? {
-  @lanes.find_where(lane => not lane.is_through() and lane.cells.last() == cell)
+  @lanes.find_where(
+    lane => not lane.is_through() and not lane.is_marked() and lane.cells.last() == cell
+  )
 }
 
-// How many wheels the galleries can hold. A through gallery's cells are in two lanes.
-pub fn Tunnels.capacity(self) -> Int {
-  claim result == @places()
+// How many wheels the galleries can hold.
+pub fn Tunnels.capacity(self) -> Int { @capacity_after(0) }
 
-  @lanes.sum(lane => if lane.is_through() { lane.cells.size } else { 2 * lane.cells.size }) / 2
+pub fn Tunnels.unmarked_capacity(self) -> Int { @capacity_after(@last_turn) }
+
+// How many they can hold without those that go by this turn. A through gallery's cells are in two
+// lanes.
+fn Tunnels.capacity_after(self, turn: Int) -> Int {
+  claim result == @places(turn)
+
+  @lanes.sum(lane => lane.length_after(turn) * (if lane.is_through() { 1 } else { 2 })) / 2
 }
 
-spec fn Tunnels.places(self) -> Int {
-  @lanes.sum(lane => lane.cells.size + (if lane.twin is none { lane.cells.size } else { 0 })) / 2
+spec fn Tunnels.places(self, turn: Int) -> Int { @lanes.sum(lane => halves(lane, turn)) / 2 }
+
+// What a lane adds to the places, in halves of one.
+spec fn halves(lane: Lane, turn: Int) -> Int {
+  cells_left(lane, turn) + (if lane.twin is none { cells_left(lane, turn) } else { 0 })
+}
+
+spec fn cells_left(lane: Lane, turn: Int) -> Int {
+  if (lane.turn else turn + 1) > turn { lane.cells.size } else { 0 }
 }
 
 // Whether this many wheels would fit with any one gallery left empty, or any two dead ends, since
-// those could be joined.
-pub spec fn Tunnels.has_room_to_dig(self, wheels: Int) -> Bool {
-  free = @places() - wheels
+// those could be joined. The galleries that go by this turn don't count.
+pub spec fn Tunnels.has_room_to_dig(self, wheels: Int, turn: Int) -> Bool {
+  free = @places(turn) - wheels
   free >= 0 and every a, one in @lanes {
-    one.cells.size <= free and every b, other in @lanes {
+    cells_left(one, turn) <= free and every b, other in @lanes {
       if a != b and one.twin is none and other.twin is none {
-        one.cells.size + other.cells.size <= free
+        cells_left(one, turn) + cells_left(other, turn) <= free
       }
     }
   }
 }
 
-// The length of the longest gallery that there is, or that a join could make.
-pub fn Tunnels.longest_if_joined(self) -> Int {
-  claim @has_room_to_dig(@capacity() - result)
+// The most wheels that leave room to dig, without the galleries that go by this turn. It leaves out
+// the length of the longest gallery that there is, or that a join could make.
+pub fn Tunnels.room_after(self, turn: Int) -> Int {
+  claim every wheels: Int { @has_room_to_dig(wheels, turn) == (wheels <= result) }
 
   var longest = 0, deepest = 0
   for done, lane in @lanes {
     invariant 0 <= deepest <= longest
     invariant every a in 0..done {
-      @lanes[a].cells.size <= (if @lanes[a].twin is none { deepest } else { longest })
+      cells_left(@lanes[a], turn) <= (if @lanes[a].twin is none { deepest } else { longest })
     }
 
     invariant every a in 0..done {
       every b in 0..done {
         if a != b and @lanes[a].twin is none and @lanes[b].twin is none {
-          @lanes[a].cells.size + @lanes[b].cells.size <= longest
+          cells_left(@lanes[a], turn) + cells_left(@lanes[b], turn) <= longest
         }
       }
     }
 
+    length = lane.length_after(turn)
     if lane.is_through() {
-      longest = max(longest, lane.cells.size)
+      longest = max(longest, length)
     } else {
-      longest = max(longest, deepest + lane.cells.size)
-      deepest = max(deepest, lane.cells.size)
+      longest = max(longest, deepest + length)
+      deepest = max(deepest, length)
     }
   }
 
-  longest
+  @capacity_after(turn) - longest
 }
 
 // Cuts the wall between two cells, starting from the track or a dead end. That opens a new gallery,
@@ -174,9 +203,9 @@ pub fn Tunnels.longest_if_joined(self) -> Int {
 pub fn Tunnels.cut(edit self, from: Cell, to: Cell) -> Bool {
   claim if not result { identical(self, old self) }
   claim @grew_from(old self)
-  claim @places() == old @places() + (if result and old @is_uncut(to) { 1 } else { 0 })
+  claim @places(0) == old @places(0) + (if result and old @is_uncut(to) { 1 } else { 0 })
   claim every wheels: Int {
-    if (old self).has_room_to_dig(wheels) { @has_room_to_dig(wheels) }
+    if (old self).has_room_to_dig(wheels, 0) { @has_room_to_dig(wheels, 0) }
   }
 
   if not to.is_beside(from) { return false }
@@ -187,11 +216,13 @@ pub fn Tunnels.cut(edit self, from: Cell, to: Cell) -> Bool {
   @lengthen(lane, to)
 }
 
-// Whether each lane has kept its number, its door and its cells, and any second door.
+// Whether each lane has kept its number, its door, its cells and any second door. A marked one is
+// just as it was.
 pub spec fn Tunnels.grew_from(self, earlier: Tunnels) -> Bool {
   earlier.lanes.size <= @lanes.size and every number, lane in earlier.lanes {
     @lanes[number].door == lane.door
       and (lane.twin is none or @lanes[number].twin == lane.twin)
+      and (lane.turn is none or @lanes[number] == lane)
       and lane.cells.size <= @lanes[number].cells.size
       and every depth, cell in lane.cells { @lanes[number].cells[depth] == cell }
   }
@@ -207,7 +238,10 @@ pub fn Tunnels.cut_along(edit self, route: [Cell]) -> Int {
 }
 
 spec fn Tunnels.ends_beside(self, lane: Int, cell: Cell) -> Bool {
-  @lanes.get(lane)?.cells.last() is some(end) and end.is_beside(cell) and @lanes[lane].twin is none
+  @lanes.get(lane)?.cells.last() is some(end)
+    and end.is_beside(cell)
+    and @lanes[lane].twin is none
+    and @lanes[lane].turn is none
 }
 
 fn Tunnels.open(edit self, door: Cell, mouth: Cell) -> Bool {
@@ -239,7 +273,7 @@ fn Tunnels.break_out(edit self, lane: Int, door: Cell) -> Bool {
 // Both lanes keep their numbers and their first cells, so a shuttle in either stays where it is.
 fn Tunnels.join(edit self, one: Int, other: Int) -> Bool {
   proved require @lanes.get(other)?.cells.last() is some(end) and @ends_beside(one, end)
-  proved require @lanes[other].twin is none
+  proved require @lanes[other].twin is none and @lanes[other].turn is none
 
   cells = @lanes[one].cells + @lanes[other].cells.reversed()
   prove one != other and are_apart(@lanes[one].cells, @lanes[other].cells)
@@ -248,4 +282,17 @@ fn Tunnels.join(edit self, one: Int, other: Int) -> Bool {
   @lanes[other] = Lane { door: @lanes[other].door, cells: cells.reversed(), twin: one }
   @lanes[one] = Lane { door: @lanes[one].door, cells, twin: other }
   true
+}
+
+// ## Filling in
+
+// Marks a lane's gallery to be filled in, after all that are marked already. If it's one of those,
+// it's kept after all.
+pub fn Tunnels.mark_or_keep(edit self, lane: Int) {
+  require 0 <= lane < @lanes.size
+
+  @last_turn += 1
+  turn = if @lanes[lane].is_marked() { none } else { some(@last_turn) }
+  @lanes[lane].turn = turn
+  if @lanes[lane].twin is some(twin) { @lanes[twin].turn = turn }
 }

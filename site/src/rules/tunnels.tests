@@ -60,3 +60,27 @@ test "however the rock is cut, only twins share a cell" (walks: List<(u8, List<H
     expect tunnels.lanes[twin].cells == lane.cells.reversed()
   }
 }
+
+test "a marked gallery can't be lengthened, joined or given a second door, until it's kept" {
+  var tunnels = facing_pair()
+  expect tunnels.cut_along([Cell(30, 7), Cell(31, 7), Cell(31, 8)]) == 3
+  (lane, from, to) = each(
+    (0, Cell(20, 5), Cell(20, 6)),
+    (0, Cell(20, 5), Cell(21, 5)),
+    (0, Cell(21, 5), Cell(20, 5)),
+    (2, Cell(31, 8), Cell(30, 8)),
+  )
+  tunnels.mark_or_keep(lane)
+  expect not tunnels.cut(from, to)
+  tunnels.mark_or_keep(lane)
+  expect tunnels.cut(from, to)
+}
+
+test "a joined gallery is marked and kept as one, by either lane" {
+  var tunnels = facing_pair()
+  expect tunnels.cut(Cell(20, 5), Cell(21, 5))
+  tunnels.mark_or_keep(each(0, 1))
+  expect tunnels.capacity() == 16 and tunnels.unmarked_capacity() == 0
+  tunnels.mark_or_keep(each(0, 1))
+  expect tunnels.unmarked_capacity() == 16
+}

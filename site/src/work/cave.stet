@@ -10,6 +10,11 @@ import ./opening
 import ./orders { Order, Van }
 import ./rollers
 
+// No gallery may be marked if that would leave fewer places than this.
+pub const fewest_places = 100
+
+pub type Refusal = too_few_places | drilling
+
 pub type Cave {
   pub readonly stock: Stock,
   pub readonly crew: Crew = Crew(),
@@ -64,6 +69,19 @@ pub fn Cave.planned(self) -> Tunnels {
   planned
 }
 
+// Why a lane's gallery can't be marked now, if it can't.
+pub fn Cave.refusal(self, lane: Int) -> Refusal? {
+  cells = @tunnels().lanes[lane].cells
+  if @tunnels().unmarked_capacity() - cells.size < fewest_places { return :too_few_places }
+  if @drills.any(one => one.route.any(at => cells.has(at))) { :drilling } else { none }
+}
+
+// Marks the gallery that has this cell, unless that's refused, or keeps it if it's marked.
+pub fn Cave.mark_or_keep(edit self, at: Cell) {
+  lane = @tunnels().lane_at(at) else return
+  if @tunnels().lanes[lane].is_marked() or @refusal(lane) is none { @stock.mark_or_keep(lane) }
+}
+
 pub fn Cave.tick(edit self) {
   @stock.tick()
   @sell()
@@ -98,7 +116,7 @@ fn Cave.run_rollers(edit self) {
 
 // A wheel isn't made if the cave is crowded, or the chute has backed up to the dairy.
 fn Cave.make_cheese(edit self) {
-  made = dairy.finished_at(@stock.now, @tunnels().capacity()) else return
+  made = dairy.finished_at(@stock.now, @tunnels().unmarked_capacity()) else return
   is_crowded = @stock.wheels.size >= dairy.most_wheels(@tunnels(), buried: @buried().size)
   if not is_crowded { _ = @stock.receive(layout.chute[0], made) }
 }

@@ -555,3 +555,65 @@ test "a gallery that was just lengthened is used rather than bury a wheel" {
   run(edit cave, 4 * hour)
   expect due_days(cave) == [List.filled(12, 9) + [5], [3]]
 }
+
+// ## Filling in
+
+fn is_marked(cave: Cave, at: Cell) -> Bool {
+  cave.tunnels().lanes[gallery_at(cave, at)].is_marked()
+}
+
+// The seven galleries west of the track, and five of those inside it.
+const twelve =
+  List.filled_by(7, row => Cell(12, 4 + 2 * row)) + List.filled_by(5, row => Cell(14, 4 + 2 * row))
+
+test "a mark that would leave fewer than 100 places is refused, and a gallery can always be kept" {
+  var cave = Cave()
+  for at in twelve { cave.mark_or_keep(at) }
+  expect cave.tunnels().unmarked_capacity() == 102
+
+  // It's the places that are given as the reason, though a drill is on its way too.
+  cave.carve([Cell(21, 14), Cell(21, 15)])
+  expect cave.refusal(gallery_at(cave, Cell(14, 14))) == :too_few_places
+  cave.mark_or_keep(Cell(14, 14))
+  expect not is_marked(cave, Cell(14, 14))
+
+  cave.mark_or_keep(Cell(14, 12))
+  expect cave.tunnels().unmarked_capacity() == 107
+  cave.mark_or_keep(Cell(29, 10))
+  expect cave.tunnels().unmarked_capacity() == 107
+  cave.mark_or_keep(Cell(29, 4))
+  expect cave.tunnels().unmarked_capacity() == 100
+}
+
+test "a gallery can't be marked while any stroke that begins or ends in it is still to be drilled" {
+  var cave = Cave()
+  cave.carve([Cell(13, 9), Cell(14, 9), Cell(15, 9)])
+  cave.carve([Cell(22, 8), Cell(23, 8), Cell(24, 8)])
+  for at in [Cell(20, 8), Cell(26, 8)] {
+    expect cave.refusal(gallery_at(cave, at)) == :drilling
+    cave.mark_or_keep(at)
+    expect not is_marked(cave, at)
+  }
+
+  // The first stroke only runs beside this one.
+  expect cave.refusal(gallery_at(cave, Cell(14, 10))) is none
+  run(edit cave, 2)
+  expect cave.refusal(gallery_at(cave, Cell(14, 9))) == :drilling
+  run(edit cave, 6)
+  cave.mark_or_keep(Cell(26, 8))
+  expect is_marked(cave, Cell(20, 8)) and cave.tunnels().unmarked_capacity() == 211 + 2 - 15
+}
+
+test "the dairy makes just what it would if the marked galleries were gone" {
+  var marked = small_cave(List.filled(12, []), 6 * hour, length: 12)
+  var smaller = small_cave(List.filled(9, []), 6 * hour, length: 12)
+  for y in 13..=15 { marked.mark_or_keep(Cell(12, y)) }
+  expect dairy.most_wheels(marked.tunnels()) == 108 - 24
+  for _ in 0..12 {
+    run(edit marked, hour)
+    run(edit smaller, hour)
+    expect marked.stock.received == smaller.stock.received
+  }
+
+  expect marked.stock.received > 10
+}

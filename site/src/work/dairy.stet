@@ -33,12 +33,11 @@ pub fn finished_at(now: Int, capacity: Int) -> Cheese? {
 
 // The dairy stops at this many wheels. That leaves room to dig out the longest gallery, even one
 // that's joined later, and more for each buried wheel, since a full cave that's out of order has no
-// room to put itself right.
+// room to put itself right. It goes by the galleries that aren't marked.
 pub fn most_wheels(tunnels: Tunnels, buried: Int = 0) -> Int {
-  claim if buried >= 0 { tunnels.has_room_to_dig(result) }
+  claim if buried >= 0 { tunnels.has_room_to_dig(result, tunnels.last_turn) }
 
-  longest = tunnels.longest_if_joined()
-  min(tunnels.capacity() * 7 / 8, tunnels.capacity() - longest) - 2 * buried
+  min(tunnels.unmarked_capacity() * 7 / 8, tunnels.room_after(tunnels.last_turn)) - 2 * buried
 }
 
 test "even for a huge cave, a day's cheese is no more than the shuttles can move" {

@@ -156,3 +156,11 @@ test "a click beside two ends that could be joined joins them, and opposite ones
     }
   }
 }
+
+test "no stroke starts from a marked gallery's end, or joins it" {
+  var galleries = opening.galleries()
+  galleries.mark_or_keep(galleries.lane_at(Cell(22, 8)) else panic("it's in the opening cave"))
+  expect route_in(galleries, [Cell(22, 8), Cell(22, 7)]).is_empty()
+  expect route_in(galleries, [Cell(23, 8)]) == [Cell(24, 8), Cell(23, 8)]
+  expect route_in(galleries, [Cell(24, 8), Cell(22, 8)]) == [Cell(24, 8), Cell(23, 8)]
+}
