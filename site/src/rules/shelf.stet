@@ -1,9 +1,13 @@
 // What it means to bury a wheel, and where a wheel may be put.
 
 // A lane as a shuttle sees it from the door: when the wheel in each cell is due, if there is one.
-pub data Shelf { dues: List<Int?>, is_through: Bool = false }
+// One that's closed is being emptied, to be filled in.
+pub data Shelf { dues: List<Int?>, is_through: Bool = false, is_closed: Bool = false }
 
-pub fn Shelf.is_door_clear(self) -> Bool { @dues.size > 0 and @dues[0] is none }
+// Whether a wheel could be set down at the door now.
+pub fn Shelf.is_door_clear(self) -> Bool { not @is_closed and @dues.size > 0 and @dues[0] is none }
+
+pub fn Shelf.has_free_place(self) -> Bool { not @is_closed and @dues.has(none) }
 
 // Whether the wheel at this depth could leave in its turn by the gallery's other door.
 fn Shelf.has_back_way(self, depth: Int, due: Int) -> Bool {
@@ -64,7 +68,7 @@ pub fn allowed_lanes(shelves: [Shelf], due: Int) -> List<Int> {
   claim every lane in 0..shelves.size { result.has(lane) == is_fair(shelves, lane, due) }
   claim every lane in result { 0 <= lane < shelves.size }
 
-  must_bury = not shelves.any(other => other.dues.has(none) and not other.would_bury(due))
+  must_bury = not shelves.any(other => other.has_free_place() and not other.would_bury(due))
   List
     .filled_by(shelves.size, lane => Int(lane))
     .filter(
@@ -73,10 +77,11 @@ pub fn allowed_lanes(shelves: [Shelf], due: Int) -> List<Int> {
 }
 
 // A wheel is never put in front of one due sooner while any gallery would avoid that. Any free
-// place counts, even if wheels have to roll aside before it's at the door.
+// place counts, even if wheels have to roll aside before it's at the door, but a closed gallery is
+// out of reach.
 pub spec fn is_fair(shelves: [Shelf], lane: Int, due: Int) -> Bool {
   can_avoid = any other in shelves {
-    other.dues.has(none) and not other.is_in_front_of_sooner(due)
+    not other.is_closed and other.dues.has(none) and not other.is_in_front_of_sooner(due)
   }
 
   shelves[lane].is_door_clear() and not (shelves[lane].is_in_front_of_sooner(due) and can_avoid)

@@ -25,3 +25,9 @@ test "a wheel waits for a harmless gallery whose wheels are still rolling away f
   expect allowed_lanes([early, rolling], 5).is_empty()
   expect allowed_lanes([early, rolling], 9) == [0]
 }
+
+test "a closed gallery takes no wheel, and isn't waited for" {
+  (early, closed) = (Shelf { dues: [none, 5] }, Shelf { dues: [none], is_closed: true })
+  expect allowed_lanes([early, closed], 9) == [0] and allowed_lanes([closed], 9).is_empty()
+  expect not closed.welcomes(9)
+}

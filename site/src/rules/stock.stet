@@ -67,9 +67,20 @@ pub fn Stock.mark_or_keep(edit self, lane: Int) {
   @tunnels = Frozen.of(galleries)
 }
 
-// With no wheels, there's nothing to dig for.
+// Closes each waiting gallery that there's room to do without.
+pub fn Stock.close_galleries(edit self) {
+  claim identical(self, Stock { ..old self, tunnels: @tunnels })
+  claim if old @has_room_to_dig() { @has_room_to_dig() }
+
+  if not @tunnels.can_close(@wheels.size) { return }
+  var galleries = @tunnels.value
+  galleries.close(@wheels.size)
+  @tunnels = Frozen.of(galleries)
+}
+
+// A closed gallery is no part of the room. With no wheels, there's nothing to dig for.
 pub spec fn Stock.has_room_to_dig(self) -> Bool {
-  @wheels.size == 0 or @tunnels.has_room_to_dig(@wheels.size, 0)
+  @wheels.size == 0 or @tunnels.has_room_to_dig(@wheels.size, @tunnels.closed_turn)
 }
 
 // Whether no wheel is in this cell, or on its way out of it.
@@ -188,9 +199,14 @@ pub fn Stock.shelves(self) -> List<Shelf> {
 
 fn Stock.shelf(self, lane: Lane) -> Shelf {
   claim result.dues.size == lane.cells.size and result.is_through == (lane.twin is not none)
+  claim result.is_closed == @tunnels.is_closed(lane)
   claim every depth, cell in lane.cells { result.dues[depth] == @shelved_at(cell)?.due }
 
-  Shelf { dues: lane.cells.map(cell => @shelved_at(cell)?.due), is_through: lane.is_through() }
+  Shelf {
+    dues: lane.cells.map(cell => @shelved_at(cell)?.due),
+    is_through: lane.is_through(),
+    is_closed: @tunnels.is_closed(lane),
+  }
 }
 
 // Sets down the wheel that's been carried to this depth of a lane, if that's still a fair place for
@@ -210,6 +226,11 @@ pub fn Stock.shelve(edit self, lane: Int, depth: Int) -> Bool {
         and shelf.is_fair(@shelves(), lane, wheel.cheese.due)))
   claim every at, wheel in old @wheels {
     @wheels.get(at) == Wheel { ..wheel, is_shelved: wheel.is_shelved or (result and at == cell) }
+  }
+
+  // No wheel is set down in a closed gallery, by either door.
+  claim every closed in @tunnels.lanes {
+    if result and @tunnels.is_closed(closed) { not closed.cells.has(cell) }
   }
 
   // Nothing is buried in a dead end while a whole gallery stands empty.
@@ -274,7 +295,7 @@ spec fn Stock.is_later(self, at: Cell, due: Int) -> Bool {
 
 spec fn Stock.has_empty_lane(self) -> Bool {
   any lane in @tunnels.lanes {
-    every cell in lane.cells { not @wheels.has(cell) }
+    not @tunnels.is_closed(lane) and every cell in lane.cells { not @wheels.has(cell) }
   }
 }
 

@@ -21,7 +21,17 @@ fn Lane.length_after(self, turn: Int) -> Int {
   if @turn is some(own) and own <= turn { 0 } else { @cells.size }
 }
 
-pub type Tunnels { pub readonly lanes: List<Lane> = [], pub readonly last_turn: Int = 0 }
+// A marked gallery is closed once `closed_turn` has reached its turn, and is waiting until then. So
+// they close in the order they were marked.
+pub type Tunnels {
+  pub readonly lanes: List<Lane> = [],
+  pub readonly last_turn: Int = 0,
+  pub readonly closed_turn: Int = 0,
+}
+  claim 0 <= @closed_turn <= @last_turn
+  claim every lane in @lanes {
+    if lane.turn is some(turn) { 1 <= turn <= @last_turn }
+  }
   // A shuttle can reach all of every gallery from the track.
   claim every lane in @lanes { layout.is_on_track(lane.door) }
   claim every lane in @lanes { lane.cells.size > 0 and lane.cells[0].is_beside(lane.door) }
@@ -204,8 +214,9 @@ pub fn Tunnels.cut(edit self, from: Cell, to: Cell) -> Bool {
   claim if not result { identical(self, old self) }
   claim @grew_from(old self)
   claim @places(0) == old @places(0) + (if result and old @is_uncut(to) { 1 } else { 0 })
+  claim @last_turn == old @last_turn and @closed_turn == old @closed_turn
   claim every wheels: Int {
-    if (old self).has_room_to_dig(wheels, 0) { @has_room_to_dig(wheels, 0) }
+    if (old self).has_room_to_dig(wheels, @closed_turn) { @has_room_to_dig(wheels, @closed_turn) }
   }
 
   if not to.is_beside(from) { return false }
@@ -291,8 +302,23 @@ fn Tunnels.join(edit self, one: Int, other: Int) -> Bool {
 pub fn Tunnels.mark_or_keep(edit self, lane: Int) {
   require 0 <= lane < @lanes.size
 
-  @last_turn += 1
-  turn = if @lanes[lane].is_marked() { none } else { some(@last_turn) }
+  is_kept = @lanes[lane].is_marked()
+  if not is_kept { @last_turn += 1 }
+  turn = if is_kept { none } else { some(@last_turn) }
   @lanes[lane].turn = turn
   if @lanes[lane].twin is some(twin) { @lanes[twin].turn = turn }
+}
+
+pub fn Tunnels.is_closed(self, lane: Lane) -> Bool {
+  lane.turn is some(turn) and turn <= @closed_turn
+}
+
+// Whether the next turn has come: the other galleries could hold these wheels, with room to dig.
+pub fn Tunnels.can_close(self, wheels: Int) -> Bool {
+  @closed_turn < @last_turn and wheels <= @room_after(@closed_turn + 1)
+}
+
+// Closes each waiting gallery that these wheels can do without.
+pub fn Tunnels.close(edit self, wheels: Int) {
+  while @can_close(wheels) { @closed_turn += 1 }
 }

@@ -21,7 +21,7 @@ pub type Cave {
   pub readonly drills: List<Drill> = [],
   pub readonly van: Van = Van {},
 }
-  // However it's carved and joined, there's room to empty any gallery into the others.
+  // However it's carved, joined and marked, there's room to empty any gallery into the open ones.
   claim @stock.has_room_to_dig()
 
 pub fn Cave.new() -> Cave { Cave { stock: opening.wheels(opening.galleries()) } }
@@ -79,13 +79,16 @@ pub fn Cave.refusal(self, lane: Int) -> Refusal? {
 // Marks the gallery that has this cell, unless that's refused, or keeps it if it's marked.
 pub fn Cave.mark_or_keep(edit self, at: Cell) {
   lane = @tunnels().lane_at(at) else return
-  if @tunnels().lanes[lane].is_marked() or @refusal(lane) is none { @stock.mark_or_keep(lane) }
+  if not @tunnels().lanes[lane].is_marked() and @refusal(lane) is not none { return }
+  @stock.mark_or_keep(lane)
+  @stock.close_galleries()
 }
 
 pub fn Cave.tick(edit self) {
   @stock.tick()
   @sell()
   @run_drills()
+  @stock.close_galleries()
   @crew.tick(edit @stock)
   @run_rollers()
   @make_cheese()

@@ -617,3 +617,60 @@ test "the dairy makes just what it would if the marked galleries were gone" {
 
   expect marked.stock.received > 10
 }
+
+fn is_closed(cave: Cave, at: Cell) -> Bool {
+  cave.tunnels().is_closed(cave.tunnels().lanes[gallery_at(cave, at)])
+}
+
+// Twelve galleries of nine places have room for 90 wheels. Each holds `count` that are due on
+// day 5. There's also an empty one, whose door is the first on the track.
+fn cave_with_spare(count: Int) -> Cave {
+  var cave = small_cave(List.filled(12, List.filled(count, 5)), 19 * hour, length: 9)
+  add_gallery(edit cave, [Cell(13, 3), spare, Cell(11, 3)], [])
+  cave
+}
+
+const spare = Cell(12, 3)
+
+test "galleries close in the order they were marked, and keeping one makes room for the next" {
+  var cave = cave_with_spare(7)
+  (long, short) = (Cell(12, 4), spare)
+  cut_at_once(edit cave, [Cell(30, 9), Cell(31, 9), Cell(32, 9)])
+
+  // Without the long one there's room for 85 wheels, and for 83 without both. There are 84.
+  cave.mark_or_keep(long)
+  cave.mark_or_keep(short)
+  expect is_closed(cave, long) and not is_closed(cave, short)
+  cave.mark_or_keep(long)
+  expect not is_closed(cave, long) and is_closed(cave, short)
+  cave.mark_or_keep(long)
+  expect not is_closed(cave, long) and is_closed(cave, short)
+}
+
+test "a waiting gallery takes a wheel that would bury another anywhere else" {
+  var cave = cave_with_spare(8)
+  cave.mark_or_keep(spare)
+  take_delivery(edit cave, 9)
+  run(edit cave, 2 * hour)
+  expect not is_closed(cave, spare) and due_days(cave)[12] == [9] and cave.buried().is_empty()
+}
+
+test "a wheel that's carried in as a gallery closes comes out again, and buries another" {
+  var cave = cave_with_spare(7)
+  take_delivery(edit cave, 9)
+  while not cave.stock.wheels.has(spare) { run(edit cave, 1) }
+  cave.mark_or_keep(spare)
+  expect is_closed(cave, spare)
+  run(edit cave, 3 * hour)
+  expect due_days(cave)[..12].has(List.filled(7, 5) + [9]) and not cave.stock.wheels.has(spare)
+}
+
+test "a wheel that's being reshuffled goes elsewhere if its gallery closes" {
+  var cave = small_cave([[5], [9, 9], [], [], []], 19 * hour)
+  run_until_lift(edit cave)
+  cave.stock.mark_or_keep(1)
+  while cave.stock.wheels.any((_, wheel) => wheel.id == 0 and not wheel.is_shelved) {
+    run(edit cave, 1)
+    expect cave.stock.now < 23 * hour and not ids_in(cave, 1).has(0)
+  }
+}

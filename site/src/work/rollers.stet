@@ -33,6 +33,7 @@ pub fn at_rest(galleries: Tunnels, number: Int, held: [Int]) -> Shelf {
   Shelf {
     dues: List.filled_by(lane.cells.size, depth => held.get(depth - gap)),
     is_through: lane.is_through(),
+    is_closed: galleries.is_closed(lane),
   }
 }
 
@@ -83,16 +84,16 @@ spec fn lies_in_row(seen: Shelf, held: [Int], gap: Int) -> Bool {
   every depth, due in seen.dues { due == held.get(depth - gap) }
 }
 
-// Once the wheels have stopped rolling, the rule on burial allows some door if any place is free.
-// Otherwise a shuttle could circle for good.
+// Once the wheels have stopped rolling, the rule on burial allows some door if any place is free
+// outside the closed galleries. Otherwise a shuttle could circle for good.
 pub proof fn some_door_is_allowed(stored: Stock, new: Cheese) {
-  claim if is_at_rest(stored) and any seen in stored.shelves() { seen.dues.has(none) } {
+  claim if is_at_rest(stored) and any seen in stored.shelves() { seen.has_free_place() } {
     any lane in 0..stored.tunnels.lanes.size { shelf.is_fair(stored.shelves(), lane, new.due) }
   }
 
   if not is_at_rest(stored) { return }
   prove every number, seen in stored.shelves() {
-    if seen.dues.has(none) {
+    if seen.has_free_place() {
       any door in stored.shelves() { stands_in_for(door, seen, new.due) }
     }
   } by {

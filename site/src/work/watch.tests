@@ -15,6 +15,7 @@ pub fn run(edit world: Cave, ticks: Int) {
     watch_wheels(world)
     watch_comings_and_goings(before, world.stock)
     watch_handling(before, world)
+    watch_closing(before, world.stock)
   }
 }
 
@@ -110,7 +111,9 @@ fn watch_handling(before: Stock, world: Cave) {
 }
 
 fn is_fair(galleries: Tunnels, dues: Dues, at: Cell, due: Int) -> Bool {
-  roomy = galleries.lanes.filter(lane => lane.cells.any(cell => not dues.has(cell)))
+  roomy = galleries.lanes.filter(
+    lane => not galleries.is_closed(lane) and lane.cells.any(cell => not dues.has(cell))
+  )
   chosen = roomy.first_where(lane => lane.cells[0] == at and not dues.has(at)) else return false
   is_harmless(galleries, dues, chosen, due)
     or not roomy.any(lane => is_harmless(galleries, dues, lane, due))
@@ -125,6 +128,26 @@ fn is_harmless(galleries: Tunnels, dues: Dues, lane: Lane, due: Int) -> Bool {
       other != lane and other.cells[..depth].all(ahead => (dues.get(ahead) else held) <= held)
     })
   })
+}
+
+// A gallery closes just when the wheels fit in those that are unmarked or were marked after it.
+fn watch_closing(before: Stock, after: Stock) {
+  // A wheel that the dairy has just made came too late to count.
+  wheels = after.wheels.size - (after.received - before.received)
+  for lane in after.tunnels.lanes {
+    turn = lane.turn else continue
+    was_closed =
+      before.tunnels.lanes.any(old_lane => old_lane == lane and before.tunnels.is_closed(lane))
+    others = after.tunnels.lanes.filter(other => (other.turn else turn + 1) > turn)
+    expect after.tunnels.is_closed(lane) == (was_closed or wheels <= most_with_room_to_dig(others))
+  }
+}
+
+pub fn most_with_room_to_dig(lanes: [Lane]) -> Int {
+  dead_ends = lanes.filter(lane => lane.twin is none).map(lane => Int(lane.cells.size)).sorted()
+  two_longest = dead_ends[max(dead_ends.size - 2, 0)..].sum()
+  longest = lanes.map(lane => Int(lane.cells.size)).max() else 0
+  Set.of(lanes.flat_map(lane => lane.cells)).size - max(longest, two_longest)
 }
 
 // ## The watch's own tests
@@ -167,4 +190,13 @@ test "the watch sees a needless burial at either door of a joined gallery" {
   expect not is_fair(neighbors(), dues, dead_end, 9)
   dues[south] = 2
   expect is_fair(neighbors(), dues, dead_end, 9)
+}
+
+test "the watch sees a wheel set down in a closed gallery, and doesn't count on one" {
+  var galleries = neighbors(), dues = Dues()
+  dues[Cell(11, 6)] = 1
+  galleries.mark_or_keep(0)
+  expect is_fair(galleries, dues, Cell(12, 5), 9) and not is_fair(galleries, dues, Cell(12, 6), 9)
+  galleries.close(0)
+  expect not is_fair(galleries, dues, Cell(12, 5), 9) and is_fair(galleries, dues, Cell(12, 6), 9)
 }

@@ -34,7 +34,7 @@ proof fn lineup_outlasts_move(
 proof fn empty_lane_is_harmless(stock: Stock, due: Int) {
   claim if stock.has_empty_lane() {
     any other in stock.shelves() {
-      other.dues.has(none) and not other.is_in_front_of_sooner(due)
+      other.has_free_place() and not other.is_in_front_of_sooner(due)
     }
   }
 }

@@ -21,8 +21,8 @@ proof fn last_place_serves_both(stored: Stock, number: Int, twin: Int, new: Chee
 
   spec near = stored.shelves()[number]
   spec far = stored.shelves()[twin]
-  claim if near.dues.has(none) { near.is_door_clear() or stands_in_for(far, near, new.due) }
-  claim if far.dues.has(none) { far.is_door_clear() or stands_in_for(near, far, new.due) }
+  claim if near.has_free_place() { near.is_door_clear() or stands_in_for(far, near, new.due) }
+  claim if far.has_free_place() { far.is_door_clear() or stands_in_for(near, far, new.due) }
 
   held = near.held()
   gap = gap_at_door(stored.tunnels, number, held)
@@ -40,7 +40,7 @@ proof fn free_place_has_door(stored: Stock, number: Int, new: Cheese) {
   require 0 <= number < stored.tunnels.lanes.size and is_at_rest(stored)
 
   spec seen = stored.shelves()[number]
-  claim if seen.dues.has(none) {
+  claim if seen.has_free_place() {
     any door in stored.shelves() { stands_in_for(door, seen, new.due) }
   }
 
