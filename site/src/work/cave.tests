@@ -674,3 +674,34 @@ test "a wheel that's being reshuffled goes elsewhere if its gallery closes" {
     expect cave.stock.now < 23 * hour and not ids_in(cave, 1).has(0)
   }
 }
+
+// Closes the gallery of a lane, though the cave may be too small for a mark.
+fn close_at_once(edit cave: Cave, lane: Int) {
+  cave.stock.mark_or_keep(lane)
+  cave.stock.close_galleries()
+  expect cave.tunnels().is_closed(cave.tunnels().lanes[lane])
+}
+
+test "a closed gallery is emptied by day or by night, and its wheels keep their dates" {
+  var cave = small_cave([[9, 8, 7, 6, 5], [], [], [], [], [], []], each(5, 19) * hour, length: 5)
+  if each(false, true) { expect cave.stock.cut(Cell(8, 4), Cell(8, 5)) }
+  close_at_once(edit cave, 0)
+  first = cave.stock.wheels.values()
+  run(edit cave, 9 * hour)
+  for wheel in first {
+    expect cave.stock.wheels.any(
+      (at, one) => one.id == wheel.id and one.cheese == wheel.cheese and one.is_shelved and at.y > 4
+    )
+  }
+}
+
+test "wheels that are due or ordered are fetched before a closed gallery is emptied" {
+  var cave = small_cave([[9], [], [], [], [each(0, 9)]], 5 * hour)
+  if cave.stock.shelved_at(Cell(9, 8))?.due != 0 { cave.order(Cell(9, 8)) }
+  close_at_once(edit cave, 0)
+
+  // One shuttle is left to do both, and it comes to the closed gallery first.
+  for number in 1..cave.crew.shuttles.size { crew.hold_up(edit cave.crew, number, calendar.day) }
+  run_until_lift(edit cave)
+  expect cave.stock.shelved_at(Cell(9, 4)) is not none and cave.stock.shelved_at(Cell(9, 8)) is none
+}

@@ -18,6 +18,7 @@ pub table Reason | keep_out: Int {
   first_dig      | 200 * calendar.day
   dig            | 100 * calendar.day
   fetch          | 100 * calendar.day
+  empty          | 0
   tidy           | 0
 }
 
@@ -34,6 +35,10 @@ pub fn Board.new(stored: Stock, log: Logbook) -> Board {
   var jobs = stored.tunnels.lanes.map(lane => fetching(stored, lane))
   ration_digs(edit jobs)
   rank_fetches(edit jobs)
+  for lane, edit job in jobs {
+    if job is none { job = emptying(shelves[lane], stored.now) }
+  }
+
   outlook = Outlook(stored.tunnels, shelves, log)
   if calendar.is_quiet(stored.now) {
     for lane, edit job in jobs {
@@ -62,6 +67,13 @@ fn fetching(stored: Stock, lane: Lane) -> Job? {
   } else {
     Job { reason: :dig, wheels: nearest + 1, since }
   }
+}
+
+// A closed gallery is emptied at any hour. The job is always new, so any wheel that's due or
+// ordered has waited longer, and comes first.
+fn emptying(seen: Shelf, now: Int) -> Job? {
+  if not seen.is_closed or seen.held().is_empty() { return none }
+  Job { reason: :empty, wheels: seen.held().size, since: now }
 }
 
 // An order jumps the line, as though it had been waiting for days.
