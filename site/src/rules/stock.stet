@@ -78,6 +78,26 @@ pub fn Stock.close_galleries(edit self) {
   @tunnels = Frozen.of(galleries)
 }
 
+// Turns a lane's gallery to rock, if it's closed and no wheel is in it or on its way out.
+pub fn Stock.fill(edit self, lane: Int) -> Bool {
+  require 0 <= lane < @tunnels.lanes.size
+  claim identical(self, Stock { ..old self, tunnels: @tunnels })
+  spec is_empty = every at, wheel in old @wheels {
+    every cell in old @tunnels.lanes[lane].cells { at != cell and wheel.from != cell }
+  }
+
+  claim result == (is_empty and old @tunnels.is_closed(@tunnels.lanes[lane]))
+  claim if not result { identical(self, old self) }
+  claim if old @has_room_to_dig() { @has_room_to_dig() }
+
+  if not @tunnels.is_closed(@tunnels.lanes[lane]) { return false }
+  if not @tunnels.lanes[lane].cells.all(at => @is_clear(at)) { return false }
+  var galleries = @tunnels.value
+  galleries.fill(lane)
+  @tunnels = Frozen.of(galleries)
+  true
+}
+
 // A closed gallery is no part of the room. With no wheels, there's nothing to dig for.
 pub spec fn Stock.has_room_to_dig(self) -> Bool {
   @wheels.size == 0 or @tunnels.has_room_to_dig(@wheels.size, @tunnels.closed_turn)

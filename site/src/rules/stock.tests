@@ -92,3 +92,15 @@ test "a carried wheel keeps to the passages, and goes one way on the track and t
   expect ways_from(Cell(30, 2)) == [Cell(29, 2), Cell(30, 1)]
   expect ways_from(Cell(30, 1)) == [Cell(30, 0)]
 }
+
+test "a gallery isn't filled in until it's closed, and the last wheel is clear of its door" {
+  var stock = side_by_side()
+  for x in reverse 8..=13 { expect stock.cut(Cell(x, 9), Cell(x - 1, 9)) }
+  stock.mark_or_keep(0)
+  expect not stock.fill(0)
+  stock.close_galleries()
+  expect stock.receive(Cell(12, 4), gouda) and not stock.shelve(0, 0) and not stock.fill(0)
+  expect stock.move(Cell(12, 4), Cell(13, 4)) and not stock.fill(0)
+  stock.tick()
+  expect stock.fill(0) and stock.tunnels.capacity() == 12
+}

@@ -322,3 +322,35 @@ pub fn Tunnels.can_close(self, wheels: Int) -> Bool {
 pub fn Tunnels.close(edit self, wheels: Int) {
   while @can_close(wheels) { @closed_turn += 1 }
 }
+
+// The numbers of a gallery's lanes. For a dead end, they're the same.
+pub data Gallery { first: Int, last: Int }
+
+pub fn Tunnels.gallery(self, lane: Int) -> Gallery {
+  twin = @lanes[lane].twin else lane
+  Gallery { first: min(lane, twin), last: max(lane, twin) }
+}
+
+pub fn Gallery.has(self, lane: Int) -> Bool { lane == @first or lane == @last }
+
+// The number that another lane has once this gallery is gone.
+pub fn Gallery.renumber(self, lane: Int) -> Int {
+  if lane < @first { return lane }
+  if lane < @last or @first == @last { lane - 1 } else { lane - 2 }
+}
+
+// A lane's door and its cells, and then its gallery's other door if there is one.
+pub fn Tunnels.with_doors(self, lane: Int) -> List<Cell> {
+  way = [@lanes[lane].door] + @lanes[lane].cells
+  if @lanes[lane].twin is some(twin) { way + [@lanes[twin].door] } else { way }
+}
+
+// Turns a closed gallery to rock. The other lanes keep their order, and are renumbered.
+pub fn Tunnels.fill(edit self, lane: Int) {
+  require 0 <= lane < @lanes.size and @is_closed(@lanes[lane])
+
+  gone = @gallery(lane)
+  for edit other in @lanes { other.twin = other.twin.map(twin => gone.renumber(twin)) }
+  _ = @lanes.remove(gone.last)
+  if gone.first != gone.last { _ = @lanes.remove(gone.first) }
+}

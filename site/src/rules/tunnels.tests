@@ -84,3 +84,23 @@ test "a joined gallery is marked and kept as one, by either lane" {
   tunnels.mark_or_keep(each(0, 1))
   expect tunnels.unmarked_capacity() == 16
 }
+
+test "filling a gallery in leaves the others as they were, and its rock can be cut again" {
+  routes: List<List<Cell>> = [
+    [Cell(13, 4), Cell(12, 4)],
+    [Cell(13, 8), Cell(12, 8)],
+    [Cell(13, 6), Cell(12, 6), Cell(11, 6)],
+    [Cell(13, 5), Cell(12, 5), Cell(12, 4)],
+    [Cell(13, 9), Cell(12, 9), Cell(12, 8)],
+  ]
+  lane = each(0..5)
+  var tunnels = Tunnels()
+  for route in routes { expect tunnels.cut_along(route) == route.size }
+  ways = List.filled_by(5, number => tunnels.with_doors(number))
+  tunnels.mark_or_keep(lane)
+  tunnels.close(0)
+  tunnels.fill(lane)
+  expect List.filled_by(tunnels.lanes.size, number => tunnels.with_doors(number))
+    == ways.filter(way => not way.has(ways[lane][1]))
+  expect tunnels.capacity() == 4 and tunnels.cut_along(ways[lane]) == ways[lane].size
+}

@@ -20,6 +20,8 @@ pub type Cave {
   pub readonly crew: Crew = Crew(),
   pub readonly drills: List<Drill> = [],
   pub readonly van: Van = Van {},
+  // The galleries that turned to rock in this tick, each with its doors.
+  pub readonly fallen: List<List<Cell>> = [],
 }
   // However it's carved, joined and marked, there's room to empty any gallery into the open ones.
   claim @stock.has_room_to_dig()
@@ -91,6 +93,7 @@ pub fn Cave.tick(edit self) {
   @stock.close_galleries()
   @crew.tick(edit @stock)
   @run_rollers()
+  @fill_galleries()
   @make_cheese()
 }
 
@@ -115,6 +118,25 @@ fn Cave.run_rollers(edit self) {
     // A through gallery is settled from just one of its doors.
     if (lane.twin else number) >= number { rollers.settle(edit @stock, galleries, number, blocked) }
   }
+}
+
+// It goes backward, and by each gallery's first lane, so that no lane that's still to come is
+// renumbered.
+fn Cave.fill_galleries(edit self) {
+  @fallen.clear()
+  for lane in reverse 0..@tunnels().lanes.size {
+    if @tunnels().gallery(lane).first == lane { @fill(lane) }
+  }
+}
+
+// Turns a lane's gallery to rock, if it's closed and holds no wheel or shuttle.
+fn Cave.fill(edit self, lane: Int) {
+  if not @tunnels().is_closed(@tunnels().lanes[lane]) { return }
+  if @tunnels().lanes[lane].cells.any(at => @crew.is_in(at)) { return }
+  (gone, way) = (@tunnels().gallery(lane), @tunnels().with_doors(lane))
+  if not @stock.fill(lane) { return }
+  @crew.forget(gone)
+  @fallen.push(way)
 }
 
 // A wheel isn't made if the cave is crowded, or the chute has backed up to the dairy.

@@ -661,18 +661,23 @@ test "a wheel that's carried in as a gallery closes comes out again, and buries 
   while not cave.stock.wheels.has(spare) { run(edit cave, 1) }
   cave.mark_or_keep(spare)
   expect is_closed(cave, spare)
+  while cave.crew.is_in(spare) {
+    expect cave.tunnels().capacity() == 110
+    run(edit cave, 1)
+  }
+
+  expect cave.tunnels().capacity() == 108 and cave.fallen == [[Cell(13, 3), spare, Cell(11, 3)]]
   run(edit cave, 3 * hour)
-  expect due_days(cave)[..12].has(List.filled(7, 5) + [9]) and not cave.stock.wheels.has(spare)
+  expect due_days(cave).has(List.filled(7, 5) + [9]) and cave.fallen.is_empty()
 }
 
 test "a wheel that's being reshuffled goes elsewhere if its gallery closes" {
   var cave = small_cave([[5], [9, 9], [], [], []], 19 * hour)
   run_until_lift(edit cave)
-  cave.stock.mark_or_keep(1)
-  while cave.stock.wheels.any((_, wheel) => wheel.id == 0 and not wheel.is_shelved) {
-    run(edit cave, 1)
-    expect cave.stock.now < 23 * hour and not ids_in(cave, 1).has(0)
-  }
+  close_at_once(edit cave, 1)
+  run(edit cave, 9 * hour)
+  expect is_asleep(cave) and cave.tunnels().capacity() == 16
+  expect cave.stock.wheels.all((at, wheel) => wheel.is_shelved and at.y != 5)
 }
 
 // Closes the gallery of a lane, though the cave may be too small for a mark.

@@ -2,7 +2,7 @@
 import ../rules/cell { Cell }
 import ../rules/layout
 import ../rules/stock { Stock }
-import ../rules/tunnels { Tunnels }
+import ../rules/tunnels { Gallery, Tunnels }
 import ./jobs { Board }
 import ./reshuffle { Logbook }
 import ./shuttle { Shuttle, Surroundings }
@@ -14,6 +14,17 @@ pub fn Crew.new() -> Crew { Crew { shuttles: layout.bays.map(bay => Shuttle(bay)
 // The cells that shuttles are in, have just left, or need in order to get out of a gallery.
 pub fn Crew.footprint(self, galleries: Tunnels) -> List<Cell> {
   @shuttles.flat_map(one => one.way_out(galleries) + [one.at, one.from])
+}
+
+// Whether a shuttle is in this cell, or on its way out of it.
+pub fn Crew.is_in(self, cell: Cell) -> Bool {
+  @shuttles.any(one => one.at == cell or one.from == cell)
+}
+
+// A gallery that no shuttle was in has turned to rock.
+pub fn Crew.forget(edit self, gone: Gallery) {
+  for edit one in @shuttles { one.renumber(gone) }
+  @log.forget(gone)
 }
 
 pub fn Crew.tick(edit self, edit stored: Stock) {

@@ -6,7 +6,7 @@
 import ../rules/layout
 import ../rules/shelf { Shelf }
 import ../rules/stock { Stock, Wheel }
-import ../rules/tunnels { Tunnels }
+import ../rules/tunnels { Gallery, Tunnels }
 import ./choice
 import ./rollers
 
@@ -60,6 +60,22 @@ pub fn Logbook.catch_up(edit self, stored: Stock) {
     // An order may have brought its date forward.
     Move { ..move, due: wheel.cheese.due }
   })
+}
+
+// A gallery has turned to rock. A wheel that was on its way to it, or from it, is stored as a
+// dug-out one would be.
+pub fn Logbook.forget(edit self, gone: Gallery) {
+  // No other lane that a wheel has left is forgotten.
+  claim every wheel, lanes in old @left {
+    every lane in lanes { gone.has(lane) or @has_left(wheel, gone.renumber(lane)) }
+  }
+
+  @under_way = @under_way
+    .filter(move => not gone.has(move.from) and not gone.has(move.to))
+    .map(move => Move { ..move, from: gone.renumber(move.from), to: gone.renumber(move.to) })
+  for _, edit lanes in @left {
+    lanes = lanes.filter(lane => not gone.has(lane)).map(lane => gone.renumber(lane))
+  }
 }
 
 // The shelves as they'll be when the wheels that are being moved have arrived. `booked` leaves out

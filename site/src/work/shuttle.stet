@@ -5,7 +5,7 @@ import ../rules/cell { Cell }
 import ../rules/cheese { Cheese }
 import ../rules/layout
 import ../rules/stock { Stock }
-import ../rules/tunnels { Lane, Tunnels }
+import ../rules/tunnels { Gallery, Lane, Tunnels }
 import ./choice
 import ./jobs { Board, Job }
 import ./reshuffle { Logbook, Move }
@@ -51,6 +51,15 @@ pub fn Shuttle.way_out(self, galleries: Tunnels) -> List<Cell> {
   match @state {
     :entering(lane, depth) | :leaving(lane, depth) => galleries.lanes[lane].cells[..depth]
     :parked | :circling => []
+  }
+}
+
+// Keeps track of its lane when another gallery turns to rock.
+pub fn Shuttle.renumber(edit self, gone: Gallery) {
+  @state = match @state {
+    :entering(lane, depth) => :entering(gone.renumber(lane), depth)
+    :leaving(lane, depth) => :leaving(gone.renumber(lane), depth)
+    :parked | :circling => @state
   }
 }
 

@@ -16,6 +16,7 @@ pub fn run(edit world: Cave, ticks: Int) {
     watch_comings_and_goings(before, world.stock)
     watch_handling(before, world)
     watch_closing(before, world.stock)
+    watch_filling(before.tunnels, world)
   }
 }
 
@@ -25,6 +26,7 @@ fn watch_shuttles(world: Cave) {
 
     // A shuttle leaves by the door that it came in at, so no wheel may get between them.
     if one.state is :entering(lane, depth) | :leaving(lane, depth) {
+      expect world.tunnels().lanes[lane].cells[depth] == one.at
       expect not world.tunnels().lanes[lane].cells[..depth].any(at => world.stock.wheels.has(at))
     }
 
@@ -134,13 +136,39 @@ fn is_harmless(galleries: Tunnels, dues: Dues, lane: Lane, due: Int) -> Bool {
 fn watch_closing(before: Stock, after: Stock) {
   // A wheel that the dairy has just made came too late to count.
   wheels = after.wheels.size - (after.received - before.received)
-  for lane in after.tunnels.lanes {
+  for lane in before.tunnels.lanes {
     turn = lane.turn else continue
-    was_closed =
-      before.tunnels.lanes.any(old_lane => old_lane == lane and before.tunnels.is_closed(lane))
-    others = after.tunnels.lanes.filter(other => (other.turn else turn + 1) > turn)
-    expect after.tunnels.is_closed(lane) == (was_closed or wheels <= most_with_room_to_dig(others))
+    was_closed = before.tunnels.is_closed(lane)
+    expect after.tunnels.is_closed(lane) == (was_closed or fit_without(after.tunnels, turn, wheels))
   }
+}
+
+fn fit_without(galleries: Tunnels, turn: Int, wheels: Int) -> Bool {
+  wheels <= most_with_room_to_dig(galleries.lanes.filter(lane => (lane.turn else turn + 1) > turn))
+}
+
+// A gallery goes whole, and just when it's closed and nothing is in it. The others lose nothing.
+fn watch_filling(before: Tunnels, world: Cave) {
+  after = world.tunnels()
+  for lane in before.lanes {
+    is_left = after.lanes.any(
+      other => other.door == lane.door
+        and other.cells.size >= lane.cells.size
+        and other.cells[..lane.cells.size] == lane.cells
+    )
+    if not after.is_closed(lane) {
+      expect is_left
+      continue
+    }
+
+    expect is_left == lane.cells.any(at => is_occupied(world, at))
+    expect is_left or lane.cells.all(at => after.is_uncut(at))
+  }
+}
+
+fn is_occupied(world: Cave, cell: Cell) -> Bool {
+  world.crew.shuttles.any(one => one.at == cell or one.from == cell)
+    or world.stock.wheels.any((at, wheel) => at == cell or wheel.from == cell)
 }
 
 pub fn most_with_room_to_dig(lanes: [Lane]) -> Int {
