@@ -710,3 +710,166 @@ test "wheels that are due or ordered are fetched before a closed gallery is empt
   run_until_lift(edit cave)
   expect cave.stock.shelved_at(Cell(9, 4)) is not none and cave.stock.shelved_at(Cell(9, 8)) is none
 }
+
+fn run_until(edit cave: Cave, days: Int, is_done: fn(Cave) -> Bool) {
+  limit = cave.stock.now + days * calendar.day
+  while not is_done(cave) {
+    expect cave.stock.now < limit
+    run(edit cave, 1)
+  }
+}
+
+fn places(cave: Cave) -> Int { cave.tunnels().capacity() }
+
+fn wheels_in(cave: Cave, cells: [Cell]) -> Int {
+  cells.count(at => cave.stock.shelved_at(at) is not none)
+}
+
+test "any one of the opening galleries is rock within two days of being marked" {
+  set_time_limit(8m)
+  var cave = Cave()
+  cells = copy cave.tunnels().lanes[each(0..24)].cells
+  cave.mark_or_keep(cells[0])
+  run_until(edit cave, 2, now => places(now) == 211 - cells.size)
+  expect cells.all(at => cave.tunnels().is_uncut(at))
+}
+
+test "rock that was a gallery can be carved again, and wheels are soon stored there" {
+  var cave = Cave()
+  cave.mark_or_keep(Cell(22, 8))
+  run_until(edit cave, 2, now => places(now) == 202)
+  route = List.filled_by(5, step => Cell(13 + step, 8))
+  cave.carve(route)
+  run_until(edit cave, 1, now => places(now) == 206 and wheels_in(now, route) > 0)
+}
+
+test "an ordered wheel is moved out with its order, and goes to the van once it's ripe" {
+  var cave = Cave()
+  cave.order(Cell(12, 12))
+  comte = copy cave.stock.wheels.get(Cell(12, 12)) else panic("there's a wheel at the door")
+  expect comte.cheese.kind == :comte and comte.cheese.ripe_at() == 2 * calendar.day + 16 * hour
+  cave.mark_or_keep(Cell(12, 12))
+  run_until(edit cave, 2, now => places(now) == 200)
+  expect cave.stock.wheels.any((_, one) => one.id == comte.id and one.cheese == comte.cheese)
+  run_until(edit cave, 3, now => now.van.load.any(one => one.id == comte.id))
+  expect comte.cheese.is_ripe(cave.stock.now)
+}
+
+test "a joined gallery is filled in whole, with both its doors" {
+  var cave = Cave()
+  cave.carve([Cell(22, 8), Cell(23, 8), Cell(24, 8)])
+  run_until(edit cave, 1, now => now.drills.is_empty())
+  cave.mark_or_keep(each(Cell(20, 8), Cell(26, 8)))
+  run_until(edit cave, 3, now => places(now) == 196)
+  expect cave.fallen == [List.filled_by(18, step => Cell(13 + step, 8))]
+  expect not cave.tunnels().is_open(Cell(13, 8), Cell(14, 8))
+  expect not cave.tunnels().is_open(Cell(30, 8), Cell(29, 8))
+}
+
+test "half the cave is filled in, in the order it was marked, and the dairy then works again" {
+  set_time_limit(8m)
+  var cave = Cave()
+  for at in twelve { cave.mark_or_keep(at) }
+  run(edit cave, calendar.day)
+  expect cave.stock.received == 184
+
+  run_until(edit cave, 9, now => {
+    are_open = twelve.map(at => not now.tunnels().is_uncut(at) and not is_closed(now, at))
+    expect are_open == are_open.sorted()
+    expect now.stock.wheels.all((_, wheel) => now.stock.now - wheel.cheese.due < calendar.day)
+    places(now) == 102 and now.stock.received > 184
+  })
+
+  run(edit cave, 20 * calendar.day)
+  earlier = copy cave.stock
+  run(edit cave, 2 * calendar.day)
+  expect cave.stock.received > earlier.received and cave.stock.shipped > earlier.shipped
+}
+
+test "a gallery that's kept when it's half empty can be lengthened, and is used again" {
+  set_time_limit(8m)
+  var cave = Cave()
+  cells = copy cave.tunnels().lanes[gallery_at(cave, Cell(12, 12))].cells
+  cave.mark_or_keep(Cell(12, 12))
+  run_until(edit cave, 2, now => is_closed(now, cells[0]))
+  at_first = wheels_in(cave, cells)
+  run_until(edit cave, 1, now => 0 < wheels_in(now, cells) < at_first - 2)
+  expect Sketch.start(cave.planned(), Cell(3, 13)) is none
+
+  cave.mark_or_keep(Cell(12, 12))
+  expect places(cave) == 211
+  cave.carve([Cell(3, 13), Cell(2, 13)])
+  left = cave.stock.wheels.filter((at, _) => cells.has(at)).values().map(wheel => wheel.id)
+  run_until(
+    edit cave,
+    10,
+    now => now.stock.wheels.any(
+      (at, wheel) => wheel.is_shelved and cells.has(at) and not left.has(wheel.id)
+    ),
+  )
+  expect places(cave) == 212
+}
+
+fn expect_room_to_dig(cave: Cave) {
+  open = cave.tunnels().lanes.filter(lane => not cave.tunnels().is_closed(lane))
+  expect cave.stock.wheels.size <= watch.most_with_room_to_dig(open)
+}
+
+fn random_gallery(cave: Cave, edit rng: random.Rng) -> Cell {
+  cave.tunnels().lanes[rng.below(cave.tunnels().lanes.size)].cells[0]
+}
+
+test "whatever is marked, kept, carved and ordered, the rules hold and what stays marked is filled in" {
+  set_time_limit(8m)
+  var cave = Cave(), rng = random.new(each(0..12))
+  chance_of_carving = [0.1, 0.4, 1.0][rng.below(3)]
+  for _ in 0..150 {
+    if rng.chance(chance_of_carving) { meddle(edit cave, edit rng) }
+    if rng.chance(0.5) { cave.mark_or_keep(random_gallery(cave, edit rng)) }
+    for _ in 0..rng.below(hour) {
+      run(edit cave, 1)
+      expect_room_to_dig(cave)
+    }
+
+    expect cave.tunnels().unmarked_capacity() >= 100
+  }
+
+  // No mark has cut a stroke short.
+  (meddled_until, staying) = (cave.stock.now, cave.planned().unmarked_capacity())
+  run_until(edit cave, 12, now => places(now) == staying and now.drills.is_empty())
+  expect not cave.tunnels().lanes.any(lane => lane.is_marked())
+  run(edit cave, 3 * calendar.day)
+  expect cave.stock.wheels.all((_, wheel) => wheel.cheese.due > meddled_until)
+}
+
+test "in any cave with room to dig, however the shuttles are held up, closed galleries are filled in" {
+  set_time_limit(8m)
+  seed = each(0..400)
+  var cave = if seed < 60 { random_cave(seed) } else { cramped_cave(seed) }, rng = random.new(seed)
+
+  // Short galleries are added until there's just room to dig, or a little more.
+  var added = 0
+  spare_places = rng.between(0, 12)
+  while watch.most_with_room_to_dig(cave.tunnels().lanes) < cave.stock.wheels.size + spare_places {
+    at = Cell(layout.west + added % 16 + 1, layout.bottom + 1 + added / 16)
+    _ = cave.stock.cut(at.shifted(0, -1), at)
+    expect added < 48
+    added += 1
+  }
+
+  for _ in 0..4 * hour {
+    if rng.chance(0.1) and places(cave) > 0 {
+      cave.stock.mark_or_keep(rng.below(cave.tunnels().lanes.size))
+      cave.stock.close_galleries()
+    }
+
+    if rng.chance(0.05) and places(cave) > 0 { cave.order(random_gallery(cave, edit rng)) }
+    crew.hold_up(edit cave.crew, rng.below(cave.crew.shuttles.size), rng.below(6))
+    run(edit cave, 1)
+    expect_room_to_dig(cave)
+  }
+
+  _ = leave_alone(edit cave)
+  expect not cave.tunnels().lanes.any(lane => cave.tunnels().is_closed(lane))
+  expect cave.stock.wheels.all((_, wheel) => wheel.is_shelved and not wheel.cheese.is_ordered)
+}
