@@ -49,6 +49,8 @@ footer {
 .notes { flex: 1 1 0; min-width: 0; }
 .caption { height: 1lh; overflow: hidden; }
 
+.fill-in[aria-pressed="true"] { color: #17100b; background: #fff3d9; }
+
 .legend { display: flex; flex-wrap: wrap; gap: 0 0.9rem; padding: 0; font-size: 0.78rem; color: #c9b08a; }
 .legend li { display: flex; align-items: center; gap: 0.3rem; margin: 0; }
 .legend li::before { content: ""; box-sizing: border-box; width: 0.75rem; height: 0.75rem; border-radius: 1rem; }
@@ -70,8 +72,9 @@ footer {
   .legend .keys { display: none; }
 }
 
-@media (max-width: 68rem) {
+@media (max-width: 76rem) {
   .notes { flex-basis: 100%; }
+  footer .segmented { margin-inline-end: auto; }
 }
 
 @media (max-width: 60rem) {
@@ -84,6 +87,12 @@ footer {
 
   /* The counts may have wrapped under the title. */
   .toasts { --toasts-inset: 7rem 0.6rem auto auto; }
+}
+
+/* The six buttons need two rows. */
+@media (max-width: 32rem) {
+  footer .segmented { flex-basis: 100%; }
+  footer button { flex-grow: 1; }
 }
 
 @media (max-width: 22rem) {

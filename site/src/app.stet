@@ -53,7 +53,11 @@ task play {
 }
 
 fn press_key(event: KeyEvent) {
-  if event.key == "Escape" { hand.forget() }
+  if event.key == "Escape" {
+    hand.forget()
+    hand.set_filling(false)
+  }
+
   if @keys.press(event, panel.commands) is some(chosen) { panel.perform(chosen) }
   if gestures.key(event, world.viewport.width, world.viewport.height) is some(motion) {
     world.move_view(motion)

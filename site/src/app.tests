@@ -260,7 +260,7 @@ test "on a phone, a pinch carves nothing, a tap tells of its wheel, and the cont
   button = tab.bounding_box("Surprise order")
   expect button.x + button.width <= 390.0 and button.y + button.height <= 800.0
 
-  // The view starts with cells of about 18.6 pixels, so this is the wheel at (22, 8).
+  // The view starts with cells of about 17.6 pixels, so this is the wheel at (22, 8).
   middle = tab.bounding_box(canvas).height / 2.0
   tab.finger_down(canvas, 204.0, middle + 23.0)
   tab.finger_up()
@@ -676,4 +676,155 @@ test "a drag from one end into the corner only lengthens it" {
   wait(2s)
   expect places(tab) == "221"
   expect is_dead_end(tab, Cell(35, 14)) and is_dead_end(tab, Cell(35, 15))
+}
+
+// ## Filling in
+
+const fill_invitation = "Click a gallery to fill it in."
+const nine_offered = "Fill in this gallery of 9 places, and move its 9 wheels."
+
+fn waiting_for(wheels: Str) -> Text { "Waiting for room: {wheels} must be sold. Click to keep it." }
+
+fn paused_cave() -> BrowserTab {
+  tab = open_cave()
+  tab.click("Pause")
+  tab
+}
+
+// Runs the clock an hour or two at a time, and pauses it again.
+fn race_until(tab: BrowserTab, days: Int, is_done: fn() -> Bool) {
+  tab.press("8")
+  for _ in 0..days * 15 {
+    if is_done() { break }
+    wait(1s)
+  }
+
+  tab.press("p")
+  expect is_done()
+}
+
+test "a click marks a gallery or keeps it, and the caption says how many wheels it's waiting for" {
+  set_time_limit(8m)
+  tab = paused_cave()
+  tab.click("Fill in")
+  expect caption(tab) == fill_invitation and tab.attribute("Fill in", "aria-pressed") == "true"
+  point(tab, 22.0, 8.0)
+  expect caption(tab) == nine_offered
+  click_at(tab, 22.0, 8.0)
+  expect caption(tab) == waiting_for("5 more wheels")
+  expect places(tab) == "211" and buried(tab) == "0"
+  click_at(tab, 14.0, 12.0)
+  expect caption(tab) == waiting_for("10 more wheels")
+  click_at(tab, 22.0, 8.0)
+  expect caption(tab) == nine_offered
+  point(tab, 14.0, 12.0)
+  expect caption(tab) == waiting_for("1 more wheel")
+
+  // Nothing was ordered.
+  point(tab, 22.0, 8.0)
+  tab.press("f")
+  expect caption(tab) == "Raclette, ripe in 5 hours, due in 2 days, behind 8 wheels."
+
+  // The twelve galleries that leave 102 places.
+  tab.press("f")
+  for row in 0..7 { click_at(tab, 12.0, F64(4 + 2 * row)) }
+  for row in 0..4 { click_at(tab, 14.0, F64(4 + 2 * row)) }
+  point(tab, 14.0, 14.0)
+  expect caption(tab) == "At least 100 places must stay."
+  click_at(tab, 14.0, 14.0)
+  expect caption(tab) == "At least 100 places must stay."
+}
+
+test "Fill in rubs out a stroke, and the pointer and the keys carve nothing until it's off again" {
+  set_time_limit(8m)
+  tab = open_cave()
+  point(tab, 30.0, 15.0)
+  tab.pointer_down()
+  point(tab, 38.0, 15.0)
+  tab.press("f")
+  expect caption(tab) == fill_invitation
+  tab.pointer_up()
+  drag(tab, Cell(30, 15), Cell(38, 15))
+  click_at(tab, 38.0, 15.0)
+  press_keys(tab, "shift+a shift+a c")
+  wait(2s)
+  expect places(tab) == "211" and caption(tab) == fill_invitation
+
+  // The keys point at (36, 15), below a dead end.
+  tab.press("f")
+  expect caption(tab) == "Lengthen this gallery by 4 wheels."
+  tab.click("Fill in")
+  tab.press("escape")
+  expect caption(tab) == opening_caption and tab.attribute("Fill in", "aria-pressed") == "false"
+}
+
+test "a gallery that's being joined can't be marked until it's drilled, and then it goes as one" {
+  set_time_limit(8m)
+  tab = paused_cave()
+  click_at(tab, 23.0, 8.0)
+  tab.click("Fill in")
+  for x in [20.0, 26.0] {
+    click_at(tab, x, 8.0)
+    expect caption(tab) == "Wait for the drill to finish."
+  }
+
+  race_until(tab, 1, () => places(tab) == "212")
+  for x in [20.0, 26.0] {
+    point(tab, x, 8.0)
+    expect caption(tab).starts_with("Fill in this gallery of 16 places, and move its ")
+  }
+
+  click_at(tab, 26.0, 8.0)
+  race_until(tab, 3, () => places(tab) == "196")
+  expect caption(tab) == fill_invitation
+}
+
+test "a tap with Fill in on marks a gallery, reads nothing, and leaves all of its caption in sight" {
+  set_time_limit(8m)
+  tab = paused_phone(each(320, 390))
+  tap(tab, 22.0, 8.0)
+  tab.click("Fill in")
+  expect caption(tab) == fill_invitation
+  tap(tab, 22.0, 8.0)
+  expect caption(tab) == waiting_for("5 more wheels") and is_caption_whole(tab)
+  expect buried(tab) == "0"
+
+  tab.click("Fill in")
+  expect caption(tab) == opening_caption
+  tap(tab, 22.0, 8.0)
+  expect caption(tab) == raclette_read and buried(tab) == "0"
+
+  // A drag from the rock pans, marks nothing, and leaves everything two cells to the right.
+  tab.click("Fill in")
+  touch(tab, 20.0, 9.0)
+  slide(tab, 22.0, 9.0)
+  tab.finger_up()
+  expect caption(tab) == fill_invitation
+  tap(tab, 24.0, 8.0)
+  expect caption(tab) == nine_offered
+}
+
+test "the keys alone can mark a gallery" {
+  set_time_limit(8m)
+  tab = paused_cave()
+  press_keys(tab, "f s")
+  expect caption(tab) == nine_offered
+  press_keys(tab, "c")
+  expect caption(tab) == waiting_for("5 more wheels") and buried(tab) == "0"
+}
+
+test "all six buttons show whole, at any width" {
+  set_time_limit(8m)
+  tab = open_blank_tab()
+  if each(true, false) { tab.add_touch_screen() }
+  tab.visit("/")
+  for width in 320..=1300 by 14 {
+    tab.resize(width, 800)
+    buttons = tab.bounding_boxes(css("footer button"))
+    expect buttons.size == 6 and not tab.overflows_horizontally(css("footer"))
+    for index, one in buttons {
+      expect one.x >= 0.0 and one.x + one.width <= F64(width) and one.y + one.height <= 800.0
+      expect not buttons[..index].any(other => one.overlaps(other))
+    }
+  }
 }

@@ -1,5 +1,6 @@
 // What the pointer does. A click orders a wheel, and so does a second tap. One pointer on the rock
-// carves it, and anything else moves the view. The keys can stand in for it.
+// carves it, and anything else moves the view. While Fill in is on, it only marks galleries and
+// moves the view. The keys can stand in for it.
 import extra/gestures
 import ./rules/cell { Cell }
 import ./rules/layout
@@ -12,10 +13,25 @@ var pointers = gestures.Pointers.new()
 var drawing: Sketch? = none
 var tool = Tool.mouse
 var hovered: Cell? = none
+var tapped: Cell? = none
+
+pub var is_filling = false
+
+// The cell whose gallery is outlined and captioned while Fill in is on. A finger can't hover, so
+// that's where it last tapped.
+pub live aimed = if not @is_filling {
+  none
+} else if @tool == :finger {
+  @tapped else @hovered
+} else {
+  @hovered
+}
 
 // The cell whose wheel is ringed and captioned. A finger that's down may be about to pan, so it
 // doesn't take that from the wheel that's being read.
-pub live ringed = if @tool != :finger and @is_over_wheel {
+pub live ringed = if @is_filling {
+  none
+} else if @tool != :finger and @is_over_wheel {
   @hovered
 } else {
   world.being_read else @hovered
@@ -38,7 +54,7 @@ pub fn press(event: PointerEvent) {
   if @pointers.count() > 1 { return forget() }
 
   at = world.viewport.cell_at(event.x, event.y)
-  @drawing = Sketch.start(world.cave.planned(), at)
+  @drawing = sketch_at(at)
   point_at(at)
 }
 
@@ -57,9 +73,18 @@ pub fn lift(event: PointerEvent) {
   // A finger never orders at once, as a mouse does.
   claim if event.touch { world.order never called }
 
-  under = world.cave.wheel_seen_at(world.viewport.cell_at(event.x, event.y))
+  // Lifting the pointer marks nothing unless Fill in is on, and does nothing else while it is.
+  claim if old @is_filling {
+    world.order never called and world.tap never called and world.carve never called
+  } else {
+    world.mark_or_keep never called
+  }
+
+  seen = world.viewport.cell_at(event.x, event.y)
   is_tap = @pointers.lift(event)
-  if is_tap and under is some(at) {
+  if @is_filling {
+    if is_tap { mark_or_keep(seen) }
+  } else if is_tap and world.cave.wheel_seen_at(seen) is some(at) {
     if event.touch { world.tap(at) } else { order(at) }
   } else if @drawing is not none {
     carve()
@@ -84,6 +109,17 @@ pub fn scroll(event: PointerEvent) {
 
 pub fn forget() { (@drawing, @hovered, @route) = (none, none, []) }
 
+pub fn set_filling(is_on: Bool) {
+  (@is_filling, @drawing, @tapped) = (is_on, none, none)
+  if is_on { world.stop_reading() }
+  if @hovered is some(at) { point_at(at) }
+}
+
+fn mark_or_keep(at: Cell) {
+  @tapped = at
+  world.mark_or_keep(at)
+}
+
 fn order(at: Cell) {
   world.stop_reading()
   world.order(at)
@@ -94,13 +130,17 @@ fn carve() {
   world.carve(@route)
 }
 
+fn sketch_at(at: Cell) -> Sketch? {
+  if @is_filling { none } else { Sketch.start(world.cave.planned(), at) }
+}
+
 fn point_at(at: Cell) {
   @hovered = at
   if edit @drawing is some(begun) {
     begun.extend(at)
     @route = begun.route()
   } else {
-    @route = Sketch.start(world.cave.planned(), at)?.route() else []
+    @route = sketch_at(at)?.route() else []
   }
 }
 
@@ -118,7 +158,7 @@ pub table Direction | key: Str | across: Int | down: Int {
 pub fn step(way: Direction, is_drag: Bool = false) {
   if @pointers.count() > 0 { return }
   from = @hovered else world.viewport.middle()
-  if is_drag and @drawing is none { @drawing = Sketch.start(world.cave.planned(), from) }
+  if is_drag and @drawing is none { @drawing = sketch_at(from) }
 
   to = Cell(
     (from.x + way.across).clamp(0, layout.width - 1),
@@ -129,8 +169,9 @@ pub fn step(way: Direction, is_drag: Bool = false) {
   point_at(to)
 }
 
-// Orders the marked wheel, or carves what's chalked.
+// Marks the outlined gallery, orders the wheel that the keys point at, or carves what's chalked.
 pub fn click() {
+  if @aimed is some(at) { return mark_or_keep(at) }
   seen = @marked else return
   if @drawing is none and world.cave.wheel_seen_at(seen) is some(at) { order(at) } else { carve() }
 

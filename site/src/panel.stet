@@ -7,10 +7,17 @@ import ./rules/cheese { Kind }
 import ./words
 import ./world { Pace }
 
-pub type Action = surprise | set_pace(Pace) | point(hand.Direction) | drag(hand.Direction) | click
+pub type Action =
+  | surprise
+  | fill_in
+  | set_pace(Pace)
+  | point(hand.Direction)
+  | drag(hand.Direction)
+  | click
 
 pub const commands: List<Command<Action>> = [
   Command { id: Action.surprise, label: "Surprise order", keys: "o" },
+  Command { id: Action.fill_in, label: "Fill in", keys: "f" },
   Command { id: Action.click, label: "Click", keys: "c" },
 ]
   + Pace.all.map(pace => Command { id: Action.set_pace(pace), label: pace.label, keys: pace.key })
@@ -25,6 +32,7 @@ pub fn perform(chosen: Action) {
     :point(way) => hand.step(way)
     :drag(way) => hand.step(way, is_drag: true)
     :click => hand.click()
+    :fill_in => hand.set_filling(not hand.is_filling)
     :surprise => toasts.show(match world.call_surprise_order() {
       some(order) => "A buyer wants {order.places.size.with_noun("wheel", "wheels")} of {order.kind.label}, from the very back."
       none => "Every ripe wheel is spoken for. Try again later."
@@ -52,13 +60,19 @@ pub view Controls() {
     <div class="notes">
       <p class="caption">
         <span>
-          {words.caption(
-            world.cave,
-            hand.ringed,
-            hand.route,
-            is_too_long: hand.is_too_long,
-            being_read: world.being_read,
-          )}
+          if hand.is_filling {
+            {words.about_filling(world.cave, hand.aimed)}
+          } else {
+            {
+              words.caption(
+                world.cave,
+                hand.ringed,
+                hand.route,
+                is_too_long: hand.is_too_long,
+                being_read: world.being_read,
+              )
+            }
+          }
         </span>
       </p>
       <Legend/>
@@ -76,6 +90,16 @@ pub view Controls() {
         </button>
       }
     </div>
+    <button
+      class="fill-in"
+      aria-pressed={hand.is_filling}
+      data-tip="Give a gallery back to the rock"
+      data-tip-keys="f"
+      data-tip-side="top"
+      on.click={perform(:fill_in)}
+    >
+      <Icon name={icons.shovel}/>"Fill in"
+    </button>
     <button
       class="primary"
       data-tip="Ask for the ripe cheese that's hardest to reach"

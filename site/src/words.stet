@@ -3,7 +3,7 @@ import ./rules/calendar { day, hour }
 import ./rules/cell { Cell }
 import ./rules/layout
 import ./rules/tunnels { longest_dead_end }
-import ./work/cave { Cave }
+import ./work/cave { Cave, fewest_places }
 import ./work/orders
 
 const invitation =
@@ -77,6 +77,34 @@ fn about_wheel(world: Cave, seen: Cell, is_being_read: Bool) -> Text? {
   text + (if is_being_read and not one.is_ordered { ". Tap again to order." } else { "." })
 }
 
+// What a click would do to the gallery that's pointed at, while Fill in is on.
+pub fn about_filling(world: Cave, aimed: Cell?) -> Text {
+  about_gallery(world, aimed) else "Click a gallery to fill it in."
+}
+
+fn about_gallery(world: Cave, aimed: Cell?) -> Text? {
+  number = try world.tunnels().lane_at(try aimed)
+  lane = world.tunnels().lanes[number]
+  held = lane.cells.count(at => world.stock.shelved_at(at) is not none)
+  (places, wheels) =
+    (lane.cells.size.with_noun("place", "places"), held.with_noun("wheel", "wheels"))
+  if world.tunnels().is_closed(lane) {
+    return "Closed{if held > 0 { ", with {wheels} to move" } else { "" }}. Click to keep it."
+  }
+
+  if lane.turn is some(turn) {
+    extra = world.stock.wheels.size - world.tunnels().room_after(turn)
+    return "Waiting for room: {extra.with_noun("more wheel", "more wheels")} must be sold. Click to keep it."
+  }
+
+  match world.refusal(number) {
+    some(:too_few_places) => "At least {fewest_places} places must stay."
+    some(:drilling) => "Wait for the drill to finish."
+    none if held == 0 => "Fill in this gallery of {places}."
+    none => "Fill in this gallery of {places}, and move its {wheels}."
+  }
+}
+
 fn span(ticks: Int) -> Text {
   if ticks >= 2 * day {
     "{(ticks + day / 2) / day} days"
@@ -101,4 +129,22 @@ test "the caption says why a gallery can be lengthened no farther" {
   route = List.filled_by(5, step => Cell(2, 7 + step))
   expect caption(Cave(), none, route, is_too_long: true)
     == "Lengthen this gallery by 4 wheels, to 16. That's the longest that a dead end can be."
+}
+
+test "the offer to fill in counts the places and the wheels, and so does a closed gallery" {
+  var world = Cave()
+  at = Cell(31, 14)
+  world.carve([Cell(30, 14), at])
+  for _ in 0..2 { world.tick() }
+  expect about_filling(world, at) == "Fill in this gallery of 1 place."
+  expect about_filling(world, Cell(30, 14)) == "Click a gallery to fill it in."
+
+  var emptied = copy world
+  emptied.mark_or_keep(at)
+  expect about_filling(emptied, at) == "Closed. Click to keep it."
+
+  while world.stock.shelved_at(at) is none { world.tick() }
+  expect about_filling(world, at) == "Fill in this gallery of 1 place, and move its 1 wheel."
+  world.mark_or_keep(at)
+  expect about_filling(world, at) == "Closed, with 1 wheel to move. Click to keep it."
 }

@@ -49,6 +49,8 @@ pub fn carve(route: [Cell]) { @cave.carve(route) }
 
 pub fn order(at: Cell) { @cave.order(at) }
 
+pub fn mark_or_keep(at: Cell) { @cave.mark_or_keep(at) }
+
 pub fn tap(at: Cell) { @reading.tap(edit @cave, at) }
 
 pub fn stop_reading() { @reading = Reading() }

@@ -132,7 +132,7 @@ fn Tunnels.is_doorway(self, door: Cell, mouth: Cell) -> Bool {
 // A lane of the gallery that has this cell.
 pub fn Tunnels.lane_at(self, cell: Cell) -> Int? { @lanes.find_where(lane => lane.cells.has(cell)) }
 
-// The lane that comes to a dead end in this cell, unless it's marked. Only those can be carved on.
+// The lane that comes to a dead end in this cell, unless it's marked and so can't be carved on.
 pub fn Tunnels.dead_end_at(self, cell: Cell) -> Int? {
   @lanes.find_where(
     lane => not lane.is_through() and not lane.is_marked() and lane.cells.last() == cell
