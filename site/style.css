@@ -57,6 +57,8 @@ footer {
 .legend [class^="kind-"]::before { width: 1.6rem; background: linear-gradient(90deg, #fff6dc, #ffd95e 30%, var(--rind) 75%); }
 .legend .mark-ripe::before { height: 0.55rem; border: 1px solid #f9f0ce; border-radius: 2px; background: #4b8650; }
 .legend .mark-buried::before { border: 2px solid #7cb3ff; }
+.legend .mark-waiting::before { width: 1.6rem; border: 2px dashed #c9a0ff; }
+.legend .mark-closed::before { width: 1.6rem; border: 2px solid #ff3d6e; background: repeating-linear-gradient(135deg, #ff3d6e88 0 2px, #0000 2px 5px); }
 .legend .keys::before { content: none; }
 .kind-reblochon { --rind: #faa05c; }
 .kind-gouda { --rind: #fabc12; }

@@ -48,6 +48,7 @@ task play {
       hand.route,
       hand.ringed,
       hand.marked,
+      hand.aimed,
     )
   }
 }

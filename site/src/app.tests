@@ -222,6 +222,8 @@ test "the panel gives the time, the counts and the kinds of cheese" {
     "Comté 8 days",
     "ripe",
     "buried",
+    "waiting",
+    "closed",
     "Keys: W A S D point, Shift drags, C clicks",
   ]
   expect caption(tab).starts_with("Drag in the rock to carve.")
@@ -827,4 +829,56 @@ test "all six buttons show whole, at any width" {
       expect not buttons[..index].any(other => one.overlaps(other))
     }
   }
+}
+
+// The colors along the top edge of a gallery, over one cell. `out` is how far from its middle.
+fn edge_of(tab: BrowserTab, x: F64, y: F64, out: F64) -> List<TestColor> {
+  List.filled_by(10, step => color(tab, x - 0.5 + F64(step) / 10.0, y - out))
+}
+
+fn is_outlined(tab: BrowserTab, x: F64, y: F64) -> Bool {
+  [0.54, 0.6].any(out => edge_of(tab, x, y, out).all(seen => seen.g > 180 and seen.b > 180))
+}
+
+// A waiting gallery has a broken violet edge, and a closed one a whole crimson one.
+fn stage_shown(tab: BrowserTab, x: F64, y: F64) -> Str {
+  edge = edge_of(tab, x, y, 0.45)
+  if edge.all(seen => seen.r > 170 and seen.b > seen.g + 15) { return "closed" }
+  if edge.any(seen => seen.b > 170 and seen.b > seen.r) { "waiting" } else { "plain" }
+}
+
+test "the picture outlines a whole gallery, and tells a waiting one from a closed or a kept one" {
+  set_time_limit(8m)
+  tab = paused_cave()
+  tab.click("Fill in")
+  point(tab, 9.0, 12.0)
+  look(tab)
+
+  // Round the bend, it's the lower edge that's looked at.
+  expect is_outlined(tab, 11.0, 12.0) and is_outlined(tab, 4.0, 14.14)
+  expect is_outlined(tab, 6.0, 12.0) and not is_outlined(tab, 11.0, 10.0)
+  expect not is_ringed(tab, 9.0, 12.0) and stage_shown(tab, 11.0, 12.0) == "plain"
+
+  click_at(tab, 9.0, 12.0)
+  tab.press("f")
+  look(tab)
+  expect stage_shown(tab, 11.0, 12.0) == "waiting" and not is_outlined(tab, 11.0, 12.0)
+
+  tab.press("f")
+  race_until(tab, 2, () => caption(tab).starts_with("Closed, with "))
+  expect caption(tab).ends_with(" wheels to move. Click to keep it.")
+  tab.press("f")
+  drag(tab, Cell(3, 13), Cell(2, 13))
+  look(tab)
+  expect stage_shown(tab, 11.0, 12.0) == "closed" and stage_shown(tab, 11.0, 10.0) == "plain"
+
+  tab.press("f")
+  click_at(tab, 9.0, 12.0)
+  tab.press("f")
+  tab.press("1")
+  look(tab)
+  expect stage_shown(tab, 11.0, 12.0) == "plain" and places(tab) == "211"
+  drag(tab, Cell(3, 13), Cell(2, 13))
+  wait(1s)
+  expect places(tab) == "212"
 }

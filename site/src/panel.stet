@@ -119,6 +119,8 @@ view Legend() {
     }
     <li class="mark-ripe">"ripe"</li>
     <li class="mark-buried">"buried"</li>
+    <li class="mark-waiting">"waiting"</li>
+    <li class="mark-closed">"closed"</li>
     <li class="keys">"Keys: W A S D point, Shift drags, C clicks"</li>
   </ul>
 }

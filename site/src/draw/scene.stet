@@ -8,6 +8,7 @@ import ../work/cave { Cave }
 import ./carving
 import ./figure
 import ./glow { Glow }
+import ./markings
 import ./passages { Distances, Passage }
 import ./rock
 import ./shapes { ground }
@@ -18,7 +19,7 @@ import ./village
 import ./wheels
 
 // `phase` is how much of the present tick has passed, and `route` is what the pointer would carve.
-// `marked` is where the keys point.
+// `marked` is where the keys point, and the gallery at `aimed` is outlined.
 pub fn draw(
   canvas: HTMLCanvasElement,
   world: Cave,
@@ -27,6 +28,7 @@ pub fn draw(
   route: [Cell],
   ringed: Cell?,
   marked: Cell?,
+  aimed: Cell?,
 ) {
   var frame = Frame.new(canvas)
   now = Conditions(F64(world.stock.now) + phase, camera.size.y / F32(frame.height))
@@ -44,6 +46,7 @@ pub fn draw(
   frame.render_to_screen(black, (edit pass) => {
     pass.camera = camera
     draw_land(edit pass, hollows, light, now)
+    figure.draw(edit pass, markings.pieces(world.tunnels(), aimed), now)
     figure.draw(edit pass, routes.flat_map(one => carving.chalk(one, world.tunnels())), now)
     figure.draw(edit pass, bits, now)
     figure.draw(edit pass, carriers, now)
