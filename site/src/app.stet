@@ -44,6 +44,7 @@ task play {
       canvas,
       world.cave,
       F32(world.phase),
+      world.falls,
       world.viewport.camera(),
       hand.route,
       hand.ringed,

@@ -693,12 +693,12 @@ fn paused_cave() -> BrowserTab {
   tab
 }
 
-// Runs the clock an hour or two at a time, and pauses it again.
+// Runs the clock a frame at a time, and pauses it again. A day is 75 frames.
 fn race_until(tab: BrowserTab, days: Int, is_done: fn() -> Bool) {
   tab.press("8")
-  for _ in 0..days * 15 {
+  for _ in 0..days * 75 {
     if is_done() { break }
-    wait(1s)
+    wait(200ms)
   }
 
   tab.press("p")
@@ -881,4 +881,38 @@ test "the picture outlines a whole gallery, and tells a waiting one from a close
   drag(tab, Cell(3, 13), Cell(2, 13))
   wait(1s)
   expect places(tab) == "212"
+}
+
+// Whether a place is about as light as the rock just above it. A hollow is far darker.
+fn is_plain_rock(tab: BrowserTab, x: F64, y: F64) -> Bool {
+  (here, above) = (brightness(color(tab, x, y)), brightness(color(tab, x, y - 0.6)))
+  here * 4 > above * 3 and here * 3 < above * 4
+}
+
+fn brightness_along(tab: BrowserTab, y: F64) -> Int {
+  List.filled_by(9, step => color(tab, F64(14 + step), y)).sum(brightness)
+}
+
+test "a marked gallery fills with rubble, is then plain rock with no doorway, and can be carved" {
+  set_time_limit(8m)
+  tab = paused_cave()
+  press_keys(tab, "f s c escape")
+  race_until(tab, 2, () => places(tab) == "202")
+
+  // The rubble heaps up and settles though the clock is stopped. It's paler than the rock.
+  wait(1s)
+  look(tab)
+  heaped = brightness_along(tab, 8.25)
+  wait(3s)
+  look(tab)
+  expect heaped > brightness_along(tab, 8.25) + 300
+  for x in [13.58, 14.0, 16.0, 18.0, 20.0, 22.0] { expect is_plain_rock(tab, x, 8.0) }
+  expect not is_plain_rock(tab, 13.58, 10.0)  // The next doorway down.
+
+  point(tab, 13.0, 8.0)
+  tab.pointer_down()
+  point(tab, 17.0, 8.0)
+  expect caption(tab) == "Carve a gallery for 4 wheels."
+  tab.pointer_up()
+  race_until(tab, 1, () => places(tab) == "206")
 }

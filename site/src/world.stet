@@ -1,6 +1,7 @@
 // The page's state: the cave, its clock and the view of it. None of it is on the GPU, so it
 // outlasts the loss of one.
 import extra/gestures { Motion }
+import ./draw/rubble { Fall }
 import ./rules/calendar
 import ./rules/cell { Cell }
 import ./viewport { Viewport }
@@ -27,10 +28,19 @@ pub live being_read = @reading.seen_at(@cave)
 // How much of the present tick has passed.
 pub var phase = 0.0
 
+// Rubble falls in real time, so that it can be watched at any pace, and settles in a pause.
+pub var falls: List<Fall> = []
+
 pub fn pass_time(seconds: F64) {
+  if not @falls.is_empty() {
+    for edit one in @falls { one.seconds += seconds }
+    @falls.retain(one => not one.is_over())
+  }
+
   @phase += seconds * @pace.rate * F64(calendar.ticks_per_second)
   while @phase >= 1.0 {
     @cave.tick()
+    for way in @cave.fallen { @falls.push(Fall { way }) }
     @phase -= 1.0
   }
 }

@@ -5,6 +5,7 @@ import ../rules/cell { Cell }
 import ../rules/layout
 import ../work/cave { Cave }
 import ./carving
+import ./rubble { Fall }
 import ./shapes { center_of, stroke }
 
 const gallery = rgb(1, 0, 0)
@@ -23,7 +24,7 @@ pub fn Distances.new(texel: Rgba) -> Distances {
 // It's negative in the open.
 pub fn Distances.to_wall(self) -> F32 { min(min(@gallery - 0.43, @ramp - 0.42), @track - 0.52) }
 
-pub fn all(world: Cave, phase: F32) -> List<Passage> {
+pub fn all(world: Cave, phase: F32, falls: [Fall]) -> List<Passage> {
   (south_west, south_east) = (Cell(layout.west, layout.bottom), Cell(layout.east, layout.bottom))
   along([layout.intake, south_west, south_east, layout.outlet, layout.intake], track)
     + along([layout.intake, layout.intake.shifted(0, -3)], ramp)
@@ -32,6 +33,15 @@ pub fn all(world: Cave, phase: F32) -> List<Passage> {
     + world.tunnels().lanes.flat_map(lane => along([lane.door] + lane.cells, gallery))
     + carving.bits(world.drills, phase)
       .map(bit => Passage { from: bit.from, to: bit.at, channel: gallery })
+    + falls.flat_map(one => closing(one))
+}
+
+// A fainter passage is drawn narrower.
+fn closing(fall: Fall) -> List<Passage> {
+  var steps = along(fall.way, gallery)
+  for step, edit one in steps { one.channel = gallery * fall.openness(step) }
+
+  steps
 }
 
 fn along(cells: [Cell], channel: Rgb) -> List<Passage> {

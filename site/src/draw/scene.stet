@@ -11,6 +11,7 @@ import ./glow { Glow }
 import ./markings
 import ./passages { Distances, Passage }
 import ./rock
+import ./rubble { Fall }
 import ./shapes { ground }
 import ./shuttles
 import ./sky { Conditions }
@@ -24,6 +25,7 @@ pub fn draw(
   canvas: HTMLCanvasElement,
   world: Cave,
   phase: F32,
+  falls: [Fall],
   camera: Camera2d,
   route: [Cell],
   ringed: Cell?,
@@ -38,19 +40,23 @@ pub fn draw(
   carriers = shuttles.figures(world.crew, phase, now)
   bits = carving.bits(world.drills, phase)
   routes = world.drills.map(one => one.route) + [route]
-  glows =
-    cheeses.map(one => one.glow()) + carriers.map(one => one.glow()) + bits.map(one => one.glow())
+  glows = cheeses.map(one => one.glow())
+    + carriers.map(one => one.glow())
+    + bits.map(one => one.glow())
+    + falls.flat_map(one => one.glows())
 
-  hollows = draw_hollows(edit frame, passages.all(world, phase), camera)
+  hollows = draw_hollows(edit frame, passages.all(world, phase, falls), camera)
   light = draw_light(edit frame, glows, camera)
   frame.render_to_screen(black, (edit pass) => {
     pass.camera = camera
     draw_land(edit pass, hollows, light, now)
+    figure.draw(edit pass, falls.flat_map(one => one.stones()), now)
     figure.draw(edit pass, markings.pieces(world.tunnels(), aimed), now)
     figure.draw(edit pass, routes.flat_map(one => carving.chalk(one, world.tunnels())), now)
     figure.draw(edit pass, bits, now)
     figure.draw(edit pass, carriers, now)
     figure.draw(edit pass, cheeses, now)
+    figure.draw(edit pass, falls.flat_map(one => one.dust()), now)
     figure.draw(edit pass, village.props, now)
     figure.draw(edit pass, vans, now)
     figure.draw(edit pass, carving.mark(marked), now)
