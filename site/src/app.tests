@@ -916,3 +916,15 @@ test "a marked gallery fills with rubble, is then plain rock with no doorway, an
   tab.pointer_up()
   race_until(tab, 1, () => places(tab) == "206")
 }
+
+test "the keys can carve rock that was a gallery when they came to it, or began their stroke" {
+  set_time_limit(8m)
+  tab = paused_cave()
+  press_keys(tab, "f s c f a a a a a")
+  if each(false, true) { press_keys(tab, "a a a a shift+d shift+d shift+d shift+d") }
+  race_until(tab, 2, () => places(tab) == "202")
+  wait(200ms)
+  expect caption(tab) == "Carve a gallery for 4 wheels."
+  press_keys(tab, "c")
+  race_until(tab, 1, () => places(tab) == "206")
+}

@@ -30,6 +30,7 @@ pub var phase = 0.0
 
 // Rubble falls in real time, so that it can be watched at any pace, and settles in a pause.
 pub var falls: List<Fall> = []
+pub var galleries_filled = 0
 
 pub fn pass_time(seconds: F64) {
   if not @falls.is_empty() {
@@ -40,7 +41,11 @@ pub fn pass_time(seconds: F64) {
   @phase += seconds * @pace.rate * F64(calendar.ticks_per_second)
   while @phase >= 1.0 {
     @cave.tick()
-    for way in @cave.fallen { @falls.push(Fall { way }) }
+    for way in @cave.fallen {
+      @falls.push(Fall { way })
+      @galleries_filled += 1
+    }
+
     @phase -= 1.0
   }
 }

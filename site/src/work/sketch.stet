@@ -17,6 +17,9 @@ fn Sketch.is_opening(self, at: Cell) -> Bool {
   layout.is_on_track(at) or @galleries.dead_end_at(at) is not none
 }
 
+// Takes in galleries that have turned to rock since the stroke began.
+pub fn Sketch.resurvey(edit self, take galleries: Tunnels) { @galleries = galleries }
+
 // Follows the pointer as far as it can. Going back over the stroke rubs it out.
 pub fn Sketch.extend(edit self, to: Cell) {
   if to != @stroke[0] { @is_drag = true }
