@@ -60,6 +60,10 @@ pub fn Stock.cut(edit self, from: Cell, to: Cell) -> Bool {
 pub fn Stock.mark_or_keep(edit self, lane: Int) {
   require 0 <= lane < @tunnels.lanes.size
   claim identical(self, Stock { ..old self, tunnels: @tunnels })
+  claim @tunnels.has_switched(old @tunnels, lane)
+  claim @tunnels.unmarked_capacity()
+    >= old @tunnels.unmarked_capacity()
+      - (if old @tunnels.lanes[lane].turn is none { @tunnels.lanes[lane].cells.size } else { 0 })
   claim if old @has_room_to_dig() { @has_room_to_dig() }
 
   var galleries = @tunnels.value
@@ -70,6 +74,7 @@ pub fn Stock.mark_or_keep(edit self, lane: Int) {
 // Closes each waiting gallery that there's room to do without.
 pub fn Stock.close_galleries(edit self) {
   claim identical(self, Stock { ..old self, tunnels: @tunnels })
+  claim @tunnels.has_closed(old @tunnels, @wheels.size)
   claim if old @has_room_to_dig() { @has_room_to_dig() }
 
   if not @tunnels.can_close(@wheels.size) { return }
@@ -87,7 +92,7 @@ pub fn Stock.fill(edit self, lane: Int) -> Bool {
   }
 
   claim result == (is_empty and old @tunnels.is_closed(@tunnels.lanes[lane]))
-  claim if not result { identical(self, old self) }
+  claim if result { @tunnels.is_without(old @tunnels, lane) } else { identical(self, old self) }
   claim if old @has_room_to_dig() { @has_room_to_dig() }
 
   if not @tunnels.is_closed(@tunnels.lanes[lane]) { return false }

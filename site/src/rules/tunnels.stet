@@ -184,6 +184,14 @@ pub fn Tunnels.room_after(self, turn: Int) -> Int {
   var longest = 0, deepest = 0
   for done, lane in @lanes {
     invariant 0 <= deepest <= longest
+    invariant deepest == 0 or any a in 0..done {
+      @lanes[a].twin is none and cells_left(@lanes[a], turn) == deepest
+    }
+
+    invariant every wheels: Int {
+      if @has_room_to_dig(wheels, turn) { longest <= @places(turn) - wheels }
+    }
+
     invariant every a in 0..done {
       cells_left(@lanes[a], turn) <= (if @lanes[a].twin is none { deepest } else { longest })
     }
@@ -206,6 +214,14 @@ pub fn Tunnels.room_after(self, turn: Int) -> Int {
   }
 
   @capacity_after(turn) - longest
+}
+
+// If there's room without some galleries, there's room with them.
+pub proof fn room_lasts(galleries: Tunnels, wheels: Int, earlier: Int, later: Int) {
+  require earlier <= later and galleries.has_room_to_dig(wheels, later)
+  claim galleries.has_room_to_dig(wheels, earlier)
+
+  only_gains(galleries, galleries, wheels, later, earlier)
 }
 
 // Cuts the wall between two cells, starting from the track or a dead end. That opens a new gallery,
@@ -301,12 +317,32 @@ fn Tunnels.join(edit self, one: Int, other: Int) -> Bool {
 // it's kept after all.
 pub fn Tunnels.mark_or_keep(edit self, lane: Int) {
   require 0 <= lane < @lanes.size
+  claim @has_switched(old self, lane)
+  claim @unmarked_capacity()
+    >= old @unmarked_capacity()
+      - (if old @lanes[lane].turn is none { @lanes[lane].cells.size } else { 0 })
+  claim every wheels: Int {
+    if (old self).has_room_to_dig(wheels, @closed_turn) { @has_room_to_dig(wheels, @closed_turn) }
+  }
 
   is_kept = @lanes[lane].is_marked()
   if not is_kept { @last_turn += 1 }
   turn = if is_kept { none } else { some(@last_turn) }
   @lanes[lane].turn = turn
   if @lanes[lane].twin is some(twin) { @lanes[twin].turn = turn }
+}
+
+// Whether this lane's gallery has been given the last turn, or has lost the one it had, and all
+// else is as it was.
+pub spec fn Tunnels.has_switched(self, earlier: Tunnels, lane: Int) -> Bool {
+  turn = if earlier.lanes[lane].turn is none { some(@last_turn) } else { none }
+  @last_turn == earlier.last_turn + (if turn is none { 0 } else { 1 })
+    and @closed_turn == earlier.closed_turn
+    and @lanes.size == earlier.lanes.size
+    and every number, was in earlier.lanes {
+      @lanes[number]
+        == (if earlier.is_same_gallery(lane, number) { Lane { ..was, turn } } else { was })
+    }
 }
 
 pub fn Tunnels.is_closed(self, lane: Lane) -> Bool {
@@ -320,7 +356,32 @@ pub fn Tunnels.can_close(self, wheels: Int) -> Bool {
 
 // Closes each waiting gallery that these wheels can do without.
 pub fn Tunnels.close(edit self, wheels: Int) {
-  while @can_close(wheels) { @closed_turn += 1 }
+  claim @has_closed(old self, wheels)
+
+  while @can_close(wheels) {
+    invariant identical(self, Tunnels { ..old self, closed_turn: @closed_turn })
+    invariant old @closed_turn <= @closed_turn <= @last_turn
+    invariant every turn in old @closed_turn + 1..=@closed_turn {
+      (old self).has_room_to_dig(wheels, turn)
+    }
+
+    @closed_turn += 1
+  }
+
+  // If the next turn has to wait, so have all that come after it.
+  prove every turn in @closed_turn + 1..=@last_turn { not @has_room_to_dig(wheels, turn) } by {
+    if @has_room_to_dig(wheels, turn) { room_lasts(self, wheels, @closed_turn + 1, turn) }
+  }
+}
+
+// Whether just those galleries are closed that were before, or that these wheels could do without
+// along with all that were marked earlier.
+pub spec fn Tunnels.has_closed(self, earlier: Tunnels, wheels: Int) -> Bool {
+  identical(@lanes, earlier.lanes)
+    and @last_turn == earlier.last_turn
+    and every turn in 1..=@last_turn {
+      (turn <= @closed_turn) == (turn <= earlier.closed_turn or @has_room_to_dig(wheels, turn))
+    }
 }
 
 // The numbers of a gallery's lanes. For a dead end, they're the same.
@@ -347,10 +408,41 @@ pub fn Tunnels.with_doors(self, lane: Int) -> List<Cell> {
 
 // Turns a closed gallery to rock. The other lanes keep their order, and are renumbered.
 pub fn Tunnels.fill(edit self, lane: Int) {
-  require 0 <= lane < @lanes.size and @is_closed(@lanes[lane])
+  proved require 0 <= lane < @lanes.size and @is_closed(@lanes[lane])
+  claim @is_without(old self, lane)
+  spec cells = old @lanes[lane].cells
+  claim every from: Cell {
+    every to: Cell {
+      if (old self).is_open(from, to) and not cells.has(from) and not cells.has(to) {
+        @is_open(from, to)
+      }
+    }
+  }
+
+  claim every wheels: Int {
+    if (old self).has_room_to_dig(wheels, @closed_turn) { @has_room_to_dig(wheels, @closed_turn) }
+  }
 
   gone = @gallery(lane)
   for edit other in @lanes { other.twin = other.twin.map(twin => gone.renumber(twin)) }
   _ = @lanes.remove(gone.last)
   if gone.first != gone.last { _ = @lanes.remove(gone.first) }
+  prove every was in old @lanes {
+    was.cells.all(cell => cells.has(cell))
+      or any now in @lanes { now.door == was.door and identical(now.cells, was.cells) }
+  }
+}
+
+// Whether all of this lane's gallery has gone, and each other lane has kept its door, its cells and
+// its turn.
+pub spec fn Tunnels.is_without(self, earlier: Tunnels, lane: Int) -> Bool {
+  gone = earlier.gallery(lane)
+  @lanes.size == earlier.lanes.size - (if earlier.lanes[lane].twin is none { 1 } else { 2 })
+    and @closed_turn == earlier.closed_turn
+    and @last_turn == earlier.last_turn
+    and every number, was in earlier.lanes {
+      earlier.is_same_gallery(lane, number)
+        or @lanes.get(gone.renumber(number))
+          == Lane { ..was, twin: was.twin.map(twin => gone.renumber(twin)) }
+    }
 }

@@ -80,10 +80,29 @@ pub fn Cave.refusal(self, lane: Int) -> Refusal? {
 
 // Marks the gallery that has this cell, unless that's refused, or keeps it if it's marked.
 pub fn Cave.mark_or_keep(edit self, at: Cell) {
+  claim if old @stock.tunnels.lane_at(at) is some(lane) {
+    @stock.tunnels.lanes[lane].is_marked() == (old self).may_be_marked(lane)
+  } else {
+    identical(self, old self)
+  }
+
+  // No click takes the cave below 100 places, or further below, and none touches a wheel.
+  claim @stock.tunnels.unmarked_capacity() >= min(100, old @stock.tunnels.unmarked_capacity())
+  claim identical(@stock.wheels, old @stock.wheels)
+
   lane = @tunnels().lane_at(at) else return
   if not @tunnels().lanes[lane].is_marked() and @refusal(lane) is not none { return }
   @stock.mark_or_keep(lane)
   @stock.close_galleries()
+}
+
+spec fn Cave.may_be_marked(self, lane: Int) -> Bool {
+  cells = @stock.tunnels.lanes[lane].cells
+  @stock.tunnels.lanes[lane].turn is none
+    and @stock.tunnels.unmarked_capacity() >= 100 + cells.size
+    and every one in @drills {
+      every at in one.route { not cells.has(at) }
+    }
 }
 
 pub fn Cave.tick(edit self) {
@@ -131,6 +150,21 @@ fn Cave.fill_galleries(edit self) {
 
 // Turns a lane's gallery to rock, if it's closed and holds no wheel or shuttle.
 fn Cave.fill(edit self, lane: Int) {
+  require 0 <= lane < @tunnels().lanes.size
+  spec doomed = old @stock.tunnels.lanes[lane]
+  spec is_ready = old @stock.tunnels.is_closed(doomed) and every cell in doomed.cells {
+    (every one in old @crew.shuttles { one.at != cell and one.from != cell })
+      and every at, wheel in old @stock.wheels { at != cell and wheel.from != cell }
+  }
+
+  claim if is_ready {
+    @stock.tunnels.is_without(old @stock.tunnels, lane)
+  } else {
+    identical(self, old self)
+  }
+
+  claim identical(@stock.wheels, old @stock.wheels)
+
   if not @tunnels().is_closed(@tunnels().lanes[lane]) { return }
   if @tunnels().lanes[lane].cells.any(at => @crew.is_in(at)) { return }
   (gone, way) = (@tunnels().gallery(lane), @tunnels().with_doors(lane))

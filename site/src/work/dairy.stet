@@ -2,7 +2,7 @@
 import random
 import ../rules/calendar { day, hour }
 import ../rules/cheese { Cheese, Kind }
-import ../rules/tunnels { Tunnels }
+import ../rules/tunnels { Tunnels, room_lasts }
 
 const seed = 3
 const ticks_per_batch = 2 * hour
@@ -35,9 +35,14 @@ pub fn finished_at(now: Int, capacity: Int) -> Cheese? {
 // that's joined later, and more for each buried wheel, since a full cave that's out of order has no
 // room to put itself right. It goes by the galleries that aren't marked.
 pub fn most_wheels(tunnels: Tunnels, buried: Int = 0) -> Int {
+  claim if buried >= 0 { tunnels.has_room_to_dig(result, tunnels.closed_turn) }
+
+  // So the dairy never keeps a marked gallery waiting.
   claim if buried >= 0 { tunnels.has_room_to_dig(result, tunnels.last_turn) }
 
-  min(tunnels.unmarked_capacity() * 7 / 8, tunnels.room_after(tunnels.last_turn)) - 2 * buried
+  room = tunnels.room_after(tunnels.last_turn)
+  proof room_lasts(tunnels, room, tunnels.closed_turn, tunnels.last_turn)
+  min(tunnels.unmarked_capacity() * 7 / 8, room) - 2 * buried
 }
 
 test "even for a huge cave, a day's cheese is no more than the shuttles can move" {
