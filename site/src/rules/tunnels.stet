@@ -358,15 +358,7 @@ pub fn Tunnels.can_close(self, wheels: Int) -> Bool {
 pub fn Tunnels.close(edit self, wheels: Int) {
   claim @has_closed(old self, wheels)
 
-  while @can_close(wheels) {
-    invariant identical(self, Tunnels { ..old self, closed_turn: @closed_turn })
-    invariant old @closed_turn <= @closed_turn <= @last_turn
-    invariant every turn in old @closed_turn + 1..=@closed_turn {
-      (old self).has_room_to_dig(wheels, turn)
-    }
-
-    @closed_turn += 1
-  }
+  while @can_close(wheels) { @closed_turn += 1 }
 
   // If the next turn has to wait, so have all that come after it.
   prove every turn in @closed_turn + 1..=@last_turn { not @has_room_to_dig(wheels, turn) } by {

@@ -52,7 +52,6 @@ proof fn only_gains(less: Tunnels, more: Tunnels, wheels: Int, less_turn: Int, m
   claim more.has_room_to_dig(wheels, more_turn)
 
   free = more.places(more_turn) - wheels
-  gains_add_up(less.lanes, more.lanes, less_turn, more_turn, -1, -2)
   prove every a, one in more.lanes { cells_left(one, more_turn) <= free } by {
     gains_add_up(less.lanes, more.lanes, less_turn, more_turn, a, one.twin else -1)
   }
@@ -63,7 +62,5 @@ proof fn only_gains(less: Tunnels, more: Tunnels, wheels: Int, less_turn: Int, m
         cells_left(one, more_turn) + cells_left(other, more_turn) <= free
       }
     }
-  } by {
-    gains_add_up(less.lanes, more.lanes, less_turn, more_turn, a, b)
   }
 }
