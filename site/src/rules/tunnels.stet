@@ -140,9 +140,17 @@ pub fn Tunnels.dead_end_at(self, cell: Cell) -> Int? {
 }
 
 // How many wheels the galleries can hold.
-pub fn Tunnels.capacity(self) -> Int { @capacity_after(0) }
+pub fn Tunnels.capacity(self) -> Int {
+  claim result == @places(0)
 
-pub fn Tunnels.unmarked_capacity(self) -> Int { @capacity_after(@last_turn) }
+  @capacity_after(0)
+}
+
+pub fn Tunnels.unmarked_capacity(self) -> Int {
+  claim result == @places(@last_turn)
+
+  @capacity_after(@last_turn)
+}
 
 // How many they can hold without those that go by this turn. A through gallery's cells are in two
 // lanes.
