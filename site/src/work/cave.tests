@@ -671,6 +671,26 @@ test "a wheel that's carried in as a gallery closes comes out again, and buries 
   expect due_days(cave).has(List.filled(7, 5) + [9]) and cave.fallen.is_empty()
 }
 
+test "a closed gallery takes no wheel, and isn't rock, while a shuttle is on its way out of it" {
+  var cave = cave_with_spare(7)
+  ripe = cheese.Cheese { kind: :gouda, made: -9 * calendar.day, due: 9 * calendar.day }
+  expect cave.stock.receive(layout.chute[0], ripe)
+  run(edit cave, 2)
+  expect cave.stock.receive(layout.chute[0], ripe)
+  back = Cell(11, 3)
+  run_until(edit cave, 1, now => now.stock.wheels.has(back))
+  inside = cave.crew.shuttles.find_where(one => one.at == spare) else panic("it has just let go")
+  crew.hold_up(edit cave.crew, inside, 4 * hour)
+
+  // The first wheel is taken away, so that the gallery is empty while the second is on its way.
+  expect cave.stock.ship(back) is not none
+  cave.mark_or_keep(spare)
+  run(edit cave, 3 * hour)
+  expect due_days(cave).has(List.filled(7, 5) + [9]) and is_closed(cave, spare)
+  run(edit cave, 2 * hour)
+  expect cave.tunnels().is_uncut(spare)
+}
+
 test "a wheel that's being reshuffled goes elsewhere if its gallery closes" {
   var cave = small_cave([[5], [9, 9], [], [], []], 19 * hour)
   run_until_lift(edit cave)
@@ -872,4 +892,23 @@ test "in any cave with room to dig, however the shuttles are held up, closed gal
   _ = leave_alone(edit cave)
   expect not cave.tunnels().lanes.any(lane => cave.tunnels().is_closed(lane))
   expect cave.stock.wheels.all((_, wheel) => wheel.is_shelved and not wheel.cheese.is_ordered)
+}
+
+test "the largest cave, once it's stocked, can be filled in down to 100 places" {
+  set_time_limit(8m)
+  var cave = Cave()
+  join_facing_pairs(edit cave)
+  carve_everywhere(edit cave)
+  run(edit cave, 12 * calendar.day)
+  expect cave.stock.wheels.size > 350
+  for at in Set.of(cave.tunnels().lanes.map(lane => lane.cells[0])) {
+    if not is_marked(cave, at) { cave.mark_or_keep(at) }
+  }
+
+  staying = cave.tunnels().unmarked_capacity()
+  expect 100 <= staying < 110
+  run_until(edit cave, 25, now => {
+    expect now.stock.wheels.all((_, wheel) => now.stock.now - wheel.cheese.due < 2 * calendar.day)
+    places(now) == staying
+  })
 }
