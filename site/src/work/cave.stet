@@ -1,11 +1,13 @@
 // The whole working cave, which moves on a tick at a time.
 import ../rules/cell { Cell }
+import ../rules/cheese { Kind }
 import ../rules/layout
 import ../rules/stock { Stock }
 import ../rules/tunnels { Tunnels }
 import ./crew { Crew }
 import ./dairy
 import ./drill { Drill }
+import ./extras { Extras }
 import ./opening
 import ./orders { Order, Van }
 import ./rollers
@@ -20,6 +22,7 @@ pub type Cave {
   pub readonly crew: Crew = Crew(),
   pub readonly drills: List<Drill> = [],
   pub readonly van: Van = Van {},
+  pub readonly extras: Extras = Extras(),
   // The galleries that turned to rock in this tick, each with its doors.
   pub readonly fallen: List<List<Cell>> = [],
 }
@@ -59,6 +62,8 @@ pub fn Cave.call_surprise_order(edit self) -> Order? {
   for at in called.places { @order(at) }
   called
 }
+
+pub fn Cave.ask_for_extra_batch(edit self) -> Kind? { @extras.ask(@stock.now) }
 
 pub fn Cave.carve(edit self, route: [Cell]) {
   if route.size > 1 { @drills.push(Drill { route }) }
@@ -114,6 +119,7 @@ pub fn Cave.tick(edit self) {
   @run_rollers()
   @fill_galleries()
   @make_cheese()
+  @extras.tick(edit @stock)
 }
 
 fn Cave.sell(edit self) {

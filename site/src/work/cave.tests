@@ -912,3 +912,191 @@ test "the largest cave, once it's stocked, can be filled in down to 100 places" 
     places(now) == staying
   })
 }
+
+// ## Extra batches
+
+// An extra wheel, as it was when it came out of the dairy.
+data Arrival { id: Int, cheese: cheese.Cheese, at: Int }
+
+// Runs the cave, and gives the extra wheels that came.
+fn run_for_extras(edit cave: Cave, ticks: Int) -> List<Arrival> {
+  var arrivals = List<Arrival>()
+  for _ in 0..ticks {
+    so_far = cave.extras.wheels
+    run(edit cave, 1)
+    if cave.extras.wheels == so_far { continue }
+    wheel = cave.stock.wheels.get(layout.chute[0]) else panic("nothing came out")
+    expect wheel.id == cave.stock.received - 1
+    arrivals.push(Arrival { id: wheel.id, cheese: wheel.cheese, at: cave.stock.now })
+  }
+
+  arrivals
+}
+
+fn are_twelve_minutes_apart(arrivals: [Arrival]) -> Bool {
+  List
+    .filled_by(arrivals.size - 1, earlier => arrivals[earlier + 1].at - arrivals[earlier].at)
+    .all(ticks => ticks * 60 >= 12 * hour)
+}
+
+fn wheel_by_id(cave: Cave, id: Int) -> stock.Wheel? {
+  cave.stock.wheels.values().first_where(wheel => wheel.id == id)
+}
+
+test "an extra batch is four wheels, though the dairy has stopped for a crowded cave" {
+  var cave = Cave(), untouched = Cave()
+  expect cave.ask_for_extra_batch() == :reblochon and cave.stock.wheels.size == 184
+  arrivals = run_for_extras(edit cave, hour)
+  run(edit untouched, hour)
+  expect (cave.stock.wheels.size, cave.stock.shipped) == (188, 0)
+  expect (untouched.stock.wheels.size, untouched.stock.shipped) == (184, 0)
+  expect arrivals.size == 4 and are_twelve_minutes_apart(arrivals)
+  expect run_for_extras(edit cave, calendar.day).is_empty()
+}
+
+test "extra wheels are dated from the press, stored, and sold once they're due" {
+  var cave = Cave(), stored = Set<Int>()
+  _ = cave.ask_for_extra_batch()
+  arrivals = run_for_extras(edit cave, hour)
+  (ripe, due) = (2 * calendar.day + 7 * hour, 3 * calendar.day + 7 * hour)
+  for one in arrivals {
+    expect one.cheese == cheese.Cheese { kind: :reblochon, made: 7 * hour, due }
+    expect one.cheese.ripe_at() == ripe
+  }
+
+  while cave.stock.now < due {
+    for one in arrivals {
+      wheel = wheel_by_id(cave, one.id) else panic("it was sold before it was due")
+      if wheel.is_shelved { stored.add(one.id) }
+    }
+
+    run(edit cave, 1)
+  }
+
+  run(edit cave, 6 * calendar.day - due)
+  expect stored.size == 4 and arrivals.all(one => wheel_by_id(cave, one.id) is none)
+}
+
+test "an extra wheel that's ordered goes to the van, and not before it's ripe" {
+  var cave = Cave()
+  _ = cave.ask_for_extra_batch()
+  id = run_for_extras(edit cave, hour)[3].id
+  run(edit cave, each(0, 8) * hour)
+  for at, wheel in copy cave.stock.wheels {
+    if wheel.id == id { cave.order(at) }
+  }
+
+  run_until(edit cave, 3, now => now.van.load.any(one => one.id == id))
+  expect cave.stock.now >= 2 * calendar.day + 7 * hour
+}
+
+test "extra wheels come at night, and a press that's too soon uses up no turn" {
+  var cave = Cave()
+  run(edit cave, 19 * hour)
+  expect cave.stock.received == 202
+  expect cave.ask_for_extra_batch() == :reblochon
+  while cave.stock.received < 206 {
+    expect cave.ask_for_extra_batch() is none
+    run(edit cave, 1)
+  }
+
+  run(edit cave, 27 * hour - cave.stock.now)
+  expect cave.stock.received == 206
+  expect cave.ask_for_extra_batch() == :gouda
+  run(edit cave, 2 * hour)
+  expect cave.stock.received == 210
+}
+
+test "the kinds of extra batch take turns, and go round again after Comté" {
+  var cave = Cave(), arrivals = List<Arrival>()
+  for y in [2, 12, 13, 14, 15, 16] { cave.carve(List.filled_by(11, step => Cell(30 + step, y))) }
+  run(edit cave, 17 * hour)
+  expect places(cave) == 271
+
+  kinds: List<cheese.Kind> = [:reblochon, :gouda, :raclette, :mimolette, :comte, :reblochon]
+  for kind in kinds {
+    made = cave.stock.now
+    expect cave.ask_for_extra_batch() == kind
+    var batch = List<Arrival>()
+    while batch.size < 4 and cave.stock.now < 2 * calendar.day {
+      batch.append(run_for_extras(edit cave, 1))
+    }
+
+    due = made + (kind.days_to_ripen + 1) * calendar.day
+    expect batch.map(one => one.cheese) == List.filled(4, cheese.Cheese { kind, made, due })
+    arrivals.append(batch)
+  }
+
+  expect run_for_extras(edit cave, 2 * calendar.day - cave.stock.now).is_empty()
+  expect are_twelve_minutes_apart(arrivals)
+}
+
+test "an extra wheel waits for a chute that has backed up" {
+  var cave = small_cave(List.filled(6, []), 19 * hour, length: 12)
+  for number in 0..cave.crew.shuttles.size { crew.hold_up(edit cave.crew, number, 5 * hour) }
+  for count in [4, 4, 2] {
+    expect cave.ask_for_extra_batch() is not none
+    expect run_for_extras(edit cave, hour).size == count
+  }
+
+  expect run_for_extras(edit cave, 2 * hour).is_empty() and cave.ask_for_extra_batch() is none
+  late = run_for_extras(edit cave, 3 * hour)
+  expect late.map(one => one.cheese.made) == [21 * hour, 21 * hour]
+  expect are_twelve_minutes_apart(late)
+}
+
+test "whenever it's asked for, an extra batch costs a usual one no wheel" {
+  var cave = small_cave(List.filled(12, []), 5 * hour, length: 12)
+  var untouched = copy cave
+  run(edit cave, hour - 6 + each(0..18))
+  _ = cave.ask_for_extra_batch()
+  run(edit cave, 8 * hour - 1 - cave.stock.now)
+  run(edit untouched, 3 * hour - 1)
+  expect untouched.stock.received > 2 and cave.stock.received == untouched.stock.received + 4
+}
+
+test "the usual batches count the extra wheels, and stop that much sooner" {
+  // The dairy stops at 90 wheels here, and there are 84.
+  var cave = small_cave(List.filled(12, List.filled(7, 50)), 5 * hour, length: 9)
+  _ = cave.ask_for_extra_batch()
+  expect run_for_extras(edit cave, 12 * hour).size == 4
+  expect cave.stock.wheels.size == 90
+}
+
+test "an extra wheel waits while it would take the room to dig, and keeps its dates" {
+  var cave = Cave()
+  _ = cave.ask_for_extra_batch()
+  run(edit cave, 20)
+  expect cave.ask_for_extra_batch() == :gouda
+  var arrivals = List<Arrival>()
+  while arrivals.size < 4 {
+    expect cave.ask_for_extra_batch() is none and cave.stock.now < 14 * hour
+    arrivals.append(run_for_extras(edit cave, 1))
+    expect cave.stock.wheels.size <= 188 and arrivals.size <= cave.stock.shipped
+  }
+
+  expect arrivals.all(one => one.cheese.made == 7 * hour + 20)
+}
+
+test "an extra wheel doesn't keep a marked gallery waiting, and comes at once if that's kept" {
+  var cave = cave_with_spare(7)
+  cut_at_once(edit cave, [Cell(30, 9), Cell(31, 9), Cell(32, 9)])
+
+  // Without this gallery there's room for 85 wheels, and there are 84.
+  cave.mark_or_keep(Cell(12, 4))
+  _ = cave.ask_for_extra_batch()
+  expect run_for_extras(edit cave, hour).size == 1
+  cave.mark_or_keep(spare)
+  expect run_for_extras(edit cave, 10).is_empty() and not is_closed(cave, spare)
+  cave.mark_or_keep(Cell(12, 4))
+  expect run_for_extras(edit cave, hour).size == 3
+}
+
+// The figures are those of the program before it had extra batches.
+test "if nobody asks for an extra batch, the cave runs as it always did" {
+  var cave = Cave()
+  expect run_for_extras(edit cave, 10 * calendar.day).is_empty()
+  marks =
+    cave.stock.wheels.map((at, wheel) => wheel.id * (at.x + layout.width * at.y) + wheel.cheese.due)
+  expect (cave.stock.received, cave.stock.shipped, marks.sum()) == (457, 273, 29071214)
+}

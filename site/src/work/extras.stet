@@ -1,0 +1,53 @@
+// The extra batches that the user asks the dairy for.
+import ../rules/calendar { day, hour }
+import ../rules/cheese { Cheese, Kind }
+import ../rules/layout
+import ../rules/stock { Stock }
+import ./dairy
+
+pub const batch_size = 4
+
+// Twelve minutes.
+const ticks_apart = hour / 5
+
+// `batches` counts the presses that were granted, and `wheels` those that have come out.
+pub type Extras {
+  pub readonly batches: Int = 0,
+  pub readonly wheels: Int = 0,
+  asked_at: Int = 0,
+  last_out_at: Int? = none,
+}
+  // No press makes more than four wheels, and only the latest batch can be unfinished.
+  claim 0 <= @wheels and 4 * (@batches - 1) <= @wheels <= 4 * @batches
+
+pub fn Extras.new() -> Extras { Extras {} }
+
+pub fn Extras.is_busy(self) -> Bool { @wheels < batch_size * @batches }
+
+// Begins a batch and says what kind it is, unless the last one is still to come out.
+pub fn Extras.ask(edit self, now: Int) -> Kind? {
+  if @is_busy() { return none }
+  @batches += 1
+  @asked_at = now
+  @kind()
+}
+
+fn Extras.kind(self) -> Kind { Kind.all[(@batches - 1).floor_mod(Kind.all.size)] }
+
+// Puts the next wheel on the chute, unless it has to wait.
+pub fn Extras.tick(edit self, edit stored: Stock) {
+  if not @is_busy() or (@last_out_at is some(last) and stored.now - last < ticks_apart) { return }
+
+  // It would still be leaving the top of the chute at the next tick, and a usual wheel that's
+  // finished then would be lost.
+  if dairy.finished_at(stored.now + 1, stored.tunnels.unmarked_capacity()) is not none { return }
+
+  // It may crowd the cave, but mayn't take the room to dig, or keep a marked gallery waiting.
+  if stored.wheels.size >= stored.tunnels.room_after(stored.tunnels.last_turn) { return }
+
+  kind = @kind()
+  made = Cheese { kind, made: @asked_at, due: @asked_at + (kind.days_to_ripen + 1) * day }
+  if not stored.receive(layout.chute[0], made) { return }
+  @wheels += 1
+  @last_out_at = stored.now
+}
