@@ -1100,3 +1100,82 @@ test "if nobody asks for an extra batch, the cave runs as it always did" {
     cave.stock.wheels.map((at, wheel) => wheel.id * (at.x + layout.width * at.y) + wheel.cheese.due)
   expect (cave.stock.received, cave.stock.shipped, marks.sum()) == (457, 273, 29071214)
 }
+
+// Asks for a batch at every tick.
+fn keep_asking(edit cave: Cave, ticks: Int) {
+  for _ in 0..ticks {
+    _ = cave.ask_for_extra_batch()
+    run(edit cave, 1)
+    expect_room_to_dig(cave)
+  }
+}
+
+fn expect_all_sold_within(edit cave: Cave, days: Int) {
+  first_later = cave.stock.received
+  run_until(edit cave, days, now => now.stock.wheels.all((_, wheel) => wheel.id >= first_later))
+}
+
+test "a cave that's kept as full as it can be with extra batches goes on selling, and recovers" {
+  set_time_limit(8m)
+  var cave = Cave()
+  (is_joined, is_carved) = each((false, false), (true, false), (true, true))
+  if is_joined { join_facing_pairs(edit cave) }
+  if is_carved { carve_everywhere(edit cave) }
+  for _ in 0..10 {
+    sold = cave.stock.shipped
+    keep_asking(edit cave, calendar.day)
+    expect cave.stock.shipped > sold
+  }
+
+  expect cave.stock.wheels.size > dairy.most_wheels(cave.tunnels())
+  expect_all_sold_within(edit cave, if is_carved { 25 } else { 12 })
+  expect cave.stock.wheels.all((_, wheel) => cave.stock.now - wheel.cheese.due < calendar.day)
+}
+
+test "marked galleries are filled in, however often extra batches are asked for" {
+  set_time_limit(8m)
+  var cave = Cave()
+  for at in twelve[..each(1, 12)] { cave.mark_or_keep(at) }
+  while cave.tunnels().lanes.any(lane => lane.is_marked()) {
+    expect cave.stock.now < 10 * calendar.day
+    keep_asking(edit cave, hour)
+  }
+
+  so_far = cave.extras.wheels
+  keep_asking(edit cave, 2 * calendar.day)
+  expect cave.extras.wheels > so_far
+}
+
+test "amid any marking, carving and ordering, each press makes its four extra wheels or none" {
+  set_time_limit(8m)
+  var cave = Cave(), rng = random.new(each(0..8))
+  var promised = List<cheese.Cheese>(), arrivals = List<Arrival>()
+  chance_of_carving = [0.1, 0.4, 1.0][rng.below(3)]
+  for _ in 0..150 {
+    if rng.chance(chance_of_carving) { meddle(edit cave, edit rng) }
+    if rng.chance(0.2) { cave.mark_or_keep(random_gallery(cave, edit rng)) }
+    if rng.chance(0.7) {
+      (made, granted) = (cave.stock.now, cave.ask_for_extra_batch())
+      expect (granted is none) == (arrivals.size < promised.size)
+      if granted is some(kind) {
+        expect kind == cheese.Kind.all[promised.size / 4 % 5]
+        due = made + (kind.days_to_ripen + 1) * calendar.day
+        promised.grow_by(4, cheese.Cheese { kind, made, due })
+      }
+    }
+
+    for _ in 0..rng.below(hour) {
+      arrivals.append(run_for_extras(edit cave, 1))
+      expect_room_to_dig(cave)
+    }
+  }
+
+  limit = cave.stock.now + 15 * calendar.day
+  while arrivals.size < promised.size or cave.tunnels().lanes.any(lane => lane.is_marked()) {
+    expect cave.stock.now < limit
+    arrivals.append(run_for_extras(edit cave, hour))
+  }
+
+  arrivals.append(run_for_extras(edit cave, calendar.day))
+  expect arrivals.map(one => one.cheese) == promised and are_twelve_minutes_apart(arrivals)
+}
