@@ -74,7 +74,7 @@ footer {
   .legend .keys { display: none; }
 }
 
-@media (max-width: 76rem) {
+@media (max-width: 85rem) {
   .notes { flex-basis: 100%; }
   footer .segmented { margin-inline-end: auto; }
 }
@@ -91,10 +91,16 @@ footer {
   .toasts { --toasts-inset: 7rem 0.6rem auto auto; }
 }
 
-/* The six buttons need two rows. */
-@media (max-width: 32rem) {
+/* The seven buttons need two rows. */
+@media (max-width: 40rem) {
   footer .segmented { flex-basis: 100%; }
   footer button { flex-grow: 1; }
+}
+
+/* Three don't fit in the second, so Fill in goes up beside the pace. */
+@media (max-width: 27rem) {
+  footer { column-gap: 0.4rem; }
+  footer .segmented { flex-basis: 65%; }
 }
 
 @media (max-width: 22rem) {

@@ -1,6 +1,6 @@
 import math
 import random
-import test_tabs { BrowserTab, TestColor, css, open_blank_tab, open_tab, wait }
+import test_tabs { BrowserTab, TestColor, becomes_true, css, open_blank_tab, open_tab, wait }
 import ./rules/calendar
 import ./rules/cell { Cell }
 import ./rules/layout
@@ -283,7 +283,7 @@ test "all of the caption shows, at any width" {
   tab = open_blank_tab()
   if each(true, false) { tab.add_touch_screen() }
   tab.visit("/")
-  for width in 320..=1300 by 15 {
+  for width in 320..=1450 by 15 {
     tab.resize(width, 700)
     expect is_caption_whole(tab)
   }
@@ -815,19 +815,26 @@ test "the keys alone can mark a gallery" {
   expect caption(tab) == waiting_for("5 more wheels") and buried(tab) == "0"
 }
 
-test "all six buttons show whole, at any width" {
+test "all seven buttons show whole, in two rows at most, at any width" {
   set_time_limit(8m)
   tab = open_blank_tab()
   if each(true, false) { tab.add_touch_screen() }
   tab.visit("/")
-  for width in 320..=1300 by 14 {
+  for width in 320..=1450 by 14 {
     tab.resize(width, 800)
     buttons = tab.bounding_boxes(css("footer button"))
-    expect buttons.size == 6 and not tab.overflows_horizontally(css("footer"))
+    expect buttons.size == 7 and not tab.overflows_horizontally(css("footer"))
+    expect not tab.overflows_horizontally(css("footer button"))
+
+    // A row begins wherever a button is below the one before.
+    var rows = 1
     for index, one in buttons {
       expect one.x >= 0.0 and one.x + one.width <= F64(width) and one.y + one.height <= 800.0
       expect not buttons[..index].any(other => one.overlaps(other))
+      if index > 0 and one.y >= buttons[index - 1].y + buttons[index - 1].height { rows += 1 }
     }
+
+    expect rows <= 2
   }
 }
 
@@ -927,4 +934,116 @@ test "the keys can carve rock that was a gallery when they came to it, or began 
   expect caption(tab) == "Carve a gallery for 4 wheels."
   press_keys(tab, "c")
   race_until(tab, 1, () => places(tab) == "206")
+}
+
+// ## Extra batches
+
+const still_busy = "The dairy is still on the last batch."
+
+fn making(kind: Str) -> Text { "The dairy is making 4 more wheels of {kind}." }
+
+fn wheels_and_sold(tab: BrowserTab) -> (Int, Int) {
+  counts = tab.texts(css("dd")).map(count => count.to_int() else panic("it isn't a number"))
+  (counts[0], counts[3])
+}
+
+// Runs the clock until it shows this day and hour, and pauses it again.
+fn run_to(tab: BrowserTab, pace: Str, time: Str) {
+  tab.press(pace)
+  expect becomes_true(1m, () => tab.texts(css(".clock"))[0].starts_with(time))
+  tab.press("p")
+}
+
+test "Extra batch has the dairy make four more wheels, which come once the clock runs" {
+  set_time_limit(8m)
+  tab = paused_cave()
+  tab.hover("Extra batch")
+  wait(1s)
+  expect tab.texts(css("[role=tooltip]")) == ["Have the dairy make four more wheels b"]
+  tab.click("Extra batch")
+  expect tab.is_visible(making("Reblochon"))
+  wait(20s)
+  expect wheels_and_sold(tab) == (184, 0)
+  run_to(tab, "1", "Day 1, 08:00")
+  expect wheels_and_sold(tab) == (188, 0)
+}
+
+test "B asks for a batch at night too, and for the next kind only when the last batch is out" {
+  set_time_limit(8m)
+  tab = paused_cave()
+  run_to(tab, "8", "Day 2, 02:00")
+  expect wheels_ever(tab) == 202
+  press_keys(tab, "b b")
+  expect tab.is_visible(making("Reblochon")) and tab.is_visible(still_busy)
+  run_to(tab, "1", "Day 2, 03:00")
+  expect wheels_ever(tab) == 206
+  tab.press("b")
+  expect tab.is_visible(making("Gouda"))
+  run_to(tab, "1", "Day 2, 05:00")
+  expect wheels_ever(tab) == 210
+}
+
+fn wheels_ever(tab: BrowserTab) -> Int {
+  (wheels, sold) = wheels_and_sold(tab)
+  wheels + sold
+}
+
+test "B leaves Fill in on, and marks nothing" {
+  set_time_limit(8m)
+  tab = paused_cave()
+  point(tab, 22.0, 8.0)
+  press_keys(tab, "f b")
+  expect tab.is_visible(making("Reblochon")) and tab.attribute("Fill in", "aria-pressed") == "true"
+  expect caption(tab) == nine_offered
+}
+
+test "B leaves a stroke as it is" {
+  set_time_limit(8m)
+  tab = open_cave()
+  point(tab, 30.0, 15.0)
+  tab.pointer_down()
+  point(tab, 38.0, 15.0)
+  tab.press("b")
+  expect tab.is_visible(making("Reblochon")) and caption(tab) == "Carve a gallery for 8 wheels."
+  tab.pointer_up()
+  wait(4s)
+  expect places(tab) == "219"
+}
+
+test "on a phone, Extra batch leaves a reading as it is, and both its notices show whole" {
+  set_time_limit(8m)
+  tab = paused_phone(each(320, 390))
+  tap(tab, 22.0, 8.0)
+  for notice in [making("Reblochon"), "{still_busy}"] {
+    tab.tap("Extra batch")
+    wait(1s)
+    expect tab.is_visible(notice) and caption(tab) == raclette_read
+    expect_notices_in_the_clear(tab)
+  }
+}
+
+test "the dairy's notices show as the others do, at any width" {
+  set_time_limit(8m)
+  (tab, height) = (open_blank_tab(), each(800, 360))
+  tab.visit("/")
+  press_keys(tab, "b b")
+  wait(1s)
+  expect tab.count(css(".toast")) == 2
+  for width in 320..=1400 by 24 {
+    tab.resize(width, height)
+    expect_notices_in_the_clear(tab)
+  }
+}
+
+test "an extra wheel is read and ordered like any other" {
+  set_time_limit(8m)
+  tab = paused_cave()
+  (x, y) = (F64(layout.chute[3].x), F64(layout.chute[3].y))
+  press_keys(tab, "b 1")
+  point(tab, x, y)
+  expect becomes_true(2s, () => caption(tab) != opening_caption)
+  tab.press("p")
+  expect caption(tab) == "Reblochon, ripe in 48 hours, due in 3 days."
+  click_at(tab, x, y)
+  expect caption(tab) == "Reblochon, ripe in 48 hours, ordered."
 }

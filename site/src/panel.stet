@@ -5,10 +5,12 @@ import widgets/toasts
 import ./hand
 import ./rules/cheese { Kind }
 import ./words
+import ./work/extras
 import ./world { Pace }
 
 pub type Action =
   | surprise
+  | extra_batch
   | fill_in
   | set_pace(Pace)
   | point(hand.Direction)
@@ -17,6 +19,7 @@ pub type Action =
 
 pub const commands: List<Command<Action>> = [
   Command { id: Action.surprise, label: "Surprise order", keys: "o" },
+  Command { id: Action.extra_batch, label: "Extra batch", keys: "b" },
   Command { id: Action.fill_in, label: "Fill in", keys: "f" },
   Command { id: Action.click, label: "Click", keys: "c" },
 ]
@@ -36,6 +39,10 @@ pub fn perform(chosen: Action) {
     :surprise => toasts.show(match world.call_surprise_order() {
       some(order) => "A buyer wants {order.places.size.with_noun("wheel", "wheels")} of {order.kind.label}, from the very back."
       none => "Every ripe wheel is spoken for. Try again later."
+    })
+    :extra_batch => toasts.show(match world.ask_for_extra_batch() {
+      some(kind) => "The dairy is making {extras.batch_size} more wheels of {kind.label}."
+      none => "The dairy is still on the last batch."
     })
   }
 }
@@ -99,6 +106,14 @@ pub view Controls() {
       on.click={perform(:fill_in)}
     >
       <Icon name={icons.shovel}/>"Fill in"
+    </button>
+    <button
+      data-tip="Have the dairy make four more wheels"
+      data-tip-keys="b"
+      data-tip-side="top"
+      on.click={perform(:extra_batch)}
+    >
+      <Icon name={icons.milk}/>"Extra batch"
     </button>
     <button
       class="primary"

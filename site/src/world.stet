@@ -4,6 +4,7 @@ import extra/gestures { Motion }
 import ./draw/rubble { Fall }
 import ./rules/calendar
 import ./rules/cell { Cell }
+import ./rules/cheese { Kind }
 import ./viewport { Viewport }
 import ./work/cave { Cave }
 import ./work/orders { Order }
@@ -71,3 +72,5 @@ pub fn tap(at: Cell) { @reading.tap(edit @cave, at) }
 pub fn stop_reading() { @reading = Reading() }
 
 pub fn call_surprise_order() -> Order? { @cave.call_surprise_order() }
+
+pub fn ask_for_extra_batch() -> Kind? { @cave.ask_for_extra_batch() }
