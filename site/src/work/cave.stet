@@ -63,7 +63,12 @@ pub fn Cave.call_surprise_order(edit self) -> Order? {
   called
 }
 
-pub fn Cave.ask_for_extra_batch(edit self) -> Kind? { @extras.ask(@stock.now) }
+pub fn Cave.ask_for_extra_batch(edit self) -> Kind? {
+  // The press itself makes no wheel, so none comes in a pause.
+  claim identical(self, Cave { ..old self, extras: @extras })
+
+  @extras.ask(@stock.now)
+}
 
 pub fn Cave.carve(edit self, route: [Cell]) {
   if route.size > 1 { @drills.push(Drill { route }) }
