@@ -1,4 +1,4 @@
-// What the dairy makes, and when. It has no state, so it can also say what it made last week.
+// The dairy's usual batches. It has no state, so it can also say what it made last week.
 import random
 import ../rules/calendar { day, hour }
 import ../rules/cheese { Cheese, Kind }
@@ -31,9 +31,9 @@ pub fn finished_at(now: Int, capacity: Int) -> Cheese? {
   Cheese { kind, made, due: due_day * day + market_hours[rng.below(market_hours.size)] * hour }
 }
 
-// The dairy stops at this many wheels. That leaves room to dig out the longest gallery, even one
-// that's joined later, and more for each buried wheel, since a full cave that's out of order has no
-// room to put itself right. It goes by the galleries that aren't marked.
+// The usual batches stop at this many wheels. That leaves room to dig out the longest gallery, even
+// one that's joined later, and more for each buried wheel, since a full cave that's out of order
+// has no room to put itself right. It goes by the galleries that aren't marked.
 pub fn most_wheels(tunnels: Tunnels, buried: Int = 0) -> Int {
   claim if buried >= 0 { tunnels.has_room_to_dig(result, tunnels.closed_turn) }
 

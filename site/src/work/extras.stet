@@ -40,7 +40,7 @@ pub fn Extras.ask(edit self, now: Int) -> Kind? {
   @kind()
 }
 
-fn Extras.kind(self) -> Kind { Kind.all[(@batches - 1).floor_mod(Kind.all.size)] }
+fn Extras.kind(self) -> Kind { Kind.all[(@batches - 1) % Kind.all.size] }
 
 // Puts the next wheel on the chute, unless it has to wait.
 pub fn Extras.tick(edit self, edit stored: Stock) {
