@@ -10,13 +10,19 @@ import ./work/cave { Cave }
 with test_tabs
 
 // The tab draws only when a test looks, since its GPU is slow.
-fn open_cave(width: Int = 920, height: Int = 600, has_touch: Bool = false) -> BrowserTab {
+fn visit_cave(width: Int, height: Int, has_touch: Bool) -> BrowserTab {
   tab = open_blank_tab()
   tab.add_gpu()
   if has_touch { tab.add_touch_screen() }
   tab.resize(width, height)
   tab.set_frame_rate(5)
+  tab.set_gpu_drawing(false)
   tab.visit("/")
+  tab
+}
+
+fn open_cave(width: Int = 920, height: Int = 600, has_touch: Bool = false) -> BrowserTab {
+  tab = visit_cave(width, height, has_touch)
   look(tab)
   tab
 }
@@ -1046,4 +1052,38 @@ test "an extra wheel is read and ordered like any other" {
   expect caption(tab) == "Reblochon, ripe in 48 hours, due in 3 days."
   click_at(tab, x, y)
   expect caption(tab) == "Reblochon, ripe in 48 hours, ordered."
+}
+
+// ## Calling off a click
+
+const raclette = "Raclette, ripe in 5 hours, due in 2 days, behind 8 wheels."
+
+// The opening cave, paused at once. Nothing has been drawn, so it's quick to open.
+fn still_cave(width: Int = 920, height: Int = 600, has_touch: Bool = false) -> BrowserTab {
+  tab = visit_cave(width, height, has_touch)
+  tab.press("p")
+  wait(400ms)
+  tab
+}
+
+fn is_filling(tab: BrowserTab) -> Bool { tab.attribute("Fill in", "aria-pressed") == "true" }
+
+fn click_again(tab: BrowserTab) {
+  tab.pointer_down()
+  tab.pointer_up()
+}
+
+test "Escape calls off a click, and the next one works as usual" {
+  set_time_limit(8m)
+  tab = still_cave()
+  if each(false, true) { tab.press("f") }
+  point(tab, 22.0, 8.0)
+  tab.pointer_down()
+  tab.press("escape")
+  tab.pointer_up()
+  expect buried(tab) == "0" and not is_filling(tab)
+  click_again(tab)
+  expect buried(tab) == "1"
+  tab.press("f")
+  expect caption(tab) == nine_offered
 }
