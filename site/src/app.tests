@@ -1087,3 +1087,60 @@ test "Escape calls off a click, and the next one works as usual" {
   tab.press("f")
   expect caption(tab) == nine_offered
 }
+
+// Puts the mouse's button or a finger down on a pixel of the canvas.
+fn put_down(tab: BrowserTab, is_finger: Bool, x: F64, y: F64) {
+  if is_finger { return tab.finger_down(css("canvas"), x, y) }
+  tab.point_at(css("canvas"), x, y)
+  tab.pointer_down()
+}
+
+fn move_to(tab: BrowserTab, is_finger: Bool, x: F64, y: F64) {
+  if is_finger { tab.finger_move(css("canvas"), x, y) } else { tab.point_at(css("canvas"), x, y) }
+}
+
+fn let_go(tab: BrowserTab, is_finger: Bool) {
+  if is_finger { tab.finger_up() } else { tab.pointer_up() }
+}
+
+fn set_filling(tab: BrowserTab, is_on: Bool) {
+  if is_filling(tab) != is_on { tab.press("f") }
+}
+
+// What's offered with Fill in on isn't what's offered with it off, so a switch calls off a press.
+test "whatever a press began on, letting go does nothing once it's called off" {
+  set_time_limit(8m)
+  (tab, is_finger) = (still_cave(), each(false, true))
+  for was_filling in [false, true] {
+    for interruption in ["escape", "f", "f f", "escape f"] {
+      // A gallery's back wheel, the rock between two ends, and open rock.
+      for at in [Cell(22, 8), Cell(23, 8), Cell(33, 14)] {
+        set_filling(tab, was_filling)
+        (x, y) = pixel_of(tab, F64(at.x), F64(at.y))
+        put_down(tab, is_finger, x, y)
+        press_keys(tab, interruption)
+        move_to(tab, is_finger, x + 2.0, y)
+        let_go(tab, is_finger)
+        expect buried(tab) == "0" and not caption(tab).contains("Tap again")
+      }
+
+      set_filling(tab, true)
+      point(tab, 22.0, 8.0)
+      expect caption(tab) == nine_offered
+    }
+  }
+
+  run_to(tab, "1", "Day 1, 08:00")
+  expect places(tab) == "211"
+}
+
+test "letting go of the right button does nothing, even to a stroke that the keys began" {
+  set_time_limit(8m)
+  tab = still_cave()
+  point(tab, 30.0, 15.0)
+  press_keys(tab, "shift+d shift+d shift+d")
+  tab.right_click(css("canvas"))
+  expect caption(tab) == "Carve a gallery for 3 wheels."
+  run_to(tab, "1", "Day 1, 08:00")
+  expect places(tab) == "211"
+}
