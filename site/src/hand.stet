@@ -15,6 +15,9 @@ var tool = Tool.mouse
 var hovered: Cell? = none
 var tapped: Cell? = none
 
+// Whether a press is under way that hasn't been called off.
+var is_pressing = false
+
 pub var is_filling = false
 
 // The cell whose gallery is outlined and captioned while Fill in is on. A finger can't hover, so
@@ -62,7 +65,7 @@ pub fn press(event: PointerEvent) {
   if @pointers.count() > 1 { return forget() }
 
   at = world.viewport.cell_at(event.x, event.y)
-  @drawing = sketch_at(at)
+  (@is_pressing, @drawing) = (true, sketch_at(at))
   point_at(at)
 }
 
@@ -89,7 +92,11 @@ pub fn lift(event: PointerEvent) {
   }
 
   seen = world.viewport.cell_at(event.x, event.y)
+  were_down = @pointers.count()
   is_tap = @pointers.lift(event)
+
+  // The other buttons are heard as they come up, though they began nothing.
+  if @pointers.count() == were_down or not @is_pressing { return }
   if @is_filling {
     if is_tap { mark_or_keep(seen) }
   } else if is_tap and world.cave.wheel_seen_at(seen) is some(at) {
@@ -100,7 +107,7 @@ pub fn lift(event: PointerEvent) {
     world.stop_reading()
   }
 
-  (@drawing, @route) = (none, [])
+  (@is_pressing, @drawing, @route) = (false, none, [])
 }
 
 pub fn cancel(event: PointerEvent) {
@@ -115,10 +122,10 @@ pub fn scroll(event: PointerEvent) {
   point_at(world.viewport.cell_at(event.x, event.y))
 }
 
-pub fn forget() { (@drawing, @hovered, @route) = (none, none, []) }
+pub fn forget() { (@is_pressing, @drawing, @hovered, @route) = (false, none, none, []) }
 
 pub fn set_filling(is_on: Bool) {
-  (@is_filling, @drawing, @tapped) = (is_on, none, none)
+  (@is_filling, @is_pressing, @drawing, @tapped) = (is_on, false, none, none)
   if is_on { world.stop_reading() }
   if @hovered is some(at) { point_at(at) }
 }
