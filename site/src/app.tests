@@ -1068,6 +1068,11 @@ fn still_cave(width: Int = 920, height: Int = 600, has_touch: Bool = false) -> B
 
 fn is_filling(tab: BrowserTab) -> Bool { tab.attribute("Fill in", "aria-pressed") == "true" }
 
+fn places_at_eight(tab: BrowserTab) -> Text {
+  run_to(tab, "1", "Day 1, 08:00")
+  places(tab)
+}
+
 fn click_again(tab: BrowserTab) {
   tab.pointer_down()
   tab.pointer_up()
@@ -1130,8 +1135,7 @@ test "whatever a press began on, letting go does nothing once it's called off" {
     }
   }
 
-  run_to(tab, "1", "Day 1, 08:00")
-  expect places(tab) == "211"
+  expect places_at_eight(tab) == "211"
 }
 
 test "letting go of the right button does nothing, even to a stroke that the keys began" {
@@ -1141,6 +1145,54 @@ test "letting go of the right button does nothing, even to a stroke that the key
   press_keys(tab, "shift+d shift+d shift+d")
   tab.right_click(css("canvas"))
   expect caption(tab) == "Carve a gallery for 3 wheels."
-  run_to(tab, "1", "Day 1, 08:00")
-  expect places(tab) == "211"
+  expect places_at_eight(tab) == "211"
+}
+
+// ## A click that slips
+
+test "a click between two ends joins them, though it slips onto a wheel" {
+  set_time_limit(8m)
+  tab = still_cave()
+  put_down(tab, false, 480.0, 266.0)
+  move_to(tab, false, 477.0, 266.0)
+  expect caption(tab) == join_offer
+  tab.pointer_up()
+  expect buried(tab) == "0" and places_at_eight(tab) == "212"
+}
+
+test "a click on a back wheel orders it, though it slips into the rock" {
+  set_time_limit(8m)
+  tab = still_cave()
+  put_down(tab, false, 475.0, 266.0)
+  move_to(tab, false, 479.0, 266.0)
+  expect caption(tab) == raclette
+  tab.pointer_up()
+  expect caption(tab) == raclette_ordered and buried(tab) == "1"
+  expect places_at_eight(tab) == "211"
+}
+
+test "a tap on a back wheel reads it, though it slips into the rock" {
+  set_time_limit(8m)
+  tab = still_cave(390, 800, has_touch: true)
+  put_down(tab, true, 209.0, 301.0)
+  move_to(tab, true, 214.0, 301.0)
+  tab.finger_up()
+  expect caption(tab) == raclette_read and places_at_eight(tab) == "211"
+}
+
+test "a drag from a back wheel is more than a slip, and joins the ends" {
+  set_time_limit(8m)
+  tab = still_cave()
+  drag(tab, Cell(22, 8), Cell(23, 8))
+  expect buried(tab) == "0" and places_at_eight(tab) == "212"
+}
+
+test "a stroke takes in the cells that it crossed while it might still have been a slip" {
+  set_time_limit(8m)
+  tab = still_cave()
+  point(tab, 30.0, 13.45)
+  tab.pointer_down()
+  point(tab, 30.0, 13.55)
+  point(tab, 34.0, 14.0)
+  expect caption(tab) == "Carve a gallery for 4 wheels."
 }
