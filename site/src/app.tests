@@ -6,6 +6,7 @@ import ./rules/cell { Cell }
 import ./rules/layout
 import ./words
 import ./work/cave { Cave }
+import ./work/sketch { Sketch }
 
 with test_tabs
 
@@ -1195,4 +1196,82 @@ test "a stroke takes in the cells that it crossed while it might still have been
   point(tab, 30.0, 13.55)
   point(tab, 34.0, 14.0)
   expect caption(tab) == "Carve a gallery for 4 wheels."
+}
+
+fn chalk_at(model: Cave, at: Cell) -> List<Cell> {
+  Sketch.start(model.planned(), at)?.route() else []
+}
+
+fn offer_at(model: Cave, at: Cell, is_on: Bool) -> Text {
+  if is_on { words.about_filling(model, at) } else { words.caption(model, at, chalk_at(model, at)) }
+}
+
+fn click_model(edit model: Cave, at: Cell, is_on: Bool) {
+  if is_on {
+    model.mark_or_keep(at)
+  } else if model.stock.wheels.has(at) {
+    model.order(at)
+  } else {
+    model.carve(chalk_at(model, at))
+  }
+}
+
+// Each press is just inside an edge or a corner of its cell, near the galleries' ends, and slips
+// over it. The model is clicked in that cell, and knows nothing of slips.
+test "wherever a click or a tap slips to, it's captioned and acts as if it had stayed put" {
+  set_time_limit(8m)
+  (is_finger, is_on) = (each(false, true), each(false, true))
+  tab = still_cave()
+  set_filling(tab, is_on)
+  var rng = random.new(1), model = Cave(), being_read: Cell? = none
+  for _ in 0..16 {
+    at = Cell(rng.between(21, 24), rng.between(6, 10))
+    (across, down) = (F64(rng.between(-1, 1)), F64(rng.between(-1, 1)))
+    (x, y) = pixel_of(tab, F64(at.x) + 0.42 * across, F64(at.y) + 0.42 * down)
+    slip = if is_finger { 6.0 } else { 2.5 }
+
+    // The second time, the mouse is pressed where it slipped to, without being moved.
+    for time in 0..rng.between(1, 2) {
+      if time == 0 or is_finger { put_down(tab, is_finger, x, y) } else { tab.pointer_down() }
+      offered = caption(tab)
+      if not is_finger { expect offered == offer_at(model, at, is_on) }
+      move_to(tab, is_finger, x + slip * across, y + slip * down)
+      expect caption(tab) == offered
+      let_go(tab, is_finger)
+
+      if is_finger and not is_on {
+        is_wheel = model.stock.wheels.has(at)
+        if not is_wheel or being_read == at { click_model(edit model, at, is_on) }
+        being_read = if is_wheel { at } else { none }
+        expect caption(tab) == words.caption(model, being_read, [], being_read: being_read)
+      } else {
+        click_model(edit model, at, is_on)
+        expect caption(tab) == offer_at(model, at, is_on)
+      }
+
+      expect buried(tab) == "{model.buried().size}"
+    }
+  }
+
+  run_to(tab, "3", "Day 1, 09:00")
+  expect places(tab) == "{model.planned().capacity()}"
+}
+
+// The gallery is lengthened to (22, 7), so each of its wheels rolls one place back.
+test "a press stays with the wheel that it began on, and never slips to one that rolls under it" {
+  set_time_limit(8m)
+  (is_finger, row) = (each(false, true), each(8.0, 7.0))
+  tab = still_cave()
+  drag(tab, Cell(22, 8), Cell(22, 7))
+  if is_finger { tap(tab, 22.0, 8.0) }
+  (x, y) = pixel_of(tab, 22.0, row)
+  put_down(tab, is_finger, x, y)
+  run_to(tab, "3", "Day 1, 08:00")
+  expect caption(tab).contains(", behind 8 wheels.")
+  let_go(tab, is_finger)
+
+  point(tab, 22.0, 8.0)
+  expect caption(tab).ends_with(", behind 7 wheels.") and not caption(tab).contains("ordered")
+  point(tab, 22.0, 7.0)
+  expect caption(tab).contains("ordered") == (row == 8.0)
 }
