@@ -5,18 +5,23 @@ import extra/gestures
 import ./rules/cell { Cell }
 import ./rules/layout
 import ./work/sketch { Sketch }
+import ./work/target { Target }
 import ./world
 
 type Tool = mouse | finger | keys
+
+// A press that may yet be a click or a tap. `slips` has the cells that it has strayed into since.
+data Press { at: Cell, target: Target, slips: List<Cell> = [] }
 
 var pointers = gestures.Pointers.new()
 var drawing: Sketch? = none
 var tool = Tool.mouse
 var hovered: Cell? = none
 var tapped: Cell? = none
+var pressed: Press? = none
 
-// Whether a press is under way that hasn't been called off.
-var is_pressing = false
+// Where the mouse is over the canvas, in pixels.
+var mouse_at: (F64, F64)? = none
 
 pub var is_filling = false
 
@@ -35,12 +40,23 @@ pub live aimed = if not @is_filling {
 pub live ringed = if @is_filling {
   none
 } else if @tool != :finger and @is_over_wheel {
-  @hovered
+  @pointed
 } else {
-  world.being_read else @hovered
+  world.being_read else @pointed
 }
 
-live is_over_wheel = @hovered is some(seen) and world.cave.wheel_seen_at(seen) is not none
+live is_over_wheel = @pointed is some(seen) and world.cave.wheel_seen_at(seen) is not none
+
+// A press keeps hold of its wheel, wherever that rolls.
+live pointed = if @held is some(:wheel(id)) {
+  world.cave.place_of(id).map(place => world.cave.stock.wheels[place].from)
+} else {
+  @hovered
+}
+
+// What letting go would act on, as a click or a tap. It's none once the press is called off, or if
+// something else is pointed at.
+live held = if @pressed is some(begun) and begun.at == @hovered { begun.target } else { none }
 
 // The keys have no cursor to show where they point, so that cell is marked.
 pub live marked = if @tool == :keys { @hovered } else { none }
@@ -60,24 +76,38 @@ task chalk_afresh {
 
 pub fn press(event: PointerEvent) {
   if event.button != 0 { return }
+
+  // A mouse that slipped in its last click points where that began, until it's moved.
+  is_unmoved = not event.touch and @mouse_at == (event.x, event.y)
   take_over(event)
   @pointers.press(event)
   if @pointers.count() > 1 { return forget() }
 
-  at = world.viewport.cell_at(event.x, event.y)
-  (@is_pressing, @drawing) = (true, sketch_at(at))
+  at = (if is_unmoved { @hovered } else { none }) else world.viewport.cell_at(event.x, event.y)
   point_at(at)
+  @pressed = Press { at, target: Target.shown_at(world.cave, at, @route, @is_filling) }
 }
 
 pub fn move(event: PointerEvent) {
   take_over(event)
   moved = @pointers.move(event)
-  if moved is some(motion) and @drawing is none { return world.move_view(motion) }
-
-  // A tap between two ends still joins them if it slips over the edge of its cell.
-  if moved is none and @drawing?.is_click_to_join() == true { return }
   at = world.viewport.cell_at(event.x, event.y)
+  if moved is none and @pointers.count() > 0 {
+    if edit @pressed is some(begun) and begun.slips.last() != at { begun.slips.push(at) }
+    return
+  }
+
+  if @pressed.take() is some(begun) { begin_drag(begun) }
+  if moved is some(motion) and @drawing is none { return world.move_view(motion) }
   if at != @hovered { point_at(at) }
+}
+
+// A stroke takes in the cells that the press slipped through, unless that offered a join.
+fn begin_drag(begun: Press) {
+  @drawing = sketch_at(begun.at) else return
+  point_at(begun.at)
+  if @drawing?.is_click_to_join() == true { return }
+  for at in begun.slips { point_at(at) }
 }
 
 pub fn lift(event: PointerEvent) {
@@ -91,23 +121,26 @@ pub fn lift(event: PointerEvent) {
     world.mark_or_keep never called
   }
 
-  seen = world.viewport.cell_at(event.x, event.y)
   were_down = @pointers.count()
   is_tap = @pointers.lift(event)
 
   // The other buttons are heard as they come up, though they began nothing.
-  if @pointers.count() == were_down or not @is_pressing { return }
+  if @pointers.count() == were_down { return }
+
+  chosen = if is_tap { @held } else { none }
   if @is_filling {
-    if is_tap { mark_or_keep(seen) }
-  } else if is_tap and world.cave.wheel_seen_at(seen) is some(at) {
+    if chosen is some(:gallery(at)) { mark_or_keep(at) }
+    if chosen is some(:nothing) { @tapped = @hovered }
+  } else if chosen is some(:wheel(id)) and world.cave.place_of(id) is some(at) {
     if event.touch { world.tap(at) } else { order(at) }
-  } else if @drawing is not none {
+  } else if @drawing is not none or chosen == some(:chalk(@route)) {
     carve()
-  } else if is_tap {
+  } else if chosen is not none {
     world.stop_reading()
   }
 
-  (@is_pressing, @drawing, @route) = (false, none, [])
+  (@pressed, @drawing) = (none, none)
+  if @hovered is some(at) { point_at(at) }
 }
 
 pub fn cancel(event: PointerEvent) {
@@ -122,10 +155,10 @@ pub fn scroll(event: PointerEvent) {
   point_at(world.viewport.cell_at(event.x, event.y))
 }
 
-pub fn forget() { (@is_pressing, @drawing, @hovered, @route) = (false, none, none, []) }
+pub fn forget() { (@pressed, @drawing, @hovered, @route) = (none, none, none, []) }
 
 pub fn set_filling(is_on: Bool) {
-  (@is_filling, @is_pressing, @drawing, @tapped) = (is_on, false, none, none)
+  (@is_filling, @pressed, @drawing, @tapped) = (is_on, none, none, none)
   if is_on { world.stop_reading() }
   if @hovered is some(at) { point_at(at) }
 }
@@ -196,4 +229,5 @@ pub fn click() {
 fn take_over(event: PointerEvent) {
   if @tool == :keys { forget() }
   @tool = if event.touch { :finger } else { :mouse }
+  @mouse_at = if event.touch { none } else { (event.x, event.y) }
 }

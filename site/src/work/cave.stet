@@ -55,6 +55,15 @@ pub fn Cave.wheel_seen_at(self, seen: Cell) -> Cell? {
   none
 }
 
+// The place of the wheel with this id. It's none once that's been sold.
+pub fn Cave.place_of(self, id: Int) -> Cell? {
+  for at, wheel in @stock.wheels {
+    if wheel.id == id { return at }
+  }
+
+  none
+}
+
 pub fn Cave.order(edit self, at: Cell) { @stock.order(at) }
 
 pub fn Cave.call_surprise_order(edit self) -> Order? {
