@@ -1275,3 +1275,33 @@ test "a press stays with the wheel that it began on, and never slips to one that
   point(tab, 22.0, 7.0)
   expect caption(tab).contains("ordered") == (row == 8.0)
 }
+
+// ## When the view moves
+
+test "after the keys move the view, the caption tells of the wheel that a click then orders" {
+  set_time_limit(8m)
+  tab = still_cave()
+  point(tab, 22.0, 8.0)
+  press_keys(tab, "+ up")
+  expect caption(tab) == "Raclette, ripe in 3 hours, due in 2 days, behind 7 wheels."
+  click_again(tab)
+  expect caption(tab) == "Raclette, ripe in 3 hours, ordered, buried behind 7 wheels."
+}
+
+test "after the keys move the view, the caption offers the rock that's come under the mouse" {
+  set_time_limit(8m)
+  tab = still_cave()
+  point(tab, 22.0, 8.0)
+  press_keys(tab, "+ left")
+  expect caption(tab) == "Lengthen this gallery by 1 wheel."
+}
+
+test "after a drag to move the view, the outline and the caption are of the gallery under the mouse" {
+  set_time_limit(8m)
+  tab = still_cave()
+  tab.press("f")
+  drag(tab, Cell(22, 8), Cell(5, 10))
+  expect caption(tab) == "Fill in this gallery of 10 places, and move its 10 wheels."
+  look(tab)
+  expect is_outlined(tab, 11.0, 10.0) and not is_outlined(tab, 20.0, 8.0)
+}
