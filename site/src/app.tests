@@ -1305,3 +1305,112 @@ test "after a drag to move the view, the outline and the caption are of the gall
   look(tab)
   expect is_outlined(tab, 11.0, 10.0) and not is_outlined(tab, 20.0, 8.0)
 }
+
+type ViewMove = key | key_after_escape | scroll | drag | resize
+
+// Returns the pixel that the mouse is left on.
+fn make_view_move(
+  tab: BrowserTab,
+  way: ViewMove,
+  edit rng: random.Rng,
+  from: (F64, F64),
+) -> (F64, F64) {
+  canvas = css("canvas")
+  match way {
+    :key => tab.press(["+", "-", "left", "right", "up", "down"][rng.below(6)])
+    :key_after_escape =>
+      press_keys(tab, if rng.chance(0.5) { "escape + -" } else { "w escape + -" })
+    :scroll => tab.scroll_by(canvas, 0.0, F64(rng.between(-300, 100)))
+    :resize => {
+      tab.resize(rng.between(800, 1000), rng.between(560, 700))
+      wait(400ms)
+    }
+    :drag => {
+      to = (F64(rng.between(100, 700)), F64(rng.between(120, 380)))
+      tab.pointer_down()
+      press_keys(tab, "f f")  // So it pans even from the rock.
+      tab.point_at(canvas, to.0, to.1)
+      tab.pointer_up()
+      return to
+    }
+  }
+
+  from
+}
+
+test "however the view has moved, the caption is the one that the mouse would get by coming there" {
+  set_time_limit(8m)
+  (tab, canvas, is_on) = (still_cave(), css("canvas"), each(false, true))
+  var rng = random.new(2), at = (400.0, 250.0), captions = Set<Text>()
+  press_keys(tab, "+ +")
+  tab.point_at(canvas, at.0, at.1)
+  for step in 0..30 {
+    at = make_view_move(tab, ViewMove.all[step % ViewMove.all.size], edit rng, at)
+    set_filling(tab, is_on)
+    shown = caption(tab)
+    tab.hover(css(".legend"))
+    tab.point_at(canvas, at.0, at.1)
+    expect shown == caption(tab)
+    captions.add(shown)
+  }
+
+  expect captions.size > 3
+}
+
+test "once the view has moved something else under a held mouse, letting go does nothing" {
+  set_time_limit(8m)
+  tab = still_cave()
+  for is_on in [false, true] {
+    set_filling(tab, is_on)
+    for x in [22.0, 23.0] {
+      for keys in ["+ up", "+ left"] {
+        point(tab, x, 8.0)
+        offered = caption(tab)
+        tab.pointer_down()
+        press_keys(tab, keys)
+        expect caption(tab) != offered or offered == fill_invitation
+        tab.pointer_up()
+        expect buried(tab) == "0" and not caption(tab).contains("Click to keep it.")
+        tab.press("0")
+      }
+    }
+  }
+
+  point(tab, 22.0, 8.0)
+  expect caption(tab) == nine_offered and places_at_eight(tab) == "211"
+}
+
+test "a stroke follows the mouse when the view has moved under it" {
+  set_time_limit(8m)
+  tab = still_cave()
+  point(tab, 30.0, 15.0)
+  tab.pointer_down()
+  point(tab, 38.0, 15.0)
+  press_keys(tab, "+ down")
+  shown = caption(tab)
+  point(tab, 38.05, 15.0)
+  expect shown == caption(tab) and shown != "Carve a gallery for 8 wheels."
+}
+
+test "when the view has moved, the keys' mark still has its cell, and a reading its wheel" {
+  set_time_limit(8m)
+  (tab, is_finger) = (still_cave(), each(false, true))
+  point(tab, 21.0, 8.0)
+  if is_finger { tap(tab, 22.0, 8.0) } else { tab.press("d") }
+  press_keys(tab, "+ up left")
+  expect caption(tab) == if is_finger { raclette_read } else { raclette }
+}
+
+test "the mouse is still followed when the view has moved, after a notice under it is dismissed" {
+  set_time_limit(8m)
+  tab = still_cave()
+  press_keys(tab, "b + + +")
+  wait(1s)
+  button = tab.bounding_box("Dismiss")
+  tab.click("Dismiss")
+  wait(1s)
+  tab.press("down")
+  shown = caption(tab)
+  tab.point_at(css("canvas"), button.x + button.width / 2.0, button.y + button.height / 2.0)
+  expect shown == caption(tab) and shown != opening_caption
+}
