@@ -76,7 +76,8 @@ view Page() {
       on.pointermove={hand.move(event)}
       on.pointerup={hand.lift(event)}
       on.pointercancel={hand.cancel(event)}
-      on.pointerleave={hand.forget()}
+      on.pointerenter={hand.locate_mouse(event)}
+      on.pointerleave={hand.leave()}
       on.wheel={hand.scroll(event)}
     ></canvas>
     <panel.Heading/>

@@ -1320,7 +1320,11 @@ fn make_view_move(
     :key => tab.press(["+", "-", "left", "right", "up", "down"][rng.below(6)])
     :key_after_escape =>
       press_keys(tab, if rng.chance(0.5) { "escape + -" } else { "w escape + -" })
-    :scroll => tab.scroll_by(canvas, 0.0, F64(rng.between(-300, 100)))
+    :scroll => {
+      tab.scroll_by(canvas, 0.0, F64(rng.between(-300, 100)))
+      frame = tab.bounding_box(canvas)
+      return (frame.width / 2.0, frame.height / 2.0)
+    }
     :resize => {
       tab.resize(rng.between(800, 1000), rng.between(560, 700))
       wait(400ms)
@@ -1360,20 +1364,23 @@ test "however the view has moved, the caption is the one that the mouse would ge
 test "once the view has moved something else under a held mouse, letting go does nothing" {
   set_time_limit(8m)
   tab = still_cave()
-  for is_on in [false, true] {
+  for (is_on, x, keys, shown) in [
+    (false, 22.0, "+ up", "Raclette, ripe in 3 hours, due in 2 days, behind 7 wheels."),
+    (false, 22.0, "+ left", "Lengthen this gallery by 1 wheel."),
+    (false, 23.0, "+ up", "Raclette, ripe in 3 hours, due in 2 days, behind 7 wheels."),
+    (false, 23.0, "+ down", join_offer),  // These are the next two ends down.
+    (true, 22.0, "+ left", fill_invitation),
+    (true, 22.0, "+ up", nine_offered),  // This is the next gallery up.
+    (true, 23.0, "+ up", nine_offered),
+  ] {
     set_filling(tab, is_on)
-    for x in [22.0, 23.0] {
-      for keys in ["+ up", "+ left"] {
-        point(tab, x, 8.0)
-        offered = caption(tab)
-        tab.pointer_down()
-        press_keys(tab, keys)
-        expect caption(tab) != offered or offered == fill_invitation
-        tab.pointer_up()
-        expect buried(tab) == "0" and not caption(tab).contains("Click to keep it.")
-        tab.press("0")
-      }
-    }
+    point(tab, x, 8.0)
+    tab.pointer_down()
+    press_keys(tab, keys)
+    expect caption(tab) == shown
+    tab.pointer_up()
+    expect caption(tab) == shown and buried(tab) == "0"
+    tab.press("0")
   }
 
   point(tab, 22.0, 8.0)

@@ -74,6 +74,21 @@ task chalk_afresh {
   if @hovered is some(at) { point_at(at) }
 }
 
+// However the view moves, it brings something else under the mouse. The keys' mark keeps its cell.
+task follow_view {
+  restart on world.viewport
+
+  if @marked is none and @mouse_at is some((x, y)) {
+    @tool = :mouse
+    point_at_pixel(x, y)
+  }
+}
+
+pub fn leave() {
+  @mouse_at = none
+  forget()
+}
+
 pub fn press(event: PointerEvent) {
   if event.button != 0 { return }
 
@@ -91,15 +106,19 @@ pub fn press(event: PointerEvent) {
 pub fn move(event: PointerEvent) {
   take_over(event)
   moved = @pointers.move(event)
-  at = world.viewport.cell_at(event.x, event.y)
   if moved is none and @pointers.count() > 0 {
+    at = world.viewport.cell_at(event.x, event.y)
     if edit @pressed is some(begun) and begun.slips.last() != at { begun.slips.push(at) }
     return
   }
 
   if @pressed.take() is some(begun) { begin_drag(begun) }
-  if moved is some(motion) and @drawing is none { return world.move_view(motion) }
-  if at != @hovered { point_at(at) }
+  if moved is some(motion) and @drawing is none {
+    world.move_view(motion)
+    if event.touch { return }
+  }
+
+  point_at_pixel(event.x, event.y)
 }
 
 // A stroke takes in the cells that the press slipped through, unless that offered a join.
@@ -182,6 +201,11 @@ fn sketch_at(at: Cell) -> Sketch? {
   if @is_filling { none } else { Sketch.start(world.cave.planned(), at) }
 }
 
+fn point_at_pixel(x: F64, y: F64) {
+  at = world.viewport.cell_at(x, y)
+  if at != @hovered { point_at(at) }
+}
+
 fn point_at(at: Cell) {
   @hovered = at
   if edit @drawing is some(begun) {
@@ -229,5 +253,10 @@ pub fn click() {
 fn take_over(event: PointerEvent) {
   if @tool == :keys { forget() }
   @tool = if event.touch { :finger } else { :mouse }
+  locate_mouse(event)
+}
+
+// The mouse may also come over the canvas without moving, as when a notice goes from under it.
+pub fn locate_mouse(event: PointerEvent) {
   @mouse_at = if event.touch { none } else { (event.x, event.y) }
 }
