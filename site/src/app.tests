@@ -1421,3 +1421,31 @@ test "the mouse is still followed when the view has moved, after a notice under 
   tab.point_at(css("canvas"), button.x + button.width / 2.0, button.y + button.height / 2.0)
   expect shown == caption(tab) and shown != opening_caption
 }
+
+// ## Held keys
+
+fn hold(tab: BrowserTab, key: Str, repeats: Int) {
+  tab.key_down(key)
+  for _ in 0..repeats { tab.key_repeat(key) }
+  tab.key_up(key)
+}
+
+const first_order = "A buyer wants 3 wheels of Comté, from the very back."
+
+test "held down, O makes one order, and F switches Fill in once" {
+  tab = open_tab("/")
+  hold(tab, "o", 30)
+  expect tab.count(css(".toast")) == 1 and tab.is_visible(first_order) and buried(tab) == "3"
+  hold(tab, "f", 1)
+  expect is_filling(tab)
+}
+
+test "held down, Shift and D go on with a stroke" {
+  set_time_limit(8m)
+  tab = still_cave()
+  point(tab, 30.0, 15.0)
+  tab.key_down("shift")
+  hold(tab, "d", 2)
+  tab.key_up("shift")
+  expect caption(tab) == "Carve a gallery for 3 wheels."
+}
