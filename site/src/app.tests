@@ -1,6 +1,7 @@
 import math
 import random
 import test_tabs { BrowserTab, TestColor, becomes_true, css, open_blank_tab, open_tab, wait }
+import ./panel
 import ./rules/calendar
 import ./rules/cell { Cell }
 import ./rules/layout
@@ -1448,4 +1449,54 @@ test "held down, Shift and D go on with a stroke" {
   hold(tab, "d", 2)
   tab.key_up("shift")
   expect caption(tab) == "Carve a gallery for 3 wheels."
+}
+
+// The cave is paused with Fill in on, and the keys' mark is on a gallery, so that C would show too.
+fn ready_for_any_key() -> BrowserTab {
+  tab = open_tab("/")
+  press_keys(tab, "p f s")
+  tab
+}
+
+// It goes through the page's own list of keys, so it takes in any that's added later.
+test "held down, a key does what one press does, unless it moves the mark" {
+  set_time_limit(8m)
+  command = panel.commands[each(0..panel.commands.size)]
+  (held, pressed) = (ready_for_any_key(), ready_for_any_key())
+  expect caption(held).starts_with("Fill in this gallery")
+  key = command.keys.strip_prefix("shift+") else command.keys
+  if key != command.keys { held.key_down("shift") }
+  hold(held, key, 3)
+  for _ in 0..(if key is "w" | "a" | "s" | "d" { 4 } else { 1 }) { pressed.press(command.keys) }
+  expect held.screen() == pressed.screen()
+}
+
+test "held down on a button, Enter or Space presses it once" {
+  set_time_limit(8m)
+  (key, button) = (each("enter", "space"), each("Surprise order", "Extra batch", "Fill in"))
+  (held, clicked) = (open_tab("/"), open_tab("/"))
+  held.focus(button)
+  hold(held, key, 3)
+  clicked.click(button)
+  for shown in [".toast", "dd"] { expect held.texts(css(shown)) == clicked.texts(css(shown)) }
+  expect is_filling(held) == is_filling(clicked)
+}
+
+test "held down, Escape doesn't call off a later click, and the arrows and + go on moving the view" {
+  set_time_limit(8m)
+  tab = still_cave()
+  point(tab, 22.0, 8.0)
+  tab.key_down("escape")
+  tab.pointer_down()
+  tab.key_repeat("escape")
+  tab.pointer_up()
+  tab.key_up("escape")
+  expect buried(tab) == "1"
+
+  press_keys(tab, "+ + left left left")
+  by_presses = caption(tab)
+  tab.press("0")
+  hold(tab, "+", 1)
+  hold(tab, "left", 2)
+  expect caption(tab) == by_presses and by_presses != raclette_ordered
 }
