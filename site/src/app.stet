@@ -55,12 +55,15 @@ task play {
 }
 
 fn press_key(event: KeyEvent) {
-  if event.key == "Escape" {
+  if event.key == "Escape" and not event.repeat {
     hand.forget()
     hand.set_filling(false)
   }
 
-  if @keys.press(event, panel.commands) is some(chosen) { panel.perform(chosen) }
+  if @keys.press(event, panel.commands) is some(chosen) and (chosen.repeats() or not event.repeat) {
+    panel.perform(chosen)
+  }
+
   if gestures.key(event, world.viewport.width, world.viewport.height) is some(motion) {
     world.move_view(motion)
   }

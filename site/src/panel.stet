@@ -17,6 +17,9 @@ pub type Action =
   | drag(hand.Direction)
   | click
 
+// Whether it's done again and again while its key is held.
+pub fn Action.repeats(self) -> Bool { self is :point(_) | :drag(_) }
+
 pub const commands: List<Command<Action>> = [
   Command { id: Action.surprise, label: "Surprise order", keys: "o" },
   Command { id: Action.extra_batch, label: "Extra batch", keys: "b" },
