@@ -1500,3 +1500,15 @@ test "held down, Escape doesn't call off a later click, and the arrows and + go 
   hold(tab, "left", 2)
   expect caption(tab) == by_presses and by_presses != raclette_ordered
 }
+
+// ## The keys after a button
+
+test "the arrows still pan after a click on Pause" {
+  set_time_limit(8m)
+  tab = still_cave()
+  press_keys(tab, "+ up")
+  if each(false, true) { tab.click("Pause") }
+  tab.press("left")
+  point(tab, 22.0, 8.0)
+  expect caption(tab) == "Raclette, ripe in 3 hours, due in 2 days, behind 5 wheels."
+}
