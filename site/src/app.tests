@@ -1512,3 +1512,44 @@ test "the arrows still pan after a click on Pause" {
   point(tab, 22.0, 8.0)
   expect caption(tab) == "Raclette, ripe in 3 hours, due in 2 days, behind 5 wheels."
 }
+
+// What the mouse finds at two pixels, which tells one view from another.
+fn view_of(tab: BrowserTab) -> List<Text> {
+  var seen = List<Text>()
+  for (x, y) in [(475.0, 266.0), (250.0, 190.0)] {
+    tab.point_at(css("canvas"), x, y)
+    seen.push(caption(tab))
+  }
+
+  seen
+}
+
+test "every key that moves the view does the same, whichever button has the focus" {
+  set_time_limit(8m)
+  (tab, ways) = (still_cave(), ["+ left up", "+ + right down -"])
+  var wanted = List<List<Text>>()
+  for keys in ways {
+    press_keys(tab, "0 {keys}")
+    wanted.push(view_of(tab))
+  }
+
+  expect wanted[0] != wanted[1]
+  buttons = tab.texts(css("footer button"))
+  expect buttons.size == 7
+  for button in buttons {
+    tab.focus(button)
+    for index, keys in ways {
+      press_keys(tab, "0 {keys}")
+      expect view_of(tab) == wanted[index] and tab.is_focused(button)
+    }
+  }
+}
+
+test "Tab, Enter and Space work the button that has the focus" {
+  tab = open_tab("/")
+  tab.click("8×")
+  press_keys(tab, "left tab enter")
+  expect is_filling(tab)
+  press_keys(tab, "+ tab space")
+  expect tab.is_visible(making("Reblochon"))
+}
