@@ -64,7 +64,9 @@ fn press_key(event: KeyEvent) {
     panel.perform(chosen)
   }
 
-  if gestures.key(event, world.viewport.width, world.viewport.height) is some(motion) {
+  // A focused button has no use for the view's keys, but gestures.key would leave them to it.
+  unfocused = KeyEvent { ..event, target_is_self: true }
+  if gestures.key(unfocused, world.viewport.width, world.viewport.height) is some(motion) {
     world.move_view(motion)
   }
 }
