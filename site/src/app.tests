@@ -950,6 +950,12 @@ const still_busy = "The dairy is still on the last batch."
 
 fn making(kind: Str) -> Text { "The dairy is making 4 more wheels of {kind}." }
 
+const no_room = "The last batch is waiting for room."
+
+fn promising(kind: Str) -> Text {
+  "The dairy will make 4 more wheels of {kind} as room allows."
+}
+
 fn wheels_and_sold(tab: BrowserTab) -> (Int, Int) {
   counts = tab.texts(css("dd")).map(count => count.to_int() else panic("it isn't a number"))
   (counts[0], counts[3])
@@ -1038,6 +1044,41 @@ test "the dairy's notices show as the others do, at any width" {
   wait(1s)
   expect tab.count(css(".toast")) == 2
   for width in 320..=1400 by 24 {
+    tab.resize(width, height)
+    expect_notices_in_the_clear(tab)
+  }
+}
+
+test "the notices say that a second batch has to wait for room" {
+  set_time_limit(8m)
+  tab = still_cave()
+  tab.press("b")
+  expect tab.is_visible(making("Reblochon"))
+  run_to(tab, "1", "Day 1, 08:00")
+  expect wheels_and_sold(tab) == (188, 0)
+  press_keys(tab, "b b")
+  expect tab.is_visible(promising("Gouda")) and tab.is_visible(no_room)
+}
+
+test "a marked gallery leaves a batch no room, until it's kept after all" {
+  set_time_limit(8m)
+  tab = still_cave()
+  press_keys(tab, "f s c b b")
+  expect tab.is_visible(promising("Reblochon")) and tab.is_visible(no_room)
+  press_keys(tab, "c b")
+  expect tab.is_visible(still_busy)
+  run_to(tab, "1", "Day 1, 08:00")
+  expect wheels_and_sold(tab) == (188, 0)
+}
+
+test "the notices about room show as the others do, at any width" {
+  set_time_limit(8m)
+  (tab, height) = (open_blank_tab(), each(800, 360))
+  tab.visit("/")
+  press_keys(tab, "f s c b b b")
+  wait(1s)
+  expect tab.is_visible(promising("Reblochon")) and tab.count(css(".toast"), showing: no_room) > 0
+  for width in 320..=1400 by 12 {
     tab.resize(width, height)
     expect_notices_in_the_clear(tab)
   }

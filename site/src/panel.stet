@@ -5,7 +5,6 @@ import widgets/toasts
 import ./hand
 import ./rules/cheese { Kind }
 import ./words
-import ./work/extras
 import ./world { Pace }
 
 pub type Action =
@@ -43,10 +42,10 @@ pub fn perform(chosen: Action) {
       some(order) => "A buyer wants {order.places.size.with_noun("wheel", "wheels")} of {order.kind.label}, from the very back."
       none => "Every ripe wheel is spoken for. Try again later."
     })
-    :extra_batch => toasts.show(match world.ask_for_extra_batch() {
-      some(kind) => "The dairy is making {extras.batch_size} more wheels of {kind.label}."
-      none => "The dairy is still on the last batch."
-    })
+    :extra_batch => {
+      begun = world.ask_for_extra_batch()
+      toasts.show(words.about_batch(world.cave, begun))
+    }
   }
 }
 

@@ -1,9 +1,11 @@
 // What the page says about the cave.
 import ./rules/calendar { day, hour }
 import ./rules/cell { Cell }
+import ./rules/cheese { Kind }
 import ./rules/layout
 import ./rules/tunnels { longest_dead_end }
 import ./work/cave { Cave, fewest_places }
+import ./work/extras { batch_size, has_room_for }
 import ./work/orders
 
 const invitation =
@@ -105,6 +107,17 @@ fn about_gallery(world: Cave, aimed: Cell?) -> Text? {
   }
 }
 
+// The notice for a press of Extra batch. `begun` is none if the last batch was unfinished.
+pub fn about_batch(world: Cave, begun: Kind?) -> Text {
+  match begun {
+    some(kind) if has_room_for(world.stock, batch_size) =>
+      "The dairy is making {batch_size} more wheels of {kind.label}."
+    some(kind) => "The dairy will make {batch_size} more wheels of {kind.label} as room allows."
+    none if has_room_for(world.stock, 1) => "The dairy is still on the last batch."
+    none => "The last batch is waiting for room."
+  }
+}
+
 fn span(ticks: Int) -> Text {
   if ticks >= 2 * day {
     "{(ticks + day / 2) / day} days"
@@ -147,4 +160,29 @@ test "the offer to fill in counts the places and the wheels, and so does a close
   expect about_filling(world, at) == "Fill in this gallery of 1 place, and move its 1 wheel."
   world.mark_or_keep(at)
   expect about_filling(world, at) == "Closed, with 1 wheel to move. Click to keep it."
+}
+
+// One batch leaves the opening cave no room, and each cell that's carved then makes room for a
+// wheel.
+test "a batch's notice goes by the room for all four, and a second press by the room for one" {
+  var world = Cave()
+  room = each(0..=4)
+  _ = world.ask_for_extra_batch()
+  for _ in 0..hour { world.tick() }
+  world.carve(List.filled_by(room + 1, step => Cell(30 + step, 14)))
+  while not world.drills.is_empty() { world.tick() }
+  expect (world.stock.wheels.size, world.tunnels().capacity()) == (188, 211 + room)
+  expect about_batch(world, :gouda)
+    == if room >= 4 {
+      "The dairy is making 4 more wheels of Gouda."
+    } else {
+      "The dairy will make 4 more wheels of Gouda as room allows."
+    }
+
+  expect about_batch(world, none)
+    == if room >= 1 {
+      "The dairy is still on the last batch."
+    } else {
+      "The last batch is waiting for room."
+    }
 }

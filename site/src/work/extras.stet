@@ -42,6 +42,14 @@ pub fn Extras.ask(edit self, now: Int) -> Kind? {
 
 fn Extras.kind(self) -> Kind { Kind.all[(@batches - 1) % Kind.all.size] }
 
+// Whether this many extra wheels would fit now. They may crowd the cave, but mayn't take the room to
+// dig, or keep a marked gallery waiting.
+pub fn has_room_for(stored: Stock, count: Int) -> Bool {
+  claim result == stored.tunnels.has_room_to_dig(stored.wheels.size + count, stored.tunnels.last_turn)
+
+  stored.wheels.size + count <= stored.tunnels.room_after(stored.tunnels.last_turn)
+}
+
 // Puts the next wheel on the chute, unless it has to wait.
 pub fn Extras.tick(edit self, edit stored: Stock) {
   // A wheel comes just when it may, and it's counted. Otherwise nothing changes.
@@ -70,8 +78,7 @@ pub fn Extras.tick(edit self, edit stored: Stock) {
   // finished then would be lost.
   if dairy.finished_at(stored.now + 1, stored.tunnels.unmarked_capacity()) is not none { return }
 
-  // It may crowd the cave, but mayn't take the room to dig, or keep a marked gallery waiting.
-  if stored.wheels.size >= stored.tunnels.room_after(stored.tunnels.last_turn) { return }
+  if not has_room_for(stored, 1) { return }
 
   kind = @kind()
   made = Cheese { kind, made: @asked_at, due: @asked_at + (kind.days_to_ripen + 1) * day }
