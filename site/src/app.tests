@@ -1024,6 +1024,19 @@ test "B leaves a stroke as it is" {
   expect places(tab) == "219"
 }
 
+test "a notice that appears under the resting mouse leaves the keys' stroke as it is" {
+  set_time_limit(8m)
+  tab = still_cave()
+  tab.point_at(css("canvas"), 460.0, 95.0)
+  press_keys(tab, "s s s s shift+s")
+  expect caption(tab) == "Carve a gallery for 2 wheels."
+  tab.press(each("b", "o"))
+  wait(1s)
+  expect tab.count(css(".toast:hover")) == 1 and caption(tab) == "Carve a gallery for 2 wheels."
+  tab.press("c")
+  expect places_at_eight(tab) == "213"
+}
+
 test "on a phone, Extra batch leaves a reading as it is, and both its notices show whole" {
   set_time_limit(8m)
   tab = paused_phone(each(320, 390))
