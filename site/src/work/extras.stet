@@ -42,10 +42,11 @@ pub fn Extras.ask(edit self, now: Int) -> Kind? {
 
 fn Extras.kind(self) -> Kind { Kind.all[(@batches - 1) % Kind.all.size] }
 
-// Whether this many extra wheels would fit now. They may crowd the cave, but mayn't take the room to
-// dig, or keep a marked gallery waiting.
+// Whether this many extra wheels would fit now. They may crowd the cave, but mayn't take the room
+// to dig, or keep a marked gallery waiting.
 pub fn has_room_for(stored: Stock, count: Int) -> Bool {
-  claim result == stored.tunnels.has_room_to_dig(stored.wheels.size + count, stored.tunnels.last_turn)
+  claim result
+    == stored.tunnels.has_room_to_dig(stored.wheels.size + count, stored.tunnels.last_turn)
 
   stored.wheels.size + count <= stored.tunnels.room_after(stored.tunnels.last_turn)
 }

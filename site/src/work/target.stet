@@ -7,7 +7,10 @@ pub type Target = wheel(id: Int) | gallery(at: Cell) | chalk(route: List<Cell>) 
 
 // What's shown in a cell, where `route` is chalked from it.
 pub fn Target.shown_at(world: Cave, at: Cell, route: [Cell], is_filling: Bool) -> Target {
-  if is_filling { return if world.tunnels().lane_at(at) is none { :nothing } else { :gallery(at) } }
+  if is_filling {
+    return if world.tunnels().lane_at(at) is none { :nothing } else { :gallery(at) }
+  }
+
   if world.wheel_seen_at(at) is some(place) { return :wheel(world.stock.wheels[place].id) }
   if route.size > 1 { :chalk(route) } else { :nothing }
 }
