@@ -85,6 +85,11 @@ task follow_view {
 }
 
 pub fn leave() {
+  // What the keys have begun doesn't depend on where the mouse is.
+  claim if old @tool == :keys {
+    identical((@hovered, @drawing, @route), old (@hovered, @drawing, @route))
+  }
+
   @mouse_at = none
   forget()
 }
@@ -174,7 +179,9 @@ pub fn scroll(event: PointerEvent) {
   point_at(world.viewport.cell_at(event.x, event.y))
 }
 
-pub fn forget() { (@pressed, @drawing, @hovered, @route) = (none, none, none, []) }
+pub fn forget() {
+  (@pressed, @drawing, @hovered, @route) = (none, none, none, [])
+}
 
 pub fn set_filling(is_on: Bool) {
   (@is_filling, @pressed, @drawing, @tapped) = (is_on, none, none, none)
