@@ -91,7 +91,7 @@ pub fn leave() {
   }
 
   @mouse_at = none
-  forget()
+  if @tool != :keys { forget() }
 }
 
 pub fn press(event: PointerEvent) {
