@@ -145,6 +145,22 @@ pub fn lift(event: PointerEvent) {
     world.mark_or_keep never called
   }
 
+  // It acts on no wheel or gallery but the one that the press began on. Unless there's a stroke, it
+  // carves only what was chalked then. So a press that's called off does nothing.
+  spec aim = (old @pressed)?.target
+  claim before world.order(at) {
+    aim is some(:wheel(id)) and (old world.cave).place_of(id) == at
+  }
+
+  claim before world.tap(at) {
+    aim is some(:wheel(id)) and (old world.cave).place_of(id) == at
+  }
+
+  claim before world.mark_or_keep(at) { aim == some(:gallery(at)) }
+  claim before world.carve(cells) {
+    old @drawing is not none or aim is some(:chalk(chalked)) and chalked == cells
+  }
+
   were_down = @pointers.count()
   is_tap = @pointers.lift(event)
 

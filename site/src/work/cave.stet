@@ -57,6 +57,9 @@ pub fn Cave.wheel_seen_at(self, seen: Cell) -> Cell? {
 
 // The place of the wheel with this id. It's none once that's been sold.
 pub fn Cave.place_of(self, id: Int) -> Cell? {
+  claim every at, wheel in @stock.wheels { (wheel.id == id) == (at == result) }
+  claim (result is none) == every _, wheel in @stock.wheels { wheel.id != id }
+
   for at, wheel in @stock.wheels {
     if wheel.id == id { return at }
   }

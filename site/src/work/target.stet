@@ -7,6 +7,19 @@ pub type Target = wheel(id: Int) | gallery(at: Cell) | chalk(route: List<Cell>) 
 
 // What's shown in a cell, where `route` is chalked from it.
 pub fn Target.shown_at(world: Cave, at: Cell, route: [Cell], is_filling: Bool) -> Target {
+  spec has_wheel = any _, one in world.stock.wheels { one.from == at }
+  claim match result {
+    :wheel(id) => not is_filling
+      and any _, one in world.stock.wheels { one.id == id and one.from == at }
+    :gallery(cell) => is_filling and cell == at and world.stock.tunnels.lane_at(at) is not none
+    :chalk(cells) => not is_filling and not has_wheel and cells == route and route.size > 1
+    :nothing => if is_filling {
+      world.stock.tunnels.lane_at(at) is none
+    } else {
+      not has_wheel and route.size <= 1
+    }
+  }
+
   if is_filling {
     return if world.tunnels().lane_at(at) is none { :nothing } else { :gallery(at) }
   }
