@@ -81,7 +81,7 @@ view Page() {
       on.pointermove={hand.move(event)}
       on.pointerup={hand.lift(event)}
       on.pointercancel={hand.cancel(event)}
-      on.pointerenter={hand.locate_mouse(event)}
+      on.pointerenter={hand.enter(event)}
       on.pointerleave={hand.leave()}
       on.wheel={hand.scroll(event)}
     ></canvas>

@@ -1471,6 +1471,7 @@ test "the mouse is still followed when the view has moved, after a notice under 
   button = tab.bounding_box("Dismiss")
   tab.click("Dismiss")
   wait(1s)
+  expect caption(tab) != opening_caption
   tab.press("down")
   shown = caption(tab)
   tab.point_at(css("canvas"), button.x + button.width / 2.0, button.y + button.height / 2.0)

@@ -74,10 +74,21 @@ task chalk_afresh {
   if @hovered is some(at) { point_at(at) }
 }
 
-// However the view moves, it brings something else under the mouse. The keys' mark keeps its cell.
+// However the view moves, it may bring something else under the mouse.
 task follow_view {
   restart on world.viewport
 
+  follow_mouse()
+}
+
+// The mouse may come over the canvas without moving, as when a notice goes from under it.
+pub fn enter(event: PointerEvent) {
+  locate_mouse(event)
+  follow_mouse()
+}
+
+// Points at what's under the resting mouse, unless the keys have a mark, which keeps its cell.
+fn follow_mouse() {
   if @marked is none and @mouse_at is some((x, y)) {
     @tool = :mouse
     point_at_pixel(x, y)
@@ -120,6 +131,8 @@ pub fn move(event: PointerEvent) {
   if @pressed.take() is some(begun) { begin_drag(begun) }
   if moved is some(motion) and @drawing is none {
     world.move_view(motion)
+
+    // A finger that pans stays with what it touched, even when the view can go no farther.
     if event.touch { return }
   }
 
@@ -279,7 +292,6 @@ fn take_over(event: PointerEvent) {
   locate_mouse(event)
 }
 
-// The mouse may also come over the canvas without moving, as when a notice goes from under it.
-pub fn locate_mouse(event: PointerEvent) {
+fn locate_mouse(event: PointerEvent) {
   @mouse_at = if event.touch { none } else { (event.x, event.y) }
 }
