@@ -11,28 +11,34 @@ fn ids_in(cave: Cave, lane: Int) -> List<Int?> {
   cave.tunnels().lanes[lane].cells.map(at => cave.stock.wheels.get(at)?.id)
 }
 
+// A Cave claims to have room to dig, which one that's half built may lack. So the galleries are cut
+// and stocked in a Stock, and only the finished one goes into a Cave.
+fn small_cave(rows: [List<Int>], now: Int, length: Int = 4) -> Cave {
+  Cave { stock: small_stock(rows, now, length) }
+}
+
 // It has a gallery of `length` cells for each row, running west from the track. A row gives the
 // days on which its wheels are due, from the back. They're all ripe.
-fn small_cave(rows: [List<Int>], now: Int, length: Int = 4) -> Cave {
-  var cave = Cave { stock: Stock(now, Tunnels()) }
+fn small_stock(rows: [List<Int>], now: Int, length: Int) -> Stock {
+  var stored = Stock(now, Tunnels())
   for lane, row in rows {
-    add_gallery(edit cave, List.filled_by(length + 1, depth => Cell(13 - depth, 4 + lane)), row)
+    add_gallery(edit stored, List.filled_by(length + 1, depth => Cell(13 - depth, 4 + lane)), row)
   }
 
-  cave
+  stored
 }
 
 // `route` begins with the door.
-fn add_gallery(edit cave: Cave, route: [Cell], row: [Int]) {
-  cut_at_once(edit cave, route)
+fn add_gallery(edit stored: Stock, route: [Cell], row: [Int]) {
+  cut_at_once(edit stored, route)
   for place, due_day in row {
     made = cheese.Cheese { kind: :gouda, made: -9 * calendar.day, due: due_day * calendar.day }
-    stock.plant(edit cave.stock, route[route.size - 1 - place], made)
+    stock.plant(edit stored, route[route.size - 1 - place], made)
   }
 }
 
-fn cut_at_once(edit cave: Cave, route: [Cell]) {
-  for step in 1..route.size { expect cave.stock.cut(route[step - 1], route[step]) }
+fn cut_at_once(edit stored: Stock, route: [Cell]) {
+  for step in 1..route.size { expect stored.cut(route[step - 1], route[step]) }
 }
 
 test "wheels roll to the back of a lengthened gallery, in the same order" {
@@ -276,31 +282,31 @@ test "wheels come to rest where reshuffling expects them to" {
   }
 }
 
-fn click_rock(edit cave: Cave, at: Cell) {
-  if cave.tunnels().is_uncut(at) and Sketch.start(cave.tunnels(), at) is some(drawn) {
-    cut_at_once(edit cave, drawn.route())
+fn click_rock(edit stored: Stock, at: Cell) {
+  if stored.tunnels.is_uncut(at) and Sketch.start(stored.tunnels, at) is some(drawn) {
+    cut_at_once(edit stored, drawn.route())
   }
 }
 
 // The walls between the facing pairs of galleries inside the track.
 const walls = [Cell(22, 4), Cell(20, 6), Cell(23, 8), Cell(21, 10), Cell(19, 12), Cell(22, 14)]
 
-fn join_facing_pairs(edit cave: Cave) {
-  for wall in walls { click_rock(edit cave, wall) }
-  expect cave.tunnels().lanes.count(lane => lane.is_through()) == 12
+fn join_facing_pairs(edit stored: Stock) {
+  for wall in walls { click_rock(edit stored, wall) }
+  expect stored.tunnels.lanes.count(lane => lane.is_through()) == 12
 }
 
 // Leaves the walls standing.
-fn carve_everywhere(edit cave: Cave) {
+fn carve_everywhere(edit stored: Stock) {
   for x in 0..layout.width / 2 {
     for y in 0..layout.depth {
       for at in [Cell(x, y), Cell(layout.width - 1 - x, y)] {
-        if not walls.has(at) { click_rock(edit cave, at) }
+        if not walls.has(at) { click_rock(edit stored, at) }
       }
     }
   }
 
-  expect cave.tunnels().capacity() >= 600
+  expect stored.tunnels.capacity() >= 600
 }
 
 fn expect_few_go_back(edit cave: Cave, days: Int) {
@@ -320,46 +326,46 @@ test "as few go back in a cave that's joined, carved to 600 places, or both" {
   set_time_limit(8m)
   var cave = Cave()
   (is_joined, is_carved) = each((true, false), (false, true), (true, true))
-  if is_joined { join_facing_pairs(edit cave) }
-  if is_carved { carve_everywhere(edit cave) }
+  if is_joined { join_facing_pairs(edit cave.stock) }
+  if is_carved { carve_everywhere(edit cave.stock) }
   expect_few_go_back(edit cave, 30)
 }
 
 // Some of the opening cave's galleries at 19:00, joined and filled at random. Nothing is due for
 // 50 days.
-fn random_cave(seed: Int) -> Cave {
-  var cave = small_cave([], 19 * hour), rng = random.new(seed)
+fn random_stock(seed: Int) -> Stock {
+  var stored = Stock(19 * hour, Tunnels()), rng = random.new(seed)
   (tenths_cut, fullest, spread) = (rng.between(1, 10), rng.between(2, 10), rng.between(1, 8))
   for lane in opening.galleries().lanes {
     if rng.below(10) >= tenths_cut { continue }
     count = min(rng.between(0, fullest), lane.cells.size)
     row = List.filled_by(count, _ => 50 + rng.below(spread))
-    add_gallery(edit cave, [lane.door] + lane.cells, row)
+    add_gallery(edit stored, [lane.door] + lane.cells, row)
   }
 
   for wall in walls {
-    if rng.chance(0.5) { click_rock(edit cave, wall) }
+    if rng.chance(0.5) { click_rock(edit stored, wall) }
   }
 
-  cave
+  stored
 }
 
 // A few short galleries with their doors side by side, where the shuttles compete for the places.
-fn cramped_cave(seed: Int) -> Cave {
+fn cramped_stock(seed: Int) -> Stock {
   var rng = random.new(seed)
   length = rng.between(1, 7)
   rows = List.filled_by(
     rng.between(2, 9),
     _ => List.filled_by(min(rng.below(length + 3), length), _ => 50 + rng.below(6)),
   )
-  var cave = small_cave(rows, 19 * hour, length)
+  var stored = small_stock(rows, 19 * hour, length)
   for y in 4..3 + rows.size {
     if rng.chance(0.4) {
-      _ = cave.stock.cut(Cell(13 - length, y), Cell(13 - length, y + 1))
+      _ = stored.cut(Cell(13 - length, y), Cell(13 - length, y + 1))
     }
   }
 
-  cave
+  stored
 }
 
 // The trips until the shuttles sleep through a night. The days are skipped, so nothing
@@ -392,7 +398,7 @@ fn disorder(cave: Cave) -> (Int, Int) {
 
 test "in any cave that's left alone, reshuffling does good, takes no wheel back, and ends" {
   set_time_limit(8m)
-  var cave = each(random_cave(each(0..200)), cramped_cave(each(0..300)))
+  var cave = Cave { stock: each(random_stock(each(0..200)), cramped_stock(each(0..300))) }
   at_first = disorder(cave)
   trips = leave_alone(edit cave)
   for index, trip in trips {
@@ -405,10 +411,10 @@ test "in any cave that's left alone, reshuffling does good, takes no wheel back,
 // ## Room to dig
 
 // How many more places the cave needs, for its longest gallery to be emptied into the others.
-fn places_short(cave: Cave) -> Int {
-  lanes = cave.tunnels().lanes
+fn places_short(stored: Stock) -> Int {
+  lanes = stored.tunnels.lanes
   places = Set.of(lanes.flat_map(lane => lane.cells)).size
-  cave.stock.wheels.size + (lanes.map(lane => lane.cells.size).max() else 0) - places
+  stored.wheels.size + (lanes.map(lane => lane.cells.size).max() else 0) - places
 }
 
 test "joining two long galleries in a full cave leaves room to dig" {
@@ -423,7 +429,7 @@ test "joining two long galleries in a full cave leaves room to dig" {
     joined.carve([Cell(0, 5), Cell(0, 6)])
     run(edit joined, 2)
     expect joined.tunnels().lanes[1].cells.size == 31
-    shortages.push(places_short(joined))
+    shortages.push(places_short(joined.stock))
   }
 
   // At its fullest, it has just enough.
@@ -431,8 +437,8 @@ test "joining two long galleries in a full cave leaves room to dig" {
 }
 
 // All of the opening cave's galleries, full to their doors but for three. Some are joined.
-fn packed_cave(seed: Int) -> Cave {
-  var cave = small_cave([], 19 * hour), rng = random.new(seed)
+fn packed_stock(seed: Int) -> Stock {
+  var stored = Stock(19 * hour, Tunnels()), rng = random.new(seed)
   lanes = opening.galleries().lanes
   first_roomy = rng.below(lanes.size - 2)
   for number, lane in lanes {
@@ -442,25 +448,31 @@ fn packed_cave(seed: Int) -> Cave {
       lane.cells.size
     }
 
-    add_gallery(edit cave, [lane.door] + lane.cells, List.filled_by(count, _ => 50 + rng.below(6)))
+    add_gallery(
+      edit stored,
+      [lane.door] + lane.cells,
+      List.filled_by(count, _ => 50 + rng.below(6)),
+    )
   }
 
   for wall in walls {
-    if rng.chance(0.2) { click_rock(edit cave, wall) }
+    if rng.chance(0.2) { click_rock(edit stored, wall) }
   }
 
-  cave
+  stored
 }
 
 test "in any cave with room to dig, the shuttles fetch all that's due, and then finish" {
   set_time_limit(8m)
-  var cave = each(random_cave(each(0..100)), cramped_cave(each(0..1000)), packed_cave(each(0..20)))
+  var stored =
+    each(random_stock(each(0..100)), cramped_stock(each(0..1000)), packed_stock(each(0..20)))
 
   // A cave that's too full gets one more gallery, which leaves it no place to spare.
-  short = max(places_short(cave), 0)
-  cut_at_once(edit cave, List.filled_by(short + 1, step => Cell(layout.east - step, 15)))
-  expect places_short(cave) <= 0
+  short = max(places_short(stored), 0)
+  cut_at_once(edit stored, List.filled_by(short + 1, step => Cell(layout.east - step, 15)))
+  expect places_short(stored) <= 0
 
+  var cave = Cave { stock: stored }
   for at, wheel in copy cave.stock.wheels {
     if wheel.id % 7 == 0 { cave.order(at) }
   }
@@ -538,10 +550,11 @@ test "a queue's last place is used rather than bury a wheel, whichever way the q
 
 test "in a joined gallery of three, the free place comes to the door beside the later wheel" {
   (near, far) = each((5, 7), (7, 5))
-  var cave = small_cave([], 10 * hour)
-  add_gallery(edit cave, [Cell(13, 3), Cell(14, 3)], [near])
-  add_gallery(edit cave, [Cell(16, 2), Cell(16, 3), Cell(15, 3)], [far])
-  expect cave.stock.cut(Cell(14, 3), Cell(15, 3))
+  var stored = Stock(10 * hour, Tunnels())
+  add_gallery(edit stored, [Cell(13, 3), Cell(14, 3)], [near])
+  add_gallery(edit stored, [Cell(16, 2), Cell(16, 3), Cell(15, 3)], [far])
+  expect stored.cut(Cell(14, 3), Cell(15, 3))
+  var cave = Cave { stock: stored }
   run(edit cave, 5)
   door = if near == 7 { 0 } else { 1 }
   expect cave.stock.shelves()[door].dues == [none, 7 * calendar.day, 5 * calendar.day]
@@ -625,9 +638,9 @@ fn is_closed(cave: Cave, at: Cell) -> Bool {
 // Twelve galleries of nine places have room for 90 wheels. Each holds `count` that are due on
 // day 5. There's also an empty one, whose door is the first on the track.
 fn cave_with_spare(count: Int) -> Cave {
-  var cave = small_cave(List.filled(12, List.filled(count, 5)), 19 * hour, length: 9)
-  add_gallery(edit cave, [Cell(13, 3), spare, Cell(11, 3)], [])
-  cave
+  var stored = small_stock(List.filled(12, List.filled(count, 5)), 19 * hour, 9)
+  add_gallery(edit stored, [Cell(13, 3), spare, Cell(11, 3)], [])
+  Cave { stock: stored }
 }
 
 const spare = Cell(12, 3)
@@ -635,7 +648,7 @@ const spare = Cell(12, 3)
 test "galleries close in the order they were marked, and keeping one makes room for the next" {
   var cave = cave_with_spare(7)
   (long, short) = (Cell(12, 4), spare)
-  cut_at_once(edit cave, [Cell(30, 9), Cell(31, 9), Cell(32, 9)])
+  cut_at_once(edit cave.stock, [Cell(30, 9), Cell(31, 9), Cell(32, 9)])
 
   // Without the long one there's room for 85 wheels, and for 83 without both. There are 84.
   cave.mark_or_keep(long)
@@ -865,18 +878,20 @@ test "whatever is marked, kept, carved and ordered, the rules hold and what stay
 test "in any cave with room to dig, however the shuttles are held up, closed galleries are filled in" {
   set_time_limit(8m)
   seed = each(0..400)
-  var cave = if seed < 60 { random_cave(seed) } else { cramped_cave(seed) }, rng = random.new(seed)
+  var stored = if seed < 60 { random_stock(seed) } else { cramped_stock(seed) }
+  var rng = random.new(seed)
 
   // Short galleries are added until there's just room to dig, or a little more.
   var added = 0
   spare_places = rng.between(0, 12)
-  while watch.most_with_room_to_dig(cave.tunnels().lanes) < cave.stock.wheels.size + spare_places {
+  while watch.most_with_room_to_dig(stored.tunnels.lanes) < stored.wheels.size + spare_places {
     at = Cell(layout.west + added % 16 + 1, layout.bottom + 1 + added / 16)
-    _ = cave.stock.cut(at.shifted(0, -1), at)
+    _ = stored.cut(at.shifted(0, -1), at)
     expect added < 48
     added += 1
   }
 
+  var cave = Cave { stock: stored }
   for _ in 0..4 * hour {
     if rng.chance(0.1) and places(cave) > 0 {
       cave.stock.mark_or_keep(rng.below(cave.tunnels().lanes.size))
@@ -897,8 +912,8 @@ test "in any cave with room to dig, however the shuttles are held up, closed gal
 test "the largest cave, once it's stocked, can be filled in down to 100 places" {
   set_time_limit(8m)
   var cave = Cave()
-  join_facing_pairs(edit cave)
-  carve_everywhere(edit cave)
+  join_facing_pairs(edit cave.stock)
+  carve_everywhere(edit cave.stock)
   run(edit cave, 12 * calendar.day)
   expect cave.stock.wheels.size > 350
   for at in Set.of(cave.tunnels().lanes.map(lane => lane.cells[0])) {
@@ -1080,7 +1095,7 @@ test "an extra wheel waits while it would take the room to dig, and keeps its da
 
 test "an extra wheel doesn't keep a marked gallery waiting, and comes at once if that's kept" {
   var cave = cave_with_spare(7)
-  cut_at_once(edit cave, [Cell(30, 9), Cell(31, 9), Cell(32, 9)])
+  cut_at_once(edit cave.stock, [Cell(30, 9), Cell(31, 9), Cell(32, 9)])
 
   // Without this gallery there's room for 85 wheels, and there are 84.
   cave.mark_or_keep(Cell(12, 4))
@@ -1119,8 +1134,8 @@ test "a cave that's kept as full as it can be with extra batches goes on selling
   set_time_limit(8m)
   var cave = Cave()
   (is_joined, is_carved) = each((false, false), (true, false), (true, true))
-  if is_joined { join_facing_pairs(edit cave) }
-  if is_carved { carve_everywhere(edit cave) }
+  if is_joined { join_facing_pairs(edit cave.stock) }
+  if is_carved { carve_everywhere(edit cave.stock) }
   for _ in 0..10 {
     sold = cave.stock.shipped
     keep_asking(edit cave, calendar.day)
