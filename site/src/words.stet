@@ -156,7 +156,11 @@ test "the offer to fill in counts the places and the wheels, and so does a close
   emptied.mark_or_keep(at)
   expect about_filling(emptied, at) == "Closed. Click to keep it."
 
-  while world.stock.shelved_at(at) is none { world.tick() }
+  while world.stock.shelved_at(at) is none {
+    expect world.stock.now < 10 * day
+    world.tick()
+  }
+
   expect about_filling(world, at) == "Fill in this gallery of 1 place, and move its 1 wheel."
   world.mark_or_keep(at)
   expect about_filling(world, at) == "Closed, with 1 wheel to move. Click to keep it."
@@ -170,7 +174,10 @@ test "a batch's notice goes by the room for all four, and a second press by the 
   _ = world.ask_for_extra_batch()
   for _ in 0..hour { world.tick() }
   world.carve(List.filled_by(room + 1, step => Cell(30 + step, 14)))
-  while not world.drills.is_empty() { world.tick() }
+  for _ in 0..hour {
+    if not world.drills.is_empty() { world.tick() }
+  }
+
   expect (world.stock.wheels.size, world.tunnels().capacity()) == (188, 211 + room)
   expect about_batch(world, :gouda)
     == if room >= 4 {

@@ -1,5 +1,5 @@
 import random
-import ../rules/calendar { hour }
+import ../rules/calendar { day, hour }
 import ../rules/cell { Cell }
 import ../rules/cheese
 import ../rules/shelf
@@ -32,7 +32,7 @@ fn small_stock(rows: [List<Int>], now: Int, length: Int) -> Stock {
 fn add_gallery(edit stored: Stock, route: [Cell], row: [Int]) {
   cut_at_once(edit stored, route)
   for place, due_day in row {
-    made = cheese.Cheese { kind: :gouda, made: -9 * calendar.day, due: due_day * calendar.day }
+    made = cheese.Cheese { kind: :gouda, made: -9 * day, due: due_day * day }
     stock.plant(edit stored, route[route.size - 1 - place], made)
   }
 }
@@ -69,7 +69,7 @@ test "over a hundred days, cheese keeps coming and going, few are buried and non
   var cave = Cave(), buried_hours = 0
   for _ in 0..100 * 24 {
     run(edit cave, hour)
-    expect cave.stock.wheels.all((_, wheel) => cave.stock.now - wheel.cheese.due < calendar.day)
+    expect cave.stock.wheels.all((_, wheel) => cave.stock.now - wheel.cheese.due < day)
     expect cave.stock.wheels.size > 100
     buried_hours += cave.buried().size
   }
@@ -115,7 +115,7 @@ test "joining two ends lets the cheese at the back out, with no digging" {
 test "a surprise order takes the three deepest ripe wheels, and the van waits for them all" {
   var cave = small_cave([[9, 9, 9, 9], [9], [], []], 19 * hour)
   expect cave.call_surprise_order()?.places == [Cell(9, 4), Cell(10, 4), Cell(11, 4)]
-  while cave.stock.shipped < 3 and cave.stock.now < 30 * hour { run(edit cave, 1) }
+  run_until(edit cave, 11 * hour, now => now.stock.shipped >= 3)
   expect cave.van.load.map(wheel => wheel.id) == [2, 1, 0]
   expect cave.van.nearness >= orders.drive_ticks
   run(edit cave, hour)
@@ -131,11 +131,11 @@ test "if every wheel is ordered at once, the ripe ones leave and the rest wait" 
   var cave = Cave()
   first = cave.stock.wheels.values()
   for at in cave.stock.wheels.keys() { cave.order(at) }
-  run(edit cave, 4 * calendar.day)
+  run(edit cave, 4 * day)
   for wheel in first {
     is_here = cave.stock.wheels.any((_, other) => other.id == wheel.id)
     if not wheel.cheese.is_ripe(cave.stock.now) { expect is_here }
-    if wheel.cheese.is_ripe(cave.stock.now - 2 * calendar.day) { expect not is_here }
+    if wheel.cheese.is_ripe(cave.stock.now - 2 * day) { expect not is_here }
   }
 }
 
@@ -160,7 +160,7 @@ test "whatever is carved, joined and ordered around them, the shuttles keep the 
   }
 
   meddled_until = cave.stock.now
-  run(edit cave, 3 * calendar.day)
+  run(edit cave, 3 * day)
   expect cave.stock.wheels.all((_, wheel) => wheel.cheese.due > meddled_until)
 }
 
@@ -192,7 +192,7 @@ fn watch_trips(edit cave: Cave, ticks: Int, edit trips: List<Trip>) {
 
 // The days on which each lane's wheels are due, from the back.
 fn due_days(cave: Cave) -> List<List<Int>> {
-  cave.stock.shelves().map(seen => seen.held().reversed().map(due => due / calendar.day))
+  cave.stock.shelves().map(seen => seen.held().reversed().map(due => due / day))
 }
 
 fn is_asleep(cave: Cave) -> Bool { cave.crew.shuttles.all(one => one.at == one.bay) }
@@ -212,7 +212,7 @@ test "a wheel that's lifted to empty its gallery leaves it, though it fits best 
 
 test "a gallery isn't emptied by burying other wheels" {
   (trips, rows) = night_in([[9, 9], [5, 5, 5]], 6)
-  expect trips.all(trip => trip.due != 9 * calendar.day)
+  expect trips.all(trip => trip.due != 9 * day)
   expect rows.all(row => row.reversed() == row.sorted())
 }
 
@@ -235,7 +235,7 @@ test "a wheel that was moved aside isn't brought back once its old gallery is ti
   var cave = small_cave([[6, 6, 6, 6, 6, 9, 3], [], [9, 9, 9, 9, 9, 9], [4]], 19 * hour, length: 7)
   trips = leave_alone(edit cave)
   expect cave.buried().is_empty()
-  expect trips.filter(trip => trip.due == 3 * calendar.day).map(trip => trip.to) == [3]
+  expect trips.filter(trip => trip.due == 3 * day).map(trip => trip.to) == [3]
 }
 
 test "a joined gallery is emptied into another, and not into its own other end" {
@@ -244,14 +244,14 @@ test "a joined gallery is emptied into another, and not into its own other end" 
   expect leave_alone(edit cave).size == 2 and due_days(cave) == [[], [], [9, 9, 9, 5, 5]]
 }
 
-fn run_until_lift(edit cave: Cave) {
-  while cave.stock.wheels.all((_, wheel) => wheel.is_shelved) { run(edit cave, 1) }
+fn has_lifted_wheel(cave: Cave) -> Bool {
+  cave.stock.wheels.any((_, wheel) => not wheel.is_shelved)
 }
 
 test "a wheel goes back if its place is taken while it's carried" {
   var cave = small_cave([[5], [9, 9, 9]], 19 * hour)
-  run_until_lift(edit cave)
-  newcomer = cheese.Cheese { kind: :gouda, made: 0, due: 8 * calendar.day }
+  run_until(edit cave, day, has_lifted_wheel)
+  newcomer = cheese.Cheese { kind: :gouda, made: 0, due: 8 * day }
   expect cave.stock.receive(Cell(12, 5), newcomer) and cave.stock.shelve(1, 0)
   run(edit cave, 7 * hour)
   expect is_asleep(cave) and due_days(cave) == [[5], [9, 9, 9, 8]]
@@ -259,7 +259,7 @@ test "a wheel goes back if its place is taken while it's carried" {
 
 test "a wheel that's ordered while it's carried goes to the shop, and frees its place" {
   var cave = small_cave([[5, 5], [9, 9, 9]], 19 * hour, length: 5)
-  run_until_lift(edit cave)
+  run_until(edit cave, day, has_lifted_wheel)
   cave.order(Cell(9, 4))
   run(edit cave, 8 * hour)
   expect is_asleep(cave) and cave.stock.shipped == 1 and due_days(cave) == [[], [9, 9, 9, 5]]
@@ -311,7 +311,7 @@ fn carve_everywhere(edit stored: Stock) {
 
 fn expect_few_go_back(edit cave: Cave, days: Int) {
   var trips = List<Trip>()
-  watch_trips(edit cave, days * calendar.day, edit trips)
+  watch_trips(edit cave, days * day, edit trips)
   moved = trips.filter(trip => trip.to is not none)
   expect moved.count(trip => trip.to == trip.from) * 20 < moved.size
 }
@@ -376,7 +376,9 @@ fn leave_alone(edit cave: Cave) -> List<Trip> {
     so_far = trips.size
     watch_trips(edit cave, 10 * hour, edit trips)
     if trips.size == so_far and is_asleep(cave) { return trips }
-    while not calendar.is_quiet(cave.stock.now) { cave.stock.tick() }
+    for _ in 0..day {
+      if not calendar.is_quiet(cave.stock.now) { cave.stock.tick() }
+    }
   }
 
   panic("the shuttles are still at work after 20 nights")
@@ -534,9 +536,9 @@ test "however the shuttles are held up, and whenever galleries are joined, the w
 
 // A wheel that's due on this day comes down the chute, and a shuttle takes it.
 fn take_delivery(edit cave: Cave, due_day: Int) {
-  newcomer = cheese.Cheese { kind: :gouda, made: 0, due: due_day * calendar.day }
+  newcomer = cheese.Cheese { kind: :gouda, made: 0, due: due_day * day }
   expect cave.stock.receive(layout.chute[0], newcomer)
-  while not cave.stock.wheels.has(layout.intake) { run(edit cave, 1) }
+  run_until(edit cave, day, now => now.stock.wheels.has(layout.intake))
 }
 
 test "a queue's last place is used rather than bury a wheel, whichever way the queue runs" {
@@ -557,8 +559,8 @@ test "in a joined gallery of three, the free place comes to the door beside the 
   var cave = Cave { stock: stored }
   run(edit cave, 5)
   door = if near == 7 { 0 } else { 1 }
-  expect cave.stock.shelves()[door].dues == [none, 7 * calendar.day, 5 * calendar.day]
-  expect shelf.allowed_lanes(cave.stock.shelves(), 9 * calendar.day) == [door]
+  expect cave.stock.shelves()[door].dues == [none, 7 * day, 5 * day]
+  expect shelf.allowed_lanes(cave.stock.shelves(), 9 * day) == [door]
 }
 
 test "a gallery that was just lengthened is used rather than bury a wheel" {
@@ -671,13 +673,13 @@ test "a waiting gallery takes a wheel that would bury another anywhere else" {
 test "a wheel that's carried in as a gallery closes comes out again, and buries another" {
   var cave = cave_with_spare(7)
   take_delivery(edit cave, 9)
-  while not cave.stock.wheels.has(spare) { run(edit cave, 1) }
+  run_until(edit cave, day, now => now.stock.wheels.has(spare))
   cave.mark_or_keep(spare)
   expect is_closed(cave, spare)
-  while cave.crew.is_in(spare) {
-    expect cave.tunnels().capacity() == 110
-    run(edit cave, 1)
-  }
+  run_until(edit cave, day, now => {
+    if now.crew.is_in(spare) { expect places(now) == 110 }
+    not now.crew.is_in(spare)
+  })
 
   expect cave.tunnels().capacity() == 108 and cave.fallen == [[Cell(13, 3), spare, Cell(11, 3)]]
   run(edit cave, 3 * hour)
@@ -686,12 +688,12 @@ test "a wheel that's carried in as a gallery closes comes out again, and buries 
 
 test "a closed gallery takes no wheel, and isn't rock, while a shuttle is on its way out of it" {
   var cave = cave_with_spare(7)
-  ripe = cheese.Cheese { kind: :gouda, made: -9 * calendar.day, due: 9 * calendar.day }
+  ripe = cheese.Cheese { kind: :gouda, made: -9 * day, due: 9 * day }
   expect cave.stock.receive(layout.chute[0], ripe)
   run(edit cave, 2)
   expect cave.stock.receive(layout.chute[0], ripe)
   back = Cell(11, 3)
-  run_until(edit cave, 1, now => now.stock.wheels.has(back))
+  run_until(edit cave, day, now => now.stock.wheels.has(back))
   inside = cave.crew.shuttles.find_where(one => one.at == spare) else panic("it has just let go")
   crew.hold_up(edit cave.crew, inside, 4 * hour)
 
@@ -706,7 +708,7 @@ test "a closed gallery takes no wheel, and isn't rock, while a shuttle is on its
 
 test "a wheel that's being reshuffled goes elsewhere if its gallery closes" {
   var cave = small_cave([[5], [9, 9], [], [], []], 19 * hour)
-  run_until_lift(edit cave)
+  run_until(edit cave, day, has_lifted_wheel)
   close_at_once(edit cave, 1)
   run(edit cave, 9 * hour)
   expect is_asleep(cave) and cave.tunnels().capacity() == 16
@@ -739,13 +741,14 @@ test "wheels that are due or ordered are fetched before a closed gallery is empt
   close_at_once(edit cave, 0)
 
   // One shuttle is left to do both, and it comes to the closed gallery first.
-  for number in 1..cave.crew.shuttles.size { crew.hold_up(edit cave.crew, number, calendar.day) }
-  run_until_lift(edit cave)
+  for number in 1..cave.crew.shuttles.size { crew.hold_up(edit cave.crew, number, day) }
+  run_until(edit cave, day, has_lifted_wheel)
   expect cave.stock.shelved_at(Cell(9, 4)) is not none and cave.stock.shelved_at(Cell(9, 8)) is none
 }
 
-fn run_until(edit cave: Cave, days: Int, is_done: fn(Cave) -> Bool) {
-  limit = cave.stock.now + days * calendar.day
+// The test fails if that takes more than this many ticks.
+fn run_until(edit cave: Cave, within: Int, is_done: fn(Cave) -> Bool) {
+  limit = cave.stock.now + within
   while not is_done(cave) {
     expect cave.stock.now < limit
     run(edit cave, 1)
@@ -763,37 +766,37 @@ test "any one of the opening galleries is rock within two days of being marked" 
   var cave = Cave()
   cells = copy cave.tunnels().lanes[each(0..24)].cells
   cave.mark_or_keep(cells[0])
-  run_until(edit cave, 2, now => places(now) == 211 - cells.size)
+  run_until(edit cave, 2 * day, now => places(now) == 211 - cells.size)
   expect cells.all(at => cave.tunnels().is_uncut(at))
 }
 
 test "rock that was a gallery can be carved again, and wheels are soon stored there" {
   var cave = Cave()
   cave.mark_or_keep(Cell(22, 8))
-  run_until(edit cave, 2, now => places(now) == 202)
+  run_until(edit cave, 2 * day, now => places(now) == 202)
   route = List.filled_by(5, step => Cell(13 + step, 8))
   cave.carve(route)
-  run_until(edit cave, 1, now => places(now) == 206 and wheels_in(now, route) > 0)
+  run_until(edit cave, day, now => places(now) == 206 and wheels_in(now, route) > 0)
 }
 
 test "an ordered wheel is moved out with its order, and goes to the van once it's ripe" {
   var cave = Cave()
   cave.order(Cell(12, 12))
   comte = copy cave.stock.wheels.get(Cell(12, 12)) else panic("there's a wheel at the door")
-  expect comte.cheese.kind == :comte and comte.cheese.ripe_at() == 2 * calendar.day + 16 * hour
+  expect comte.cheese.kind == :comte and comte.cheese.ripe_at() == 2 * day + 16 * hour
   cave.mark_or_keep(Cell(12, 12))
-  run_until(edit cave, 2, now => places(now) == 200)
+  run_until(edit cave, 2 * day, now => places(now) == 200)
   expect cave.stock.wheels.any((_, one) => one.id == comte.id and one.cheese == comte.cheese)
-  run_until(edit cave, 3, now => now.van.load.any(one => one.id == comte.id))
+  run_until(edit cave, 3 * day, now => now.van.load.any(one => one.id == comte.id))
   expect comte.cheese.is_ripe(cave.stock.now)
 }
 
 test "a joined gallery is filled in whole, with both its doors" {
   var cave = Cave()
   cave.carve([Cell(22, 8), Cell(23, 8), Cell(24, 8)])
-  run_until(edit cave, 1, now => now.drills.is_empty())
+  run_until(edit cave, day, now => now.drills.is_empty())
   cave.mark_or_keep(each(Cell(20, 8), Cell(26, 8)))
-  run_until(edit cave, 3, now => places(now) == 196)
+  run_until(edit cave, 3 * day, now => places(now) == 196)
   expect cave.fallen == [List.filled_by(18, step => Cell(13 + step, 8))]
   expect not cave.tunnels().is_open(Cell(13, 8), Cell(14, 8))
   expect not cave.tunnels().is_open(Cell(30, 8), Cell(29, 8))
@@ -803,19 +806,19 @@ test "half the cave is filled in, in the order it was marked, and the dairy then
   set_time_limit(8m)
   var cave = Cave()
   for at in twelve { cave.mark_or_keep(at) }
-  run(edit cave, calendar.day)
+  run(edit cave, day)
   expect cave.stock.received == 184
 
-  run_until(edit cave, 9, now => {
+  run_until(edit cave, 9 * day, now => {
     are_open = twelve.map(at => not now.tunnels().is_uncut(at) and not is_closed(now, at))
     expect are_open == are_open.sorted()
-    expect now.stock.wheels.all((_, wheel) => now.stock.now - wheel.cheese.due < calendar.day)
+    expect now.stock.wheels.all((_, wheel) => now.stock.now - wheel.cheese.due < day)
     places(now) == 102 and now.stock.received > 184
   })
 
-  run(edit cave, 20 * calendar.day)
+  run(edit cave, 20 * day)
   earlier = copy cave.stock
-  run(edit cave, 2 * calendar.day)
+  run(edit cave, 2 * day)
   expect cave.stock.received > earlier.received and cave.stock.shipped > earlier.shipped
 }
 
@@ -824,9 +827,9 @@ test "a gallery that's kept when it's half empty can be lengthened, and is used 
   var cave = Cave()
   cells = copy cave.tunnels().lanes[gallery_at(cave, Cell(12, 12))].cells
   cave.mark_or_keep(Cell(12, 12))
-  run_until(edit cave, 2, now => is_closed(now, cells[0]))
+  run_until(edit cave, 2 * day, now => is_closed(now, cells[0]))
   at_first = wheels_in(cave, cells)
-  run_until(edit cave, 1, now => 0 < wheels_in(now, cells) < at_first - 2)
+  run_until(edit cave, day, now => 0 < wheels_in(now, cells) < at_first - 2)
   expect Sketch.start(cave.planned(), Cell(3, 13)) is none
 
   cave.mark_or_keep(Cell(12, 12))
@@ -835,7 +838,7 @@ test "a gallery that's kept when it's half empty can be lengthened, and is used 
   left = cave.stock.wheels.filter((at, _) => cells.has(at)).values().map(wheel => wheel.id)
   run_until(
     edit cave,
-    10,
+    10 * day,
     now => now.stock.wheels.any(
       (at, wheel) => wheel.is_shelved and cells.has(at) and not left.has(wheel.id)
     ),
@@ -869,9 +872,9 @@ test "whatever is marked, kept, carved and ordered, the rules hold and what stay
 
   // No mark has cut a stroke short.
   (meddled_until, staying) = (cave.stock.now, cave.planned().unmarked_capacity())
-  run_until(edit cave, 12, now => places(now) == staying and now.drills.is_empty())
+  run_until(edit cave, 12 * day, now => places(now) == staying and now.drills.is_empty())
   expect not cave.tunnels().lanes.any(lane => lane.is_marked())
-  run(edit cave, 3 * calendar.day)
+  run(edit cave, 3 * day)
   expect cave.stock.wheels.all((_, wheel) => wheel.cheese.due > meddled_until)
 }
 
@@ -914,7 +917,7 @@ test "the largest cave, once it's stocked, can be filled in down to 100 places" 
   var cave = Cave()
   join_facing_pairs(edit cave.stock)
   carve_everywhere(edit cave.stock)
-  run(edit cave, 12 * calendar.day)
+  run(edit cave, 12 * day)
   expect cave.stock.wheels.size > 350
   for at in Set.of(cave.tunnels().lanes.map(lane => lane.cells[0])) {
     if not is_marked(cave, at) { cave.mark_or_keep(at) }
@@ -922,8 +925,8 @@ test "the largest cave, once it's stocked, can be filled in down to 100 places" 
 
   staying = cave.tunnels().unmarked_capacity()
   expect 100 <= staying < 110
-  run_until(edit cave, 25, now => {
-    expect now.stock.wheels.all((_, wheel) => now.stock.now - wheel.cheese.due < 2 * calendar.day)
+  run_until(edit cave, 25 * day, now => {
+    expect now.stock.wheels.all((_, wheel) => now.stock.now - wheel.cheese.due < 2 * day)
     places(now) == staying
   })
 }
@@ -966,20 +969,20 @@ test "an extra batch is four wheels, though the dairy has stopped for a crowded 
   expect (cave.stock.wheels.size, cave.stock.shipped) == (188, 0)
   expect (untouched.stock.wheels.size, untouched.stock.shipped) == (184, 0)
   expect arrivals.size == 4 and are_twelve_minutes_apart(arrivals)
-  expect run_for_extras(edit cave, calendar.day).is_empty()
+  expect run_for_extras(edit cave, day).is_empty()
 }
 
 test "extra wheels are dated from the press, stored, and sold once they're due" {
   var cave = Cave(), stored = Set<Int>()
   _ = cave.ask_for_extra_batch()
   arrivals = run_for_extras(edit cave, hour)
-  (ripe, due) = (2 * calendar.day + 7 * hour, 3 * calendar.day + 7 * hour)
+  (ripe, due) = (2 * day + 7 * hour, 3 * day + 7 * hour)
   for one in arrivals {
     expect one.cheese == cheese.Cheese { kind: :reblochon, made: 7 * hour, due }
     expect one.cheese.ripe_at() == ripe
   }
 
-  while cave.stock.now < due {
+  for _ in 0..due - cave.stock.now {
     for one in arrivals {
       wheel = wheel_by_id(cave, one.id) else panic("it was sold before it was due")
       if wheel.is_shelved { stored.add(one.id) }
@@ -988,7 +991,7 @@ test "extra wheels are dated from the press, stored, and sold once they're due" 
     run(edit cave, 1)
   }
 
-  run(edit cave, 6 * calendar.day - due)
+  run(edit cave, 6 * day - due)
   expect stored.size == 4 and arrivals.all(one => wheel_by_id(cave, one.id) is none)
 }
 
@@ -1001,8 +1004,8 @@ test "an extra wheel that's ordered goes to the van, and not before it's ripe" {
     if wheel.id == id { cave.order(at) }
   }
 
-  run_until(edit cave, 3, now => now.van.load.any(one => one.id == id))
-  expect cave.stock.now >= 2 * calendar.day + 7 * hour
+  run_until(edit cave, 3 * day, now => now.van.load.any(one => one.id == id))
+  expect cave.stock.now >= 2 * day + 7 * hour
 }
 
 test "extra wheels come at night, and a press that's too soon uses up no turn" {
@@ -1010,12 +1013,11 @@ test "extra wheels come at night, and a press that's too soon uses up no turn" {
   run(edit cave, 19 * hour)
   expect cave.stock.received == 202
   expect cave.ask_for_extra_batch() == :reblochon
-  while cave.stock.received < 206 {
-    expect cave.ask_for_extra_batch() is none
+  for _ in 0..hour {
+    if cave.stock.received < 206 { expect cave.ask_for_extra_batch() is none }
     run(edit cave, 1)
   }
 
-  run(edit cave, 27 * hour - cave.stock.now)
   expect cave.stock.received == 206
   expect cave.ask_for_extra_batch() == :gouda
   run(edit cave, 2 * hour)
@@ -1033,16 +1035,17 @@ test "the kinds of extra batch take turns, and go round again after Comté" {
     made = cave.stock.now
     expect cave.ask_for_extra_batch() == kind
     var batch = List<Arrival>()
-    while batch.size < 4 and cave.stock.now < 2 * calendar.day {
+    while batch.size < 4 {
+      expect cave.stock.now < 2 * day
       batch.append(run_for_extras(edit cave, 1))
     }
 
-    due = made + (kind.days_to_ripen + 1) * calendar.day
+    due = made + (kind.days_to_ripen + 1) * day
     expect batch.map(one => one.cheese) == List.filled(4, cheese.Cheese { kind, made, due })
     arrivals.append(batch)
   }
 
-  expect run_for_extras(edit cave, 2 * calendar.day - cave.stock.now).is_empty()
+  expect run_for_extras(edit cave, 2 * day - cave.stock.now).is_empty()
   expect are_twelve_minutes_apart(arrivals)
 }
 
@@ -1110,7 +1113,7 @@ test "an extra wheel doesn't keep a marked gallery waiting, and comes at once if
 // The figures are those of the program before it had extra batches.
 test "if nobody asks for an extra batch, the cave runs as it always did" {
   var cave = Cave()
-  expect run_for_extras(edit cave, 10 * calendar.day).is_empty()
+  expect run_for_extras(edit cave, 10 * day).is_empty()
   marks =
     cave.stock.wheels.map((at, wheel) => wheel.id * (at.x + layout.width * at.y) + wheel.cheese.due)
   expect (cave.stock.received, cave.stock.shipped, marks.sum()) == (457, 273, 29071214)
@@ -1127,7 +1130,11 @@ fn keep_asking(edit cave: Cave, ticks: Int) {
 
 fn expect_all_sold_within(edit cave: Cave, days: Int) {
   first_later = cave.stock.received
-  run_until(edit cave, days, now => now.stock.wheels.all((_, wheel) => wheel.id >= first_later))
+  run_until(
+    edit cave,
+    days * day,
+    now => now.stock.wheels.all((_, wheel) => wheel.id >= first_later),
+  )
 }
 
 test "a cave that's kept as full as it can be with extra batches goes on selling, and recovers" {
@@ -1138,13 +1145,13 @@ test "a cave that's kept as full as it can be with extra batches goes on selling
   if is_carved { carve_everywhere(edit cave.stock) }
   for _ in 0..10 {
     sold = cave.stock.shipped
-    keep_asking(edit cave, calendar.day)
+    keep_asking(edit cave, day)
     expect cave.stock.shipped > sold
   }
 
   expect cave.stock.wheels.size > dairy.most_wheels(cave.tunnels())
   expect_all_sold_within(edit cave, if is_carved { 25 } else { 12 })
-  expect cave.stock.wheels.all((_, wheel) => cave.stock.now - wheel.cheese.due < calendar.day)
+  expect cave.stock.wheels.all((_, wheel) => cave.stock.now - wheel.cheese.due < day)
 }
 
 test "marked galleries are filled in, however often extra batches are asked for" {
@@ -1152,12 +1159,12 @@ test "marked galleries are filled in, however often extra batches are asked for"
   var cave = Cave()
   for at in twelve[..each(1, 12)] { cave.mark_or_keep(at) }
   while cave.tunnels().lanes.any(lane => lane.is_marked()) {
-    expect cave.stock.now < 10 * calendar.day
+    expect cave.stock.now < 10 * day
     keep_asking(edit cave, hour)
   }
 
   so_far = cave.extras.wheels
-  keep_asking(edit cave, 2 * calendar.day)
+  keep_asking(edit cave, 2 * day)
   expect cave.extras.wheels > so_far
 }
 
@@ -1174,7 +1181,7 @@ test "amid any marking, carving and ordering, each press makes its four extra wh
       expect (granted is none) == (arrivals.size < promised.size)
       if granted is some(kind) {
         expect kind == cheese.Kind.all[promised.size / 4 % 5]
-        due = made + (kind.days_to_ripen + 1) * calendar.day
+        due = made + (kind.days_to_ripen + 1) * day
         promised.grow_by(4, cheese.Cheese { kind, made, due })
       }
     }
@@ -1185,12 +1192,12 @@ test "amid any marking, carving and ordering, each press makes its four extra wh
     }
   }
 
-  limit = cave.stock.now + 15 * calendar.day
+  limit = cave.stock.now + 15 * day
   while arrivals.size < promised.size or cave.tunnels().lanes.any(lane => lane.is_marked()) {
     expect cave.stock.now < limit
     arrivals.append(run_for_extras(edit cave, hour))
   }
 
-  arrivals.append(run_for_extras(edit cave, calendar.day))
+  arrivals.append(run_for_extras(edit cave, day))
   expect arrivals.map(one => one.cheese) == promised and are_twelve_minutes_apart(arrivals)
 }
