@@ -139,7 +139,7 @@ test "if every wheel is ordered at once, the ripe ones leave and the rest wait" 
   }
 }
 
-fn meddle(edit cave: Cave, edit rng: random.Rng) {
+fn order_and_carve(edit cave: Cave, edit rng: random.Rng) {
   at = Cell(rng.below(layout.width), rng.below(layout.depth))
   cave.order(at)
   if rng.chance(0.1) { _ = cave.call_surprise_order() }
@@ -151,14 +151,50 @@ fn meddle(edit cave: Cave, edit rng: random.Rng) {
   cave.carve(drawn.route())
 }
 
+// The chance of each kind of meddling in a round. Carving comes with orders.
+data Odds { carving: F64, marking: F64 = 0.0, asking: F64 = 0.0 }
+
+// The extra wheels that the dairy has agreed to make, and those that have come out.
+data ExtraWheels { promised: List<cheese.Cheese> = [], arrivals: List<Arrival> = [] }
+
+// In each round it does what a user might, at random, and then runs the cave for up to an hour.
+fn meddle(edit cave: Cave, edit rng: random.Rng, rounds: Int, odds: Odds) -> ignorable ExtraWheels {
+  var extra = ExtraWheels {}
+  for _ in 0..rounds {
+    if rng.chance(odds.carving) { order_and_carve(edit cave, edit rng) }
+    if rng.chance(odds.marking) { cave.mark_or_keep(random_gallery(cave, edit rng)) }
+    if rng.chance(odds.asking) { ask_for_batch(edit cave, edit extra) }
+    for _ in 0..rng.below(hour) {
+      extra.arrivals.append(run_for_extras(edit cave, 1))
+      expect_room_to_dig(cave)
+    }
+
+    expect cave.tunnels().unmarked_capacity() >= 100
+  }
+
+  extra
+}
+
+// It's refused just while a wheel is still to come, and otherwise promises four of the next kind.
+fn ask_for_batch(edit cave: Cave, edit extra: ExtraWheels) {
+  (made, granted) = (cave.stock.now, cave.ask_for_extra_batch())
+  expect (granted is none) == (extra.arrivals.size < extra.promised.size)
+  kind = granted else return
+  expect kind == cheese.Kind.all[extra.promised.size / 4 % 5]
+  due = made + (kind.days_to_ripen + 1) * day
+  extra.promised.grow_by(4, cheese.Cheese { kind, made, due })
+}
+
+// Holds up any one shuttle for a few ticks, and runs the cave for one.
+fn run_with_a_delay(edit cave: Cave, edit rng: random.Rng) {
+  crew.hold_up(edit cave.crew, rng.below(cave.crew.shuttles.size), rng.below(6))
+  run(edit cave, 1)
+}
+
 test "whatever is carved, joined and ordered around them, the shuttles keep the rules and never jam" {
   set_time_limit(8m)
   var cave = Cave(), rng = random.new(each(0..12))
-  for _ in 0..100 {
-    meddle(edit cave, edit rng)
-    run(edit cave, rng.below(hour))
-  }
-
+  meddle(edit cave, edit rng, 100, Odds { carving: 1.0 })
   meddled_until = cave.stock.now
   run(edit cave, 3 * day)
   expect cave.stock.wheels.all((_, wheel) => wheel.cheese.due > meddled_until)
@@ -524,8 +560,7 @@ test "however the shuttles are held up, and whenever galleries are joined, the w
   for _ in 0..4 * hour {
     end = Cell(13 - length, 4 + rng.below(rows.size - 1))
     if rng.chance(0.1) { _ = cave.stock.cut(end, end.shifted(0, 1)) }
-    crew.hold_up(edit cave.crew, rng.below(cave.crew.shuttles.size), rng.below(6))
-    run(edit cave, 1)
+    run_with_a_delay(edit cave, edit rng)
   }
 
   _ = leave_alone(edit cave)
@@ -858,17 +893,7 @@ fn random_gallery(cave: Cave, edit rng: random.Rng) -> Cell {
 test "whatever is marked, kept, carved and ordered, the rules hold and what stays marked is filled in" {
   set_time_limit(8m)
   var cave = Cave(), rng = random.new(each(0..12))
-  chance_of_carving = [0.1, 0.4, 1.0][rng.below(3)]
-  for _ in 0..150 {
-    if rng.chance(chance_of_carving) { meddle(edit cave, edit rng) }
-    if rng.chance(0.5) { cave.mark_or_keep(random_gallery(cave, edit rng)) }
-    for _ in 0..rng.below(hour) {
-      run(edit cave, 1)
-      expect_room_to_dig(cave)
-    }
-
-    expect cave.tunnels().unmarked_capacity() >= 100
-  }
+  meddle(edit cave, edit rng, 150, Odds { carving: [0.1, 0.4, 1.0][rng.below(3)], marking: 0.5 })
 
   // No mark has cut a stroke short.
   (meddled_until, staying) = (cave.stock.now, cave.planned().unmarked_capacity())
@@ -902,8 +927,7 @@ test "in any cave with room to dig, however the shuttles are held up, closed gal
     }
 
     if rng.chance(0.05) and places(cave) > 0 { cave.order(random_gallery(cave, edit rng)) }
-    crew.hold_up(edit cave.crew, rng.below(cave.crew.shuttles.size), rng.below(6))
-    run(edit cave, 1)
+    run_with_a_delay(edit cave, edit rng)
     expect_room_to_dig(cave)
   }
 
@@ -1110,13 +1134,15 @@ test "an extra wheel doesn't keep a marked gallery waiting, and comes at once if
   expect run_for_extras(edit cave, hour).size == 3
 }
 
-// The figures are those of the program before it had extra batches.
-test "if nobody asks for an extra batch, the cave runs as it always did" {
+// The figures pin down ten untouched days, so that a change to how the cave runs is noticed. The
+// checksum goes by every wheel's place and date.
+test "if nobody asks for an extra batch, none comes, and ten days end as recorded" {
   var cave = Cave()
   expect run_for_extras(edit cave, 10 * day).is_empty()
-  marks =
-    cave.stock.wheels.map((at, wheel) => wheel.id * (at.x + layout.width * at.y) + wheel.cheese.due)
-  expect (cave.stock.received, cave.stock.shipped, marks.sum()) == (457, 273, 29071214)
+  checksum = cave.stock.wheels
+    .map((at, wheel) => wheel.id * (at.x + layout.width * at.y) + wheel.cheese.due)
+    .sum()
+  expect (cave.stock.received, cave.stock.shipped, checksum) == (457, 273, 29071214)
 }
 
 // Asks for a batch at every tick.
@@ -1171,33 +1197,16 @@ test "marked galleries are filled in, however often extra batches are asked for"
 test "amid any marking, carving and ordering, each press makes its four extra wheels or none" {
   set_time_limit(8m)
   var cave = Cave(), rng = random.new(each(0..8))
-  var promised = List<cheese.Cheese>(), arrivals = List<Arrival>()
-  chance_of_carving = [0.1, 0.4, 1.0][rng.below(3)]
-  for _ in 0..150 {
-    if rng.chance(chance_of_carving) { meddle(edit cave, edit rng) }
-    if rng.chance(0.2) { cave.mark_or_keep(random_gallery(cave, edit rng)) }
-    if rng.chance(0.7) {
-      (made, granted) = (cave.stock.now, cave.ask_for_extra_batch())
-      expect (granted is none) == (arrivals.size < promised.size)
-      if granted is some(kind) {
-        expect kind == cheese.Kind.all[promised.size / 4 % 5]
-        due = made + (kind.days_to_ripen + 1) * day
-        promised.grow_by(4, cheese.Cheese { kind, made, due })
-      }
-    }
-
-    for _ in 0..rng.below(hour) {
-      arrivals.append(run_for_extras(edit cave, 1))
-      expect_room_to_dig(cave)
-    }
-  }
-
+  odds = Odds { carving: [0.1, 0.4, 1.0][rng.below(3)], marking: 0.2, asking: 0.7 }
+  var extra = meddle(edit cave, edit rng, 150, odds)
   limit = cave.stock.now + 15 * day
-  while arrivals.size < promised.size or cave.tunnels().lanes.any(lane => lane.is_marked()) {
+  while extra.arrivals.size < extra.promised.size
+      or cave.tunnels().lanes.any(lane => lane.is_marked()) {
     expect cave.stock.now < limit
-    arrivals.append(run_for_extras(edit cave, hour))
+    extra.arrivals.append(run_for_extras(edit cave, hour))
   }
 
-  arrivals.append(run_for_extras(edit cave, day))
-  expect arrivals.map(one => one.cheese) == promised and are_twelve_minutes_apart(arrivals)
+  extra.arrivals.append(run_for_extras(edit cave, day))
+  expect extra.arrivals.map(one => one.cheese) == extra.promised
+    and are_twelve_minutes_apart(extra.arrivals)
 }
