@@ -1,44 +1,112 @@
+// The whole cave at work, by subject. The helpers are in helpers.tests, except for the first few
+// here, which change what only this module may.
 import random
 import ../rules/calendar { day, hour }
 import ../rules/cell { Cell }
 import ../rules/cheese
 import ../rules/shelf
 import ./crew
+import ./helpers {
+  Arrival, Odds, Trip, add_gallery, are_twelve_minutes_apart, carve_everywhere, close_at_once,
+  cramped_stock, cut_at_once, disorder, due_days, expect_all_sold_within, expect_few_go_back,
+  expect_room_to_dig, gallery_at, has_lifted_wheel, ids_in, is_asleep, is_closed, is_marked,
+  join_facing_pairs, keep_asking, meddle, packed_stock, places, places_short, random_gallery,
+  random_stock, run_for_extras, run_until, small_stock, twelve, watch_trips, wheel_by_id, wheels_in,
+}
 import ./sketch { Sketch }
 import ./watch { run }
 
-fn ids_in(cave: Cave, lane: Int) -> List<Int?> {
-  cave.tunnels().lanes[lane].cells.map(at => cave.stock.wheels.get(at)?.id)
-}
-
-// A Cave claims to have room to dig, which one that's half built may lack. So the galleries are cut
-// and stocked in a Stock, and only the finished one goes into a Cave.
+// Many of these have less room to dig than a Cave claims. That's on purpose, since it leaves the
+// shuttles few choices. But such a test fails if claims are run with it, as they are when the word
+// after `--only` is also in a claim, so pick one out by its line or its whole title.
 fn small_cave(rows: [List<Int>], now: Int, length: Int = 4) -> Cave {
   Cave { stock: small_stock(rows, now, length) }
 }
 
-// It has a gallery of `length` cells for each row, running west from the track. A row gives the
-// days on which its wheels are due, from the back. They're all ripe.
-fn small_stock(rows: [List<Int>], now: Int, length: Int) -> Stock {
-  var stored = Stock(now, Tunnels())
-  for lane, row in rows {
-    add_gallery(edit stored, List.filled_by(length + 1, depth => Cell(13 - depth, 4 + lane)), row)
-  }
+const spare = Cell(12, 3)
 
-  stored
+// Twelve galleries of nine places have room for 90 wheels. Each holds `count` that are due on
+// day 5. There's also an empty one, whose door is the first on the track.
+fn cave_with_spare(count: Int) -> Cave {
+  var stored = small_stock(List.filled(12, List.filled(count, 5)), 19 * hour, 9)
+  add_gallery(edit stored, [Cell(13, 3), spare, Cell(11, 3)], [])
+  Cave { stock: stored }
 }
 
-// `route` begins with the door.
-fn add_gallery(edit stored: Stock, route: [Cell], row: [Int]) {
-  cut_at_once(edit stored, route)
-  for place, due_day in row {
-    made = cheese.Cheese { kind: :gouda, made: -9 * day, due: due_day * day }
-    stock.plant(edit stored, route[route.size - 1 - place], made)
-  }
+// The trips from 19:00 to 04:00, by when the shuttles have to be in bed, and the rows they leave.
+fn night_in(rows: [List<Int>], length: Int) -> (List<Trip>, List<List<Int>>) {
+  var cave = small_cave(rows, 19 * hour, length), trips = List<Trip>()
+  watch_trips(edit cave, 9 * hour, edit trips)
+  expect is_asleep(cave)
+  (trips, due_days(cave))
 }
 
-fn cut_at_once(edit stored: Stock, route: [Cell]) {
-  for step in 1..route.size { expect stored.cut(route[step - 1], route[step]) }
+// The trips until the shuttles sleep through a night. The days are skipped, so nothing
+// arrives.
+fn leave_alone(edit cave: Cave) -> List<Trip> {
+  var trips = List<Trip>()
+  for _ in 0..20 {
+    so_far = trips.size
+    watch_trips(edit cave, 10 * hour, edit trips)
+    if trips.size == so_far and is_asleep(cave) { return trips }
+    for _ in 0..day {
+      if not calendar.is_quiet(cave.stock.now) { cave.stock.tick() }
+    }
+  }
+
+  panic("the shuttles are still at work after 20 nights")
+}
+
+// A wheel that's due on this day comes down the chute, and a shuttle takes it.
+fn take_delivery(edit cave: Cave, due_day: Int) {
+  newcomer = cheese.Cheese { kind: :gouda, made: 0, due: due_day * day }
+  expect cave.stock.receive(layout.chute[0], newcomer)
+  run_until(edit cave, day, now => now.stock.wheels.has(layout.intake))
+}
+
+// Holds up any one shuttle for a few ticks, and runs the cave for one.
+fn run_with_a_delay(edit cave: Cave, edit rng: random.Rng) {
+  crew.hold_up(edit cave.crew, rng.below(cave.crew.shuttles.size), rng.below(6))
+  run(edit cave, 1)
+}
+
+// ## The untouched cave
+
+test "over a hundred days, cheese keeps coming and going, few are buried and none is a day late" {
+  set_time_limit(8m)
+  var cave = Cave(), buried_hours = 0
+  for _ in 0..100 * 24 {
+    run(edit cave, hour)
+    expect cave.stock.wheels.all((_, wheel) => cave.stock.now - wheel.cheese.due < day)
+    expect cave.stock.wheels.size > 100
+    buried_hours += cave.buried().size
+  }
+
+  expect cave.stock.shipped > 100 * 20
+  expect buried_hours / (100 * 24) < 10
+}
+
+// The figures pin down ten untouched days, so that a change to how the cave runs is noticed. The
+// checksum goes by every wheel's place and date.
+test "if nobody asks for an extra batch, none comes, and ten days end as recorded" {
+  var cave = Cave()
+  expect run_for_extras(edit cave, 10 * day).is_empty()
+  checksum = cave.stock.wheels
+    .map((at, wheel) => wheel.id * (at.x + layout.width * at.y) + wheel.cheese.due)
+    .sum()
+  expect (cave.stock.received, cave.stock.shipped, checksum) == (457, 273, 29071214)
+}
+
+// ## Carving and rolling
+
+test "a new gallery is drilled a cell at a time, and is put to use" {
+  var cave = small_cave([[5, 9]], 19 * hour)
+  cave.carve([Cell(30, 9), Cell(31, 9), Cell(32, 9)])
+  expect cave.planned().capacity() == 6
+  run(edit cave, 2)
+  expect places(cave) == 5
+  run(edit cave, 6 * hour)
+  expect ids_in(cave, 1) == [none, 1]
 }
 
 test "wheels roll to the back of a lengthened gallery, in the same order" {
@@ -55,53 +123,13 @@ test "wheels roll to the middle of a gallery that's open at both ends" {
   expect ids_in(cave, 0) == [none, none, none, 1, 0, none, none, none]
 }
 
-test "the shuttles dig out the cheese at the back, and then go to bed" {
-  var cave = small_cave([[0, 9, 8], []], 19 * hour)
-  run(edit cave, 10 * hour)
-  expect cave.stock.shipped == 1
-  expect cave.stock.wheels.values().map(wheel => wheel.id).sorted() == [1, 2]
-  expect cave.stock.wheels.all((_, wheel) => wheel.is_shelved)
-  expect cave.crew.shuttles.all(one => one.at == one.bay)
-}
-
-test "over a hundred days, cheese keeps coming and going, few are buried and none is a day late" {
-  set_time_limit(8m)
-  var cave = Cave(), buried_hours = 0
-  for _ in 0..100 * 24 {
-    run(edit cave, hour)
-    expect cave.stock.wheels.all((_, wheel) => cave.stock.now - wheel.cheese.due < day)
-    expect cave.stock.wheels.size > 100
-    buried_hours += cave.buried().size
-  }
-
-  expect cave.stock.shipped > 100 * 20
-  expect buried_hours / (100 * 24) < 10
-}
-
-test "a buried wheel is left alone by day, and uncovered in the quiet hours" {
-  var cave = small_cave([[5, 8, 9], [9]], 18 * hour)
+test "wheels come to rest where reshuffling expects them to" {
+  var cave = small_cave([List.filled(each(0..=3), 9), List.filled(each(0..=3), 8)], 18 * hour, 3)
+  if each(false, true) { expect cave.stock.cut(Cell(10, 4), Cell(10, 5)) }
   run(edit cave, hour - 1)
-  expect cave.crew.shuttles.all(one => one.at == one.bay)
-  run(edit cave, 10 * hour)
-  expect cave.buried().size == 0
-  expect cave.stock.wheels.count((_, wheel) => wheel.is_shelved) == 4
-}
-
-test "a nearly empty gallery is cleared overnight" {
-  var cave = small_cave([[5], [9, 8]], 19 * hour)
-  run(edit cave, 9 * hour)
-  expect ids_in(cave, 1) == [none, 0, 2, 1]
-  expect cave.crew.shuttles.all(one => one.at == one.bay)
-}
-
-test "a new gallery is drilled a cell at a time, and is put to use" {
-  var cave = small_cave([[5, 9]], 19 * hour)
-  cave.carve([Cell(30, 9), Cell(31, 9), Cell(32, 9)])
-  expect cave.planned().capacity() == 6
-  run(edit cave, 2)
-  expect cave.tunnels().capacity() == 5
-  run(edit cave, 6 * hour)
-  expect ids_in(cave, 1) == [none, 1]
+  for lane, seen in cave.stock.shelves() {
+    expect seen == rollers.at_rest(cave.tunnels(), lane, seen.held())
+  }
 }
 
 test "joining two ends lets the cheese at the back out, with no digging" {
@@ -111,6 +139,95 @@ test "joining two ends lets the cheese at the back out, with no digging" {
   expect cave.stock.shipped == 1
   expect ids_in(cave, 0).filter_map(id => id) == [3, 2, 1]
 }
+
+// ## Choosing a place
+
+test "a queue's last place is used rather than bury a wheel, whichever way the queue runs" {
+  rows: List<List<Int>> = each([[6, 7], [5], [3]], [[6, 5], [7], [3]])
+  var cave = small_cave(rows, 10 * hour, length: 2)
+  expect cave.stock.cut(Cell(11, 4), Cell(11, 5))
+  take_delivery(edit cave, 9)
+  run(edit cave, 4 * hour)
+  expect due_days(cave)[0].sorted() == [5, 6, 7, 9] and cave.buried().is_empty()
+}
+
+test "in a joined gallery of three, the free place comes to the door beside the later wheel" {
+  (near, far) = each((5, 7), (7, 5))
+  var stored = Stock(10 * hour, Tunnels())
+  add_gallery(edit stored, [Cell(13, 3), Cell(14, 3)], [near])
+  add_gallery(edit stored, [Cell(16, 2), Cell(16, 3), Cell(15, 3)], [far])
+  expect stored.cut(Cell(14, 3), Cell(15, 3))
+  var cave = Cave { stock: stored }
+  run(edit cave, 5)
+  door = if near == 7 { 0 } else { 1 }
+  expect cave.stock.shelves()[door].dues == [none, 7 * day, 5 * day]
+  expect shelf.allowed_lanes(cave.stock.shelves(), 9 * day) == [door]
+}
+
+test "a gallery that was just lengthened is used rather than bury a wheel" {
+  var cave = small_cave([List.filled(12, 9), [3]], 10 * hour, length: 12)
+  take_delivery(edit cave, 5)
+  expect cave.stock.cut(Cell(1, 4), Cell(0, 4))
+  run(edit cave, 4 * hour)
+  expect due_days(cave) == [List.filled(12, 9) + [5], [3]]
+}
+
+// ## Digging
+
+test "the shuttles dig out the cheese at the back, and then go to bed" {
+  var cave = small_cave([[0, 9, 8], []], 19 * hour)
+  run(edit cave, 10 * hour)
+  expect cave.stock.shipped == 1
+  expect cave.stock.wheels.values().map(wheel => wheel.id).sorted() == [1, 2]
+  expect cave.stock.wheels.all((_, wheel) => wheel.is_shelved)
+  expect cave.crew.shuttles.all(one => one.at == one.bay)
+}
+
+test "two wheels that are uncovered together aren't both buried again" {
+  var cave = small_cave([[0, 52], [55, 50, 54, 55, 50], [0, 55]], 19 * hour, length: 5)
+  _ = leave_alone(edit cave)
+  expect cave.stock.shipped == 2
+}
+
+test "joining two long galleries in a full cave leaves room to dig" {
+  set_time_limit(8m)
+  var cave = Cave()
+  cave.carve([Cell(3, 5), Cell(2, 5), Cell(2, 4), Cell(1, 4), Cell(0, 4), Cell(0, 5)])
+  cave.carve([Cell(2, 7), Cell(1, 7), Cell(0, 7), Cell(0, 6)])
+  var shortages = List<Int>()
+  for _ in 0..12 * 24 {
+    run(edit cave, hour)
+    var joined = copy cave
+    joined.carve([Cell(0, 5), Cell(0, 6)])
+    run(edit joined, 2)
+    expect joined.tunnels().lanes[1].cells.size == 31
+    shortages.push(places_short(joined.stock))
+  }
+
+  // At its fullest, it has just enough.
+  expect shortages.max() == 0
+}
+
+test "in any cave with room to dig, the shuttles fetch all that's due, and then finish" {
+  set_time_limit(8m)
+  var stored =
+    each(random_stock(each(0..100)), cramped_stock(each(0..1000)), packed_stock(each(0..20)))
+
+  // A cave that's too full gets one more gallery, which leaves it no place to spare.
+  short = max(places_short(stored), 0)
+  cut_at_once(edit stored, List.filled_by(short + 1, step => Cell(layout.east - step, 15)))
+  expect places_short(stored) <= 0
+
+  var cave = Cave { stock: stored }
+  for at, wheel in copy cave.stock.wheels {
+    if wheel.id % 7 == 0 { cave.order(at) }
+  }
+
+  _ = leave_alone(edit cave)
+  expect cave.stock.wheels.all((_, wheel) => wheel.is_shelved and not wheel.cheese.is_ordered)
+}
+
+// ## Orders
 
 test "a surprise order takes the three deepest ripe wheels, and the van waits for them all" {
   var cave = small_cave([[9, 9, 9, 9], [9], [], []], 19 * hour)
@@ -139,106 +256,22 @@ test "if every wheel is ordered at once, the ripe ones leave and the rest wait" 
   }
 }
 
-fn order_and_carve(edit cave: Cave, edit rng: random.Rng) {
-  at = Cell(rng.below(layout.width), rng.below(layout.depth))
-  cave.order(at)
-  if rng.chance(0.1) { _ = cave.call_surprise_order() }
-  var drawn = Sketch.start(cave.planned(), at) else return
-  for _ in 0..rng.below(4) {
-    drawn.extend(at.shifted(rng.between(-9, 9), rng.between(-4, 4)))
-  }
-
-  cave.carve(drawn.route())
-}
-
-// The chance of each kind of meddling in a round. Carving comes with orders.
-data Odds { carving: F64, marking: F64 = 0.0, asking: F64 = 0.0 }
-
-// The extra wheels that the dairy has agreed to make, and those that have come out.
-data ExtraWheels { promised: List<cheese.Cheese> = [], arrivals: List<Arrival> = [] }
-
-// In each round it does what a user might, at random, and then runs the cave for up to an hour.
-fn meddle(edit cave: Cave, edit rng: random.Rng, rounds: Int, odds: Odds) -> ignorable ExtraWheels {
-  var extra = ExtraWheels {}
-  for _ in 0..rounds {
-    if rng.chance(odds.carving) { order_and_carve(edit cave, edit rng) }
-    if rng.chance(odds.marking) { cave.mark_or_keep(random_gallery(cave, edit rng)) }
-    if rng.chance(odds.asking) { ask_for_batch(edit cave, edit extra) }
-    for _ in 0..rng.below(hour) {
-      extra.arrivals.append(run_for_extras(edit cave, 1))
-      expect_room_to_dig(cave)
-    }
-
-    expect cave.tunnels().unmarked_capacity() >= 100
-  }
-
-  extra
-}
-
-// It's refused just while a wheel is still to come, and otherwise promises four of the next kind.
-fn ask_for_batch(edit cave: Cave, edit extra: ExtraWheels) {
-  (made, granted) = (cave.stock.now, cave.ask_for_extra_batch())
-  expect (granted is none) == (extra.arrivals.size < extra.promised.size)
-  kind = granted else return
-  expect kind == cheese.Kind.all[extra.promised.size / 4 % 5]
-  due = made + (kind.days_to_ripen + 1) * day
-  extra.promised.grow_by(4, cheese.Cheese { kind, made, due })
-}
-
-// Holds up any one shuttle for a few ticks, and runs the cave for one.
-fn run_with_a_delay(edit cave: Cave, edit rng: random.Rng) {
-  crew.hold_up(edit cave.crew, rng.below(cave.crew.shuttles.size), rng.below(6))
-  run(edit cave, 1)
-}
-
-test "whatever is carved, joined and ordered around them, the shuttles keep the rules and never jam" {
-  set_time_limit(8m)
-  var cave = Cave(), rng = random.new(each(0..12))
-  meddle(edit cave, edit rng, 100, Odds { carving: 1.0 })
-  meddled_until = cave.stock.now
-  run(edit cave, 3 * day)
-  expect cave.stock.wheels.all((_, wheel) => wheel.cheese.due > meddled_until)
-}
-
 // ## Reshuffling
 
-// A wheel was lifted in one gallery. `to` is none unless it was shelved again.
-data Trip { wheel: Int, due: Int, from: Int, to: Int? = none }
-
-// A joined gallery goes by the first of its two lanes.
-fn gallery_at(cave: Cave, at: Cell) -> Int {
-  cave.tunnels().lanes.find_where(lane => lane.cells.has(at)) else panic("in no gallery")
+test "a buried wheel is left alone by day, and uncovered in the quiet hours" {
+  var cave = small_cave([[5, 8, 9], [9]], 18 * hour)
+  run(edit cave, hour - 1)
+  expect cave.crew.shuttles.all(one => one.at == one.bay)
+  run(edit cave, 10 * hour)
+  expect cave.buried().size == 0
+  expect cave.stock.wheels.count((_, wheel) => wheel.is_shelved) == 4
 }
 
-// Runs the cave, and tells the trips from the stock alone.
-fn watch_trips(edit cave: Cave, ticks: Int, edit trips: List<Trip>) {
-  for _ in 0..ticks {
-    before = copy cave.stock
-    run(edit cave, 1)
-    for at, wheel in cave.stock.wheels {
-      if wheel.is_shelved == (before.shelved_at(wheel.from) is not none) { continue }
-      if not wheel.is_shelved {
-        trips.push(Trip { wheel: wheel.id, due: wheel.cheese.due, from: gallery_at(cave, at) })
-      } else if trips.find_last_where(trip => trip.wheel == wheel.id) is some(latest) {
-        trips[latest].to = gallery_at(cave, at)
-      }
-    }
-  }
-}
-
-// The days on which each lane's wheels are due, from the back.
-fn due_days(cave: Cave) -> List<List<Int>> {
-  cave.stock.shelves().map(seen => seen.held().reversed().map(due => due / day))
-}
-
-fn is_asleep(cave: Cave) -> Bool { cave.crew.shuttles.all(one => one.at == one.bay) }
-
-// The trips from 19:00 to 04:00, by when the shuttles have to be in bed, and the rows they leave.
-fn night_in(rows: [List<Int>], length: Int) -> (List<Trip>, List<List<Int>>) {
-  var cave = small_cave(rows, 19 * hour, length), trips = List<Trip>()
-  watch_trips(edit cave, 9 * hour, edit trips)
-  expect is_asleep(cave)
-  (trips, due_days(cave))
+test "a nearly empty gallery is cleared overnight" {
+  var cave = small_cave([[5], [9, 8]], 19 * hour)
+  run(edit cave, 9 * hour)
+  expect ids_in(cave, 1) == [none, 0, 2, 1]
+  expect cave.crew.shuttles.all(one => one.at == one.bay)
 }
 
 test "a wheel that's lifted to empty its gallery leaves it, though it fits best where it was" {
@@ -280,10 +313,6 @@ test "a joined gallery is emptied into another, and not into its own other end" 
   expect leave_alone(edit cave).size == 2 and due_days(cave) == [[], [], [9, 9, 9, 5, 5]]
 }
 
-fn has_lifted_wheel(cave: Cave) -> Bool {
-  cave.stock.wheels.any((_, wheel) => not wheel.is_shelved)
-}
-
 test "a wheel goes back if its place is taken while it's carried" {
   var cave = small_cave([[5], [9, 9, 9]], 19 * hour)
   run_until(edit cave, day, has_lifted_wheel)
@@ -309,49 +338,6 @@ test "wheels that are lifted just before dawn still go to their better place" {
   expect due_days(cave)[0] == [9, 9, 9, 5, 5]
 }
 
-test "wheels come to rest where reshuffling expects them to" {
-  var cave = small_cave([List.filled(each(0..=3), 9), List.filled(each(0..=3), 8)], 18 * hour, 3)
-  if each(false, true) { expect cave.stock.cut(Cell(10, 4), Cell(10, 5)) }
-  run(edit cave, hour - 1)
-  for lane, seen in cave.stock.shelves() {
-    expect seen == rollers.at_rest(cave.tunnels(), lane, seen.held())
-  }
-}
-
-fn click_rock(edit stored: Stock, at: Cell) {
-  if stored.tunnels.is_uncut(at) and Sketch.start(stored.tunnels, at) is some(drawn) {
-    cut_at_once(edit stored, drawn.route())
-  }
-}
-
-// The walls between the facing pairs of galleries inside the track.
-const walls = [Cell(22, 4), Cell(20, 6), Cell(23, 8), Cell(21, 10), Cell(19, 12), Cell(22, 14)]
-
-fn join_facing_pairs(edit stored: Stock) {
-  for wall in walls { click_rock(edit stored, wall) }
-  expect stored.tunnels.lanes.count(lane => lane.is_through()) == 12
-}
-
-// Leaves the walls standing.
-fn carve_everywhere(edit stored: Stock) {
-  for x in 0..layout.width / 2 {
-    for y in 0..layout.depth {
-      for at in [Cell(x, y), Cell(layout.width - 1 - x, y)] {
-        if not walls.has(at) { click_rock(edit stored, at) }
-      }
-    }
-  }
-
-  expect stored.tunnels.capacity() >= 600
-}
-
-fn expect_few_go_back(edit cave: Cave, days: Int) {
-  var trips = List<Trip>()
-  watch_trips(edit cave, days * day, edit trips)
-  moved = trips.filter(trip => trip.to is not none)
-  expect moved.count(trip => trip.to == trip.from) * 20 < moved.size
-}
-
 test "over 60 days, fewer than one in twenty of the wheels that are moved go back" {
   set_time_limit(8m)
   var cave = Cave()
@@ -367,73 +353,6 @@ test "as few go back in a cave that's joined, carved to 600 places, or both" {
   expect_few_go_back(edit cave, 30)
 }
 
-// Some of the opening cave's galleries at 19:00, joined and filled at random. Nothing is due for
-// 50 days.
-fn random_stock(seed: Int) -> Stock {
-  var stored = Stock(19 * hour, Tunnels()), rng = random.new(seed)
-  (tenths_cut, fullest, spread) = (rng.between(1, 10), rng.between(2, 10), rng.between(1, 8))
-  for lane in opening.galleries().lanes {
-    if rng.below(10) >= tenths_cut { continue }
-    count = min(rng.between(0, fullest), lane.cells.size)
-    row = List.filled_by(count, _ => 50 + rng.below(spread))
-    add_gallery(edit stored, [lane.door] + lane.cells, row)
-  }
-
-  for wall in walls {
-    if rng.chance(0.5) { click_rock(edit stored, wall) }
-  }
-
-  stored
-}
-
-// A few short galleries with their doors side by side, where the shuttles compete for the places.
-fn cramped_stock(seed: Int) -> Stock {
-  var rng = random.new(seed)
-  length = rng.between(1, 7)
-  rows = List.filled_by(
-    rng.between(2, 9),
-    _ => List.filled_by(min(rng.below(length + 3), length), _ => 50 + rng.below(6)),
-  )
-  var stored = small_stock(rows, 19 * hour, length)
-  for y in 4..3 + rows.size {
-    if rng.chance(0.4) {
-      _ = stored.cut(Cell(13 - length, y), Cell(13 - length, y + 1))
-    }
-  }
-
-  stored
-}
-
-// The trips until the shuttles sleep through a night. The days are skipped, so nothing
-// arrives.
-fn leave_alone(edit cave: Cave) -> List<Trip> {
-  var trips = List<Trip>()
-  for _ in 0..20 {
-    so_far = trips.size
-    watch_trips(edit cave, 10 * hour, edit trips)
-    if trips.size == so_far and is_asleep(cave) { return trips }
-    for _ in 0..day {
-      if not calendar.is_quiet(cave.stock.now) { cave.stock.tick() }
-    }
-  }
-
-  panic("the shuttles are still at work after 20 nights")
-}
-
-// How many later wheels stand between a buried one and a door, and how many galleries are in use.
-fn disorder(cave: Cave) -> (Int, Int) {
-  var in_the_way = 0
-  for seen in cave.stock.shelves() {
-    for depth, held in seen.dues {
-      if held is some(due) and seen.is_buried(depth) {
-        in_the_way += seen.dues[..depth].count(ahead => (ahead else due) > due)
-      }
-    }
-  }
-
-  (in_the_way, Set.of(cave.stock.wheels.keys().map(at => gallery_at(cave, at))).size)
-}
-
 test "in any cave that's left alone, reshuffling does good, takes no wheel back, and ends" {
   set_time_limit(8m)
   var cave = Cave { stock: each(random_stock(each(0..200)), cramped_stock(each(0..300))) }
@@ -446,84 +365,7 @@ test "in any cave that's left alone, reshuffling does good, takes no wheel back,
   expect trips.is_empty() or disorder(cave) < at_first
 }
 
-// ## Room to dig
-
-// How many more places the cave needs, for its longest gallery to be emptied into the others.
-fn places_short(stored: Stock) -> Int {
-  lanes = stored.tunnels.lanes
-  places = Set.of(lanes.flat_map(lane => lane.cells)).size
-  stored.wheels.size + (lanes.map(lane => lane.cells.size).max() else 0) - places
-}
-
-test "joining two long galleries in a full cave leaves room to dig" {
-  set_time_limit(8m)
-  var cave = Cave()
-  cave.carve([Cell(3, 5), Cell(2, 5), Cell(2, 4), Cell(1, 4), Cell(0, 4), Cell(0, 5)])
-  cave.carve([Cell(2, 7), Cell(1, 7), Cell(0, 7), Cell(0, 6)])
-  var shortages = List<Int>()
-  for _ in 0..12 * 24 {
-    run(edit cave, hour)
-    var joined = copy cave
-    joined.carve([Cell(0, 5), Cell(0, 6)])
-    run(edit joined, 2)
-    expect joined.tunnels().lanes[1].cells.size == 31
-    shortages.push(places_short(joined.stock))
-  }
-
-  // At its fullest, it has just enough.
-  expect shortages.max() == 0
-}
-
-// All of the opening cave's galleries, full to their doors but for three. Some are joined.
-fn packed_stock(seed: Int) -> Stock {
-  var stored = Stock(19 * hour, Tunnels()), rng = random.new(seed)
-  lanes = opening.galleries().lanes
-  first_roomy = rng.below(lanes.size - 2)
-  for number, lane in lanes {
-    count = if first_roomy <= number < first_roomy + 3 {
-      rng.between(1, 4)
-    } else {
-      lane.cells.size
-    }
-
-    add_gallery(
-      edit stored,
-      [lane.door] + lane.cells,
-      List.filled_by(count, _ => 50 + rng.below(6)),
-    )
-  }
-
-  for wall in walls {
-    if rng.chance(0.2) { click_rock(edit stored, wall) }
-  }
-
-  stored
-}
-
-test "in any cave with room to dig, the shuttles fetch all that's due, and then finish" {
-  set_time_limit(8m)
-  var stored =
-    each(random_stock(each(0..100)), cramped_stock(each(0..1000)), packed_stock(each(0..20)))
-
-  // A cave that's too full gets one more gallery, which leaves it no place to spare.
-  short = max(places_short(stored), 0)
-  cut_at_once(edit stored, List.filled_by(short + 1, step => Cell(layout.east - step, 15)))
-  expect places_short(stored) <= 0
-
-  var cave = Cave { stock: stored }
-  for at, wheel in copy cave.stock.wheels {
-    if wheel.id % 7 == 0 { cave.order(at) }
-  }
-
-  _ = leave_alone(edit cave)
-  expect cave.stock.wheels.all((_, wheel) => wheel.is_shelved and not wheel.cheese.is_ordered)
-}
-
-test "two wheels that are uncovered together aren't both buried again" {
-  var cave = small_cave([[0, 52], [55, 50, 54, 55, 50], [0, 55]], 19 * hour, length: 5)
-  _ = leave_alone(edit cave)
-  expect cave.stock.shipped == 2
-}
+// ## Jams
 
 test "a shuttle that has to put its wheel back doesn't hold up the track for ever" {
   rows: List<List<Int>> = [[0, 51, 53, 50, 51], [52, 54, 0, 50, 53, 54, 52], [55, 55]]
@@ -531,8 +373,6 @@ test "a shuttle that has to put its wheel back doesn't hold up the track for eve
   _ = leave_alone(edit cave)
   expect cave.stock.shipped == 2
 }
-
-// ## Jams
 
 test "a shuttle that's kept waiting in a newly joined gallery isn't shut in" {
   rows: List<List<Int>> = [
@@ -567,54 +407,16 @@ test "however the shuttles are held up, and whenever galleries are joined, the w
   expect cave.stock.wheels.all((_, wheel) => wheel.is_shelved)
 }
 
-// ## Free places
-
-// A wheel that's due on this day comes down the chute, and a shuttle takes it.
-fn take_delivery(edit cave: Cave, due_day: Int) {
-  newcomer = cheese.Cheese { kind: :gouda, made: 0, due: due_day * day }
-  expect cave.stock.receive(layout.chute[0], newcomer)
-  run_until(edit cave, day, now => now.stock.wheels.has(layout.intake))
+test "whatever is carved, joined and ordered around them, the shuttles keep the rules and never jam" {
+  set_time_limit(8m)
+  var cave = Cave(), rng = random.new(each(0..12))
+  meddle(edit cave, edit rng, 100, Odds { carving: 1.0 })
+  meddled_until = cave.stock.now
+  run(edit cave, 3 * day)
+  expect cave.stock.wheels.all((_, wheel) => wheel.cheese.due > meddled_until)
 }
 
-test "a queue's last place is used rather than bury a wheel, whichever way the queue runs" {
-  rows: List<List<Int>> = each([[6, 7], [5], [3]], [[6, 5], [7], [3]])
-  var cave = small_cave(rows, 10 * hour, length: 2)
-  expect cave.stock.cut(Cell(11, 4), Cell(11, 5))
-  take_delivery(edit cave, 9)
-  run(edit cave, 4 * hour)
-  expect due_days(cave)[0].sorted() == [5, 6, 7, 9] and cave.buried().is_empty()
-}
-
-test "in a joined gallery of three, the free place comes to the door beside the later wheel" {
-  (near, far) = each((5, 7), (7, 5))
-  var stored = Stock(10 * hour, Tunnels())
-  add_gallery(edit stored, [Cell(13, 3), Cell(14, 3)], [near])
-  add_gallery(edit stored, [Cell(16, 2), Cell(16, 3), Cell(15, 3)], [far])
-  expect stored.cut(Cell(14, 3), Cell(15, 3))
-  var cave = Cave { stock: stored }
-  run(edit cave, 5)
-  door = if near == 7 { 0 } else { 1 }
-  expect cave.stock.shelves()[door].dues == [none, 7 * day, 5 * day]
-  expect shelf.allowed_lanes(cave.stock.shelves(), 9 * day) == [door]
-}
-
-test "a gallery that was just lengthened is used rather than bury a wheel" {
-  var cave = small_cave([List.filled(12, 9), [3]], 10 * hour, length: 12)
-  take_delivery(edit cave, 5)
-  expect cave.stock.cut(Cell(1, 4), Cell(0, 4))
-  run(edit cave, 4 * hour)
-  expect due_days(cave) == [List.filled(12, 9) + [5], [3]]
-}
-
-// ## Filling in
-
-fn is_marked(cave: Cave, at: Cell) -> Bool {
-  cave.tunnels().lanes[gallery_at(cave, at)].is_marked()
-}
-
-// The seven galleries west of the track, and five of those inside it.
-const twelve =
-  List.filled_by(7, row => Cell(12, 4 + 2 * row)) + List.filled_by(5, row => Cell(14, 4 + 2 * row))
+// ## Filling in: marking and waiting
 
 test "a mark that would leave fewer than 100 places is refused, and a gallery can always be kept" {
   var cave = Cave()
@@ -668,20 +470,6 @@ test "the dairy makes just what it would if the marked galleries were gone" {
   expect marked.stock.received > 10
 }
 
-fn is_closed(cave: Cave, at: Cell) -> Bool {
-  cave.tunnels().is_closed(cave.tunnels().lanes[gallery_at(cave, at)])
-}
-
-// Twelve galleries of nine places have room for 90 wheels. Each holds `count` that are due on
-// day 5. There's also an empty one, whose door is the first on the track.
-fn cave_with_spare(count: Int) -> Cave {
-  var stored = small_stock(List.filled(12, List.filled(count, 5)), 19 * hour, 9)
-  add_gallery(edit stored, [Cell(13, 3), spare, Cell(11, 3)], [])
-  Cave { stock: stored }
-}
-
-const spare = Cell(12, 3)
-
 test "galleries close in the order they were marked, and keeping one makes room for the next" {
   var cave = cave_with_spare(7)
   (long, short) = (Cell(12, 4), spare)
@@ -705,6 +493,8 @@ test "a waiting gallery takes a wheel that would bury another anywhere else" {
   expect not is_closed(cave, spare) and due_days(cave)[12] == [9] and cave.buried().is_empty()
 }
 
+// ## Filling in: emptying a closed gallery
+
 test "a wheel that's carried in as a gallery closes comes out again, and buries another" {
   var cave = cave_with_spare(7)
   take_delivery(edit cave, 9)
@@ -716,7 +506,7 @@ test "a wheel that's carried in as a gallery closes comes out again, and buries 
     not now.crew.is_in(spare)
   })
 
-  expect cave.tunnels().capacity() == 108 and cave.fallen == [[Cell(13, 3), spare, Cell(11, 3)]]
+  expect places(cave) == 108 and cave.fallen == [[Cell(13, 3), spare, Cell(11, 3)]]
   run(edit cave, 3 * hour)
   expect due_days(cave).has(List.filled(7, 5) + [9]) and cave.fallen.is_empty()
 }
@@ -744,23 +534,16 @@ test "a closed gallery takes no wheel, and isn't rock, while a shuttle is on its
 test "a wheel that's being reshuffled goes elsewhere if its gallery closes" {
   var cave = small_cave([[5], [9, 9], [], [], []], 19 * hour)
   run_until(edit cave, day, has_lifted_wheel)
-  close_at_once(edit cave, 1)
+  close_at_once(edit cave.stock, 1)
   run(edit cave, 9 * hour)
-  expect is_asleep(cave) and cave.tunnels().capacity() == 16
+  expect is_asleep(cave) and places(cave) == 16
   expect cave.stock.wheels.all((at, wheel) => wheel.is_shelved and at.y != 5)
-}
-
-// Closes the gallery of a lane, though the cave may be too small for a mark.
-fn close_at_once(edit cave: Cave, lane: Int) {
-  cave.stock.mark_or_keep(lane)
-  cave.stock.close_galleries()
-  expect cave.tunnels().is_closed(cave.tunnels().lanes[lane])
 }
 
 test "a closed gallery is emptied by day or by night, and its wheels keep their dates" {
   var cave = small_cave([[9, 8, 7, 6, 5], [], [], [], [], [], []], each(5, 19) * hour, length: 5)
   if each(false, true) { expect cave.stock.cut(Cell(8, 4), Cell(8, 5)) }
-  close_at_once(edit cave, 0)
+  close_at_once(edit cave.stock, 0)
   first = cave.stock.wheels.values()
   run(edit cave, 9 * hour)
   for wheel in first {
@@ -773,7 +556,7 @@ test "a closed gallery is emptied by day or by night, and its wheels keep their 
 test "wheels that are due or ordered are fetched before a closed gallery is emptied" {
   var cave = small_cave([[9], [], [], [], [each(0, 9)]], 5 * hour)
   if cave.stock.shelved_at(Cell(9, 8))?.due != 0 { cave.order(Cell(9, 8)) }
-  close_at_once(edit cave, 0)
+  close_at_once(edit cave.stock, 0)
 
   // One shuttle is left to do both, and it comes to the closed gallery first.
   for number in 1..cave.crew.shuttles.size { crew.hold_up(edit cave.crew, number, day) }
@@ -781,20 +564,43 @@ test "wheels that are due or ordered are fetched before a closed gallery is empt
   expect cave.stock.shelved_at(Cell(9, 4)) is not none and cave.stock.shelved_at(Cell(9, 8)) is none
 }
 
-// The test fails if that takes more than this many ticks.
-fn run_until(edit cave: Cave, within: Int, is_done: fn(Cave) -> Bool) {
-  limit = cave.stock.now + within
-  while not is_done(cave) {
-    expect cave.stock.now < limit
-    run(edit cave, 1)
-  }
+test "an ordered wheel is moved out with its order, and goes to the van once it's ripe" {
+  var cave = Cave()
+  cave.order(Cell(12, 12))
+  comte = copy cave.stock.wheels.get(Cell(12, 12)) else panic("there's a wheel at the door")
+  expect comte.cheese.kind == :comte and comte.cheese.ripe_at() == 2 * day + 16 * hour
+  cave.mark_or_keep(Cell(12, 12))
+  run_until(edit cave, 2 * day, now => places(now) == 200)
+  expect cave.stock.wheels.any((_, one) => one.id == comte.id and one.cheese == comte.cheese)
+  run_until(edit cave, 3 * day, now => now.van.load.any(one => one.id == comte.id))
+  expect comte.cheese.is_ripe(cave.stock.now)
 }
 
-fn places(cave: Cave) -> Int { cave.tunnels().capacity() }
+test "a gallery that's kept when it's half empty can be lengthened, and is used again" {
+  set_time_limit(8m)
+  var cave = Cave()
+  cells = copy cave.tunnels().lanes[gallery_at(cave, Cell(12, 12))].cells
+  cave.mark_or_keep(Cell(12, 12))
+  run_until(edit cave, 2 * day, now => is_closed(now, cells[0]))
+  at_first = wheels_in(cave, cells)
+  run_until(edit cave, day, now => 0 < wheels_in(now, cells) < at_first - 2)
+  expect Sketch.start(cave.planned(), Cell(3, 13)) is none
 
-fn wheels_in(cave: Cave, cells: [Cell]) -> Int {
-  cells.count(at => cave.stock.shelved_at(at) is not none)
+  cave.mark_or_keep(Cell(12, 12))
+  expect places(cave) == 211
+  cave.carve([Cell(3, 13), Cell(2, 13)])
+  left = cave.stock.wheels.filter((at, _) => cells.has(at)).values().map(wheel => wheel.id)
+  run_until(
+    edit cave,
+    10 * day,
+    now => now.stock.wheels.any(
+      (at, wheel) => wheel.is_shelved and cells.has(at) and not left.has(wheel.id)
+    ),
+  )
+  expect places(cave) == 212
 }
+
+// ## Filling in: turning to rock
 
 test "any one of the opening galleries is rock within two days of being marked" {
   set_time_limit(8m)
@@ -812,18 +618,6 @@ test "rock that was a gallery can be carved again, and wheels are soon stored th
   route = List.filled_by(5, step => Cell(13 + step, 8))
   cave.carve(route)
   run_until(edit cave, day, now => places(now) == 206 and wheels_in(now, route) > 0)
-}
-
-test "an ordered wheel is moved out with its order, and goes to the van once it's ripe" {
-  var cave = Cave()
-  cave.order(Cell(12, 12))
-  comte = copy cave.stock.wheels.get(Cell(12, 12)) else panic("there's a wheel at the door")
-  expect comte.cheese.kind == :comte and comte.cheese.ripe_at() == 2 * day + 16 * hour
-  cave.mark_or_keep(Cell(12, 12))
-  run_until(edit cave, 2 * day, now => places(now) == 200)
-  expect cave.stock.wheels.any((_, one) => one.id == comte.id and one.cheese == comte.cheese)
-  run_until(edit cave, 3 * day, now => now.van.load.any(one => one.id == comte.id))
-  expect comte.cheese.is_ripe(cave.stock.now)
 }
 
 test "a joined gallery is filled in whole, with both its doors" {
@@ -855,39 +649,6 @@ test "half the cave is filled in, in the order it was marked, and the dairy then
   earlier = copy cave.stock
   run(edit cave, 2 * day)
   expect cave.stock.received > earlier.received and cave.stock.shipped > earlier.shipped
-}
-
-test "a gallery that's kept when it's half empty can be lengthened, and is used again" {
-  set_time_limit(8m)
-  var cave = Cave()
-  cells = copy cave.tunnels().lanes[gallery_at(cave, Cell(12, 12))].cells
-  cave.mark_or_keep(Cell(12, 12))
-  run_until(edit cave, 2 * day, now => is_closed(now, cells[0]))
-  at_first = wheels_in(cave, cells)
-  run_until(edit cave, day, now => 0 < wheels_in(now, cells) < at_first - 2)
-  expect Sketch.start(cave.planned(), Cell(3, 13)) is none
-
-  cave.mark_or_keep(Cell(12, 12))
-  expect places(cave) == 211
-  cave.carve([Cell(3, 13), Cell(2, 13)])
-  left = cave.stock.wheels.filter((at, _) => cells.has(at)).values().map(wheel => wheel.id)
-  run_until(
-    edit cave,
-    10 * day,
-    now => now.stock.wheels.any(
-      (at, wheel) => wheel.is_shelved and cells.has(at) and not left.has(wheel.id)
-    ),
-  )
-  expect places(cave) == 212
-}
-
-fn expect_room_to_dig(cave: Cave) {
-  open = cave.tunnels().lanes.filter(lane => not cave.tunnels().is_closed(lane))
-  expect cave.stock.wheels.size <= watch.most_with_room_to_dig(open)
-}
-
-fn random_gallery(cave: Cave, edit rng: random.Rng) -> Cell {
-  cave.tunnels().lanes[rng.below(cave.tunnels().lanes.size)].cells[0]
 }
 
 test "whatever is marked, kept, carved and ordered, the rules hold and what stays marked is filled in" {
@@ -956,34 +717,6 @@ test "the largest cave, once it's stocked, can be filled in down to 100 places" 
 }
 
 // ## Extra batches
-
-// An extra wheel, as it was when it came out of the dairy.
-data Arrival { id: Int, cheese: cheese.Cheese, at: Int }
-
-// Runs the cave, and gives the extra wheels that came.
-fn run_for_extras(edit cave: Cave, ticks: Int) -> List<Arrival> {
-  var arrivals = List<Arrival>()
-  for _ in 0..ticks {
-    so_far = cave.extras.wheels
-    run(edit cave, 1)
-    if cave.extras.wheels == so_far { continue }
-    wheel = cave.stock.wheels.get(layout.chute[0]) else panic("nothing came out")
-    expect wheel.id == cave.stock.received - 1
-    arrivals.push(Arrival { id: wheel.id, cheese: wheel.cheese, at: cave.stock.now })
-  }
-
-  arrivals
-}
-
-fn are_twelve_minutes_apart(arrivals: [Arrival]) -> Bool {
-  List
-    .filled_by(arrivals.size - 1, earlier => arrivals[earlier + 1].at - arrivals[earlier].at)
-    .all(ticks => ticks * 60 >= 12 * hour)
-}
-
-fn wheel_by_id(cave: Cave, id: Int) -> stock.Wheel? {
-  cave.stock.wheels.values().first_where(wheel => wheel.id == id)
-}
 
 test "an extra batch is four wheels, though the dairy has stopped for a crowded cave" {
   var cave = Cave(), untouched = Cave()
@@ -1132,35 +865,6 @@ test "an extra wheel doesn't keep a marked gallery waiting, and comes at once if
   expect run_for_extras(edit cave, 10).is_empty() and not is_closed(cave, spare)
   cave.mark_or_keep(Cell(12, 4))
   expect run_for_extras(edit cave, hour).size == 3
-}
-
-// The figures pin down ten untouched days, so that a change to how the cave runs is noticed. The
-// checksum goes by every wheel's place and date.
-test "if nobody asks for an extra batch, none comes, and ten days end as recorded" {
-  var cave = Cave()
-  expect run_for_extras(edit cave, 10 * day).is_empty()
-  checksum = cave.stock.wheels
-    .map((at, wheel) => wheel.id * (at.x + layout.width * at.y) + wheel.cheese.due)
-    .sum()
-  expect (cave.stock.received, cave.stock.shipped, checksum) == (457, 273, 29071214)
-}
-
-// Asks for a batch at every tick.
-fn keep_asking(edit cave: Cave, ticks: Int) {
-  for _ in 0..ticks {
-    _ = cave.ask_for_extra_batch()
-    run(edit cave, 1)
-    expect_room_to_dig(cave)
-  }
-}
-
-fn expect_all_sold_within(edit cave: Cave, days: Int) {
-  first_later = cave.stock.received
-  run_until(
-    edit cave,
-    days * day,
-    now => now.stock.wheels.all((_, wheel) => wheel.id >= first_later),
-  )
 }
 
 test "a cave that's kept as full as it can be with extra batches goes on selling, and recovers" {
