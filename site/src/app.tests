@@ -1,6 +1,13 @@
-import math
 import random
 import test_tabs { BrowserTab, TestColor, becomes_true, css, open_blank_tab, open_tab, wait }
+import ./page_tests/helpers {
+  Spot, brightness, buried, caption, click_in_place, color, expect_notices_in_the_clear, finger,
+  has_shuttle, hold_key, is_caption_whole, is_filling, is_outlined, is_plain_rock, is_red,
+  is_ringed, is_teal, look, middle_of, mouse, paused_cave, phone, pixel_of, places, places_at_eight,
+  press_keys, race_until, run_to, running_cave, second_finger, set_filling, sold, stage_shown,
+  wheels,
+}
+import ./page_tests/said
 import ./panel
 import ./rules/calendar
 import ./rules/cell { Cell }
@@ -11,55 +18,10 @@ import ./work/sketch { Sketch }
 
 with test_tabs
 
-// The tab draws only when a test looks, since its GPU is slow.
-fn visit_cave(width: Int, height: Int, has_touch: Bool) -> BrowserTab {
-  tab = open_blank_tab()
-  tab.add_gpu()
-  if has_touch { tab.add_touch_screen() }
-  tab.resize(width, height)
-  tab.set_frame_rate(5)
-  tab.set_gpu_drawing(false)
-  tab.visit("/")
-  tab
-}
-
-fn open_cave(width: Int = 920, height: Int = 600, has_touch: Bool = false) -> BrowserTab {
-  tab = visit_cave(width, height, has_touch)
-  look(tab)
-  tab
-}
-
-fn look(tab: BrowserTab) {
-  tab.set_gpu_drawing(true)
-  wait(400ms)
-  tab.set_gpu_drawing(false)
-}
-
-// Where a place in the world is on the canvas, which shows 46 by 26.5 cells around (21.5, 6.75).
-// An upright phone starts closer in.
-fn pixel_of(tab: BrowserTab, x: F64, y: F64) -> (F64, F64) {
-  frame = tab.bounding_box(css("canvas"))
-  zoom = (1.4 * frame.height / frame.width).clamp(1.0, 2.2)
-  scale = zoom * min(frame.width / 46.0, frame.height / 26.5)
-  (frame.width / 2.0 + (x - 21.5) * scale, frame.height / 2.0 + (y - 6.75) * scale)
-}
-
-fn color(tab: BrowserTab, x: F64, y: F64) -> TestColor {
-  (left, top) = pixel_of(tab, x, y)
-  tab.color_at(css("canvas"), left, top)
-}
-
-fn caption(tab: BrowserTab) -> Text { tab.texts(css(".caption")).join("") }
-
-fn is_teal(seen: TestColor) -> Bool { seen.b > seen.r + 25 and seen.g > seen.r + 25 }
-
-fn is_red(seen: TestColor) -> Bool { seen.r > 120 and seen.r > seen.g * 2 }
-
-fn brightness(seen: TestColor) -> Int { seen.r + seen.g + seen.b }
-
 test "the first screen has a sky, a village, and a track and galleries in the rock" {
   set_time_limit(8m)
-  tab = open_cave()
+  tab = running_cave()
+  look(tab)
   (sky, meadow, rock) = (color(tab, 17.0, -5.8), color(tab, 15.0, -0.7), color(tab, 35.0, 15.0))
   expect sky.b > sky.r and sky.b > 120
   expect meadow.g > meadow.b + 30
@@ -73,7 +35,7 @@ test "the first screen has a sky, a village, and a track and galleries in the ro
 
 test "night falls, and the dairy's windows light up" {
   set_time_limit(8m)
-  tab = open_cave()
+  tab = running_cave()
   tab.click("8×")
   wait(10s)
   look(tab)
@@ -93,7 +55,8 @@ test "the page says so if there's no GPU" {
 
 test "each wheel is drawn in its place, pale when it's young, and colored and sealed when it's ripe" {
   set_time_limit(8m)
-  (tab, opening) = (open_cave(), Cave())
+  (tab, opening) = (running_cave(), Cave())
+  look(tab)
   now = opening.stock.now
   for at in opening.tunnels().lanes.flat_map(lane => lane.cells) {
     (x, y) = (F64(at.x), F64(at.y))
@@ -109,12 +72,10 @@ test "each wheel is drawn in its place, pale when it's young, and colored and se
   }
 }
 
-// A shuttle's enamel shows at its top left corner, even when it's carrying a wheel.
-fn has_shuttle(tab: BrowserTab, x: F64, y: F64) -> Bool { is_teal(color(tab, x - 0.39, y - 0.21)) }
-
 test "the shuttles leave their bays for the morning's work" {
   set_time_limit(8m)
-  tab = open_cave()
+  tab = running_cave()
+  look(tab)
   expect has_shuttle(tab, 27.0, 1.0)
   wait(25s)
   look(tab)
@@ -127,66 +88,53 @@ test "the shuttles leave their bays for the morning's work" {
   )
 }
 
-fn point(tab: BrowserTab, x: F64, y: F64) {
-  (left, top) = pixel_of(tab, x, y)
-  tab.point_at(css("canvas"), left, top)
-}
-
-fn click_at(tab: BrowserTab, x: F64, y: F64) {
-  point(tab, x, y)
-  tab.pointer_down()
-  tab.pointer_up()
-}
-
 test "a drag is chalked on the rock, and then a drill hollows it out" {
   set_time_limit(8m)
-  tab = open_cave()
+  tab = running_cave()
+  look(tab)
   rock = brightness(color(tab, 37.0, 15.0))
-  point(tab, 30.0, 15.0)
-  tab.pointer_down()
-  point(tab, 38.0, 15.0)
+  mouse.put_down(tab, :cell(30, 15))
+  mouse.move_to(tab, :cell(38, 15))
   look(tab)
   expect brightness(color(tab, 37.0, 15.0)) > rock + 90
   expect caption(tab) == "Carve a gallery for 8 wheels."
 
-  tab.pointer_up()
+  mouse.let_go(tab)
   wait(600ms)
   look(tab)
 
   // Three cells are done, so the drill's hub is on its way to the fourth.
-  expect tab.texts(css("dd"))[1] == "214"
+  expect places(tab) == 214
   expect [33.1, 33.3, 33.5, 33.7, 33.9].any(x => is_teal(color(tab, x, 15.0)))
   wait(2s)
   look(tab)
   expect brightness(color(tab, 37.0, 15.0)) < rock - 40
-  expect tab.texts(css("dd"))[1] == "219"
+  expect places(tab) == 219
 }
 
 test "a stroke that's too long stops at 16 cells, and the caption says why" {
   set_time_limit(8m)
-  (tab, why) = (open_cave(), "That's the longest that a dead end can be.")
-  point(tab, 30.0, 14.0)
-  tab.pointer_down()
-  point(tab, 38.0, 14.0)
+  (tab, why) = (running_cave(), "That's the longest that a dead end can be.")
+  mouse.put_down(tab, :cell(30, 14))
+  mouse.move_to(tab, :cell(38, 14))
   expect caption(tab) == "Carve a gallery for 8 wheels."
-  point(tab, 38.0, 16.0)
-  point(tab, 30.0, 16.0)
+  mouse.move_to(tab, :cell(38, 16))
+  mouse.move_to(tab, :cell(30, 16))
   expect caption(tab) == "Carve a gallery for 16 wheels. {why}"
 
-  tab.pointer_up()
+  mouse.let_go(tab)
   wait(7s)
-  expect tab.texts(css("dd"))[1] == "227"
+  expect places(tab) == 227
   expect not caption(tab).contains(why)
 
-  point(tab, 32.0, 16.0)
-  tab.pointer_down()
-  point(tab, 32.0, 18.0)
+  mouse.put_down(tab, :cell(32, 16))
+  mouse.move_to(tab, :cell(32, 18))
   expect caption(tab) == "This gallery has 16 places. {why}"
 }
 
 test "scrolling zooms in, and a click there joins the two ends that it's between" {
   set_time_limit(8m)
-  (tab, canvas) = (open_cave(), css("canvas"))
+  (tab, canvas) = (running_cave(), css("canvas"))
   for _ in 0..8 { tab.scroll_by(canvas, 0.0, -200.0) }
 
   // The wheel turns over the middle of the canvas, and everything is now six times as far from it.
@@ -194,7 +142,7 @@ test "scrolling zooms in, and a click there joins the two ends that it's between
   look(tab)
   expect color(tab, wheel, row).g > color(tab, wheel, row).r
   expect color(tab, wall, row).r < 170
-  click_at(tab, wall, row)
+  mouse.click(tab, :cell(wall, row))
   wait(2s)
   look(tab)
   expect color(tab, wall, row).r > 200
@@ -202,14 +150,15 @@ test "scrolling zooms in, and a click there joins the two ends that it's between
 
 test "a click on the cheese at the back ties a ribbon on it, rings it in blue and calls the van" {
   set_time_limit(8m)
-  tab = open_cave()
+  tab = running_cave()
+  look(tab)
   expect not is_red(color(tab, 41.4, -0.95))
-  point(tab, 3.0, 3.0)
+  mouse.move_to(tab, :cell(3, 3))
   expect caption(tab) == "Comté, ripe, due in 6 hours, behind 10 wheels."
-  click_at(tab, 3.0, 3.0)
+  mouse.click(tab, :cell(3, 3))
   expect caption(tab) == "Comté, ripe, ordered, buried behind 10 wheels."
-  expect tab.texts(css("dd"))[2] == "1"
-  point(tab, 20.0, -4.0)
+  expect buried(tab) == 1
+  mouse.move_to(tab, :cell(20, -4))
   wait(3s)
   look(tab)
   expect is_red(color(tab, 3.0, 3.0))
@@ -240,22 +189,23 @@ test "the panel gives the time, the counts and the kinds of cheese" {
 test "surprise orders can be called until no ripe wheel is left" {
   tab = open_tab("/")
   tab.click("Surprise order")
-  expect tab.is_visible("A buyer wants 3 wheels of Comté, from the very back.")
-  expect tab.texts(css("dd"))[2] == "3"
+  expect tab.is_visible(said.first_order)
+  expect buried(tab) == 3
   for _ in 0..40 { tab.press("o") }
   expect tab.screen().contains("Every ripe wheel is spoken for.")
 }
 
 test "the clock pauses and races, and the cave outlasts the loss of the GPU" {
   set_time_limit(8m)
-  tab = open_cave()
+  tab = running_cave()
+  look(tab)
   tab.click("Pause")
   wait(10s)
   expect tab.texts(css(".clock")) == ["Day 1, 07:00 · working hours"]
   tab.press("8")
   wait(5s)
   tab.press("p")
-  expect tab.texts(css("dd"))[3] != "0"
+  expect sold(tab) != 0
 
   tab.lose_gpu()
   wait(10s)
@@ -266,23 +216,22 @@ test "the clock pauses and races, and the cave outlasts the loss of the GPU" {
 
 test "on a phone, a pinch carves nothing, a tap tells of its wheel, and the controls fit" {
   set_time_limit(8m)
-  (tab, canvas) = (open_cave(390, 800, has_touch: true), css("canvas"))
+  (tab, canvas) = (running_cave(phone()), css("canvas"))
   button = tab.bounding_box("Surprise order")
   expect button.x + button.width <= 390.0 and button.y + button.height <= 800.0
 
   // The view starts with cells of about 17.6 pixels, so this is the wheel at (22, 8).
   middle = tab.bounding_box(canvas).height / 2.0
-  tab.finger_down(canvas, 204.0, middle + 23.0)
-  tab.finger_up()
+  finger.click(tab, :pixel(204, middle + 23.0))
   expect caption(tab).ends_with(", behind 8 wheels. Tap again to order.")
 
-  tab.finger_down(canvas, 150.0, middle + 42.0)
-  tab.finger_down(canvas, 250.0, middle + 42.0, finger: 2)
-  tab.finger_move(canvas, 80.0, middle + 42.0)
-  tab.finger_up(finger: 2)
-  tab.finger_up()
+  finger.put_down(tab, :pixel(150, middle + 42.0))
+  second_finger.put_down(tab, :pixel(250, middle + 42.0))
+  finger.move_to(tab, :pixel(80, middle + 42.0))
+  second_finger.let_go(tab)
+  finger.let_go(tab)
   wait(2s)
-  expect tab.texts(css("dd"))[1] == "211"
+  expect places(tab) == 211
 }
 
 // The first caption is the longest, and a reading's can be as long.
@@ -297,17 +246,6 @@ test "all of the caption shows, at any width" {
   }
 }
 
-fn expect_notices_in_the_clear(tab: BrowserTab) {
-  page = tab.bounding_box(css("main"))
-  in_sight = tab.bounding_boxes(css("h1, .clock, dt, dd"))
-  expect in_sight.size == 10 and not tab.overflows_horizontally(css(".toast"))
-  for notice in tab.bounding_boxes(css(".toast")) {
-    expect not in_sight.any(other => notice.overlaps(other))
-    expect notice.x >= 0.0 and notice.x + notice.width <= page.width
-    expect notice.y >= 0.0 and notice.y + notice.height <= page.height
-  }
-}
-
 test "a notice shows whole, and covers neither the title, the clock nor the counts" {
   set_time_limit(8m)
   tab = open_blank_tab()
@@ -315,7 +253,7 @@ test "a notice shows whole, and covers neither the title, the clock nor the coun
   tab.visit("/")
   tab.click("Surprise order")
   wait(1s)
-  expect tab.is_visible("A buyer wants 3 wheels of Comté, from the very back.")
+  expect tab.is_visible(said.first_order)
   expect_notices_in_the_clear(tab)
 }
 
@@ -335,20 +273,19 @@ test "so do three notices, at any width" {
 
 test "Escape rubs out a stroke" {
   set_time_limit(8m)
-  tab = open_cave()
-  point(tab, 38.0, 15.0)
-  tab.pointer_down()
+  tab = running_cave()
+  mouse.put_down(tab, :cell(38, 15))
   tab.press("escape")
-  tab.pointer_up()
+  mouse.let_go(tab)
   wait(2s)
-  expect tab.texts(css("dd"))[1] == "211"
+  expect places(tab) == 211
 }
 
 test "an ordered wheel is ringed under the pointer, and ends up on the van" {
   set_time_limit(8m)
-  tab = open_cave()
-  click_at(tab, 3.0, 3.0)  // This one keeps the van waiting.
-  click_at(tab, 29.0, 8.0)
+  tab = running_cave()
+  mouse.click(tab, :cell(3, 3))  // This one keeps the van waiting.
+  mouse.click(tab, :cell(29, 8))
   look(tab)
   expect color(tab, 29.0, 8.47).b > 180
   expect not is_red(color(tab, 41.4, -1.6))
@@ -359,101 +296,54 @@ test "an ordered wheel is ringed under the pointer, and ends up on the van" {
 
 // ## With a finger
 
-const opening_caption =
-  "Drag in the rock to carve. Click between two ends to join them, or on a wheel to order it."
-
-const raclette_read =
-  "Raclette, ripe in 5 hours, due in 2 days, behind 8 wheels. Tap again to order."
-
-const raclette_ordered = "Raclette, ripe in 5 hours, ordered, buried behind 8 wheels."
-
-fn paused_phone(width: Int = 390) -> BrowserTab {
-  tab = open_cave(width, 800, has_touch: true)
-  tab.click("Pause")
-  tab
-}
-
-fn touch(tab: BrowserTab, x: F64, y: F64, finger: Int = 1) {
-  (left, top) = pixel_of(tab, x, y)
-  tab.finger_down(css("canvas"), left, top, finger: finger)
-}
-
-fn slide(tab: BrowserTab, x: F64, y: F64, finger: Int = 1) {
-  (left, top) = pixel_of(tab, x, y)
-  tab.finger_move(css("canvas"), left, top, finger: finger)
-}
-
-fn tap(tab: BrowserTab, x: F64, y: F64) {
-  touch(tab, x, y)
-  tab.finger_up()
-}
-
-fn buried(tab: BrowserTab) -> Text { tab.texts(css("dd"))[2] }
-
-fn is_caption_whole(tab: BrowserTab) -> Bool {
-  (box, text) = (tab.bounding_box(css(".caption")), tab.bounding_box(css(".caption span")))
-  text.y + text.height <= box.y + box.height
-}
-
-// On a phone the ring is about a pixel thick, so this looks all the way round it.
-fn is_ringed(tab: BrowserTab, x: F64, y: F64) -> Bool {
-  angles = List.filled_by(12, step => F64(step) * math.tau / 12.0)
-  angles.count(angle => {
-    seen = color(tab, x + 0.47 * angle.cos(), y + 0.47 * angle.sin())
-    seen.r > 150 and seen.b > 150
-  }) > 6
-}
-
 test "a first tap rings a wheel and reads it, and a second orders it, however much later" {
   set_time_limit(8m)
-  tab = paused_phone(each(390, 320))
-  tap(tab, 22.0, 8.0)
-  expect caption(tab) == raclette_read and buried(tab) == "0"
+  tab = paused_cave(phone(each(390, 320)))
+  finger.click(tab, :cell(22, 8))
+  expect caption(tab) == said.raclette_read and buried(tab) == 0
   expect is_caption_whole(tab)
   look(tab)
   expect is_ringed(tab, 22.0, 8.0) and not is_ringed(tab, 21.0, 8.0)
 
   wait(20s)
-  tap(tab, 22.0, 8.0)
-  expect caption(tab) == raclette_ordered and buried(tab) == "1"
+  finger.click(tab, :cell(22, 8))
+  expect caption(tab) == said.raclette_ordered and buried(tab) == 1
 
   // There's nothing left to offer when it's read afresh.
-  tap(tab, 21.0, 8.0)
-  tap(tab, 22.0, 8.0)
-  expect caption(tab) == raclette_ordered and buried(tab) == "1"
+  finger.click(tab, :cell(21, 8))
+  finger.click(tab, :cell(22, 8))
+  expect caption(tab) == said.raclette_ordered and buried(tab) == 1
 }
 
 test "a tap on another wheel or on the sky ends a reading, and a pan doesn't" {
   set_time_limit(8m)
-  tab = paused_phone()
+  tab = paused_cave(phone())
   for x in [22.0, 21.0, 20.0, 19.0, 22.0] {
-    tap(tab, x, 8.0)
-    expect caption(tab).ends_with("Tap again to order.") and buried(tab) == "0"
+    finger.click(tab, :cell(x, 8))
+    expect caption(tab).ends_with("Tap again to order.") and buried(tab) == 0
   }
 
-  tap(tab, 22.0, -4.0)
-  expect caption(tab) == opening_caption
-  tap(tab, 22.0, 8.0)
-  expect caption(tab) == raclette_read and buried(tab) == "0"
+  finger.click(tab, :cell(22, -4))
+  expect caption(tab) == said.invitation
+  finger.click(tab, :cell(22, 8))
+  expect caption(tab) == said.raclette_read and buried(tab) == 0
 
   // The pan begins on another wheel, and leaves everything two cells to the right.
-  touch(tab, 18.0, 8.0)
-  slide(tab, 20.0, 8.0)
-  expect caption(tab) == raclette_read
-  tab.finger_up()
-  expect caption(tab) == raclette_read and buried(tab) == "0"
-  tap(tab, 24.0, 8.0)
-  expect caption(tab) == raclette_ordered and buried(tab) == "1"
+  finger.put_down(tab, :cell(18, 8))
+  finger.move_to(tab, :cell(20, 8))
+  expect caption(tab) == said.raclette_read
+  finger.let_go(tab)
+  expect caption(tab) == said.raclette_read and buried(tab) == 0
+  finger.click(tab, :cell(24, 8))
+  expect caption(tab) == said.raclette_ordered and buried(tab) == 1
 }
 
 test "a reading goes with its wheel as it rolls, and doesn't pass to the one that takes its place" {
   set_time_limit(8m)
-  tab = paused_phone()
-  touch(tab, 22.0, 8.0)
-  slide(tab, 22.0, 7.0)
-  tab.finger_up()
-  tap(tab, 22.0, 8.0)
-  expect caption(tab) == raclette_read
+  tab = paused_cave(phone())
+  finger.drag(tab, :cell(22, 8), :cell(22, 7))
+  finger.click(tab, :cell(22, 8))
+  expect caption(tab) == said.raclette_read
 
   tab.click("1×")
   wait(3s)
@@ -463,17 +353,17 @@ test "a reading goes with its wheel as it rolls, and doesn't pass to the one tha
   expect caption(tab).ends_with(", behind 8 wheels. Tap again to order.")
 
   if each(false, true) {
-    tap(tab, 22.0, 8.0)
-    expect caption(tab).ends_with(", behind 7 wheels. Tap again to order.") and buried(tab) == "0"
+    finger.click(tab, :cell(22, 8))
+    expect caption(tab).ends_with(", behind 7 wheels. Tap again to order.") and buried(tab) == 0
   } else {
-    tap(tab, 22.0, 7.0)
-    expect caption(tab).ends_with(", ordered, buried behind 8 wheels.") and buried(tab) == "1"
+    finger.click(tab, :cell(22, 7))
+    expect caption(tab).ends_with(", ordered, buried behind 8 wheels.") and buried(tab) == 1
   }
 }
 
 test "a reading lasts while its wheel is carried to the shop, and ends when it's sold" {
   set_time_limit(8m)
-  tab = paused_phone()
+  tab = paused_cave(phone())
   var model = Cave()
   (at, wheel) = model.stock.wheels
       .map((place, one) => (place, one))
@@ -481,15 +371,18 @@ test "a reading lasts while its wheel is carried to the shop, and ends when it's
       .min_by(((_, one)) => one.cheese.due)
     else panic("there are wheels inside the track")
   (x, y, opened) = (F64(at.x), F64(at.y), model.stock.now)
-  while model.stock.wheels.any((_, one) => one.id == wheel.id) { model.tick() }
+  while model.stock.wheels.any((_, one) => one.id == wheel.id) {
+    expect model.stock.now < opened + calendar.day
+    model.tick()
+  }
 
-  tap(tab, x, y)
+  finger.click(tab, :cell(x, y))
   tab.click("1×")
   wait(1s * (model.stock.now - opened) / calendar.ticks_per_second - 1s)
   expect caption(tab) == "{wheel.cheese.kind.label}, ripe, due now. Tap again to order."
   wait(2s)
   look(tab)
-  expect caption(tab) == opening_caption and not is_ringed(tab, x, y)
+  expect caption(tab) == said.invitation and not is_ringed(tab, x, y)
 }
 
 type Gesture = tap_wheel | tap_sky | tap_rock | stroke | pan | pinch | interrupted_touch
@@ -498,30 +391,26 @@ type Gesture = tap_wheel | tap_sky | tap_rock | stroke | pan | pinch | interrupt
 fn make_gesture(tab: BrowserTab, gesture: Gesture, wheel: Cell) {
   (x, y) = (F64(wheel.x), F64(wheel.y))
   match gesture {
-    :tap_wheel => tap(tab, x, y)
-    :tap_sky => tap(tab, x, -4.0)
-    :tap_rock => tap(tab, x, 19.0)
-    :stroke => {
-      touch(tab, F64(layout.west), y)
-      slide(tab, x, y)
-      tab.finger_up()
-    }
+    :tap_wheel => finger.click(tab, :cell(x, y))
+    :tap_sky => finger.click(tab, :cell(x, -4))
+    :tap_rock => finger.click(tab, :cell(x, 19))
+    :stroke => finger.drag(tab, :cell(F64(layout.west), y), :cell(x, y))
     :pan => {
-      touch(tab, x, y)
-      slide(tab, x + 2.0, y)
-      slide(tab, x, y)
-      tab.finger_up()
+      finger.put_down(tab, :cell(x, y))
+      finger.move_to(tab, :cell(x + 2.0, y))
+      finger.move_to(tab, :cell(x, y))
+      finger.let_go(tab)
     }
     :pinch => {
-      touch(tab, x, y - 1.0)
-      touch(tab, x, y, finger: 2)
-      slide(tab, x + 0.7, y - 1.0)
-      slide(tab, x, y - 1.0)
-      tab.finger_up()
-      tab.finger_up(finger: 2)
+      finger.put_down(tab, :cell(x, y - 1.0))
+      second_finger.put_down(tab, :cell(x, y))
+      finger.move_to(tab, :cell(x + 0.7, y - 1.0))
+      finger.move_to(tab, :cell(x, y - 1.0))
+      finger.let_go(tab)
+      second_finger.let_go(tab)
     }
     :interrupted_touch => {
-      touch(tab, x, y)
+      finger.put_down(tab, :cell(x, y))
       tab.cancel_touch()
     }
   }
@@ -529,7 +418,7 @@ fn make_gesture(tab: BrowserTab, gesture: Gesture, wheel: Cell) {
 
 test "whatever a finger does, it orders a wheel just when the tap before read that wheel" {
   set_time_limit(8m)
-  tab = paused_phone()
+  tab = paused_cave(phone())
   var rng = random.new(each(0..4)), model = Cave(), being_read: Cell? = none
   for _ in 0..30 {
     wheel = Cell(rng.between(17, 20), 8)
@@ -545,19 +434,15 @@ test "whatever a finger does, it orders a wheel just when the tap before read th
     is_offered = being_read is some(at) and model.stock.shelved_at(at)?.is_ordered == false
     offer = if is_offered { " Tap again to order." } else { "" }
     expect caption(tab) == words.caption(model, being_read, []) + offer
-    expect buried(tab) == "{model.buried().size}"
+    expect buried(tab) == model.buried().size
   }
 }
 
 // ## With no pointer
 
-fn press_keys(tab: BrowserTab, keys: Str) {
-  for key in keys.words() { tab.press(key) }
-}
-
 test "the keys alone can read a wheel's dates, order it, join two ends and carve" {
   set_time_limit(8m)
-  tab = open_cave()
+  tab = running_cave()
 
   // They start from the middle of the view, at (22, 7).
   press_keys(tab, "s")
@@ -574,7 +459,7 @@ test "the keys alone can read a wheel's dates, order it, join two ends and carve
   expect caption(tab) == "Carve a gallery for 4 wheels."
   press_keys(tab, "c")
   wait(3s)
-  expect tab.texts(css("dd"))[1] == "216"
+  expect places(tab) == 216
 }
 
 table Step | across: Int | down: Int {
@@ -584,12 +469,9 @@ table Step | across: Int | down: Int {
   d        | 1           | 0
 }
 
-fn point_at_cell(tab: BrowserTab, at: Cell) { point(tab, F64(at.x), F64(at.y)) }
-
 test "wherever the keys point or drag, the caption offers what it does to the pointer" {
   set_time_limit(8m)
-  (tab, opening) = (open_cave(), Cave())
-  tab.click("Pause")
+  (tab, opening) = (paused_cave(), Cave())
   var rng = random.new(1)
   for _ in 0..20 {
     start = Cell(rng.between(4, 39), rng.between(6, 15))
@@ -597,19 +479,23 @@ test "wherever the keys point or drag, the caption offers what it does to the po
 
     // A drag that began on a gallery would pan the view.
     is_drag = opening.tunnels().is_uncut(start) and rng.chance(0.7)
-    point_at_cell(tab, start)
-    if is_drag { tab.pointer_down() }
+    if is_drag {
+      mouse.put_down(tab, middle_of(start))
+    } else {
+      mouse.move_to(tab, middle_of(start))
+    }
+
     var at = start
     for step in steps {
       at = at.shifted(step.across, step.down)
-      point_at_cell(tab, at)
+      mouse.move_to(tab, middle_of(at))
     }
 
     by_pointer = caption(tab)
     tab.press("escape")
-    if is_drag { tab.pointer_up() }
+    if is_drag { mouse.let_go(tab) }
 
-    point_at_cell(tab, start)
+    mouse.move_to(tab, middle_of(start))
     for step in steps {
       tab.press(if is_drag { "shift+{step.name}" } else { "{step.name}" })
     }
@@ -623,204 +509,163 @@ test "moving the mouse rubs out a stroke that the keys began" {
   tab = open_tab("/")
   press_keys(tab, "shift+a shift+a")
   expect not caption(tab).starts_with("Drag in the rock")
-  tab.point_at(css("canvas"), 300.0, 5.0)
+  mouse.move_to(tab, :pixel(300, 5))
   expect caption(tab).starts_with("Drag in the rock")
 }
 
 // ## Ends that meet at a corner
 
-const join_offer = "Join these ends, so that wheels can leave by either door."
-
-fn places(tab: BrowserTab) -> Text { tab.texts(css("dd"))[1] }
-
-fn drag(tab: BrowserTab, from: Cell, to: Cell) {
-  point_at_cell(tab, from)
-  tab.pointer_down()
-  point_at_cell(tab, to)
-  tab.pointer_up()
-}
-
 // Its two new galleries end at (34, 14) and (35, 15).
 fn cave_with_corner() -> BrowserTab {
-  tab = open_cave()
-  drag(tab, Cell(30, 14), Cell(34, 14))
-  drag(tab, Cell(30, 15), Cell(35, 15))
+  tab = running_cave()
+  mouse.drag(tab, :cell(30, 14), :cell(34, 14))
+  mouse.drag(tab, :cell(30, 15), :cell(35, 15))
   wait(4s)
-  expect places(tab) == "220"
+  expect places(tab) == 220
   tab
 }
 
 // Only a dead end can be lengthened.
 fn is_dead_end(tab: BrowserTab, at: Cell) -> Bool {
-  point_at_cell(tab, at.shifted(1, 0))
+  mouse.move_to(tab, middle_of(at.shifted(1, 0)))
   caption(tab) == "Lengthen this gallery by 1 wheel."
 }
 
-type Press = click | key | tap | slipping_tap
+type WayToClick = click | key | tap | slipping_tap
 
 test "a click, C or a tap between two ends that meet at a corner joins them" {
   set_time_limit(8m)
   tab = cave_with_corner()
-  point(tab, 35.0, 14.0)
-  expect caption(tab) == join_offer
-  match Press.all[each(0..Press.all.size)] {
-    :click => click_at(tab, 35.0, 14.0)
+  mouse.move_to(tab, :cell(35, 14))
+  expect caption(tab) == said.join_offer
+  match WayToClick.all[each(0..WayToClick.all.size)] {
+    :click => mouse.click(tab, :cell(35, 14))
     :key => press_keys(tab, "w s c")
-    :tap => tap(tab, 35.0, 14.0)
-    :slipping_tap => {
-      touch(tab, 35.4, 14.0)
-      slide(tab, 35.6, 14.0)
-      tab.finger_up()
-    }
+    :tap => finger.click(tab, :cell(35, 14))
+    :slipping_tap => finger.drag(tab, :cell(35.4, 14), :cell(35.6, 14))
   }
 
   wait(2s)
-  expect places(tab) == "221"
+  expect places(tab) == 221
   expect not is_dead_end(tab, Cell(35, 14)) and not is_dead_end(tab, Cell(35, 15))
 }
 
 test "a drag from one end into the corner only lengthens it" {
   set_time_limit(8m)
   tab = cave_with_corner()
-  drag(tab, Cell(34, 14), Cell(35, 14))
+  mouse.drag(tab, :cell(34, 14), :cell(35, 14))
   wait(2s)
-  expect places(tab) == "221"
+  expect places(tab) == 221
   expect is_dead_end(tab, Cell(35, 14)) and is_dead_end(tab, Cell(35, 15))
 }
 
 // ## Filling in
 
-const fill_invitation = "Click a gallery to fill it in."
-const nine_offered = "Fill in this gallery of 9 places, and move its 9 wheels."
-
-fn waiting_for(wheels: Str) -> Text { "Waiting for room: {wheels} must be sold. Click to keep it." }
-
-fn paused_cave() -> BrowserTab {
-  tab = open_cave()
-  tab.click("Pause")
-  tab
-}
-
-// Runs the clock a frame at a time, and pauses it again. A day is 75 frames.
-fn race_until(tab: BrowserTab, days: Int, is_done: fn() -> Bool) {
-  tab.press("8")
-  for _ in 0..days * 75 {
-    if is_done() { break }
-    wait(200ms)
-  }
-
-  tab.press("p")
-  expect is_done()
-}
-
 test "a click marks a gallery or keeps it, and the caption says how many wheels it's waiting for" {
   set_time_limit(8m)
   tab = paused_cave()
   tab.click("Fill in")
-  expect caption(tab) == fill_invitation and tab.attribute("Fill in", "aria-pressed") == "true"
-  point(tab, 22.0, 8.0)
-  expect caption(tab) == nine_offered
-  click_at(tab, 22.0, 8.0)
-  expect caption(tab) == waiting_for("5 more wheels")
-  expect places(tab) == "211" and buried(tab) == "0"
-  click_at(tab, 14.0, 12.0)
-  expect caption(tab) == waiting_for("10 more wheels")
-  click_at(tab, 22.0, 8.0)
-  expect caption(tab) == nine_offered
-  point(tab, 14.0, 12.0)
-  expect caption(tab) == waiting_for("1 more wheel")
+  expect caption(tab) == said.fill_invitation and is_filling(tab)
+  mouse.move_to(tab, :cell(22, 8))
+  expect caption(tab) == said.nine_offered
+  mouse.click(tab, :cell(22, 8))
+  expect caption(tab) == said.waiting_for("5 more wheels")
+  expect places(tab) == 211 and buried(tab) == 0
+  mouse.click(tab, :cell(14, 12))
+  expect caption(tab) == said.waiting_for("10 more wheels")
+  mouse.click(tab, :cell(22, 8))
+  expect caption(tab) == said.nine_offered
+  mouse.move_to(tab, :cell(14, 12))
+  expect caption(tab) == said.waiting_for("1 more wheel")
 
   // Nothing was ordered.
-  point(tab, 22.0, 8.0)
+  mouse.move_to(tab, :cell(22, 8))
   tab.press("f")
-  expect caption(tab) == "Raclette, ripe in 5 hours, due in 2 days, behind 8 wheels."
+  expect caption(tab) == said.raclette
 
   // The twelve galleries that leave 102 places.
   tab.press("f")
-  for row in 0..7 { click_at(tab, 12.0, F64(4 + 2 * row)) }
-  for row in 0..4 { click_at(tab, 14.0, F64(4 + 2 * row)) }
-  point(tab, 14.0, 14.0)
+  for row in 0..7 { mouse.click(tab, :cell(12, F64(4 + 2 * row))) }
+  for row in 0..4 { mouse.click(tab, :cell(14, F64(4 + 2 * row))) }
+  mouse.move_to(tab, :cell(14, 14))
   expect caption(tab) == "At least 100 places must stay."
-  click_at(tab, 14.0, 14.0)
+  mouse.click(tab, :cell(14, 14))
   expect caption(tab) == "At least 100 places must stay."
 }
 
 test "Fill in rubs out a stroke, and the pointer and the keys carve nothing until it's off again" {
   set_time_limit(8m)
-  tab = open_cave()
-  point(tab, 30.0, 15.0)
-  tab.pointer_down()
-  point(tab, 38.0, 15.0)
+  tab = running_cave()
+  mouse.put_down(tab, :cell(30, 15))
+  mouse.move_to(tab, :cell(38, 15))
   tab.press("f")
-  expect caption(tab) == fill_invitation
-  tab.pointer_up()
-  drag(tab, Cell(30, 15), Cell(38, 15))
-  click_at(tab, 38.0, 15.0)
+  expect caption(tab) == said.fill_invitation
+  mouse.let_go(tab)
+  mouse.drag(tab, :cell(30, 15), :cell(38, 15))
+  mouse.click(tab, :cell(38, 15))
   press_keys(tab, "shift+a shift+a c")
   wait(2s)
-  expect places(tab) == "211" and caption(tab) == fill_invitation
+  expect places(tab) == 211 and caption(tab) == said.fill_invitation
 
   // The keys point at (36, 15), below a dead end.
   tab.press("f")
   expect caption(tab) == "Lengthen this gallery by 4 wheels."
   tab.click("Fill in")
   tab.press("escape")
-  expect caption(tab) == opening_caption and tab.attribute("Fill in", "aria-pressed") == "false"
+  expect caption(tab) == said.invitation and tab.attribute("Fill in", "aria-pressed") == "false"
 }
 
 test "a gallery that's being joined can't be marked until it's drilled, and then it goes as one" {
   set_time_limit(8m)
   tab = paused_cave()
-  click_at(tab, 23.0, 8.0)
+  mouse.click(tab, :cell(23, 8))
   tab.click("Fill in")
   for x in [20.0, 26.0] {
-    click_at(tab, x, 8.0)
+    mouse.click(tab, :cell(x, 8))
     expect caption(tab) == "Wait for the drill to finish."
   }
 
-  race_until(tab, 1, () => places(tab) == "212")
+  race_until(tab, 1, () => places(tab) == 212)
   for x in [20.0, 26.0] {
-    point(tab, x, 8.0)
+    mouse.move_to(tab, :cell(x, 8))
     expect caption(tab).starts_with("Fill in this gallery of 16 places, and move its ")
   }
 
-  click_at(tab, 26.0, 8.0)
-  race_until(tab, 3, () => places(tab) == "196")
-  expect caption(tab) == fill_invitation
+  mouse.click(tab, :cell(26, 8))
+  race_until(tab, 3, () => places(tab) == 196)
+  expect caption(tab) == said.fill_invitation
 }
 
 test "a tap with Fill in on marks a gallery, reads nothing, and leaves all of its caption in sight" {
   set_time_limit(8m)
-  tab = paused_phone(each(320, 390))
-  tap(tab, 22.0, 8.0)
+  tab = paused_cave(phone(each(320, 390)))
+  finger.click(tab, :cell(22, 8))
   tab.click("Fill in")
-  expect caption(tab) == fill_invitation
-  tap(tab, 22.0, 8.0)
-  expect caption(tab) == waiting_for("5 more wheels") and is_caption_whole(tab)
-  expect buried(tab) == "0"
+  expect caption(tab) == said.fill_invitation
+  finger.click(tab, :cell(22, 8))
+  expect caption(tab) == said.waiting_for("5 more wheels") and is_caption_whole(tab)
+  expect buried(tab) == 0
 
   tab.click("Fill in")
-  expect caption(tab) == opening_caption
-  tap(tab, 22.0, 8.0)
-  expect caption(tab) == raclette_read and buried(tab) == "0"
+  expect caption(tab) == said.invitation
+  finger.click(tab, :cell(22, 8))
+  expect caption(tab) == said.raclette_read and buried(tab) == 0
 
   // A drag from the rock pans, marks nothing, and leaves everything two cells to the right.
   tab.click("Fill in")
-  touch(tab, 20.0, 9.0)
-  slide(tab, 22.0, 9.0)
-  tab.finger_up()
-  expect caption(tab) == fill_invitation
-  tap(tab, 24.0, 8.0)
-  expect caption(tab) == nine_offered
+  finger.drag(tab, :cell(20, 9), :cell(22, 9))
+  expect caption(tab) == said.fill_invitation
+  finger.click(tab, :cell(24, 8))
+  expect caption(tab) == said.nine_offered
 }
 
 test "the keys alone can mark a gallery" {
   set_time_limit(8m)
   tab = paused_cave()
   press_keys(tab, "f s")
-  expect caption(tab) == nine_offered
+  expect caption(tab) == said.nine_offered
   press_keys(tab, "c")
-  expect caption(tab) == waiting_for("5 more wheels") and buried(tab) == "0"
+  expect caption(tab) == said.waiting_for("5 more wheels") and buried(tab) == 0
 }
 
 test "all seven buttons show whole, in two rows at most, at any width" {
@@ -846,27 +691,11 @@ test "all seven buttons show whole, in two rows at most, at any width" {
   }
 }
 
-// The colors along the top edge of a gallery, over one cell. `out` is how far from its middle.
-fn edge_of(tab: BrowserTab, x: F64, y: F64, out: F64) -> List<TestColor> {
-  List.filled_by(10, step => color(tab, x - 0.5 + F64(step) / 10.0, y - out))
-}
-
-fn is_outlined(tab: BrowserTab, x: F64, y: F64) -> Bool {
-  [0.54, 0.6].any(out => edge_of(tab, x, y, out).all(seen => seen.g > 180 and seen.b > 180))
-}
-
-// A waiting gallery has a broken violet edge, and a closed one a whole crimson one.
-fn stage_shown(tab: BrowserTab, x: F64, y: F64) -> Str {
-  edge = edge_of(tab, x, y, 0.45)
-  if edge.all(seen => seen.r > 170 and seen.b > seen.g + 15) { return "closed" }
-  if edge.any(seen => seen.b > 170 and seen.b > seen.r) { "waiting" } else { "plain" }
-}
-
 test "the picture outlines a whole gallery, and tells a waiting one from a closed or a kept one" {
   set_time_limit(8m)
   tab = paused_cave()
   tab.click("Fill in")
-  point(tab, 9.0, 12.0)
+  mouse.move_to(tab, :cell(9, 12))
   look(tab)
 
   // Round the bend, it's the lower edge that's looked at.
@@ -874,7 +703,7 @@ test "the picture outlines a whole gallery, and tells a waiting one from a close
   expect is_outlined(tab, 6.0, 12.0) and not is_outlined(tab, 11.0, 10.0)
   expect not is_ringed(tab, 9.0, 12.0) and stage_shown(tab, 11.0, 12.0) == "plain"
 
-  click_at(tab, 9.0, 12.0)
+  mouse.click(tab, :cell(9, 12))
   tab.press("f")
   look(tab)
   expect stage_shown(tab, 11.0, 12.0) == "waiting" and not is_outlined(tab, 11.0, 12.0)
@@ -883,25 +712,19 @@ test "the picture outlines a whole gallery, and tells a waiting one from a close
   race_until(tab, 2, () => caption(tab).starts_with("Closed, with "))
   expect caption(tab).ends_with(" wheels to move. Click to keep it.")
   tab.press("f")
-  drag(tab, Cell(3, 13), Cell(2, 13))
+  mouse.drag(tab, :cell(3, 13), :cell(2, 13))
   look(tab)
   expect stage_shown(tab, 11.0, 12.0) == "closed" and stage_shown(tab, 11.0, 10.0) == "plain"
 
   tab.press("f")
-  click_at(tab, 9.0, 12.0)
+  mouse.click(tab, :cell(9, 12))
   tab.press("f")
   tab.press("1")
   look(tab)
-  expect stage_shown(tab, 11.0, 12.0) == "plain" and places(tab) == "211"
-  drag(tab, Cell(3, 13), Cell(2, 13))
+  expect stage_shown(tab, 11.0, 12.0) == "plain" and places(tab) == 211
+  mouse.drag(tab, :cell(3, 13), :cell(2, 13))
   wait(1s)
-  expect places(tab) == "212"
-}
-
-// Whether a place is about as light as the rock just above it. A hollow is far darker.
-fn is_plain_rock(tab: BrowserTab, x: F64, y: F64) -> Bool {
-  (here, above) = (brightness(color(tab, x, y)), brightness(color(tab, x, y - 0.6)))
-  here * 4 > above * 3 and here * 3 < above * 4
+  expect places(tab) == 212
 }
 
 fn brightness_along(tab: BrowserTab, y: F64) -> Int {
@@ -910,9 +733,11 @@ fn brightness_along(tab: BrowserTab, y: F64) -> Int {
 
 test "a marked gallery fills with rubble, is then plain rock with no doorway, and can be carved" {
   set_time_limit(8m)
-  tab = paused_cave()
+
+  // From this start, no shuttle's lamp is shining on the doorway when the clock is stopped.
+  tab = running_cave()
   press_keys(tab, "f s c escape")
-  race_until(tab, 2, () => places(tab) == "202")
+  race_until(tab, 2, () => places(tab) == 202)
 
   // The rubble heaps up and settles though the clock is stopped. It's paler than the rock.
   wait(1s)
@@ -924,12 +749,11 @@ test "a marked gallery fills with rubble, is then plain rock with no doorway, an
   for x in [13.58, 14.0, 16.0, 18.0, 20.0, 22.0] { expect is_plain_rock(tab, x, 8.0) }
   expect not is_plain_rock(tab, 13.58, 10.0)  // The next doorway down.
 
-  point(tab, 13.0, 8.0)
-  tab.pointer_down()
-  point(tab, 17.0, 8.0)
+  mouse.put_down(tab, :cell(13, 8))
+  mouse.move_to(tab, :cell(17, 8))
   expect caption(tab) == "Carve a gallery for 4 wheels."
-  tab.pointer_up()
-  race_until(tab, 1, () => places(tab) == "206")
+  mouse.let_go(tab)
+  race_until(tab, 1, () => places(tab) == 206)
 }
 
 test "the keys can carve rock that was a gallery when they came to it, or began their stroke" {
@@ -937,36 +761,14 @@ test "the keys can carve rock that was a gallery when they came to it, or began 
   tab = paused_cave()
   press_keys(tab, "f s c f a a a a a")
   if each(false, true) { press_keys(tab, "a a a a shift+d shift+d shift+d shift+d") }
-  race_until(tab, 2, () => places(tab) == "202")
+  race_until(tab, 2, () => places(tab) == 202)
   wait(200ms)
   expect caption(tab) == "Carve a gallery for 4 wheels."
   press_keys(tab, "c")
-  race_until(tab, 1, () => places(tab) == "206")
+  race_until(tab, 1, () => places(tab) == 206)
 }
 
 // ## Extra batches
-
-const still_busy = "The dairy is still on the last batch."
-
-fn making(kind: Str) -> Text { "The dairy is making 4 more wheels of {kind}." }
-
-const no_room = "The last batch is waiting for room."
-
-fn promising(kind: Str) -> Text {
-  "The dairy will make 4 more wheels of {kind} as room allows."
-}
-
-fn wheels_and_sold(tab: BrowserTab) -> (Int, Int) {
-  counts = tab.texts(css("dd")).map(count => count.to_int() else panic("it isn't a number"))
-  (counts[0], counts[3])
-}
-
-// Runs the clock until it shows this day and hour, and pauses it again.
-fn run_to(tab: BrowserTab, pace: Str, time: Str) {
-  tab.press(pace)
-  expect becomes_true(1m, () => tab.texts(css(".clock"))[0].starts_with(time))
-  tab.press("p")
-}
 
 test "Extra batch has the dairy make four more wheels, which come once the clock runs" {
   set_time_limit(8m)
@@ -975,11 +777,11 @@ test "Extra batch has the dairy make four more wheels, which come once the clock
   wait(1s)
   expect tab.texts(css("[role=tooltip]")) == ["Have the dairy make four more wheels b"]
   tab.click("Extra batch")
-  expect tab.is_visible(making("Reblochon"))
+  expect tab.is_visible(said.making("Reblochon"))
   wait(20s)
-  expect wheels_and_sold(tab) == (184, 0)
+  expect (wheels(tab), sold(tab)) == (184, 0)
   run_to(tab, "1", "Day 1, 08:00")
-  expect wheels_and_sold(tab) == (188, 0)
+  expect (wheels(tab), sold(tab)) == (188, 0)
 }
 
 test "B asks for a batch at night too, and for the next kind only when the last batch is out" {
@@ -988,63 +790,60 @@ test "B asks for a batch at night too, and for the next kind only when the last 
   run_to(tab, "8", "Day 2, 02:00")
   expect wheels_ever(tab) == 202
   press_keys(tab, "b b")
-  expect tab.is_visible(making("Reblochon")) and tab.is_visible(still_busy)
+  expect tab.is_visible(said.making("Reblochon")) and tab.is_visible(said.still_busy)
   run_to(tab, "1", "Day 2, 03:00")
   expect wheels_ever(tab) == 206
   tab.press("b")
-  expect tab.is_visible(making("Gouda"))
+  expect tab.is_visible(said.making("Gouda"))
   run_to(tab, "1", "Day 2, 05:00")
   expect wheels_ever(tab) == 210
 }
 
-fn wheels_ever(tab: BrowserTab) -> Int {
-  (wheels, sold) = wheels_and_sold(tab)
-  wheels + sold
-}
+fn wheels_ever(tab: BrowserTab) -> Int { wheels(tab) + sold(tab) }
 
 test "B leaves Fill in on, and marks nothing" {
   set_time_limit(8m)
   tab = paused_cave()
-  point(tab, 22.0, 8.0)
+  mouse.move_to(tab, :cell(22, 8))
   press_keys(tab, "f b")
-  expect tab.is_visible(making("Reblochon")) and tab.attribute("Fill in", "aria-pressed") == "true"
-  expect caption(tab) == nine_offered
+  expect tab.is_visible(said.making("Reblochon")) and is_filling(tab)
+  expect caption(tab) == said.nine_offered
 }
 
 test "B leaves a stroke as it is" {
   set_time_limit(8m)
-  tab = open_cave()
-  point(tab, 30.0, 15.0)
-  tab.pointer_down()
-  point(tab, 38.0, 15.0)
+  tab = running_cave()
+  mouse.put_down(tab, :cell(30, 15))
+  mouse.move_to(tab, :cell(38, 15))
   tab.press("b")
-  expect tab.is_visible(making("Reblochon")) and caption(tab) == "Carve a gallery for 8 wheels."
-  tab.pointer_up()
+  expect tab.is_visible(said.making("Reblochon"))
+    and caption(tab) == "Carve a gallery for 8 wheels."
+  mouse.let_go(tab)
   wait(4s)
-  expect places(tab) == "219"
+  expect places(tab) == 219
 }
 
 test "a notice that appears under the resting mouse leaves the keys' stroke as it is" {
   set_time_limit(8m)
-  tab = still_cave()
-  tab.point_at(css("canvas"), 460.0, 95.0)
+  tab = paused_cave()
+  mouse.move_to(tab, :pixel(460, 95))
   press_keys(tab, "s s s s shift+s")
   expect caption(tab) == "Carve a gallery for 2 wheels."
   tab.press(each("b", "o"))
   wait(1s)
   expect tab.count(css(".toast:hover")) == 1 and caption(tab) == "Carve a gallery for 2 wheels."
   tab.press("c")
-  expect places_at_eight(tab) == "213"
+  expect places_at_eight(tab) == 213
 }
 
 test "on a phone, Extra batch leaves a reading as it is, and both its notices show whole" {
   set_time_limit(8m)
-  tab = paused_phone(each(320, 390))
-  tap(tab, 22.0, 8.0)
-  for notice in [making("Reblochon"), "{still_busy}"] {
+  tab = paused_cave(phone(each(320, 390)))
+  finger.click(tab, :cell(22, 8))
+  for notice in [said.making("Reblochon"), "{said.still_busy}"] {
     tab.tap("Extra batch")
     wait(1s)
-    expect tab.is_visible(notice) and caption(tab) == raclette_read
+    expect tab.is_visible(notice) and caption(tab) == said.raclette_read
     expect_notices_in_the_clear(tab)
   }
 }
@@ -1064,24 +863,24 @@ test "the dairy's notices show as the others do, at any width" {
 
 test "the notices say that a second batch has to wait for room" {
   set_time_limit(8m)
-  tab = still_cave()
+  tab = paused_cave()
   tab.press("b")
-  expect tab.is_visible(making("Reblochon"))
+  expect tab.is_visible(said.making("Reblochon"))
   run_to(tab, "1", "Day 1, 08:00")
-  expect wheels_and_sold(tab) == (188, 0)
+  expect (wheels(tab), sold(tab)) == (188, 0)
   press_keys(tab, "b b")
-  expect tab.is_visible(promising("Gouda")) and tab.is_visible(no_room)
+  expect tab.is_visible(said.promising("Gouda")) and tab.is_visible(said.no_room)
 }
 
 test "a marked gallery leaves a batch no room, until it's kept after all" {
   set_time_limit(8m)
-  tab = still_cave()
+  tab = paused_cave()
   press_keys(tab, "f s c b b")
-  expect tab.is_visible(promising("Reblochon")) and tab.is_visible(no_room)
+  expect tab.is_visible(said.promising("Reblochon")) and tab.is_visible(said.no_room)
   press_keys(tab, "c b")
-  expect tab.is_visible(still_busy)
+  expect tab.is_visible(said.still_busy)
   run_to(tab, "1", "Day 1, 08:00")
-  expect wheels_and_sold(tab) == (188, 0)
+  expect (wheels(tab), sold(tab)) == (188, 0)
 }
 
 test "the notices about room show as the others do, at any width" {
@@ -1090,7 +889,8 @@ test "the notices about room show as the others do, at any width" {
   tab.visit("/")
   press_keys(tab, "f s c b b b")
   wait(1s)
-  expect tab.is_visible(promising("Reblochon")) and tab.count(css(".toast"), showing: no_room) > 0
+  expect tab.is_visible(said.promising("Reblochon"))
+    and tab.count(css(".toast"), showing: said.no_room) > 0
   for width in 320..=1400 by 12 {
     tab.resize(width, height)
     expect_notices_in_the_clear(tab)
@@ -1099,157 +899,113 @@ test "the notices about room show as the others do, at any width" {
 
 test "an extra wheel is read and ordered like any other" {
   set_time_limit(8m)
-  tab = paused_cave()
-  (x, y) = (F64(layout.chute[3].x), F64(layout.chute[3].y))
-  press_keys(tab, "b 1")
-  point(tab, x, y)
-  expect becomes_true(2s, () => caption(tab) != opening_caption)
+
+  // Some frames take two ticks. From this start, there's one with the first wheel in this cell.
+  (tab, on_chute) = (running_cave(), middle_of(layout.chute[3]))
+  tab.press("b")
+  mouse.move_to(tab, on_chute)
+  expect becomes_true(2s, () => caption(tab) != said.invitation)
   tab.press("p")
   expect caption(tab) == "Reblochon, ripe in 48 hours, due in 3 days."
-  click_at(tab, x, y)
+  mouse.click(tab, on_chute)
   expect caption(tab) == "Reblochon, ripe in 48 hours, ordered."
 }
 
 // ## Calling off a click
 
-const raclette = "Raclette, ripe in 5 hours, due in 2 days, behind 8 wheels."
-
-// The opening cave, paused at once. Nothing has been drawn, so it's quick to open.
-fn still_cave(width: Int = 920, height: Int = 600, has_touch: Bool = false) -> BrowserTab {
-  tab = visit_cave(width, height, has_touch)
-  tab.press("p")
-  wait(400ms)
-  tab
-}
-
-fn is_filling(tab: BrowserTab) -> Bool { tab.attribute("Fill in", "aria-pressed") == "true" }
-
-fn places_at_eight(tab: BrowserTab) -> Text {
-  run_to(tab, "1", "Day 1, 08:00")
-  places(tab)
-}
-
-fn click_again(tab: BrowserTab) {
-  tab.pointer_down()
-  tab.pointer_up()
-}
-
 test "Escape calls off a click, and the next one works as usual" {
   set_time_limit(8m)
-  tab = still_cave()
+  tab = paused_cave()
   if each(false, true) { tab.press("f") }
-  point(tab, 22.0, 8.0)
-  tab.pointer_down()
+  mouse.put_down(tab, :cell(22, 8))
   tab.press("escape")
-  tab.pointer_up()
-  expect buried(tab) == "0" and not is_filling(tab)
-  click_again(tab)
-  expect buried(tab) == "1"
+  mouse.let_go(tab)
+  expect buried(tab) == 0 and not is_filling(tab)
+  click_in_place(tab)
+  expect buried(tab) == 1
   tab.press("f")
-  expect caption(tab) == nine_offered
-}
-
-// Puts the mouse's button or a finger down on a pixel of the canvas.
-fn put_down(tab: BrowserTab, is_finger: Bool, x: F64, y: F64) {
-  if is_finger { return tab.finger_down(css("canvas"), x, y) }
-  tab.point_at(css("canvas"), x, y)
-  tab.pointer_down()
-}
-
-fn move_to(tab: BrowserTab, is_finger: Bool, x: F64, y: F64) {
-  if is_finger { tab.finger_move(css("canvas"), x, y) } else { tab.point_at(css("canvas"), x, y) }
-}
-
-fn let_go(tab: BrowserTab, is_finger: Bool) {
-  if is_finger { tab.finger_up() } else { tab.pointer_up() }
-}
-
-fn set_filling(tab: BrowserTab, is_on: Bool) {
-  if is_filling(tab) != is_on { tab.press("f") }
+  expect caption(tab) == said.nine_offered
 }
 
 // What's offered with Fill in on isn't what's offered with it off, so a switch calls off a press.
 test "whatever a press began on, letting go does nothing once it's called off" {
   set_time_limit(8m)
-  (tab, is_finger) = (still_cave(), each(false, true))
+  (tab, pointer) = (paused_cave(), each(mouse, finger))
   for was_filling in [false, true] {
     for interruption in ["escape", "f", "f f", "escape f"] {
       // A gallery's back wheel, the rock between two ends, and open rock.
       for at in [Cell(22, 8), Cell(23, 8), Cell(33, 14)] {
         set_filling(tab, was_filling)
-        (x, y) = pixel_of(tab, F64(at.x), F64(at.y))
-        put_down(tab, is_finger, x, y)
+        (x, y) = pixel_of(tab, middle_of(at))
+        pointer.put_down(tab, :pixel(x, y))
         press_keys(tab, interruption)
-        move_to(tab, is_finger, x + 2.0, y)
-        let_go(tab, is_finger)
-        expect buried(tab) == "0" and not caption(tab).contains("Tap again")
+        pointer.move_to(tab, :pixel(x + 2.0, y))
+        pointer.let_go(tab)
+        expect buried(tab) == 0 and not caption(tab).contains("Tap again")
       }
 
       set_filling(tab, true)
-      point(tab, 22.0, 8.0)
-      expect caption(tab) == nine_offered
+      mouse.move_to(tab, :cell(22, 8))
+      expect caption(tab) == said.nine_offered
     }
   }
 
-  expect places_at_eight(tab) == "211"
+  expect places_at_eight(tab) == 211
 }
 
 test "letting go of the right button does nothing, even to a stroke that the keys began" {
   set_time_limit(8m)
-  tab = still_cave()
-  point(tab, 30.0, 15.0)
+  tab = paused_cave()
+  mouse.move_to(tab, :cell(30, 15))
   press_keys(tab, "shift+d shift+d shift+d")
   tab.right_click(css("canvas"))
   expect caption(tab) == "Carve a gallery for 3 wheels."
-  expect places_at_eight(tab) == "211"
+  expect places_at_eight(tab) == 211
 }
 
 // ## A click that slips
 
 test "a click between two ends joins them, though it slips onto a wheel" {
   set_time_limit(8m)
-  tab = still_cave()
-  put_down(tab, false, 480.0, 266.0)
-  move_to(tab, false, 477.0, 266.0)
-  expect caption(tab) == join_offer
-  tab.pointer_up()
-  expect buried(tab) == "0" and places_at_eight(tab) == "212"
+  tab = paused_cave()
+  mouse.put_down(tab, :pixel(480, 266))
+  mouse.move_to(tab, :pixel(477, 266))
+  expect caption(tab) == said.join_offer
+  mouse.let_go(tab)
+  expect buried(tab) == 0 and places_at_eight(tab) == 212
 }
 
 test "a click on a back wheel orders it, though it slips into the rock" {
   set_time_limit(8m)
-  tab = still_cave()
-  put_down(tab, false, 475.0, 266.0)
-  move_to(tab, false, 479.0, 266.0)
-  expect caption(tab) == raclette
-  tab.pointer_up()
-  expect caption(tab) == raclette_ordered and buried(tab) == "1"
-  expect places_at_eight(tab) == "211"
+  tab = paused_cave()
+  mouse.put_down(tab, :pixel(475, 266))
+  mouse.move_to(tab, :pixel(479, 266))
+  expect caption(tab) == said.raclette
+  mouse.let_go(tab)
+  expect caption(tab) == said.raclette_ordered and buried(tab) == 1
+  expect places_at_eight(tab) == 211
 }
 
 test "a tap on a back wheel reads it, though it slips into the rock" {
   set_time_limit(8m)
-  tab = still_cave(390, 800, has_touch: true)
-  put_down(tab, true, 209.0, 301.0)
-  move_to(tab, true, 214.0, 301.0)
-  tab.finger_up()
-  expect caption(tab) == raclette_read and places_at_eight(tab) == "211"
+  tab = paused_cave(phone())
+  finger.drag(tab, :pixel(209, 301), :pixel(214, 301))
+  expect caption(tab) == said.raclette_read and places_at_eight(tab) == 211
 }
 
 test "a drag from a back wheel is more than a slip, and joins the ends" {
   set_time_limit(8m)
-  tab = still_cave()
-  drag(tab, Cell(22, 8), Cell(23, 8))
-  expect buried(tab) == "0" and places_at_eight(tab) == "212"
+  tab = paused_cave()
+  mouse.drag(tab, :cell(22, 8), :cell(23, 8))
+  expect buried(tab) == 0 and places_at_eight(tab) == 212
 }
 
 test "a stroke takes in the cells that it crossed while it might still have been a slip" {
   set_time_limit(8m)
-  tab = still_cave()
-  point(tab, 30.0, 13.45)
-  tab.pointer_down()
-  point(tab, 30.0, 13.55)
-  point(tab, 34.0, 14.0)
+  tab = paused_cave()
+  mouse.put_down(tab, :cell(30, 13.45))
+  mouse.move_to(tab, :cell(30, 13.55))
+  mouse.move_to(tab, :cell(34, 14))
   expect caption(tab) == "Carve a gallery for 4 wheels."
 }
 
@@ -1275,26 +1031,31 @@ fn click_model(edit model: Cave, at: Cell, is_on: Bool) {
 // over it. The model is clicked in that cell, and knows nothing of slips.
 test "wherever a click or a tap slips to, it's captioned and acts as if it had stayed put" {
   set_time_limit(8m)
-  (is_finger, is_on) = (each(false, true), each(false, true))
-  tab = still_cave()
+  (pointer, is_on) = (each(mouse, finger), each(false, true))
+  tab = paused_cave()
   set_filling(tab, is_on)
   var rng = random.new(1), model = Cave(), being_read: Cell? = none
   for _ in 0..16 {
     at = Cell(rng.between(21, 24), rng.between(6, 10))
     (across, down) = (F64(rng.between(-1, 1)), F64(rng.between(-1, 1)))
-    (x, y) = pixel_of(tab, F64(at.x) + 0.42 * across, F64(at.y) + 0.42 * down)
-    slip = if is_finger { 6.0 } else { 2.5 }
+    (x, y) = pixel_of(tab, :cell(F64(at.x) + 0.42 * across, F64(at.y) + 0.42 * down))
+    slip = if pointer == finger { 6.0 } else { 2.5 }
 
     // The second time, the mouse is pressed where it slipped to, without being moved.
     for time in 0..rng.between(1, 2) {
-      if time == 0 or is_finger { put_down(tab, is_finger, x, y) } else { tab.pointer_down() }
-      offered = caption(tab)
-      if not is_finger { expect offered == offer_at(model, at, is_on) }
-      move_to(tab, is_finger, x + slip * across, y + slip * down)
-      expect caption(tab) == offered
-      let_go(tab, is_finger)
+      if time == 0 or pointer == finger {
+        pointer.put_down(tab, :pixel(x, y))
+      } else {
+        tab.pointer_down()
+      }
 
-      if is_finger and not is_on {
+      offered = caption(tab)
+      if pointer == mouse { expect offered == offer_at(model, at, is_on) }
+      pointer.move_to(tab, :pixel(x + slip * across, y + slip * down))
+      expect caption(tab) == offered
+      pointer.let_go(tab)
+
+      if pointer == finger and not is_on {
         is_wheel = model.stock.wheels.has(at)
         if not is_wheel or being_read == at { click_model(edit model, at, is_on) }
         being_read = if is_wheel { at } else { none }
@@ -1304,30 +1065,29 @@ test "wherever a click or a tap slips to, it's captioned and acts as if it had s
         expect caption(tab) == offer_at(model, at, is_on)
       }
 
-      expect buried(tab) == "{model.buried().size}"
+      expect buried(tab) == model.buried().size
     }
   }
 
   run_to(tab, "3", "Day 1, 09:00")
-  expect places(tab) == "{model.planned().capacity()}"
+  expect places(tab) == model.planned().capacity()
 }
 
 // The gallery is lengthened to (22, 7), so each of its wheels rolls one place back.
 test "a press stays with the wheel that it began on, and never slips to one that rolls under it" {
   set_time_limit(8m)
-  (is_finger, row) = (each(false, true), each(8.0, 7.0))
-  tab = still_cave()
-  drag(tab, Cell(22, 8), Cell(22, 7))
-  if is_finger { tap(tab, 22.0, 8.0) }
-  (x, y) = pixel_of(tab, 22.0, row)
-  put_down(tab, is_finger, x, y)
+  (pointer, row) = (each(mouse, finger), each(8.0, 7.0))
+  tab = paused_cave()
+  mouse.drag(tab, :cell(22, 8), :cell(22, 7))
+  if pointer == finger { finger.click(tab, :cell(22, 8)) }
+  pointer.put_down(tab, :cell(22, row))
   run_to(tab, "3", "Day 1, 08:00")
   expect caption(tab).contains(", behind 8 wheels.")
-  let_go(tab, is_finger)
+  pointer.let_go(tab)
 
-  point(tab, 22.0, 8.0)
+  mouse.move_to(tab, :cell(22, 8))
   expect caption(tab).ends_with(", behind 7 wheels.") and not caption(tab).contains("ordered")
-  point(tab, 22.0, 7.0)
+  mouse.move_to(tab, :cell(22, 7))
   expect caption(tab).contains("ordered") == (row == 8.0)
 }
 
@@ -1335,27 +1095,27 @@ test "a press stays with the wheel that it began on, and never slips to one that
 
 test "after the keys move the view, the caption tells of the wheel that a click then orders" {
   set_time_limit(8m)
-  tab = still_cave()
-  point(tab, 22.0, 8.0)
+  tab = paused_cave()
+  mouse.move_to(tab, :cell(22, 8))
   press_keys(tab, "+ up")
   expect caption(tab) == "Raclette, ripe in 3 hours, due in 2 days, behind 7 wheels."
-  click_again(tab)
+  click_in_place(tab)
   expect caption(tab) == "Raclette, ripe in 3 hours, ordered, buried behind 7 wheels."
 }
 
 test "after the keys move the view, the caption offers the rock that's come under the mouse" {
   set_time_limit(8m)
-  tab = still_cave()
-  point(tab, 22.0, 8.0)
+  tab = paused_cave()
+  mouse.move_to(tab, :cell(22, 8))
   press_keys(tab, "+ left")
   expect caption(tab) == "Lengthen this gallery by 1 wheel."
 }
 
 test "after a drag to move the view, the outline and the caption are of the gallery under the mouse" {
   set_time_limit(8m)
-  tab = still_cave()
+  tab = paused_cave()
   tab.press("f")
-  drag(tab, Cell(22, 8), Cell(5, 10))
+  mouse.drag(tab, :cell(22, 8), :cell(5, 10))
   expect caption(tab) == "Fill in this gallery of 10 places, and move its 10 wheels."
   look(tab)
   expect is_outlined(tab, 11.0, 10.0) and not is_outlined(tab, 20.0, 8.0)
@@ -1363,13 +1123,8 @@ test "after a drag to move the view, the outline and the caption are of the gall
 
 type ViewMove = key | key_after_escape | scroll | drag | resize
 
-// Returns the pixel that the mouse is left on.
-fn make_view_move(
-  tab: BrowserTab,
-  way: ViewMove,
-  edit rng: random.Rng,
-  from: (F64, F64),
-) -> (F64, F64) {
+// Returns where the mouse is left.
+fn make_view_move(tab: BrowserTab, way: ViewMove, edit rng: random.Rng, from: Spot) -> Spot {
   canvas = css("canvas")
   match way {
     :key => tab.press(["+", "-", "left", "right", "up", "down"][rng.below(6)])
@@ -1378,18 +1133,18 @@ fn make_view_move(
     :scroll => {
       tab.scroll_by(canvas, 0.0, F64(rng.between(-300, 100)))
       frame = tab.bounding_box(canvas)
-      return (frame.width / 2.0, frame.height / 2.0)
+      return :pixel(frame.width / 2.0, frame.height / 2.0)
     }
     :resize => {
       tab.resize(rng.between(800, 1000), rng.between(560, 700))
       wait(400ms)
     }
     :drag => {
-      to = (F64(rng.between(100, 700)), F64(rng.between(120, 380)))
+      to = Spot.pixel(F64(rng.between(100, 700)), F64(rng.between(120, 380)))
       tab.pointer_down()
       press_keys(tab, "f f")  // So it pans even from the rock.
-      tab.point_at(canvas, to.0, to.1)
-      tab.pointer_up()
+      mouse.move_to(tab, to)
+      mouse.let_go(tab)
       return to
     }
   }
@@ -1399,16 +1154,16 @@ fn make_view_move(
 
 test "however the view has moved, the caption is the one that the mouse would get by coming there" {
   set_time_limit(8m)
-  (tab, canvas, is_on) = (still_cave(), css("canvas"), each(false, true))
-  var rng = random.new(2), at = (400.0, 250.0), captions = Set<Text>()
+  (tab, is_on) = (paused_cave(), each(false, true))
+  var rng = random.new(2), at = Spot.pixel(400, 250), captions = Set<Text>()
   press_keys(tab, "+ +")
-  tab.point_at(canvas, at.0, at.1)
+  mouse.move_to(tab, at)
   for step in 0..30 {
     at = make_view_move(tab, ViewMove.all[step % ViewMove.all.size], edit rng, at)
     set_filling(tab, is_on)
     shown = caption(tab)
     tab.hover(css(".legend"))
-    tab.point_at(canvas, at.0, at.1)
+    mouse.move_to(tab, at)
     expect shown == caption(tab)
     captions.add(shown)
   }
@@ -1418,90 +1173,80 @@ test "however the view has moved, the caption is the one that the mouse would ge
 
 test "once the view has moved something else under a held mouse, letting go does nothing" {
   set_time_limit(8m)
-  tab = still_cave()
+  tab = paused_cave()
   for (is_on, x, keys, shown) in [
     (false, 22.0, "+ up", "Raclette, ripe in 3 hours, due in 2 days, behind 7 wheels."),
     (false, 22.0, "+ left", "Lengthen this gallery by 1 wheel."),
     (false, 23.0, "+ up", "Raclette, ripe in 3 hours, due in 2 days, behind 7 wheels."),
-    (false, 23.0, "+ down", join_offer),  // These are the next two ends down.
-    (true, 22.0, "+ left", fill_invitation),
-    (true, 22.0, "+ up", nine_offered),  // This is the next gallery up.
-    (true, 23.0, "+ up", nine_offered),
+    (false, 23.0, "+ down", said.join_offer),  // These are the next two ends down.
+    (true, 22.0, "+ left", said.fill_invitation),
+    (true, 22.0, "+ up", said.nine_offered),  // This is the next gallery up.
+    (true, 23.0, "+ up", said.nine_offered),
   ] {
     set_filling(tab, is_on)
-    point(tab, x, 8.0)
-    tab.pointer_down()
+    mouse.put_down(tab, :cell(x, 8))
     press_keys(tab, keys)
     expect caption(tab) == shown
-    tab.pointer_up()
-    expect caption(tab) == shown and buried(tab) == "0"
+    mouse.let_go(tab)
+    expect caption(tab) == shown and buried(tab) == 0
     tab.press("0")
   }
 
-  point(tab, 22.0, 8.0)
-  expect caption(tab) == nine_offered and places_at_eight(tab) == "211"
+  mouse.move_to(tab, :cell(22, 8))
+  expect caption(tab) == said.nine_offered and places_at_eight(tab) == 211
 }
 
 test "a stroke follows the mouse when the view has moved under it" {
   set_time_limit(8m)
-  tab = still_cave()
-  point(tab, 30.0, 15.0)
-  tab.pointer_down()
-  point(tab, 38.0, 15.0)
+  tab = paused_cave()
+  mouse.put_down(tab, :cell(30, 15))
+  mouse.move_to(tab, :cell(38, 15))
   press_keys(tab, "+ down")
   shown = caption(tab)
-  point(tab, 38.05, 15.0)
+  mouse.move_to(tab, :cell(38.05, 15))
   expect shown == caption(tab) and shown != "Carve a gallery for 8 wheels."
 }
 
 test "when the view has moved, the keys' mark still has its cell, and a reading its wheel" {
   set_time_limit(8m)
-  (tab, is_finger) = (still_cave(), each(false, true))
-  point(tab, 21.0, 8.0)
-  if is_finger { tap(tab, 22.0, 8.0) } else { tab.press("d") }
+  (tab, pointer) = (paused_cave(), each(mouse, finger))
+  mouse.move_to(tab, :cell(21, 8))
+  if pointer == finger { finger.click(tab, :cell(22, 8)) } else { tab.press("d") }
   press_keys(tab, "+ up left")
-  expect caption(tab) == if is_finger { raclette_read } else { raclette }
+  expect caption(tab) == if pointer == finger { said.raclette_read } else { said.raclette }
 }
 
 test "the mouse is still followed when the view has moved, after a notice under it is dismissed" {
   set_time_limit(8m)
-  tab = still_cave()
+  tab = paused_cave()
   press_keys(tab, "b + + +")
   wait(1s)
   button = tab.bounding_box("Dismiss")
   tab.click("Dismiss")
   wait(1s)
-  expect caption(tab) != opening_caption
+  expect caption(tab) != said.invitation
   tab.press("down")
   shown = caption(tab)
-  tab.point_at(css("canvas"), button.x + button.width / 2.0, button.y + button.height / 2.0)
-  expect shown == caption(tab) and shown != opening_caption
+  mouse.move_to(tab, :pixel(button.x + button.width / 2.0, button.y + button.height / 2.0))
+  expect shown == caption(tab) and shown != said.invitation
 }
 
 // ## Held keys
 
-fn hold(tab: BrowserTab, key: Str, repeats: Int) {
-  tab.key_down(key)
-  for _ in 0..repeats { tab.key_repeat(key) }
-  tab.key_up(key)
-}
-
-const first_order = "A buyer wants 3 wheels of Comté, from the very back."
-
 test "held down, O makes one order, and F switches Fill in once" {
   tab = open_tab("/")
-  hold(tab, "o", 30)
-  expect tab.count(css(".toast")) == 1 and tab.is_visible(first_order) and buried(tab) == "3"
-  hold(tab, "f", 1)
+  hold_key(tab, "o", 30)
+  expect tab.count(css(".toast")) == 1 and tab.is_visible(said.first_order) and buried(tab) == 3
+  hold_key(tab, "f", 1)
   expect is_filling(tab)
 }
 
 test "held down, Shift and D go on with a stroke" {
   set_time_limit(8m)
-  tab = still_cave()
-  point(tab, 30.0, 15.0)
+  tab = paused_cave()
+  mouse.move_to(tab, :cell(30, 15))
   tab.key_down("shift")
-  hold(tab, "d", 2)
+  hold_key(tab, "d", 2)
   tab.key_up("shift")
   expect caption(tab) == "Carve a gallery for 3 wheels."
 }
@@ -1521,7 +1266,7 @@ test "held down, a key does what one press does, unless it moves the mark" {
   expect caption(held).starts_with("Fill in this gallery")
   key = command.keys.strip_prefix("shift+") else command.keys
   if key != command.keys { held.key_down("shift") }
-  hold(held, key, 3)
+  hold_key(held, key, 3)
   for _ in 0..(if key is "w" | "a" | "s" | "d" { 4 } else { 1 }) { pressed.press(command.keys) }
   expect held.screen() == pressed.screen()
 }
@@ -1531,7 +1276,7 @@ test "held down on a button, Enter or Space presses it once" {
   (key, button) = (each("enter", "space"), each("Surprise order", "Extra batch", "Fill in"))
   (held, clicked) = (open_tab("/"), open_tab("/"))
   held.focus(button)
-  hold(held, key, 3)
+  hold_key(held, key, 3)
   clicked.click(button)
   for shown in [".toast", "dd"] { expect held.texts(css(shown)) == clicked.texts(css(shown)) }
   expect is_filling(held) == is_filling(clicked)
@@ -1539,32 +1284,32 @@ test "held down on a button, Enter or Space presses it once" {
 
 test "held down, Escape doesn't call off a later click, and the arrows and + go on moving the view" {
   set_time_limit(8m)
-  tab = still_cave()
-  point(tab, 22.0, 8.0)
+  tab = paused_cave()
+  mouse.move_to(tab, :cell(22, 8))
   tab.key_down("escape")
   tab.pointer_down()
   tab.key_repeat("escape")
-  tab.pointer_up()
+  mouse.let_go(tab)
   tab.key_up("escape")
-  expect buried(tab) == "1"
+  expect buried(tab) == 1
 
   press_keys(tab, "+ + left left left")
   by_presses = caption(tab)
   tab.press("0")
-  hold(tab, "+", 1)
-  hold(tab, "left", 2)
-  expect caption(tab) == by_presses and by_presses != raclette_ordered
+  hold_key(tab, "+", 1)
+  hold_key(tab, "left", 2)
+  expect caption(tab) == by_presses and by_presses != said.raclette_ordered
 }
 
 // ## The keys after a button
 
 test "the arrows still pan after a click on Pause" {
   set_time_limit(8m)
-  tab = still_cave()
+  tab = paused_cave()
   press_keys(tab, "+ up")
   if each(false, true) { tab.click("Pause") }
   tab.press("left")
-  point(tab, 22.0, 8.0)
+  mouse.move_to(tab, :cell(22, 8))
   expect caption(tab) == "Raclette, ripe in 3 hours, due in 2 days, behind 5 wheels."
 }
 
@@ -1572,7 +1317,7 @@ test "the arrows still pan after a click on Pause" {
 fn view_of(tab: BrowserTab) -> List<Text> {
   var seen = List<Text>()
   for (x, y) in [(475.0, 266.0), (250.0, 190.0)] {
-    tab.point_at(css("canvas"), x, y)
+    mouse.move_to(tab, :pixel(x, y))
     seen.push(caption(tab))
   }
 
@@ -1581,7 +1326,7 @@ fn view_of(tab: BrowserTab) -> List<Text> {
 
 test "every key that moves the view does the same, whichever button has the focus" {
   set_time_limit(8m)
-  (tab, ways) = (still_cave(), ["+ left up", "+ + right down -"])
+  (tab, ways) = (paused_cave(), ["+ left up", "+ + right down -"])
   var wanted = List<List<Text>>()
   for keys in ways {
     press_keys(tab, "0 {keys}")
@@ -1606,5 +1351,5 @@ test "Tab, Enter and Space work the button that has the focus" {
   press_keys(tab, "left tab enter")
   expect is_filling(tab)
   press_keys(tab, "+ tab space")
-  expect tab.is_visible(making("Reblochon"))
+  expect tab.is_visible(said.making("Reblochon"))
 }
