@@ -74,42 +74,29 @@ test "a notice shows whole, and covers neither the title, the clock nor the coun
   expect_notices_in_the_clear(tab)
 }
 
+// Keys that bring up some notices, what those include, and how far apart the widths to try are.
+data Notices { keys: Text, count: Int, texts: List<Text>, step: Int }
+
 // Three is the most that show at once. The lower window is a phone on its side.
-test "so do three notices, at any width" {
+test "several notices at once show whole and in the clear, at any width" {
   set_time_limit(8m)
+  notices = each(
+    Notices { keys: "o o o", count: 3, texts: [said.first_order], step: 8 },
+    Notices { keys: "b b", count: 2, texts: [said.making("Reblochon"), said.still_busy], step: 24 },
+    Notices {
+      keys: "f s c b b b",
+      count: 3,
+      texts: [said.promising("Reblochon"), said.no_room],
+      step: 12,
+    },
+  )
   (tab, height) = (open_blank_tab(), each(800, 360))
   tab.visit("/")
-  for _ in 0..3 { tab.press("o") }
+  press_keys(tab, notices.keys)
   wait(1s)
-  expect tab.count(css(".toast")) == 3
-  for width in 320..=1400 by 8 {
-    tab.resize(width, height)
-    expect_notices_in_the_clear(tab)
-  }
-}
-
-test "the dairy's notices show as the others do, at any width" {
-  set_time_limit(8m)
-  (tab, height) = (open_blank_tab(), each(800, 360))
-  tab.visit("/")
-  press_keys(tab, "b b")
-  wait(1s)
-  expect tab.count(css(".toast")) == 2
-  for width in 320..=1400 by 24 {
-    tab.resize(width, height)
-    expect_notices_in_the_clear(tab)
-  }
-}
-
-test "the notices about room show as the others do, at any width" {
-  set_time_limit(8m)
-  (tab, height) = (open_blank_tab(), each(800, 360))
-  tab.visit("/")
-  press_keys(tab, "f s c b b b")
-  wait(1s)
-  expect tab.is_visible(said.promising("Reblochon"))
-    and tab.count(css(".toast"), showing: said.no_room) > 0
-  for width in 320..=1400 by 12 {
+  expect tab.count(css(".toast")) == notices.count
+  for text in notices.texts { expect tab.texts(css(".toast")).has("{text} ×") }
+  for width in 320..=1400 by notices.step {
     tab.resize(width, height)
     expect_notices_in_the_clear(tab)
   }
