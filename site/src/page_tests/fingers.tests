@@ -76,6 +76,16 @@ test "a tap on another wheel or on the sky ends a reading, and a pan doesn't" {
   expect caption(tab) == said.raclette_ordered and buried(tab) == 1
 }
 
+test "Escape leaves a reading as it is" {
+  set_time_limit(8m)
+  tab = paused_cave(phone())
+  finger.click(tab, :cell(22, 8))
+  tab.press("escape")
+  expect caption(tab) == said.raclette_read
+  finger.click(tab, :cell(22, 8))
+  expect caption(tab) == said.raclette_ordered and buried(tab) == 1
+}
+
 test "a reading goes with its wheel as it rolls, and doesn't pass to the one that takes its place" {
   set_time_limit(8m)
   tab = paused_cave(phone())

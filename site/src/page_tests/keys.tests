@@ -6,7 +6,7 @@ import ../rules/cell { Cell }
 import ../work/cave { Cave }
 import ./helpers {
   brightness, buried, caption, color, hold_key, is_filling, look, middle_of, mouse, paused_cave,
-  places, press_keys, running_cave,
+  places, places_at_eight, press_keys, running_cave,
 }
 import ./said
 
@@ -79,12 +79,57 @@ test "wherever the keys point or drag, the caption offers what it does to the po
   }
 }
 
+// ## The keys and the mouse together
+
 test "moving the mouse rubs out a stroke that the keys began" {
   tab = open_tab("/")
   press_keys(tab, "shift+a shift+a")
   expect not caption(tab).starts_with("Drag in the rock")
   mouse.move_to(tab, :pixel(300, 5))
   expect caption(tab).starts_with("Drag in the rock")
+}
+
+test "C neither orders nor joins where only the mouse points" {
+  set_time_limit(8m)
+  tab = paused_cave()
+  mouse.move_to(tab, :cell(22, 8))
+  tab.press("c")
+  expect caption(tab) == said.raclette and buried(tab) == 0
+  mouse.move_to(tab, :cell(23, 8))
+  expect caption(tab) == said.join_offer
+  tab.press("c")
+  expect places_at_eight(tab) == 211
+}
+
+test "with Fill in on, C marks or keeps the gallery that the mouse points at" {
+  set_time_limit(8m)
+  tab = paused_cave()
+  mouse.move_to(tab, :cell(22, 8))
+  press_keys(tab, "f c")
+  expect caption(tab) == said.waiting_for("5 more wheels")
+  tab.press("c")
+  expect caption(tab) == said.nine_offered
+}
+
+test "the keys neither lengthen nor carve a stroke of the mouse" {
+  set_time_limit(8m)
+  tab = paused_cave()
+  mouse.put_down(tab, :cell(30, 15))
+  mouse.move_to(tab, :cell(33, 15))
+  press_keys(tab, "shift+d c")
+  expect caption(tab) == "Carve a gallery for 3 wheels."
+  mouse.move_to(tab, :cell(34, 15))
+  mouse.let_go(tab)
+  expect places_at_eight(tab) == 215
+}
+
+test "the keys don't take a held click away from its wheel" {
+  set_time_limit(8m)
+  tab = paused_cave()
+  mouse.put_down(tab, :cell(22, 8))
+  press_keys(tab, "w w")
+  mouse.let_go(tab)
+  expect caption(tab) == said.raclette_ordered and buried(tab) == 1
 }
 
 // ## Held keys

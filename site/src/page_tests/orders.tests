@@ -1,9 +1,24 @@
 // Ordering wheels with the mouse, and surprise orders.
 import test_tabs { open_tab, wait }
-import ./helpers { buried, caption, color, is_red, look, mouse, running_cave }
+import ./helpers {
+  buried, caption, click_in_place, color, is_red, look, mouse, paused_cave, running_cave,
+}
 import ./said
 
 with test_tabs
+
+// This is the first visit in README.md.
+test "a click orders the wheel that's pointed at, and a second click changes nothing" {
+  set_time_limit(8m)
+  tab = paused_cave()
+  expect caption(tab) == said.invitation
+  mouse.move_to(tab, :cell(3, 3))
+  expect caption(tab) == "Comté, ripe, due in 6 hours, behind 10 wheels."
+  for _ in 0..2 {
+    click_in_place(tab)
+    expect caption(tab) == "Comté, ripe, ordered, buried behind 10 wheels." and buried(tab) == 1
+  }
+}
 
 test "a click on the cheese at the back ties a ribbon on it, rings it in blue and calls the van" {
   set_time_limit(8m)

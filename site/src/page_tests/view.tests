@@ -132,6 +132,29 @@ test "when the view has moved, the keys' mark still has its cell, and a reading 
   expect caption(tab) == if pointer == finger { said.raclette_read } else { said.raclette }
 }
 
+test "after Escape the mouse points at nothing, until the view moves" {
+  set_time_limit(8m)
+  tab = paused_cave()
+  mouse.move_to(tab, :cell(22, 8))
+  tab.press("escape")
+  expect caption(tab) == said.invitation
+  press_keys(tab, "+ up")
+  expect caption(tab) == "Raclette, ripe in 3 hours, due in 2 days, behind 7 wheels."
+  tab.press("0")
+  expect caption(tab) == said.raclette
+}
+
+test "a mouse that has left the canvas points at nothing, however the view moves" {
+  set_time_limit(8m)
+  tab = paused_cave()
+  mouse.move_to(tab, :cell(22, 8))
+  expect caption(tab) == said.raclette
+  tab.hover(css(".legend"))
+  expect caption(tab) == said.invitation
+  press_keys(tab, "+ up")
+  expect caption(tab) == said.invitation
+}
+
 test "the mouse is still followed when the view has moved, after a notice under it is dismissed" {
   set_time_limit(8m)
   tab = paused_cave()
