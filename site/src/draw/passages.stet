@@ -24,14 +24,14 @@ pub fn Distances.new(texel: Rgba) -> Distances {
 // It's negative in the open.
 pub fn Distances.to_wall(self) -> F32 { min(min(@gallery - 0.43, @ramp - 0.42), @track - 0.52) }
 
-pub fn all(world: Cave, phase: F32, falls: [Fall]) -> List<Passage> {
+pub fn all(cave: Cave, phase: F32, falls: [Fall]) -> List<Passage> {
   (south_west, south_east) = (Cell(layout.west, layout.bottom), Cell(layout.east, layout.bottom))
   along([layout.intake, south_west, south_east, layout.outlet, layout.intake], track)
     + along([layout.intake, layout.intake.shifted(0, -3)], ramp)
     + along([layout.outlet, layout.outlet.shifted(0, -3)], ramp)
     + layout.bays.flat_map(bay => along([bay, bay.shifted(0, 1)], gallery))
-    + world.tunnels().lanes.flat_map(lane => along([lane.door] + lane.cells, gallery))
-    + carving.bits(world.drills, phase)
+    + cave.tunnels().lanes.flat_map(lane => along([lane.door] + lane.cells, gallery))
+    + carving.bits(cave.drills, phase)
       .map(bit => Passage { from: bit.from, to: bit.at, channel: gallery })
     + falls.flat_map(one => closing(one))
 }

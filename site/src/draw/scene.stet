@@ -23,7 +23,7 @@ import ./wheels
 // `marked` is where the keys point, and the gallery at `aimed` is outlined.
 pub fn draw(
   canvas: HTMLCanvasElement,
-  world: Cave,
+  cave: Cave,
   phase: F32,
   falls: [Fall],
   camera: Camera2d,
@@ -33,26 +33,26 @@ pub fn draw(
   aimed: Cell?,
 ) {
   var frame = Frame.new(canvas)
-  now = Conditions(F64(world.stock.now) + phase, camera.size.y / F32(frame.height))
-  vans = van.figures(world.van, phase)
-  cheeses = wheels.figures(world, phase, now, ringed)
-    + vans.flat_map(one => one.cargo(world.van, world.stock.now))
-  carriers = shuttles.figures(world.crew, phase, now)
-  bits = carving.bits(world.drills, phase)
-  routes = world.drills.map(one => one.route) + [route]
+  now = Conditions(F64(cave.stock.now) + phase, camera.size.y / F32(frame.height))
+  vans = van.figures(cave.van, phase)
+  cheeses = wheels.figures(cave, phase, now, ringed)
+    + vans.flat_map(one => one.cargo(cave.van, cave.stock.now))
+  carriers = shuttles.figures(cave.crew, phase, now)
+  bits = carving.bits(cave.drills, phase)
+  routes = cave.drills.map(one => one.route) + [route]
   glows = cheeses.map(one => one.glow())
     + carriers.map(one => one.glow())
     + bits.map(one => one.glow())
     + falls.flat_map(one => one.glows())
 
-  hollows = draw_hollows(edit frame, passages.all(world, phase, falls), camera)
+  hollows = draw_hollows(edit frame, passages.all(cave, phase, falls), camera)
   light = draw_light(edit frame, glows, camera)
   frame.render_to_screen(black, (edit pass) => {
     pass.camera = camera
     draw_land(edit pass, hollows, light, now)
     figure.draw(edit pass, falls.flat_map(one => one.stones()), now)
-    figure.draw(edit pass, markings.pieces(world.tunnels(), aimed), now)
-    figure.draw(edit pass, routes.flat_map(one => carving.chalk(one, world.tunnels())), now)
+    figure.draw(edit pass, markings.pieces(cave.tunnels(), aimed), now)
+    figure.draw(edit pass, routes.flat_map(one => carving.chalk(one, cave.tunnels())), now)
     figure.draw(edit pass, bits, now)
     figure.draw(edit pass, carriers, now)
     figure.draw(edit pass, cheeses, now)

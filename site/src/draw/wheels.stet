@@ -53,10 +53,10 @@ pub fn Figure.new(wheel: Wheel, at: Vec2, tick: Int) -> Figure {
   }
 }
 
-pub fn figures(world: Cave, phase: F32, now: Conditions, ringed: Cell?) -> List<Figure> {
-  buried = Set.of(world.buried())
-  world.stock.wheels.map((at, wheel) => Figure {
-    ..Figure(wheel, motion.glide(wheel.before, wheel.from, at, phase), world.stock.now),
+pub fn figures(cave: Cave, phase: F32, now: Conditions, ringed: Cell?) -> List<Figure> {
+  buried = Set.of(cave.buried())
+  cave.stock.wheels.map((at, wheel) => Figure {
+    ..Figure(wheel, motion.glide(wheel.before, wheel.from, at, phase), cave.stock.now),
     gleam: gleam_of(wheel.cheese, now),
     is_buried: buried.has(at),
     is_ringed: wheel.from == ringed,

@@ -2,19 +2,19 @@ import ./shuttles
 
 test "through a busy day, wheels are drawn apart, and a load stays on its shuttle" {
   set_time_limit(8m)
-  var world = Cave()
-  expect world.call_surprise_order() is not none
+  var cave = Cave()
+  expect cave.call_surprise_order() is not none
   (now, phase) = (Conditions(0.0, 0.03), F32(each(0..3)) / 3)
   for _ in 0..calendar.day {
-    world.tick()
-    drawn = figures(world, phase, now, none)
+    cave.tick()
+    drawn = figures(cave, phase, now, none)
     for index, one in drawn {
       expect drawn[..index].all(other => (other.at - one.at).length() >= 2 * radius)
     }
 
-    for number, carrier in shuttles.figures(world.crew, phase, now) {
-      worker = world.crew.shuttles[number]
-      if worker.pause == 0 and worker.load(world.stock) is not none {
+    for number, carrier in shuttles.figures(cave.crew, phase, now) {
+      worker = cave.crew.shuttles[number]
+      if worker.pause == 0 and worker.load(cave.stock) is not none {
         expect drawn.any(one => one.at == carrier.at)
       }
     }

@@ -8,11 +8,11 @@ pub type Reading { wheel: Int? = none }
 pub fn Reading.new() -> Reading { Reading {} }
 
 // The cell that its wheel is drawn in. It's none once that's been sold.
-pub fn Reading.seen_at(self, world: Cave) -> Cell? {
-  claim every _, one in world.stock.wheels { (one.id == @wheel) == (one.from == result) }
-  claim (result is none) == every _, one in world.stock.wheels { one.id != @wheel }
+pub fn Reading.seen_at(self, cave: Cave) -> Cell? {
+  claim every _, one in cave.stock.wheels { (one.id == @wheel) == (one.from == result) }
+  claim (result is none) == every _, one in cave.stock.wheels { one.id != @wheel }
 
-  for _, one in world.stock.wheels {
+  for _, one in cave.stock.wheels {
     if one.id == @wheel { return one.from }
   }
 
@@ -20,18 +20,18 @@ pub fn Reading.seen_at(self, world: Cave) -> Cell? {
 }
 
 // Reads the wheel in this place, and orders it if it was being read already.
-pub fn Reading.tap(edit self, edit world: Cave, at: Cell) {
-  claim @wheel == old world.stock.wheels.get(at)?.id
-  claim every place, one in old world.stock.wheels {
-    world.stock.wheels.get(place)?.cheese
+pub fn Reading.tap(edit self, edit cave: Cave, at: Cell) {
+  claim @wheel == old cave.stock.wheels.get(at)?.id
+  claim every place, one in old cave.stock.wheels {
+    cave.stock.wheels.get(place)?.cheese
       == (if place == at and one.id == old @wheel {
-        one.cheese.ordered(world.stock.now)
+        one.cheese.ordered(cave.stock.now)
       } else {
         one.cheese
       })
   }
 
-  tapped = world.stock.wheels.get(at)?.id
-  if tapped == @wheel { world.order(at) }
+  tapped = cave.stock.wheels.get(at)?.id
+  if tapped == @wheel { cave.order(at) }
   @wheel = tapped
 }

@@ -6,24 +6,24 @@ import ./cave { Cave }
 pub type Target = wheel(id: Int) | gallery(at: Cell) | chalk(route: List<Cell>) | nothing
 
 // What's shown in a cell, where `route` is chalked from it.
-pub fn Target.shown_at(world: Cave, at: Cell, route: [Cell], is_filling: Bool) -> Target {
-  spec has_wheel = any _, one in world.stock.wheels { one.from == at }
+pub fn Target.shown_at(cave: Cave, at: Cell, route: [Cell], is_filling: Bool) -> Target {
+  spec has_wheel = any _, one in cave.stock.wheels { one.from == at }
   claim match result {
     :wheel(id) => not is_filling
-      and any _, one in world.stock.wheels { one.id == id and one.from == at }
-    :gallery(cell) => is_filling and cell == at and world.stock.tunnels.lane_at(at) is not none
+      and any _, one in cave.stock.wheels { one.id == id and one.from == at }
+    :gallery(cell) => is_filling and cell == at and cave.stock.tunnels.lane_at(at) is not none
     :chalk(cells) => not is_filling and not has_wheel and cells == route and route.size > 1
     :nothing => if is_filling {
-      world.stock.tunnels.lane_at(at) is none
+      cave.stock.tunnels.lane_at(at) is none
     } else {
       not has_wheel and route.size <= 1
     }
   }
 
   if is_filling {
-    return if world.tunnels().lane_at(at) is none { :nothing } else { :gallery(at) }
+    return if cave.tunnels().lane_at(at) is none { :nothing } else { :gallery(at) }
   }
 
-  if world.wheel_seen_at(at) is some(place) { return :wheel(world.stock.wheels[place].id) }
+  if cave.wheel_seen_at(at) is some(place) { return :wheel(cave.stock.wheels[place].id) }
   if route.size > 1 { :chalk(route) } else { :nothing }
 }

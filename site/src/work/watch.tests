@@ -7,32 +7,32 @@ import ../rules/stock { Stock }
 import ../rules/tunnels { Lane, Tunnels }
 import ./cave { Cave }
 
-pub fn run(edit world: Cave, ticks: Int) {
+pub fn run(edit cave: Cave, ticks: Int) {
   for _ in 0..ticks {
-    before = copy world.stock
-    world.tick()
-    watch_shuttles(world)
-    watch_wheels(world)
-    watch_comings_and_goings(before, world.stock)
-    watch_handling(before, world)
-    watch_closing(before, world.stock)
-    watch_filling(before.tunnels, world)
+    before = copy cave.stock
+    cave.tick()
+    watch_shuttles(cave)
+    watch_wheels(cave)
+    watch_comings_and_goings(before, cave.stock)
+    watch_handling(before, cave)
+    watch_closing(before, cave.stock)
+    watch_filling(before.tunnels, cave)
   }
 }
 
-fn watch_shuttles(world: Cave) {
-  for one in world.crew.shuttles {
-    expect world.crew.shuttles.count(other => other.at == one.at or other.from == one.at) == 1
+fn watch_shuttles(cave: Cave) {
+  for one in cave.crew.shuttles {
+    expect cave.crew.shuttles.count(other => other.at == one.at or other.from == one.at) == 1
 
     // A shuttle leaves by the door that it came in at, so no wheel may get between them.
     if one.state is :entering(lane, depth) | :leaving(lane, depth) {
-      expect world.tunnels().lanes[lane].cells[depth] == one.at
-      expect not world.tunnels().lanes[lane].cells[..depth].any(at => world.stock.wheels.has(at))
+      expect cave.tunnels().lanes[lane].cells[depth] == one.at
+      expect not cave.tunnels().lanes[lane].cells[..depth].any(at => cave.stock.wheels.has(at))
     }
 
     if one.at == one.from { continue }
     expect one.at.is_beside(one.from)
-    expect can_drive(world.tunnels(), one.from, one.at)
+    expect can_drive(cave.tunnels(), one.from, one.at)
       or is_along([one.bay, Cell(one.bay.x, layout.top)], one.from, one.at)
   }
 }
@@ -40,18 +40,18 @@ fn watch_shuttles(world: Cave) {
 const way_in = layout.chute + [layout.intake]
 const way_out = [layout.outlet] + layout.hoist
 
-fn watch_wheels(world: Cave) {
-  for at, wheel in world.stock.wheels {
+fn watch_wheels(cave: Cave) {
+  for at, wheel in cave.stock.wheels {
     is_on_ramp = layout.chute.has(at) or layout.hoist.has(at)
-    expect wheel.is_shelved or is_on_ramp or world.crew.shuttles.any(one => one.at == at)
+    expect wheel.is_shelved or is_on_ramp or cave.crew.shuttles.any(one => one.at == at)
     if wheel.from == at { continue }
     if wheel.is_shelved {
-      expect world.tunnels().lanes.any(lane => is_along(lane.cells, wheel.from, at))
+      expect cave.tunnels().lanes.any(lane => is_along(lane.cells, wheel.from, at))
     } else {
       // A carried wheel goes just where its shuttle does, so it keeps to the same passages.
       expect is_onward(way_in, wheel.from, at)
         or is_onward(way_out, wheel.from, at)
-        or world.crew.shuttles.any(one => one.from == wheel.from and one.at == at)
+        or cave.crew.shuttles.any(one => one.from == wheel.from and one.at == at)
     }
   }
 }
@@ -92,19 +92,19 @@ fn watch_comings_and_goings(before: Stock, after: Stock) {
 type Dues = Map<Cell, Int>
 
 // Several wheels may be lifted and set down in a tick, so each is judged in its shuttle's turn.
-fn watch_handling(before: Stock, world: Cave) {
-  handled = world.stock.wheels.values()
+fn watch_handling(before: Stock, cave: Cave) {
+  handled = cave.stock.wheels.values()
     .filter(wheel => wheel.is_shelved != (before.wheels.get(wheel.from)?.is_shelved else false))
   if handled.is_empty() { return }
 
   shelved = before.wheels.filter((_, wheel) => wheel.is_shelved)
   var dues: Dues = Map.of(shelved.map((at, wheel) => (at, wheel.cheese.due)), pair => pair)
   in_turn =
-    handled.sorted_by(wheel => world.crew.shuttles.find_where(one => one.at == wheel.from) else 0)
+    handled.sorted_by(wheel => cave.crew.shuttles.find_where(one => one.at == wheel.from) else 0)
   for wheel in in_turn {
-    expect world.crew.shuttles.any(one => one.at == wheel.from)
+    expect cave.crew.shuttles.any(one => one.at == wheel.from)
     if wheel.is_shelved {
-      expect is_fair(world.tunnels(), dues, wheel.from, wheel.cheese.due)
+      expect is_fair(cave.tunnels(), dues, wheel.from, wheel.cheese.due)
       dues[wheel.from] = wheel.cheese.due
     } else {
       _ = dues.swap_remove(wheel.from)
@@ -148,8 +148,8 @@ fn fit_without(galleries: Tunnels, turn: Int, wheels: Int) -> Bool {
 }
 
 // A gallery goes whole, and just when it's closed and nothing is in it. The others lose nothing.
-fn watch_filling(before: Tunnels, world: Cave) {
-  after = world.tunnels()
+fn watch_filling(before: Tunnels, cave: Cave) {
+  after = cave.tunnels()
   for lane in before.lanes {
     is_left = after.lanes.any(
       other => other.door == lane.door
@@ -161,14 +161,14 @@ fn watch_filling(before: Tunnels, world: Cave) {
       continue
     }
 
-    expect is_left == lane.cells.any(at => is_occupied(world, at))
+    expect is_left == lane.cells.any(at => is_occupied(cave, at))
     expect is_left or lane.cells.all(at => after.is_uncut(at))
   }
 }
 
-fn is_occupied(world: Cave, cell: Cell) -> Bool {
-  world.crew.shuttles.any(one => one.at == cell or one.from == cell)
-    or world.stock.wheels.any((at, wheel) => at == cell or wheel.from == cell)
+fn is_occupied(cave: Cave, cell: Cell) -> Bool {
+  cave.crew.shuttles.any(one => one.at == cell or one.from == cell)
+    or cave.stock.wheels.any((at, wheel) => at == cell or wheel.from == cell)
 }
 
 pub fn most_with_room_to_dig(lanes: [Lane]) -> Int {
