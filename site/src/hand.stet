@@ -49,7 +49,7 @@ live is_over_wheel = @pointed is some(seen) and world.cave.wheel_seen_at(seen) i
 
 // A press keeps hold of its wheel, wherever that rolls.
 live pointed = if @held is some(:wheel(id)) {
-  world.cave.place_of(id).map(place => world.cave.stock.wheels[place].from)
+  world.cave.where_seen(id)
 } else {
   @hovered
 }

@@ -67,6 +67,11 @@ pub fn Cave.place_of(self, id: Int) -> Cell? {
   none
 }
 
+// The cell that the wheel with this id is drawn in. It's none once that's been sold.
+pub fn Cave.where_seen(self, id: Int) -> Cell? {
+  @place_of(id).map(place => @stock.wheels[place].from)
+}
+
 pub fn Cave.order(edit self, at: Cell) { @stock.order(at) }
 
 pub fn Cave.call_surprise_order(edit self) -> Order? {

@@ -12,11 +12,7 @@ pub fn Reading.seen_at(self, cave: Cave) -> Cell? {
   claim every _, one in cave.stock.wheels { (one.id == @wheel) == (one.from == result) }
   claim (result is none) == every _, one in cave.stock.wheels { one.id != @wheel }
 
-  for _, one in cave.stock.wheels {
-    if one.id == @wheel { return one.from }
-  }
-
-  none
+  cave.where_seen(try @wheel)
 }
 
 // Reads the wheel in this place, and orders it if it was being read already.
