@@ -18,7 +18,7 @@ pub data Piece { before: Vec2, at: Vec2, after: Vec2, look: Look }
 pub fn pieces(galleries: Tunnels, aimed: Cell?) -> List<Piece> {
   var found = List<Piece>()
   for number, lane in galleries.lanes {
-    if galleries.gallery(number).first != number { continue }
+    if not galleries.is_first_lane(number) { continue }
     if lane.is_marked() {
       found += along(lane.cells, if galleries.is_closed(lane) { :closed } else { :waiting })
     }

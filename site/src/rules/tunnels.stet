@@ -392,6 +392,9 @@ pub fn Tunnels.gallery(self, lane: Int) -> Gallery {
   Gallery { first: min(lane, twin), last: max(lane, twin) }
 }
 
+// Each gallery has just one such lane, so a loop over the lanes can use this to take it once.
+pub fn Tunnels.is_first_lane(self, lane: Int) -> Bool { @gallery(lane).first == lane }
+
 pub fn Gallery.has(self, lane: Int) -> Bool { lane == @first or lane == @last }
 
 // The number that another lane has once this gallery is gone.

@@ -161,9 +161,8 @@ fn Cave.run_rollers(edit self) {
   rollers.convey(edit @stock, layout.chute)
   rollers.convey(edit @stock, layout.hoist)
   (galleries, blocked) = (copy @stock.tunnels, @crew.footprint(@tunnels()))
-  for number, lane in galleries.lanes {
-    // A through gallery is settled from just one of its doors.
-    if (lane.twin else number) >= number { rollers.settle(edit @stock, galleries, number, blocked) }
+  for lane in 0..galleries.lanes.size {
+    if galleries.is_first_lane(lane) { rollers.settle(edit @stock, galleries, lane, blocked) }
   }
 }
 
@@ -172,7 +171,7 @@ fn Cave.run_rollers(edit self) {
 fn Cave.fill_galleries(edit self) {
   @fallen.clear()
   for lane in reverse 0..@tunnels().lanes.size {
-    if @tunnels().gallery(lane).first == lane { @fill(lane) }
+    if @tunnels().is_first_lane(lane) { @fill(lane) }
   }
 }
 
