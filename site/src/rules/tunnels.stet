@@ -224,6 +224,9 @@ pub fn Tunnels.room_after(self, turn: Int) -> Int {
   @capacity_after(turn) - longest
 }
 
+// The most wheels that leave room to dig, without the marked galleries.
+pub fn Tunnels.unmarked_room(self) -> Int { @room_after(@last_turn) }
+
 // If there's room without some galleries, there's room with them.
 pub proof fn room_lasts(galleries: Tunnels, wheels: Int, earlier: Int, later: Int) {
   require earlier <= later and galleries.has_room_to_dig(wheels, later)

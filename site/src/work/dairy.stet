@@ -40,7 +40,7 @@ pub fn most_wheels(tunnels: Tunnels, buried: Int = 0) -> Int {
   // So the dairy never keeps a marked gallery waiting.
   claim if buried >= 0 { tunnels.has_room_to_dig(result, tunnels.last_turn) }
 
-  room = tunnels.room_after(tunnels.last_turn)
+  room = tunnels.unmarked_room()
   proof room_lasts(tunnels, room, tunnels.closed_turn, tunnels.last_turn)
   min(tunnels.unmarked_capacity() * 7 / 8, room) - 2 * buried
 }

@@ -48,7 +48,7 @@ pub fn has_room_for(stored: Stock, count: Int) -> Bool {
   claim result
     == stored.tunnels.has_room_to_dig(stored.wheels.size + count, stored.tunnels.last_turn)
 
-  stored.wheels.size + count <= stored.tunnels.room_after(stored.tunnels.last_turn)
+  stored.wheels.size + count <= stored.tunnels.unmarked_room()
 }
 
 // Puts the next wheel on the chute, unless it has to wait.
