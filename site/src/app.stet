@@ -2,10 +2,9 @@
 import browser
 import gpu
 import graphics
-import extra/gestures
-import widgets/shortcuts
 import widgets/toasts
 import widgets/tooltips
+import ./actions
 import ./draw/scene
 import ./hand
 import ./panel
@@ -13,7 +12,6 @@ import ./world
 
 var screen: HTMLCanvasElement? = none
 var has_gpu: Bool? = none
-var keys = shortcuts.Listener()
 
 // A browser may take its GPU away, as after a long sleep, and then have none for a while.
 task find_gpu {
@@ -54,25 +52,8 @@ task play {
   }
 }
 
-fn press_key(event: KeyEvent) {
-  if event.key == "Escape" and not event.repeat {
-    hand.forget()
-    hand.set_filling(false)
-  }
-
-  if @keys.press(event, panel.commands) is some(chosen) and (chosen.repeats() or not event.repeat) {
-    panel.perform(chosen)
-  }
-
-  // A focused button has no use for the view's keys, but gestures.key would leave them to it.
-  unfocused = KeyEvent { ..event, target_is_self: true }
-  if gestures.key(unfocused, world.viewport.width, world.viewport.height) is some(motion) {
-    world.move_view(motion)
-  }
-}
-
 view Page() {
-  <main class="dark" on.keydown={press_key(event)}>
+  <main class="dark" on.keydown={actions.press_key(event)}>
     <canvas
       role="img"
       aria-label="A cheese cave in section. Shuttles carry wheels from a dairy to galleries in the rock, and ripe ones up to a shop."

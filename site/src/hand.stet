@@ -48,11 +48,7 @@ pub live ringed = if @is_filling {
 live is_over_wheel = @pointed is some(seen) and world.cave.wheel_seen_at(seen) is not none
 
 // A press keeps hold of its wheel, wherever that rolls.
-live pointed = if @held is some(:wheel(id)) {
-  world.cave.where_seen(id)
-} else {
-  @hovered
-}
+live pointed = if @held is some(:wheel(id)) { world.cave.where_seen(id) } else { @hovered }
 
 // What letting go would act on, as a click or a tap. It's none once the press is called off, or if
 // something else is pointed at.
@@ -254,11 +250,11 @@ fn point_at(at: Cell) {
 
 // ## The keys
 
-pub table Direction | key: Str | across: Int | down: Int {
-  north             | "w"      | 0           | -1
-  west              | "a"      | -1          | 0
-  south             | "s"      | 0           | 1
-  east              | "d"      | 1           | 0
+pub table Direction | across: Int | down: Int {
+  north             | 0           | -1
+  west              | -1          | 0
+  south             | 0           | 1
+  east              | 1           | 0
 }
 
 // Points at the next cell, starting from the middle of the view. A drag goes on until it's clicked

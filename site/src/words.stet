@@ -1,4 +1,4 @@
-// What the page says about the cave.
+// What the page says about the cave: the clock, the captions and the notices.
 import ./rules/calendar { day, hour }
 import ./rules/cell { Cell }
 import ./rules/cheese { Kind }
@@ -6,7 +6,7 @@ import ./rules/layout
 import ./rules/tunnels { longest_dead_end }
 import ./work/cave { Cave, fewest_places }
 import ./work/extras { batch_size, has_room_for }
-import ./work/orders
+import ./work/orders { Order }
 
 const invitation =
   "Drag in the rock to carve. Click between two ends to join them, or on a wheel to order it."
@@ -105,6 +105,13 @@ fn about_gallery(cave: Cave, aimed: Cell?) -> Text? {
     none if held == 0 => "Fill in this gallery of {places}."
     none => "Fill in this gallery of {places}, and move its {wheels}."
   }
+}
+
+// The notice for a press of Surprise order.
+pub fn about_surprise(called: Order?) -> Text {
+  order = called else return "Every ripe wheel is spoken for. Try again later."
+  wheels = order.places.size.with_noun("wheel", "wheels")
+  "A buyer wants {wheels} of {order.kind.label}, from the very back."
 }
 
 // The notice for a press of Extra batch. `begun` is none if the last batch was unfinished.

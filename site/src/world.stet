@@ -10,11 +10,11 @@ import ./work/cave { Cave }
 import ./work/orders { Order }
 import ./work/reading { Reading }
 
-pub table Pace | label: Str | key: Str | tip: Str               | rate: F64 {
-  paused       | "Pause"    | "p"      | "Stop the clock"       | 0.0
-  slow         | "1×"       | "1"      | "A day in two minutes" | 1.0
-  brisk        | "3×"       | "3"      | "A day in 40 seconds"  | 3.0
-  racing       | "8×"       | "8"      | "A day in 15 seconds"  | 8.0
+pub table Pace | rate: F64 {
+  paused       | 0.0
+  slow         | 1.0
+  brisk        | 3.0
+  racing       | 8.0
 }
 
 pub var pace = Pace.slow

@@ -1,7 +1,7 @@
 // Working the page by its keys.
 import random
 import test_tabs { BrowserTab, css, open_tab, wait }
-import ../panel
+import ../actions
 import ../rules/cell { Cell }
 import ../work/cave { Cave }
 import ./helpers {
@@ -162,7 +162,7 @@ fn ready_for_any_key() -> BrowserTab {
 // It goes through the page's own list of keys, so it takes in any that's added later.
 test "held down, a key does what one press does, unless it moves the mark" {
   set_time_limit(8m)
-  command = panel.commands[each(0..panel.commands.size)]
+  command = actions.commands[each(0..actions.commands.size)]
   (held, pressed) = (ready_for_any_key(), ready_for_any_key())
   expect caption(held).starts_with("Fill in this gallery")
   key = command.keys.strip_prefix("shift+") else command.keys

@@ -26,6 +26,23 @@ test "the panel gives the time, the counts and the kinds of cheese" {
   expect caption(tab).starts_with("Drag in the rock to carve.")
 }
 
+test "each button has a tooltip that gives its key" {
+  tab = open_tab("/")
+  for (button, tip) in [
+    ("Pause", "Stop the clock p"),
+    ("1×", "A day in two minutes 1"),
+    ("3×", "A day in 40 seconds 3"),
+    ("8×", "A day in 15 seconds 8"),
+    ("Fill in", "Give a gallery back to the rock f"),
+    ("Extra batch", "Have the dairy make four more wheels b"),
+    ("Surprise order", "Ask for the ripe cheese that's hardest to reach o"),
+  ] {
+    tab.hover(button)
+    wait(1s)
+    expect tab.texts(css("[role=tooltip]")) == [tip]
+  }
+}
+
 // The first caption is the longest, and a reading's can be as long.
 test "all of the caption shows, at any width" {
   set_time_limit(8m)
