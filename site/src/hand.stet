@@ -64,7 +64,7 @@ pub live is_too_long = @drawing?.is_too_long() else false
 
 // There's new rock to carve when a gallery caves in, though the pointer hasn't moved.
 task chalk_afresh {
-  restart on world.galleries_filled
+  restart on world.rock_revision
 
   if edit @drawing is some(begun) { begun.resurvey(world.cave.planned()) }
   if @hovered is some(at) { point_at(at) }

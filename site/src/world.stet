@@ -31,7 +31,10 @@ pub var phase = 0.0
 
 // Rubble falls in real time, so that it can be watched at any pace, and settles in a pause.
 pub var falls: List<Fall> = []
-pub var galleries_filled = 0
+
+// This changes whenever a gallery turns to rock. It's never shown, and is only there to restart
+// `hand.chalk_afresh`.
+pub var rock_revision = 0
 
 pub fn pass_time(seconds: F64) {
   if not @falls.is_empty() {
@@ -44,7 +47,7 @@ pub fn pass_time(seconds: F64) {
     @cave.tick()
     for way in @cave.fallen {
       @falls.push(Fall { way })
-      @galleries_filled += 1
+      @rock_revision += 1
     }
 
     @phase -= 1.0
