@@ -44,10 +44,12 @@ task play {
       F32(world.phase),
       world.falls,
       world.viewport.camera(),
-      hand.route,
-      hand.ringed,
-      hand.marked,
-      hand.aimed,
+      scene.Highlights {
+        route: hand.route,
+        ringed: hand.ringed,
+        outlined: hand.outlined,
+        cursor: hand.cursor,
+      },
     )
   }
 }

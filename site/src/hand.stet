@@ -27,7 +27,7 @@ pub var is_filling = false
 
 // The cell whose gallery is outlined and captioned while Fill in is on. A finger can't hover, so
 // that's where it last tapped.
-pub live aimed = if not @is_filling {
+pub live outlined = if not @is_filling {
   none
 } else if @tool == :finger {
   @tapped else @hovered
@@ -54,8 +54,8 @@ live pointed = if @held is some(:wheel(id)) { world.cave.where_seen(id) } else {
 // something else is pointed at.
 live held = if @pressed is some(begun) and begun.at == @hovered { begun.target } else { none }
 
-// The keys have no cursor to show where they point, so that cell is marked.
-pub live marked = if @tool == :keys { @hovered } else { none }
+// Where the keys point, while they are in use.
+pub live cursor = if @tool == :keys { @hovered } else { none }
 
 // What would be carved if the pointer were let go, or clicked, where it is.
 pub var route: List<Cell> = []
@@ -83,9 +83,9 @@ pub fn enter(event: PointerEvent) {
   follow_mouse()
 }
 
-// Points at what's under the resting mouse, unless the keys have a mark, which keeps its cell.
+// Points at what's under the resting mouse, unless the keys have a cursor, which keeps its cell.
 fn follow_mouse() {
-  if @marked is none and @mouse_at is some((x, y)) {
+  if @cursor is none and @mouse_at is some((x, y)) {
     @tool = :mouse
     point_at_pixel(x, y)
   }
@@ -275,8 +275,8 @@ pub fn step(way: Direction, is_drag: Bool = false) {
 
 // Marks the outlined gallery, orders the wheel that the keys point at, or carves what's chalked.
 pub fn click() {
-  if @aimed is some(at) { return mark_or_keep(at) }
-  seen = @marked else return
+  if @outlined is some(at) { return mark_or_keep(at) }
+  seen = @cursor else return
   if @drawing is none and world.cave.wheel_seen_at(seen) is some(at) { order(at) } else { carve() }
 
   (@drawing, @route) = (none, [])

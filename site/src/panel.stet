@@ -27,7 +27,7 @@ pub view Controls() {
       <p class="caption">
         <span>
           if hand.is_filling {
-            {words.about_filling(world.cave, hand.aimed)}
+            {words.about_filling(world.cave, hand.outlined)}
           } else {
             {
               words.caption(

@@ -80,12 +80,12 @@ fn about_wheel(cave: Cave, seen: Cell, is_being_read: Bool) -> Text? {
 }
 
 // What a click would do to the gallery that's pointed at, while Fill in is on.
-pub fn about_filling(cave: Cave, aimed: Cell?) -> Text {
-  about_gallery(cave, aimed) else "Click a gallery to fill it in."
+pub fn about_filling(cave: Cave, outlined: Cell?) -> Text {
+  about_gallery(cave, outlined) else "Click a gallery to fill it in."
 }
 
-fn about_gallery(cave: Cave, aimed: Cell?) -> Text? {
-  number = try cave.tunnels().lane_at(try aimed)
+fn about_gallery(cave: Cave, outlined: Cell?) -> Text? {
+  number = try cave.tunnels().lane_at(try outlined)
   lane = cave.tunnels().lanes[number]
   held = lane.cells.count(at => cave.stock.shelved_at(at) is not none)
   (places, wheels) =

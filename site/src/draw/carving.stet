@@ -25,9 +25,9 @@ pub fn chalk(route: [Cell], galleries: Tunnels) -> List<Chalk> {
   })
 }
 
-// A lone ring, or nothing if no cell is marked.
-pub fn mark(marked: Cell?) -> List<Chalk> {
-  at = center_of(marked else return [])
+// A lone ring where the keys point, or nothing if they don't.
+pub fn cursor(pointed_at: Cell?) -> List<Chalk> {
+  at = center_of(pointed_at else return [])
   [Chalk { from: at - vec2(0.01, 0), to: at, color: white_chalk }]
 }
 

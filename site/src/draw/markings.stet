@@ -15,7 +15,7 @@ pub type Look = waiting | closed | outlined
 // One cell of a gallery, between its neighbors. At either end, it's its own neighbor.
 pub data Piece { before: Vec2, at: Vec2, after: Vec2, look: Look }
 
-pub fn pieces(galleries: Tunnels, aimed: Cell?) -> List<Piece> {
+pub fn pieces(galleries: Tunnels, outlined: Cell?) -> List<Piece> {
   var found = List<Piece>()
   for number, lane in galleries.lanes {
     if not galleries.is_first_lane(number) { continue }
@@ -23,7 +23,7 @@ pub fn pieces(galleries: Tunnels, aimed: Cell?) -> List<Piece> {
       found += along(lane.cells, if galleries.is_closed(lane) { :closed } else { :waiting })
     }
 
-    if aimed is some(at) and lane.cells.has(at) { found += along(lane.cells, :outlined) }
+    if outlined is some(at) and lane.cells.has(at) { found += along(lane.cells, :outlined) }
   }
 
   found

@@ -19,27 +19,31 @@ import ./van
 import ./village
 import ./wheels
 
-// `phase` is how much of the present tick has passed, and `route` is what the pointer would carve.
-// `marked` is where the keys point, and the gallery at `aimed` is outlined.
+// What's drawn to show where the hand points.
+pub data Highlights {
+  route: [Cell],    // It's chalked on the rock.
+  ringed: Cell?,    // The wheel that's drawn here gets a ring.
+  outlined: Cell?,  // The gallery that has this cell gets an outline.
+  cursor: Cell?,    // The keys point here.
+}
+
+// `phase` is how much of the present tick has passed.
 pub fn draw(
   canvas: HTMLCanvasElement,
   cave: Cave,
   phase: F32,
   falls: [Fall],
   camera: Camera2d,
-  route: [Cell],
-  ringed: Cell?,
-  marked: Cell?,
-  aimed: Cell?,
+  highlights: Highlights,
 ) {
   var frame = Frame.new(canvas)
   now = Conditions(F64(cave.stock.now) + phase, camera.size.y / F32(frame.height))
   vans = van.figures(cave.van, phase)
-  cheeses = wheels.figures(cave, phase, now, ringed)
+  cheeses = wheels.figures(cave, phase, now, highlights.ringed)
     + vans.flat_map(one => one.cargo(cave.van, cave.stock.now))
   carriers = shuttles.figures(cave.crew, phase, now)
   bits = carving.bits(cave.drills, phase)
-  routes = cave.drills.map(one => one.route) + [route]
+  routes = cave.drills.map(one => one.route) + [highlights.route]
   glows = cheeses.map(one => one.glow())
     + carriers.map(one => one.glow())
     + bits.map(one => one.glow())
@@ -51,7 +55,7 @@ pub fn draw(
     pass.camera = camera
     draw_land(edit pass, hollows, light, now)
     figure.draw(edit pass, falls.flat_map(one => one.stones()), now)
-    figure.draw(edit pass, markings.pieces(cave.tunnels(), aimed), now)
+    figure.draw(edit pass, markings.pieces(cave.tunnels(), highlights.outlined), now)
     figure.draw(edit pass, routes.flat_map(one => carving.chalk(one, cave.tunnels())), now)
     figure.draw(edit pass, bits, now)
     figure.draw(edit pass, carriers, now)
@@ -59,7 +63,7 @@ pub fn draw(
     figure.draw(edit pass, falls.flat_map(one => one.dust()), now)
     figure.draw(edit pass, village.props, now)
     figure.draw(edit pass, vans, now)
-    figure.draw(edit pass, carving.mark(marked), now)
+    figure.draw(edit pass, carving.cursor(highlights.cursor), now)
   })
 }
 

@@ -28,7 +28,9 @@ test "the keys alone can read a wheel's dates, order it, join two ends and carve
   expect caption(tab).starts_with("Join these ends")
   press_keys(tab, "c d d d d d d d s s s s s s s")
   look(tab)
-  expect brightness(color(tab, 30.0, 15.0)) > brightness(color(tab, 30.0, 13.0)) + 200  // The mark.
+
+  // The cursor.
+  expect brightness(color(tab, 30.0, 15.0)) > brightness(color(tab, 30.0, 13.0)) + 200
   press_keys(tab, "shift+d shift+d shift+d shift+s")
   expect caption(tab) == "Carve a gallery for 4 wheels."
   press_keys(tab, "c")
@@ -152,7 +154,8 @@ test "held down, Shift and D go on with a stroke" {
   expect caption(tab) == "Carve a gallery for 3 wheels."
 }
 
-// The cave is paused with Fill in on, and the keys' mark is on a gallery, so that C would show too.
+// The cave is paused with Fill in on, and the keys' cursor is on a gallery, so that C would show
+// too.
 fn ready_for_any_key() -> BrowserTab {
   tab = open_tab("/")
   press_keys(tab, "p f s")
@@ -160,7 +163,7 @@ fn ready_for_any_key() -> BrowserTab {
 }
 
 // It goes through the page's own list of keys, so it takes in any that's added later.
-test "held down, a key does what one press does, unless it moves the mark" {
+test "held down, a key does what one press does, unless it moves the cursor" {
   set_time_limit(8m)
   command = actions.commands[each(0..actions.commands.size)]
   (held, pressed) = (ready_for_any_key(), ready_for_any_key())

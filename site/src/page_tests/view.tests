@@ -123,7 +123,7 @@ test "a stroke follows the mouse when the view has moved under it" {
   expect shown == caption(tab) and shown != "Carve a gallery for 8 wheels."
 }
 
-test "when the view has moved, the keys' mark still has its cell, and a reading its wheel" {
+test "when the view has moved, the keys' cursor still has its cell, and a reading its wheel" {
   set_time_limit(8m)
   (tab, pointer) = (paused_cave(), each(mouse, finger))
   mouse.move_to(tab, :cell(21, 8))
