@@ -74,10 +74,7 @@ var listener = shortcuts.Listener()
 
 // Besides the actions' keys, there's Escape, and those that `gestures` has for moving the view.
 pub fn press_key(event: KeyEvent) {
-  if event.key == "Escape" and not event.repeat {
-    hand.forget()
-    hand.set_filling(false)
-  }
+  if event.key == "Escape" and not event.repeat { hand.escape() }
 
   if @listener.press(event, commands) is some(chosen) and (chosen.repeats() or not event.repeat) {
     perform(chosen)

@@ -1,6 +1,14 @@
-// What the pointer does. A click orders a wheel, and so does a second tap. One pointer on the rock
-// carves it, and anything else moves the view. While Fill in is on, it only marks galleries and
-// moves the view. The keys can stand in for it.
+// The hand is whichever of the mouse, a finger and the keys was used last. It points at a cell, and
+// may have begun a gesture there. So it's in one of four states:
+//
+// - Away. It points at nothing, until it's next used.
+// - Pointing. The picture and the caption show what a click would do.
+// - Pressing. A pointer is down, and letting go would be a click or a tap. If it's dragged instead,
+//   it begins a stroke where it can carve, and elsewhere goes back to pointing as it pans the view.
+// - Stroking. The chalk follows it, until letting go or the keys' click carves that.
+//
+// `end_gesture` takes it back to pointing, and `withdraw` takes it away. While Fill in is on, a
+// click only marks or keeps a gallery, and there are no strokes.
 import extra/gestures
 import ./rules/cell { Cell }
 import ./rules/layout
@@ -8,111 +16,161 @@ import ./work/sketch { Sketch }
 import ./work/target { Target }
 import ./world
 
+// ## Its state
+
 type Tool = mouse | finger | keys
 
-// A press that may yet be a click or a tap. `slips` has the cells that it has strayed into since.
+// `target` is what was shown in the cell where it began. `slips` has the cells that it has strayed
+// into since, without going far enough to be a drag.
 data Press { at: Cell, target: Target, slips: List<Cell> = [] }
 
-var pointers = gestures.Pointers.new()
-var drawing: Sketch? = none
-var tool = Tool.mouse
-var hovered: Cell? = none
-var tapped: Cell? = none
-var pressed: Press? = none
+// It has one or the other, or neither. It only has both if the browser never reported the end of a
+// stroke, and the pointer was pressed again.
+data Gesture { press: Press? = none, stroke: Sketch? = none }
 
-// Where the mouse is over the canvas, in pixels.
-var mouse_at: (F64, F64)? = none
+var tool = Tool.mouse
+var gesture = Gesture {}
+
+// It's none while the hand is away.
+var pointed_at: Cell? = none
+
+// What's chalked on the rock: the stroke, or else what a click would carve.
+pub var route: List<Cell> = []
 
 pub var is_filling = false
 
-// The cell whose gallery is outlined and captioned while Fill in is on. A finger can't hover, so
+// The cell of the last click or tap since Fill in was switched on.
+var last_fill_click: Cell? = none
+
+// The pointers that are down, and the pixel that the mouse is over. The browser's events alone
+// change these, whatever state the hand is in.
+var pointers = gestures.Pointers.new()
+var mouse_at: (F64, F64)? = none
+
+// The press that letting go would make a click of. It's none if the view has brought another cell
+// under the pointer.
+live pending_click = if @gesture.press?.at == @pointed_at { @gesture.press } else { none }
+
+// ## What it shows
+
+// The keys have no arrow on the screen to show where they point, so a cursor is drawn there.
+pub live cursor = if @tool == :keys { @pointed_at } else { none }
+
+// The cell whose wheel is ringed and captioned, while Fill in is off.
+pub live ringed = if @is_filling { none } else { cell_to_ring() }
+
+// The cell whose gallery is outlined and captioned, while Fill in is on. A finger can't hover, so
 // that's where it last tapped.
 pub live outlined = if not @is_filling {
   none
 } else if @tool == :finger {
-  @tapped else @hovered
+  @last_fill_click else @pointed_at
 } else {
-  @hovered
+  @pointed_at
 }
 
-// The cell whose wheel is ringed and captioned. A finger that's down may be about to pan, so it
-// doesn't take that from the wheel that's being read.
-pub live ringed = if @is_filling {
-  none
-} else if @tool != :finger and @is_over_wheel {
-  @pointed
-} else {
-  world.being_read else @pointed
+pub live is_too_long = @gesture.stroke?.is_too_long() else false
+
+fn cell_to_ring() -> Cell? {
+  // A press keeps hold of its wheel, wherever that rolls.
+  own = if @pending_click?.target is some(:wheel(id)) {
+    world.cave.where_seen(id)
+  } else {
+    @pointed_at
+  }
+
+  // The mouse and the keys borrow the ring from a wheel that's being read. A finger doesn't, since
+  // it may be about to pan.
+  if @tool != :finger and own is some(at) and world.cave.wheel_seen_at(at) is not none {
+    return own
+  }
+
+  world.being_read else own
 }
 
-live is_over_wheel = @pointed is some(seen) and world.cave.wheel_seen_at(seen) is not none
+// ## Changing state
 
-// A press keeps hold of its wheel, wherever that rolls.
-live pointed = if @held is some(:wheel(id)) { world.cave.where_seen(id) } else { @hovered }
+// A stroke goes on to this cell. Otherwise the chalk shows what a click there would carve.
+fn point_at(at: Cell) {
+  @pointed_at = at
+  if edit @gesture.stroke is some(stroke) {
+    stroke.extend(at)
+    @route = stroke.route()
+  } else {
+    @route = sketch_at(at)?.route() else []
+  }
+}
 
-// What letting go would act on, as a click or a tap. It's none once the press is called off, or if
-// something else is pointed at.
-live held = if @pressed is some(begun) and begun.at == @hovered { begun.target } else { none }
+fn sketch_at(at: Cell) -> Sketch? {
+  if @is_filling { none } else { Sketch.start(world.cave.planned(), at) }
+}
 
-// Where the keys point, while they are in use.
-pub live cursor = if @tool == :keys { @hovered } else { none }
+// Drops a press or a stroke, and goes on pointing at the same cell.
+fn end_gesture() {
+  @gesture = Gesture {}
+  if @pointed_at is some(at) { point_at(at) }
+}
 
-// What would be carved if the pointer were let go, or clicked, where it is.
-pub var route: List<Cell> = []
+// Drops a press or a stroke, and points at nothing.
+fn withdraw() { (@gesture, @pointed_at, @route) = (Gesture {}, none, []) }
 
-pub live is_too_long = @drawing?.is_too_long() else false
+// A gesture was begun for what was offered before the switch, so it's called off.
+pub fn set_filling(is_on: Bool) {
+  (@is_filling, @last_fill_click) = (is_on, none)
+  if is_on { world.stop_reading() }
+  end_gesture()
+}
 
-// There's new rock to carve when a gallery caves in, though the pointer hasn't moved.
+pub fn escape() {
+  withdraw()
+  set_filling(false)
+}
+
+// There's new rock to carve when a gallery caves in, though the hand hasn't moved.
 task chalk_afresh {
   restart on world.rock_revision
 
-  if edit @drawing is some(begun) { begun.resurvey(world.cave.planned()) }
-  if @hovered is some(at) { point_at(at) }
+  if edit @gesture.stroke is some(stroke) { stroke.resurvey(world.cave.planned()) }
+  if @pointed_at is some(at) { point_at(at) }
 }
 
-// However the view moves, it may bring something else under the mouse.
-task follow_view {
-  restart on world.viewport
+// ## Acting on the cave
 
-  follow_mouse()
+fn mark_or_keep(at: Cell) {
+  @last_fill_click = at
+  world.mark_or_keep(at)
 }
 
-// The mouse may come over the canvas without moving, as when a notice goes from under it.
-pub fn enter(event: PointerEvent) {
-  locate_mouse(event)
-  follow_mouse()
+fn order(at: Cell) {
+  world.stop_reading()
+  world.order(at)
 }
 
-// Points at what's under the resting mouse, unless the keys have a cursor, which keeps its cell.
-fn follow_mouse() {
-  if @cursor is none and @mouse_at is some((x, y)) {
-    @tool = :mouse
-    point_at_pixel(x, y)
-  }
+fn carve() {
+  world.stop_reading()
+  world.carve(@route)
 }
 
-pub fn leave() {
-  // What the keys have begun doesn't depend on where the mouse is.
-  claim if old @tool == :keys {
-    identical((@hovered, @drawing, @route), old (@hovered, @drawing, @route))
-  }
-
-  @mouse_at = none
-  if @tool != :keys { forget() }
-}
+// ## The mouse and fingers
 
 pub fn press(event: PointerEvent) {
   if event.button != 0 { return }
-
-  // A mouse that slipped in its last click points where that began, until it's moved.
-  is_unmoved = not event.touch and @mouse_at == (event.x, event.y)
+  at = cell_shown_for(event)
   take_over(event)
   @pointers.press(event)
-  if @pointers.count() > 1 { return forget() }
 
-  at = (if is_unmoved { @hovered } else { none }) else world.viewport.cell_at(event.x, event.y)
+  // Two fingers only move the view.
+  if @pointers.count() > 1 { return withdraw() }
+
   point_at(at)
-  @pressed = Press { at, target: Target.shown_at(world.cave, at, @route, @is_filling) }
+  @gesture.press = Press { at, target: Target.shown_at(world.cave, at, @route, @is_filling) }
+}
+
+// A mouse that hasn't moved means the cell that it's shown pointing at. After a click that slipped,
+// that isn't the one under it.
+fn cell_shown_for(event: PointerEvent) -> Cell {
+  is_resting = @tool == :mouse and not event.touch and @mouse_at == (event.x, event.y)
+  if is_resting and @pointed_at is some(at) { at } else { world.viewport.cell_at(event.x, event.y) }
 }
 
 pub fn move(event: PointerEvent) {
@@ -120,12 +178,12 @@ pub fn move(event: PointerEvent) {
   moved = @pointers.move(event)
   if moved is none and @pointers.count() > 0 {
     at = world.viewport.cell_at(event.x, event.y)
-    if edit @pressed is some(begun) and begun.slips.last() != at { begun.slips.push(at) }
+    if edit @gesture.press is some(begun) and begun.slips.last() != at { begun.slips.push(at) }
     return
   }
 
-  if @pressed.take() is some(begun) { begin_drag(begun) }
-  if moved is some(motion) and @drawing is none {
+  if @gesture.press.take() is some(begun) { begin_stroke(begun) }
+  if moved is some(motion) and @gesture.stroke is none {
     world.move_view(motion)
 
     // A finger that pans stays with what it touched, even when the view can go no farther.
@@ -136,10 +194,10 @@ pub fn move(event: PointerEvent) {
 }
 
 // A stroke takes in the cells that the press slipped through, unless that offered a join.
-fn begin_drag(begun: Press) {
-  @drawing = sketch_at(begun.at) else return
+fn begin_stroke(begun: Press) {
+  @gesture.stroke = sketch_at(begun.at) else return
   point_at(begun.at)
-  if @drawing?.is_click_to_join() == true { return }
+  if @gesture.stroke?.is_click_to_join() == true { return }
   for at in begun.slips { point_at(at) }
 }
 
@@ -156,7 +214,7 @@ pub fn lift(event: PointerEvent) {
 
   // It acts on no wheel or gallery but the one that the press began on. Unless there's a stroke, it
   // carves only what was chalked then. So a press that's called off does nothing.
-  spec aim = (old @pressed)?.target
+  spec aim = (old @gesture.press)?.target
   claim before world.order(at) {
     aim is some(:wheel(id)) and (old world.cave).place_of(id) == at
   }
@@ -167,34 +225,33 @@ pub fn lift(event: PointerEvent) {
 
   claim before world.mark_or_keep(at) { aim == some(:gallery(at)) }
   claim before world.carve(cells) {
-    old @drawing is not none or aim is some(:chalk(chalked)) and chalked == cells
+    old @gesture.stroke is not none or aim is some(:chalk(chalked)) and chalked == cells
   }
 
   were_down = @pointers.count()
-  is_tap = @pointers.lift(event)
+  is_click = @pointers.lift(event)
 
   // The other buttons are heard as they come up, though they began nothing.
   if @pointers.count() == were_down { return }
 
-  chosen = if is_tap { @held } else { none }
+  chosen = if is_click { @pending_click?.target } else { none }
   if @is_filling {
     if chosen is some(:gallery(at)) { mark_or_keep(at) }
-    if chosen is some(:nothing) { @tapped = @hovered }
+    if chosen is some(:nothing) { @last_fill_click = @pointed_at }
   } else if chosen is some(:wheel(id)) and world.cave.place_of(id) is some(at) {
     if event.touch { world.tap(at) } else { order(at) }
-  } else if @drawing is not none or chosen == some(:chalk(@route)) {
+  } else if @gesture.stroke is not none or chosen == some(:chalk(@route)) {
     carve()
   } else if chosen is not none {
     world.stop_reading()
   }
 
-  (@pressed, @drawing) = (none, none)
-  if @hovered is some(at) { point_at(at) }
+  end_gesture()
 }
 
 pub fn cancel(event: PointerEvent) {
   @pointers.cancel(event)
-  forget()
+  withdraw()
 }
 
 pub fn scroll(event: PointerEvent) {
@@ -204,48 +261,51 @@ pub fn scroll(event: PointerEvent) {
   point_at(world.viewport.cell_at(event.x, event.y))
 }
 
-pub fn forget() {
-  (@pressed, @drawing, @hovered, @route) = (none, none, none, [])
+// The mouse may come over the canvas without moving, as when a notice goes from under it.
+pub fn enter(event: PointerEvent) {
+  locate_mouse(event)
+  follow_mouse()
 }
 
-pub fn set_filling(is_on: Bool) {
-  (@is_filling, @pressed, @drawing, @tapped) = (is_on, none, none, none)
-  if is_on { world.stop_reading() }
-  if @hovered is some(at) { point_at(at) }
+pub fn leave() {
+  // What the keys have begun doesn't depend on where the mouse is.
+  claim if old @tool == :keys {
+    identical((@pointed_at, @gesture, @route), old (@pointed_at, @gesture, @route))
+  }
+
+  @mouse_at = none
+  if @tool != :keys { withdraw() }
 }
 
-fn mark_or_keep(at: Cell) {
-  @tapped = at
-  world.mark_or_keep(at)
+// However the view moves, it may bring something else under the mouse.
+task follow_view {
+  restart on world.viewport
+
+  follow_mouse()
 }
 
-fn order(at: Cell) {
-  world.stop_reading()
-  world.order(at)
+// Points at what's under the resting mouse, unless the keys have a cursor, which keeps its cell.
+fn follow_mouse() {
+  if @cursor is none and @mouse_at is some((x, y)) {
+    @tool = :mouse
+    point_at_pixel(x, y)
+  }
 }
 
-fn carve() {
-  world.stop_reading()
-  world.carve(@route)
+// This pointer becomes the hand. It doesn't go on with what the keys began.
+fn take_over(event: PointerEvent) {
+  if @tool == :keys { withdraw() }
+  @tool = if event.touch { :finger } else { :mouse }
+  locate_mouse(event)
 }
 
-fn sketch_at(at: Cell) -> Sketch? {
-  if @is_filling { none } else { Sketch.start(world.cave.planned(), at) }
+fn locate_mouse(event: PointerEvent) {
+  @mouse_at = if event.touch { none } else { (event.x, event.y) }
 }
 
 fn point_at_pixel(x: F64, y: F64) {
   at = world.viewport.cell_at(x, y)
-  if at != @hovered { point_at(at) }
-}
-
-fn point_at(at: Cell) {
-  @hovered = at
-  if edit @drawing is some(begun) {
-    begun.extend(at)
-    @route = begun.route()
-  } else {
-    @route = sketch_at(at)?.route() else []
-  }
+  if at != @pointed_at { point_at(at) }
 }
 
 // ## The keys
@@ -257,12 +317,12 @@ pub table Direction | across: Int | down: Int {
   east              | 1           | 0
 }
 
-// Points at the next cell, starting from the middle of the view. A drag goes on until it's clicked
-// or rubbed out.
+// Moves the cursor to the next cell, starting from the middle of the view if the hand is away. A
+// drag begins a stroke. The keys can't take over from a pointer that's down.
 pub fn step(way: Direction, is_drag: Bool = false) {
   if @pointers.count() > 0 { return }
-  from = @hovered else world.viewport.middle()
-  if is_drag and @drawing is none { @drawing = sketch_at(from) }
+  from = @pointed_at else world.viewport.middle()
+  if is_drag and @gesture.stroke is none { @gesture.stroke = sketch_at(from) }
 
   to = Cell(
     (from.x + way.across).clamp(0, layout.width - 1),
@@ -277,17 +337,11 @@ pub fn step(way: Direction, is_drag: Bool = false) {
 pub fn click() {
   if @outlined is some(at) { return mark_or_keep(at) }
   seen = @cursor else return
-  if @drawing is none and world.cave.wheel_seen_at(seen) is some(at) { order(at) } else { carve() }
+  if @gesture.stroke is none and world.cave.wheel_seen_at(seen) is some(at) {
+    order(at)
+  } else {
+    carve()
+  }
 
-  (@drawing, @route) = (none, [])
-}
-
-fn take_over(event: PointerEvent) {
-  if @tool == :keys { forget() }
-  @tool = if event.touch { :finger } else { :mouse }
-  locate_mouse(event)
-}
-
-fn locate_mouse(event: PointerEvent) {
-  @mouse_at = if event.touch { none } else { (event.x, event.y) }
+  (@gesture.stroke, @route) = (none, [])
 }
