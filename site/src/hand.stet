@@ -136,19 +136,27 @@ task chalk_afresh {
 
 // ## Acting on the cave
 
-fn mark_or_keep(at: Cell) {
-  @last_fill_click = at
-  world.mark_or_keep(at)
+fn press_on(at: Cell) -> Press {
+  Press { at, target: Target.shown_at(world.cave, at, @route, @is_filling) }
 }
 
-fn order(at: Cell) {
-  world.stop_reading()
-  world.order(at)
-}
-
-fn carve() {
-  world.stop_reading()
-  world.carve(@route)
+// Does what a click asks for, or carves the stroke. `clicked` is none if there was no click, as at
+// the end of a drag. The mouse, fingers and the keys all act on the cave through this.
+fn act(clicked: Press?, is_finger: Bool) {
+  target: read Target? = clicked?.target
+  if @is_filling {
+    if clicked is some(begun) { @last_fill_click = begun.at }
+    if target is some(:gallery(at)) { world.mark_or_keep(at) }
+  } else if target is some(:wheel(id)) and world.cave.place_of(id) is some(at) {
+    if is_finger { return world.tap(at) }
+    world.stop_reading()
+    world.order(at)
+  } else if @gesture.stroke is not none or target == some(:chalk(@route)) {
+    world.stop_reading()
+    world.carve(@route)
+  } else if clicked is not none {
+    world.stop_reading()
+  }
 }
 
 // ## The mouse and fingers
@@ -163,7 +171,7 @@ pub fn press(event: PointerEvent) {
   if @pointers.count() > 1 { return withdraw() }
 
   point_at(at)
-  @gesture.press = Press { at, target: Target.shown_at(world.cave, at, @route, @is_filling) }
+  @gesture.press = press_on(at)
 }
 
 // A mouse that hasn't moved means the cell that it's shown pointing at. After a click that slipped,
@@ -234,18 +242,7 @@ pub fn lift(event: PointerEvent) {
   // The other buttons are heard as they come up, though they began nothing.
   if @pointers.count() == were_down { return }
 
-  chosen = if is_click { @pending_click?.target } else { none }
-  if @is_filling {
-    if chosen is some(:gallery(at)) { mark_or_keep(at) }
-    if chosen is some(:nothing) { @last_fill_click = @pointed_at }
-  } else if chosen is some(:wheel(id)) and world.cave.place_of(id) is some(at) {
-    if event.touch { world.tap(at) } else { order(at) }
-  } else if @gesture.stroke is not none or chosen == some(:chalk(@route)) {
-    carve()
-  } else if chosen is not none {
-    world.stop_reading()
-  }
-
+  act(if is_click { @pending_click } else { none }, event.touch)
   end_gesture()
 }
 
@@ -333,15 +330,13 @@ pub fn step(way: Direction, is_drag: Bool = false) {
   point_at(to)
 }
 
-// Marks the outlined gallery, orders the wheel that the keys point at, or carves what's chalked.
+// Clicks at the cursor, or carves the keys' stroke. With Fill in on, it clicks the outlined
+// gallery, whoever pointed at that.
 pub fn click() {
-  if @outlined is some(at) { return mark_or_keep(at) }
-  seen = @cursor else return
-  if @gesture.stroke is none and world.cave.wheel_seen_at(seen) is some(at) {
-    order(at)
-  } else {
-    carve()
-  }
+  at = (if @is_filling { @outlined } else { @cursor }) else return
+  act(if @gesture.stroke is none { press_on(at) } else { none }, is_finger: false)
 
+  // This isn't `end_gesture`, because a pointer that's down keeps its press, and the keys chalk
+  // nothing more until the cursor moves.
   (@gesture.stroke, @route) = (none, [])
 }
