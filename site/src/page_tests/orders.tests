@@ -7,7 +7,7 @@ import ./said
 
 with test_tabs
 
-// This is the first visit in README.md.
+// The first visit in README.md gives these captions.
 test "a click orders the wheel that's pointed at, and a second click changes nothing" {
   set_time_limit(8m)
   tab = paused_cave()
